@@ -1,0 +1,128 @@
+// The search's own form of terms.
+//
+// A relation's terms are compiled once, to patterns in which each unknown is a numbered slot. Each
+// call gets a frame, which is a run of new unknowns with one for each slot. A pattern and a frame
+// together stand for a term, so a call never has to copy or rename anything.
+
+import ./mistakes { Mistake }
+import ./terms { Term }
+
+// What a term is, apart from its children.
+pub type Symbol = atom(Text) | number(Int) | empty | pair | node(Text)
+
+pub type Pattern = slot(Size) | compound(Frozen<Shape>)
+
+pub data Shape {
+  id: Size,  // No other shape of the same relation has this.
+  symbol: Symbol,
+  parts: List<Pattern>,
+  slot_end: Size,  // One more than the highest slot anywhere in the shape, or 0 if it has none.
+}
+
+// Unknowns are numbered in the order that their branch made them.
+pub type Unknown = Size
+
+// A frame is known by its first unknown.
+pub type Frame = Size
+
+pub type Value = unknown(Unknown) | compound(Frozen<Shape>, Frame)
+
+// Bindings can lead to one compound value by exponentially many paths. Code that follows them keeps
+// the ids that it has seen, so that it visits each value once.
+pub data CompoundId { shape: Size, frame: Frame }
+
+pub fn Shape.id_in(self, frame: Frame) -> CompoundId { CompoundId { shape: @id, frame } }
+
+pub fn Pattern.in_frame(self, frame: Frame) -> Value {
+  match self {
+    :slot(slot) => :unknown(frame + slot)
+    :compound(shape) => :compound(shape, frame)
+  }
+}
+
+fn Pattern.slot_end(self) -> Size {
+  match self {
+    :slot(slot) => slot + 1
+    :compound(shape) => shape.slot_end
+  }
+}
+
+// Returns a number that's above every unknown that's written in the value.
+pub fn Value.unknown_end(self) -> Size {
+  match self {
+    :unknown(unknown) => unknown + 1
+    :compound(shape, frame) => if shape.slot_end == 0 { 0 } else { frame + shape.slot_end }
+  }
+}
+
+// The unknowns that are declared at some point in a relation or a query.
+//
+// A fresh unknown gets its slot where it's first used, and not where it's declared. It's then
+// usually the newest unknown around when it's bound, which makes the occurs check free.
+pub type Scope {
+  slots: Map<Text, Size?> = Map(),
+  pub readonly slot_count: Size = 0,
+  shape_count: Size = 0,
+}
+
+// The parameters get the first slots, in order.
+pub fn Scope.new(parameters: [Text]) -> Scope {
+  var scope = Scope {}
+  scope.declare(parameters)
+  for name in parameters { _ = scope.slot_of(name) }
+  scope
+}
+
+// A name can't hide an outer one. If it could, a function that builds a goal around its caller's
+// terms would silently capture any of their unknowns that had the same name as one of its own.
+pub fn Scope.declare(edit self, names: [Text]) {
+  for name in names {
+    if @slots.has(name) { fail Mistake.declared_twice(name) }
+    @slots[name] = none
+  }
+}
+
+pub fn Scope.forget(edit self, names: [Text]) {
+  for name in names { _ = @slots.swap_remove(name) }
+}
+
+fn Scope.slot_of(edit self, name: Str) -> Size {
+  edit assigned = @slots.get(name) else fail Mistake.undeclared(name)
+  if assigned is some(slot) { return slot }
+
+  assigned = @slot_count
+  @slot_count += 1
+  @slot_count - 1
+}
+
+// `build` makes a shape of the last few patterns that were finished.
+type Work = visit(read Term) | build(Symbol, Size)
+
+pub fn Scope.compile(edit self, term: Term) -> Pattern {
+  var pending: List<Work> = [:visit(term)], finished = List<Pattern>()
+  while pending.pop() is some(work) {
+    match work {
+      :visit(:unknown(name)) => finished.push(:slot(@slot_of(name)))
+      // Treating it as an unknown would silently drop the inequalities that its answer put on it.
+      :visit(:leftover(number)) => fail Mistake.leftover_in_goal(number)
+      :visit(:atom(name)) => pending.push(:build(:atom(name), 0))
+      :visit(:number(number)) => pending.push(:build(:number(number), 0))
+      :visit(:empty) => pending.push(:build(:empty, 0))
+      :visit(:pair(head, tail)) => {
+        pending.extend([:build(:pair, 2), :visit(tail.value), :visit(head.value)])
+      }
+      :visit(:node(label, children)) => {
+        pending.push(:build(:node(label), children.size))
+        for child in reverse children { pending.push(:visit(child)) }
+      }
+      :build(symbol, part_count) => {
+        parts = finished.split_off(finished.size - part_count)
+        slot_end = parts.map(part => part.slot_end()).max() else 0
+        finished.push(:compound(Frozen.of(Shape { id: @shape_count, symbol, parts, slot_end })))
+        @shape_count += 1
+      }
+    }
+  }
+
+  finished.pop() else panic("a visit leaves one pattern")
+}
