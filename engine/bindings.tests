@@ -1,0 +1,52 @@
+import relations { Term, list, node, pair }
+
+import ./patterns { Scope }
+
+const x = Term.unknown("x")
+const y = Term.unknown("y")
+const z = Term.unknown("z")
+const one = Term.number(1)
+
+fn can_unify(equations: [(Term, Term)], names: [Text] = ["x", "y", "z"]) -> Bool {
+  var scope = Scope.new(names), bindings = Bindings.new()
+  frame = bindings.add_frame(names.size)
+  for (left, right) in equations {
+    values = (scope.compile(left).in_frame(frame), scope.compile(right).in_frame(frame))
+    if bindings.unify(values.0, values.1) is none { return false }
+  }
+
+  true
+}
+
+test "terms unify only if their symbols and sizes agree" {
+  expect can_unify([(node("f", [x, one]), node("f", [y, y])), (x, one)])
+  expect not can_unify([(node("f", [x, one]), node("f", [y, y])), (x, :number(2))])
+  expect not can_unify([(node("f", [x]), node("g", [x]))])
+  expect not can_unify([(node("f", [x]), node("f", [x, y]))])
+  expect not can_unify([(node("f", []), :atom("f"))])
+  expect not can_unify([(:atom("1"), one)])
+}
+
+test "an unknown isn't bound to a term that contains it" {
+  expect can_unify([(x, x)])
+  expect not can_unify([(z, list([z]))])
+  expect not can_unify([(x, list([z])), (z, list([x]))])
+  expect not can_unify([(z, list([x])), (x, list([z]))])
+  expect not can_unify([(x, z), (y, list([x])), (z, pair(one, y))])
+  expect not can_unify([(node("f", [x, y]), node("f", [list([y]), list([x])]))])
+}
+
+test "terms that double at each level are visited once per level" {
+  var names = List<Text>(), equations = List<(Term, Term)>()
+  for side in ["a", "b"] {
+    names.push("{side}100")
+    for level in reverse 0..100 {
+      names.push("{side}{level}")
+      below = Term.unknown("{side}{level + 1}")
+      equations.push((:unknown("{side}{level}"), pair(below, below)))
+    }
+  }
+
+  expect can_unify(equations + [(:unknown("a0"), :unknown("b0"))], names)
+  expect not can_unify(equations + [(:unknown("a100"), :unknown("a0"))], names)
+}
