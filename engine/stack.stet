@@ -1,0 +1,27 @@
+// A stack that's copied in constant time, since copies share their items.
+
+pub type Stack<T: Owned + Copy> { top: Frozen<Link<T>>? = none }
+
+type Link<T: Owned + Copy> { item: T, below: Stack<T> }
+
+pub fn Stack.new() -> Stack<T> { Stack {} }
+
+pub fn Stack.is_empty(self) -> Bool { @top is none }
+
+pub fn Stack.push(edit self, take item: T) {
+  @top = Frozen.of(Link { item, below: Stack { top: @top.take() } })
+}
+
+pub fn Stack.pop(edit self) -> T? {
+  Link { item, below } = take (try @top.take()).into_owned()
+  self = below
+  item
+}
+
+// Returns the items in the order that they were pushed.
+pub fn Stack.items(self) -> List<T> {
+  var rest = copy self, items = List<T>()
+  while rest.pop() is some(item) { items.push(item) }
+  items.reverse()
+  items
+}
