@@ -1,0 +1,121 @@
+// Answers, and how one is read from a branch that has met all its goals.
+
+import ./bindings { Bindings }
+import ./patterns { CompoundId, Symbol, Unknown, Value }
+import ./store { Apart, Store }
+import ./terms { Term, spelled }
+
+// Stands for every way of filling in its leftovers that meets all its inequalities.
+pub data Answer {
+  bindings: Map<Text, Term>,  // Each of the query's unknowns, in the order that it listed them.
+  inequalities: List<Inequality>,
+}
+
+// At least one of these leftovers must differ from the term beside it.
+pub data Inequality { differences: List<Difference> }
+
+pub data Difference { leftover: Size, term: Term }
+
+pub Answer is Shown {
+  fn text(self) -> Text {
+    if @bindings.is_empty() { return "yes" }
+
+    bindings = @bindings.map((name, term) => "{spelled(name)} = {term}").join(", ")
+    if @inequalities.is_empty() { return bindings }
+    "{bindings} where {@inequalities.map(inequality => "{inequality}").join(", ")}"
+  }
+}
+
+pub Inequality is Shown {
+  fn text(self) -> Text {
+    either = @differences.map(each => "_{each.leftover} != {each.term}").join(" or ")
+    if @differences.size == 1 { either } else { "({either})" }
+  }
+}
+
+// The names are those of the store's first unknowns.
+pub fn read_answer(store: Store, names: [Text]) -> Answer {
+  var numbers = Map<Unknown, Size>()
+  values = List.filled_by(names.size, unknown => Value.unknown(unknown))
+  terms = read_terms(store.bindings, values, unknown => {
+    next_number = numbers.size
+    some(numbers.get_or_insert(unknown, next_number))
+  }) else panic("every unknown was given a number")
+
+  var bindings = Map<Text, Term>()
+  for at, name in names { bindings[name] = terms[at] }
+
+  var inequalities = numbers.keys()
+    .flat_map(unknown => store.filed_under(unknown))
+    .filter_map(apart => read_inequality(store.bindings, apart, numbers))
+  inequalities.sort_by(inequality => inequality.differences.map(each => each.leftover))
+  Answer { bindings, inequalities }
+}
+
+// Returns none if the inequality doesn't restrict the leftovers. Either its sides can no longer be
+// equal, or it involves an unknown that the answer doesn't show, which can always be made to
+// differ.
+fn read_inequality(bindings: Bindings, apart: Apart, numbers: Map<Unknown, Size>) -> Inequality? {
+  var violating = copy bindings
+  equations = try violating.unify(apart.left, apart.right)
+  if equations.is_empty() { panic("a store holds no violated inequality") }
+
+  values = equations.map(equation => equation.value)
+  terms = try read_terms(violating, values, unknown => numbers.get(unknown))
+  var differences = List<Difference>()
+  for at, equation in equations {
+    differences.push(difference(try numbers.get(equation.unknown), terms[at]))
+  }
+
+  differences.sort_by(each => each.leftover)
+  Inequality { differences }
+}
+
+// Of two leftovers, the lower one goes on the left.
+fn difference(leftover: Size, take term: Term) -> Difference {
+  if term is :leftover(other) and other < leftover {
+    return Difference { leftover: other, term: :leftover(leftover) }
+  }
+
+  Difference { leftover, term }
+}
+
+// `build` makes a term of the last few that were finished.
+type Work = visit(Value) | build(CompoundId, Symbol, Size)
+
+// Returns the terms that the values stand for, or none if `number_of` does. That's asked about
+// unbound unknowns from left to right. What the bindings share is shared in the terms too.
+fn read_terms(bindings: Bindings, values: [Value], number_of: fn(Unknown) -> Size?) -> List<Term>? {
+  var pending = values.reversed().map(value => Work.visit(value))
+  var finished = List<Term>(), built = Map<CompoundId, Term>()
+  while pending.pop() is some(work) {
+    match work {
+      :visit(value) => match bindings.resolve(value) {
+        :unknown(unknown) => finished.push(:leftover(try number_of(unknown)))
+        :compound(shape, frame) => if built.get(shape.id_in(frame)) is some(term) {
+          finished.push(term)
+        } else {
+          pending.push(:build(shape.id_in(frame), shape.symbol, shape.parts.size))
+          for part in reverse shape.parts { pending.push(:visit(part.in_frame(frame))) }
+        }
+      }
+      :build(id, symbol, child_count) => {
+        term = term_of(symbol, finished.split_off(finished.size - child_count))
+        if child_count > 0 { built[id] = term }
+        finished.push(term)
+      }
+    }
+  }
+
+  finished
+}
+
+fn term_of(symbol: Symbol, take children: List<Term>) -> Term {
+  match symbol {
+    :atom(name) => :atom(name)
+    :number(number) => :number(number)
+    :empty => :empty
+    :pair => :pair(Frozen.of(children[0]), Frozen.of(children[1]))
+    :node(label) => :node(label, Frozen.of(children))
+  }
+}
