@@ -2,9 +2,16 @@
 
 pub module
 
+import ./engine/goals
+import ./engine/mistakes
+import ./engine/rules
 import ./engine/terms
 
 pub type Term = terms.Term
+pub type Goal = goals.Goal
+pub type Rules = rules.Rules
+pub type Mistake = mistakes.Mistake
+pub type BadCall = mistakes.BadCall
 
 // Returns the list that starts with `head` and goes on with the list `tail`.
 pub fn pair(take head: Term, take tail: Term) -> Term { :pair(Frozen.of(head), Frozen.of(tail)) }

@@ -1,0 +1,34 @@
+// A set of named relations.
+
+import ./goals { Goal, Relation, compile }
+import ./mistakes { BadCall, Mistake }
+
+// A copy takes constant time, and doesn't see what's defined in the original later.
+pub type Rules { relations: Frozen<Map<Text, Relation>> }
+
+pub fn Rules.new() -> Rules { Rules { relations: Frozen.of(Map<Text, Relation>()) } }
+
+// Adds a relation, which holds of its parameters whenever `body` does. The body may call this
+// relation, and ones that aren't defined yet. A definition that's refused changes nothing.
+pub fn Rules.define(edit self, name: Str, parameters: [Text], body: Goal) fails Mistake {
+  if @relations.has(name) { fail Mistake.defined_twice(name) }
+
+  relation = compile(parameters, body)
+  @relations.edit_value(relations => relations[name] = relation)
+}
+
+// Fails unless every call that the query could lead to can be made.
+fn Rules.check_calls(self, query: Relation) {
+  var pending: List<(Text?, read Relation)> = [(none, query)], reached = Set<Text>()
+  while pending.pop() is some((caller, relation)) {
+    for call in relation.calls {
+      bad_call = BadCall { caller, name: call.name, argument_count: call.arguments.size }
+      callee = @relations.get(call.name) else fail Mistake.undefined(bad_call)
+      if callee.arity != call.arguments.size {
+        fail Mistake.wrong_argument_count(bad_call, callee.arity)
+      }
+
+      if reached.add(call.name) { pending.push((call.name, callee)) }
+    }
+  }
+}

@@ -1,0 +1,29 @@
+import ./terms { Term }
+
+const x = Term.unknown("x")
+
+fn complaint(rules: Rules, query: Goal) -> Text {
+  rules.check_calls(compile(["x"], query)) catch mistake { return "{mistake}" }
+  "none"
+}
+
+test "relations may be defined in any order, but all that a query can reach must be there" {
+  var rules = Rules.new()
+  rules.define("even", ["x"], :call("odd", [x]))
+  expect complaint(rules, :equal(x, x)) == "none"
+  expect complaint(rules, :call("odd", [x])) == "the query calls odd, which isn't defined"
+  expect complaint(rules, :call("even", [x])) == "even calls odd, which isn't defined"
+
+  rules.define("odd", ["x"], :call("even", [x]))
+  expect complaint(rules, :call("even", [x])) == "none"
+  expect complaint(rules, :call("even", [x, x]))
+    == "the query calls even with 2 arguments, but it takes 1"
+}
+
+test "a definition that's refused changes nothing" {
+  var rules = Rules.new()
+  expect rules.define("same", [], :equal(x, x)) fails :undeclared("x")
+  rules.define("same", ["x"], :equal(x, x))
+  expect rules.define("same", [], :all_of([])) fails :defined_twice("same")
+  expect complaint(rules, :call("same", [x])) == "none"
+}
