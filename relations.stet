@@ -2,14 +2,21 @@
 
 pub module
 
+import ./engine/answers
 import ./engine/goals
 import ./engine/mistakes
 import ./engine/rules
+import ./engine/search
 import ./engine/terms
 
 pub type Term = terms.Term
 pub type Goal = goals.Goal
 pub type Rules = rules.Rules
+pub type Search = search.Search
+pub type Outcome = search.Outcome
+pub type Answer = answers.Answer
+pub type Inequality = answers.Inequality
+pub type Difference = answers.Difference
 pub type Mistake = mistakes.Mistake
 pub type BadCall = mistakes.BadCall
 

@@ -2,6 +2,7 @@
 
 import ./goals { Goal, Relation, compile }
 import ./mistakes { BadCall, Mistake }
+import ./search { Search }
 
 // A copy takes constant time, and doesn't see what's defined in the original later.
 pub type Rules { relations: Frozen<Map<Text, Relation>> }
@@ -15,6 +16,13 @@ pub fn Rules.define(edit self, name: Str, parameters: [Text], body: Goal) fails 
 
   relation = compile(parameters, body)
   @relations.edit_value(relations => relations[name] = relation)
+}
+
+// Starts a search for values of the unknowns that make the goal hold. It takes no steps yet.
+pub fn Rules.ask(self, unknowns: [Text], goal: Goal) -> Search fails Mistake {
+  query = compile(unknowns, goal)
+  @check_calls(query)
+  Search.new(@relations, unknowns, query)
 }
 
 // Fails unless every call that the query could lead to can be made.

@@ -3,7 +3,7 @@ import ./terms { Term }
 const x = Term.unknown("x")
 
 fn complaint(rules: Rules, query: Goal) -> Text {
-  rules.check_calls(compile(["x"], query)) catch mistake { return "{mistake}" }
+  _ = rules.ask(["x"], query) catch mistake { return "{mistake}" }
   "none"
 }
 

@@ -1,0 +1,66 @@
+// A query in progress.
+
+import idmap { Id }
+
+import ./answers { Answer, read_answer }
+import ./branch { Branch }
+import ./goals { Relation }
+import ./schedule { Schedule }
+
+// A search only works while it's being asked for an answer. A copy carries on by itself.
+pub type Search {
+  relations: Frozen<Map<Text, Relation>>,
+  names: List<Text>,
+  schedule: Schedule<Branch>,
+  pub readonly steps_taken: Size = 0,
+}
+
+pub type Outcome =
+  | answer(Answer)
+  | finished      // There are no more answers.
+  | out_of_steps  // There may be more answers, and asking again carries on from here.
+
+// Every call that the query can lead to has to be to one of the relations.
+internal fn Search.new(
+  take relations: Frozen<Map<Text, Relation>>,
+  take names: List<Text>,
+  query: Relation,
+) -> Search {
+  Search { relations, names, schedule: Schedule.new(Branch.new(query)) }
+}
+
+// The number of branches that haven't ended. The search is finished when this is 0.
+pub fn Search.open_branches(self) -> Size { @schedule.size() }
+
+// Looks for one more answer, in at most `budget` steps.
+pub fn Search.next(edit self, budget: Size) -> Outcome {
+  claim old @steps_taken <= @steps_taken <= old @steps_taken + budget
+  claim if result is :out_of_steps { @steps_taken == old @steps_taken + budget }
+  claim if result is :out_of_steps { @open_branches() > 0 }
+  claim if result is :finished { @open_branches() == 0 }
+
+  for _ in 0..budget {
+    if @open_branches() == 0 { break }
+    if @step().answer is some(answer) { return :answer(answer) }
+  }
+
+  if @open_branches() == 0 { :finished } else { :out_of_steps }
+}
+
+type Turn { taken_by: Id<Branch>, answer: Answer? }
+
+// Gives one step to the branch whose turn it is.
+fn Search.step(edit self) -> Turn {
+  claim @steps_taken == old @steps_taken + 1
+
+  id = @schedule.next_turn() else panic("the search has an open branch")
+  step = @schedule.branch(id).step(@relations.value)
+  @steps_taken += 1
+  match take step.fate {
+    :goes_on => {}
+    :splits(others) => @schedule.add(others)
+    :ends => @schedule.close(id)
+  }
+
+  Turn { taken_by: id, answer: step.solution.map(store => read_answer(store, @names)) }
+}

@@ -1,0 +1,67 @@
+import relations { list }
+
+import ./samples { answers, numbers, sample_rules, x, y, z }
+
+test "two lists can be joined, and either can be recovered" {
+  (front, back, whole) = (numbers([1, 2]), numbers([3]), numbers([1, 2, 3]))
+  expect answers(["z"], :call("append", [front, back, z])) == ["z = [1, 2, 3]", "finished"]
+  expect answers(["y"], :call("append", [front, y, whole])) == ["y = [3]", "finished"]
+  expect answers(["x"], :call("append", [x, back, whole])) == ["x = [1, 2]", "finished"]
+  expect answers([], :call("append", [front, back, whole])) == ["yes", "finished"]
+  expect answers([], :call("append", [back, front, whole])) == ["finished"]
+}
+
+test "a list can be split in every way" {
+  expect answers(["x", "y"], :call("append", [x, y, numbers([1, 2])]))
+    == ["x = [], y = [1, 2]", "x = [1], y = [2]", "x = [1, 2], y = []", "finished"]
+}
+
+test "all three lists can be unknown" {
+  expect answers(["x", "y", "z"], :call("append", [x, y, z]), count: 3) == [
+    "x = [], y = _0, z = _0",
+    "x = [_0], y = _1, z = [_0 | _1]",
+    "x = [_0, _1], y = _2, z = [_0, _1 | _2]",
+  ]
+}
+
+test "a relation's inequalities reach the answer" {
+  expect answers(["x"], :call("absent", [x, numbers([1, 2])]))
+    == ["x = _0 where _0 != 1, _0 != 2", "finished"]
+  expect answers([], :call("absent", [:number(2), numbers([1, 2])])) == ["finished"]
+}
+
+test "no list is itself with an item in front" {
+  expect answers(["x"], :call("append", [numbers([1]), x, x])) == ["finished"]
+  expect answers(["x"], :equal(x, list([x]))) == ["finished"]
+}
+
+test "an empty conjunction holds, and an empty choice doesn't" {
+  expect answers(["x"], :all_of([])) == ["x = _0", "finished"]
+  expect answers(["x"], :any_of([])) == ["finished"]
+}
+
+test "an answer comes once for each way that it holds" {
+  expect answers(["x"], :any_of([:equal(x, :empty), :equal(:empty, x)]))
+    == ["x = []", "x = []", "finished"]
+}
+
+test "a search works only when asked, and only within its budget" {
+  var search = sample_rules().ask([], :call("spin", []))
+  expect search.next(0) is :out_of_steps and search.steps_taken == 0
+  expect search.next(50) is :out_of_steps and search.steps_taken == 50
+}
+
+test "a finished search stays finished" {
+  var search = sample_rules().ask([], :all_of([]))
+  expect search.next(1) is :answer(_)
+  expect search.next(0) is :finished and search.next(9) is :finished and search.steps_taken == 1
+}
+
+test "a copy of a search carries on by itself" {
+  var search = sample_rules().ask(["x"], :call("natural", [x]))
+  _ = search.next(100)
+
+  var other = copy search
+  later = List.filled_by(3, _ => search.next(100))
+  expect List.filled_by(3, _ => other.next(100)) == later
+}
