@@ -1,59 +1,92 @@
-// Decides which open branch takes the next step. The branches wait in a line, and one that has had
-// its turn goes to the back.
+// Decides which open branch takes the next step.
+//
+// Turns alternate between two ways of choosing, because each alone is fair only in the limit.
+// - The line serves every branch in rotation. But a branch that splits without end fills the line,
+//   and its neighbors then wait exponentially long.
+// - The shares give each side of a split half the turns. But a branch that has split off n endless
+//   ones is then left with one turn in 2^n.
 
 import idmap { Id, IdMap }
 
+import ./shares { Place, Shares }
+
 // The line may still hold branches that have closed. They're dropped as they reach the front.
-pub type Schedule<T: Owned> { branches: IdMap<T>, line: Deque<Id<T>> }
-  claim every id: Id<T> {
-    if @branches.has(id) { @line.items().has(id) }
+pub type Schedule<T: Owned + Copy> {
+  entries: IdMap<Entry<T>>,
+  line: Deque<Ticket<T>>,
+  shares: Shares<Ticket<T>>,
+  is_line_next: Bool = true,
+}
+  claim every ticket: Ticket<T> {
+    if @entries.has(ticket) { @line.items().has(ticket) }
   }
+
+// Names one branch, and is never used for another.
+pub type Ticket<T: Owned + Copy> = Id<Entry<T>>
+
+pub type Entry<T: Owned + Copy> { branch: T, place: Place<Ticket<T>> }
 
 pub fn Schedule.new(take first: T) -> Schedule<T> {
-  var branches = IdMap<T>.new()
-  id = branches.add(first)
-  Schedule { branches, line: Deque.of([id]) }
+  var entries = IdMap<Entry<T>>.new(), shares = Shares<Ticket<T>>.new()
+  ticket = entries.add_by(ticket => Entry { branch: first, place: shares.add_first(ticket) })
+  Schedule { entries, line: Deque.of([ticket]), shares }
 }
 
-pub fn Schedule.size(self) -> Size { @branches.size() }
+pub fn Schedule.size(self) -> Size { @entries.size() }
 
-pub fn Schedule.is_open(self, id: Id<T>) -> Bool { @branches.has(id) }
+pub fn Schedule.is_open(self, ticket: Ticket<T>) -> Bool { @entries.has(ticket) }
 
-pub fn Schedule.branch(self, id: Id<T>) -> edit T { @branches.at(id) }
+pub fn Schedule.branch(self, ticket: Ticket<T>) -> edit T { @entries.at(ticket).branch }
 
 // The most turns that can go to other branches before this one has its next.
-pub spec fn Schedule.wait(self, id: Id<T>) -> Int { @line.items().find(id) else @line.size }
+pub spec fn Schedule.wait(self, ticket: Ticket<T>) -> Int {
+  2 * (@line.items().find(ticket) else @line.size) + if @is_line_next { 0 } else { 1 }
+}
 
-// Returns the branch whose turn it is, or none if they have all closed.
-pub fn Schedule.next_turn(edit self) -> Id<T>? {
-  claim every id: Id<T> {
-    if (old self).is_open(id) {
-      @is_open(id) and result is not none and (result == id or @wait(id) < (old self).wait(id))
+// Returns the branch whose turn it is.
+pub fn Schedule.next_turn(edit self) -> Ticket<T> {
+  require @size() > 0
+  claim every ticket: Ticket<T> {
+    if (old self).is_open(ticket) {
+      @is_open(ticket) and (result == ticket or @wait(ticket) < (old self).wait(ticket))
     }
   }
 
-  while @line.pop_front() is some(id) {
-    if @branches.has(id) {
-      @line.push_back(id)
-      return id
+  if not @is_line_next {
+    @is_line_next = true
+    return @shares.next_turn() else panic("every open branch has a share")
+  }
+
+  @is_line_next = false
+  loop {
+    front = @line.pop_front() else panic("every open branch is in the line")
+    if @entries.has(front) {
+      @line.push_back(front)
+      return front
+    }
+  }
+}
+
+// Adds a branch that has split off from `parent`.
+pub fn Schedule.split(edit self, parent: Ticket<T>, take branch: T) {
+  claim every ticket: Ticket<T> {
+    if (old self).is_open(ticket) {
+      @is_open(ticket) and @wait(ticket) == (old self).wait(ticket)
     }
   }
 
-  none
+  place = @entries.at(parent).place
+  added = @entries.add_by(ticket => Entry { branch, place: @shares.split(place, ticket) })
+  @line.push_back(added)
 }
 
-pub fn Schedule.add(edit self, take branch: T) {
-  claim every id: Id<T> {
-    if (old self).is_open(id) { @is_open(id) and @wait(id) == (old self).wait(id) }
+pub fn Schedule.close(edit self, closed: Ticket<T>) {
+  claim every ticket: Ticket<T> {
+    if (old self).is_open(ticket) and ticket != closed {
+      @is_open(ticket) and @wait(ticket) == (old self).wait(ticket)
+    }
   }
 
-  @line.push_back(@branches.add(branch))
-}
-
-pub fn Schedule.close(edit self, closed: Id<T>) {
-  claim every id: Id<T> {
-    if (old self).is_open(id) and id != closed { @is_open(id) and @wait(id) == (old self).wait(id) }
-  }
-
-  _ = @branches.remove(closed)
+  entry = @entries.remove(closed) else panic("only an open branch is closed")
+  @shares.remove(entry.place)
 }

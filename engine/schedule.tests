@@ -1,19 +1,25 @@
 fn next_names(edit schedule: Schedule<Text>, count: Size) -> Text {
   var names = ""
-  for _ in 0..count { names.add(schedule.branch(schedule.next_turn() else break)) }
+  for _ in 0..count {
+    ticket = schedule.next_turn()
+    names.add(schedule.branch(ticket))
+  }
+
   names
 }
 
 test "open branches take turns, and closed ones get none" {
   var schedule = Schedule<Text>.new("a")
-  first = try schedule.next_turn()
-  schedule.add("b")
-  schedule.add("c")
-  expect next_names(edit schedule, 6) == "abcabc"
+  first = schedule.next_turn()
+  schedule.split(first, "b")
+  schedule.split(first, "c")
+
+  // The shares give "abcb" over and over, and the line gives "abc".
+  expect next_names(edit schedule, 12) == "aabbccbaabbc"
 
   schedule.close(first)
-  expect next_names(edit schedule, 4) == "bcbc"
+  expect next_names(edit schedule, 4) == "cbbc"
 
-  while schedule.next_turn() is some(id) { schedule.close(id) }
+  for _ in 0..2 { schedule.close(schedule.next_turn()) }
   expect schedule.size() == 0
 }

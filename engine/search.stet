@@ -1,11 +1,9 @@
 // A query in progress.
 
-import idmap { Id }
-
 import ./answers { Answer, read_answer }
 import ./branch { Branch }
 import ./goals { Relation }
-import ./schedule { Schedule }
+import ./schedule { Schedule, Ticket }
 
 // A search only works while it's being asked for an answer. A copy carries on by itself.
 pub type Search {
@@ -47,20 +45,20 @@ pub fn Search.next(edit self, budget: Size) -> Outcome {
   if @open_branches() == 0 { :finished } else { :out_of_steps }
 }
 
-type Turn { taken_by: Id<Branch>, answer: Answer? }
+type Turn { taken_by: Ticket<Branch>, answer: Answer? }
 
 // Gives one step to the branch whose turn it is.
 fn Search.step(edit self) -> Turn {
   claim @steps_taken == old @steps_taken + 1
 
-  id = @schedule.next_turn() else panic("the search has an open branch")
-  step = @schedule.branch(id).step(@relations.value)
+  ticket = @schedule.next_turn()
+  step = @schedule.branch(ticket).step(@relations.value)
   @steps_taken += 1
   match take step.fate {
     :goes_on => {}
-    :splits(others) => @schedule.add(others)
-    :ends => @schedule.close(id)
+    :splits(others) => @schedule.split(ticket, others)
+    :ends => @schedule.close(ticket)
   }
 
-  Turn { taken_by: id, answer: step.solution.map(store => read_answer(store, @names)) }
+  Turn { taken_by: ticket, answer: step.solution.map(store => read_answer(store, @names)) }
 }

@@ -39,7 +39,27 @@ pub fn sample_rules() -> Rules {
     :fresh(["y"], :all_of([:equal(x, successor(y)), :call("natural", [y])])),
   ]))
 
+  // These never end, and have no answers.
   rules.define("spin", [], :call("spin", []))
+  rules.define("spread", [], :any_of([:call("spread", []), :call("spread", [])]))
+  rules.define("double", ["x"], :fresh(["y"], :all_of([
+    :equal(y, pair(x, x)),
+    :call("double", [y]),
+  ])))
+
+  // Splits off an endless branch for each item of x, and then holds.
+  rules.define("litter", ["x"], :any_of([
+    :equal(x, :empty),
+    :call("spin", []),
+    :fresh(["head", "tail"], :all_of([:equal(x, pair(head, tail)), :call("litter", [tail])])),
+  ]))
+
+  // The same numbers as `natural`, with the recursion before the case that ends it.
+  rules.define("natural_backward", ["x"], :any_of([
+    :fresh(["y"], :all_of([:call("natural_backward", [y]), :equal(x, successor(y))])),
+    :equal(x, :atom("zero")),
+  ]))
+
   rules
 }
 
