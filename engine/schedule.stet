@@ -43,12 +43,19 @@ pub spec fn Schedule.wait(self, ticket: Ticket<T>) -> Int {
   2 * (@line.items().find(ticket) else @line.size) + if @is_line_next { 0 } else { 1 }
 }
 
+pub spec fn Schedule.line_size(self) -> Int { @line.size }
+
+// Whether a branch that was open earlier is still open, and hasn't changed.
+pub spec fn Schedule.keeps(self, ticket: Ticket<T>, earlier: Schedule<T>) -> Bool {
+  @is_open(ticket) and identical(@entries.get(ticket), earlier.entries.get(ticket))
+}
+
 // Returns the branch whose turn it is.
 pub fn Schedule.next_turn(edit self) -> Ticket<T> {
   require @size() > 0
   claim every ticket: Ticket<T> {
     if (old self).is_open(ticket) {
-      @is_open(ticket) and (result == ticket or @wait(ticket) < (old self).wait(ticket))
+      @keeps(ticket, old self) and (result == ticket or @wait(ticket) < (old self).wait(ticket))
     }
   }
 
@@ -71,7 +78,7 @@ pub fn Schedule.next_turn(edit self) -> Ticket<T> {
 pub fn Schedule.split(edit self, parent: Ticket<T>, take branch: T) {
   claim every ticket: Ticket<T> {
     if (old self).is_open(ticket) {
-      @is_open(ticket) and @wait(ticket) == (old self).wait(ticket)
+      @keeps(ticket, old self) and @wait(ticket) == (old self).wait(ticket)
     }
   }
 
@@ -83,7 +90,7 @@ pub fn Schedule.split(edit self, parent: Ticket<T>, take branch: T) {
 pub fn Schedule.close(edit self, closed: Ticket<T>) {
   claim every ticket: Ticket<T> {
     if (old self).is_open(ticket) and ticket != closed {
-      @is_open(ticket) and @wait(ticket) == (old self).wait(ticket)
+      @keeps(ticket, old self) and @wait(ticket) == (old self).wait(ticket)
     }
   }
 

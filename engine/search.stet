@@ -51,6 +51,13 @@ type Turn { taken_by: Ticket<Branch>, answer: Answer? }
 fn Search.step(edit self) -> Turn {
   claim @steps_taken == old @steps_taken + 1
 
+  // Whatever the step does, it leaves every other branch as it was, and nearer to its own turn.
+  claim every other: Ticket<Branch> {
+    if (old @schedule).is_open(other) and other != result.taken_by {
+      @schedule.keeps(other, old @schedule) and @schedule.wait(other) < (old @schedule).wait(other)
+    }
+  }
+
   ticket = @schedule.next_turn()
   step = @schedule.branch(ticket).step(@relations.value)
   @steps_taken += 1
@@ -61,4 +68,20 @@ fn Search.step(edit self) -> Turn {
   }
 
   Turn { taken_by: ticket, answer: step.solution.map(store => read_answer(store, @names)) }
+}
+
+// Nothing calls this. It's the claim that no branch starves, as a loop of real steps: whatever the
+// other branches do, an open one gets its turn within two steps for each place in the line.
+internal fn Search.run_until_turn_of(edit self, ticket: Ticket<Branch>) {
+  require @schedule.is_open(ticket)
+  claim @steps_taken - old @steps_taken <= 2 * (old @schedule).line_size()
+
+  loop {
+    invariant @schedule.keeps(ticket, old @schedule)
+    invariant @steps_taken + @schedule.wait(ticket)
+      <= old @steps_taken + (old @schedule).wait(ticket)
+    decreases @schedule.wait(ticket)
+
+    if @step().taken_by == ticket { return }
+  }
 }
