@@ -40,7 +40,7 @@ pub fn Branch.step(edit self, relations: Map<Text, Relation>) -> Step {
       if tried == alternatives.size - 1 { return @attempt(alternative, frame, none) }
 
       var others = copy self
-      others.agenda.push(Job { task: :choice(alternatives, tried + 1), frame })
+      others.agenda.push(Job { task: :choice(copy alternatives, tried + 1), frame })
       @attempt(alternative, frame, others)
     }
   }

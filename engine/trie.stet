@@ -37,7 +37,9 @@ pub fn Trie.put(edit self, key: Size, take value: T) {
 }
 
 fn Node.put(edit self, span: Int, key: Size, take value: T) {
-  if span == 1 {
+  decreases span
+
+  if span < width {
     self = :leaf(value)
     return
   }
