@@ -45,7 +45,7 @@ pub fn Search.next(edit self, budget: Size) -> Outcome {
   if @open_branches() == 0 { :finished } else { :out_of_steps }
 }
 
-type Turn { taken_by: Ticket<Branch>, answer: Answer? }
+internal type Turn { taken_by: Ticket<Branch>, answer: Answer? }
 
 // Gives one step to the branch whose turn it is.
 fn Search.step(edit self) -> Turn {
@@ -72,8 +72,9 @@ fn Search.step(edit self) -> Turn {
 
 // Nothing calls this. It's the claim that no branch starves, as a loop of real steps: whatever the
 // other branches do, an open one gets its turn within two steps for each place in the line.
-internal fn Search.run_until_turn_of(edit self, ticket: Ticket<Branch>) {
+internal fn Search.run_until_turn_of(edit self, ticket: Ticket<Branch>) -> Turn {
   require @schedule.is_open(ticket)
+  claim result.taken_by == ticket
   claim @steps_taken - old @steps_taken <= 2 * (old @schedule).line_size()
 
   loop {
@@ -82,6 +83,7 @@ internal fn Search.run_until_turn_of(edit self, ticket: Ticket<Branch>) {
       <= old @steps_taken + (old @schedule).wait(ticket)
     decreases @schedule.wait(ticket)
 
-    if @step().taken_by == ticket { return }
+    turn = @step()
+    if turn.taken_by == ticket { return turn }
   }
 }
