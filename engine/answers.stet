@@ -1,6 +1,6 @@
 // Answers, and how one is read from a branch that has met all its goals.
 
-import ./bindings { Bindings }
+import ./bindings { Bindings, Equation }
 import ./patterns { CompoundId, Symbol, Unknown, Value }
 import ./store { Apart, Store }
 import ./terms { Term, spelled }
@@ -45,17 +45,24 @@ pub fn read_answer(store: Store, names: [Text]) -> Answer {
   var bindings = Map<Text, Term>()
   for at, name in names { bindings[name] = terms[at] }
 
-  var inequalities = numbers.keys()
+  restrictions = numbers.keys()
     .flat_map(unknown => store.filed_under(unknown))
-    .filter_map(apart => read_inequality(store.bindings, apart, numbers))
+    .filter_map(apart => read_restriction(store.bindings, apart, numbers))
+
+  var inequalities = without_redundant(restrictions)
   inequalities.sort_by(inequality => inequality.differences.map(each => each.leftover))
   Answer { bindings, inequalities }
 }
 
+// An inequality that restricts the leftovers. Adding its equations to the answer's bindings gives
+// `violating`, which is the most general way to break it.
+type Restriction { inequality: Inequality, equations: List<Equation>, violating: Bindings }
+  where not equations.is_empty()
+
 // Returns none if the inequality doesn't restrict the leftovers. Either its sides can no longer be
 // equal, or it involves an unknown that the answer doesn't show, which can always be made to
 // differ.
-fn read_inequality(bindings: Bindings, apart: Apart, numbers: Map<Unknown, Size>) -> Inequality? {
+fn read_restriction(bindings: Bindings, apart: Apart, numbers: Map<Unknown, Size>) -> Restriction? {
   var violating = copy bindings
   equations = try violating.unify(apart.left, apart.right)
   if equations.is_empty() { panic("a store holds no violated inequality") }
@@ -68,7 +75,55 @@ fn read_inequality(bindings: Bindings, apart: Apart, numbers: Map<Unknown, Size>
   }
 
   differences.sort_by(each => each.leftover)
-  Inequality { differences }
+  Restriction { inequality: Inequality { differences }, equations, violating }
+}
+
+// Leaves out each inequality that follows from another. Of equivalent ones, it keeps the first.
+fn without_redundant(restrictions: [Restriction]) -> List<Inequality> {
+  // Breaking a restriction takes binding its first unknown, and to a value with the same symbol if
+  // that equation has one. Grouping them by those saves comparing every two.
+  var groups = Map<(Unknown, Symbol?), List<Size>>()
+  for at, restriction in restrictions {
+    first = restriction.equations[0]
+    groups.get_or_insert((first.unknown, first.value.symbol()), []).push(at)
+  }
+
+  var is_kept = List.filled(restrictions.size, true)
+  for at, restriction in reverse restrictions {
+    is_kept[at] = not restriction.groups_to_compare().any(key => {
+      group = groups.get(key) else return false
+      group.any(
+        other => other != at and is_kept[other] and restriction.follows_from(restrictions[other])
+      )
+    })
+  }
+
+  var kept = List<Inequality>()
+  for at, restriction in restrictions {
+    if is_kept[at] { kept.push(restriction.inequality) }
+  }
+
+  kept
+}
+
+fn Restriction.groups_to_compare(self) -> List<(Unknown, Symbol?)> {
+  var keys = List<(Unknown, Symbol?)>()
+  for equation in @equations {
+    keys.push((equation.unknown, none))
+    if @violating.resolve(equation.value).symbol() is some(symbol) {
+      keys.push((equation.unknown, symbol))
+    }
+  }
+
+  keys
+}
+
+// Whether every way of breaking this restriction breaks the other too.
+fn Restriction.follows_from(self, other: Restriction) -> Bool {
+  var trial = copy @violating
+  other.equations.all(
+    equation => trial.unify(:unknown(equation.unknown), equation.value) is some([])
+  )
 }
 
 // Of two leftovers, the lower one goes on the left.

@@ -48,4 +48,14 @@ test "an inequality that restricts nothing is left out" {
   expect shown([], [(x, list([x]))]) == "x = _0, y = _1"
 }
 
+test "an inequality that follows from another is left out" {
+  both = (pair(x, y), pair(one, one))
+  expect shown([], [(x, one), (one, x), (list([x]), list([one]))]) == "x = _0, y = _1 where _0 != 1"
+  expect shown([], [both, (y, one)]) == "x = _0, y = _1 where _1 != 1"
+  expect shown([], [(x, y), both]) == "x = _0, y = _1 where _0 != _1"
+  expect shown([], [both, (pair(y, x), pair(x, one))])
+    == "x = _0, y = _1 where (_0 != 1 or _1 != 1)"
+  expect shown([(x, y)], [(x, one), (y, one)]) == "x = _0, y = _0 where _0 != 1"
+}
+
 test "an answer with no unknowns says yes" { expect "{read_answer(Store.new(), [])}" == "yes" }
