@@ -65,3 +65,17 @@ test "a copy of a search carries on by itself" {
   later = List.filled_by(3, _ => search.next(100))
   expect List.filled_by(3, _ => other.next(100)) == later
 }
+
+// Both lists are compiled to the same shape ids, so only their frames tell them apart.
+test "a relation with no unknowns doesn't mix its terms up with its callee's" {
+  var rules = sample_rules()
+  rules.define("compare", ["x"], :fresh(["y", "z"], :all_of([
+    :equal(y, numbers([2])),
+    :equal(z, numbers([1])),
+    :differ(list([x, y]), list([z, z])),
+  ])))
+  rules.define("check", [], :call("compare", [numbers([1])]))
+
+  var search = rules.ask([], :call("check", []))
+  expect search.next(100) is :answer(_)
+}
