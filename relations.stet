@@ -14,6 +14,8 @@ pub type Goal = goals.Goal
 pub type Rules = rules.Rules
 pub type Search = search.Search
 pub type Outcome = search.Outcome
+pub type Batch = search.Batch
+pub type Stop = search.Stop
 pub type Answer = answers.Answer
 pub type Inequality = answers.Inequality
 pub type Difference = answers.Difference

@@ -18,6 +18,11 @@ pub type Outcome =
   | finished      // There are no more answers.
   | out_of_steps  // There may be more answers, and asking again carries on from here.
 
+pub data Batch { answers: List<Answer>, stop: Stop }
+
+// Why a batch has no more answers than it does.
+pub type Stop = enough | finished | out_of_steps
+
 // Every call that the query can lead to has to be to one of the relations.
 internal fn Search.new(
   take relations: Frozen<Map<Text, Relation>>,
@@ -43,6 +48,26 @@ pub fn Search.next(edit self, budget: Size) -> Outcome {
   }
 
   if @open_branches() == 0 { :finished } else { :out_of_steps }
+}
+
+// Looks for `count` more answers, in at most `budget` steps for all of them together.
+pub fn Search.collect(edit self, count: Size, budget: Size) -> Batch {
+  claim old @steps_taken <= @steps_taken <= old @steps_taken + budget
+  claim result.answers.size <= count and (result.stop is :enough) == (result.answers.size == count)
+  claim if result.stop is :out_of_steps { @steps_taken == old @steps_taken + budget }
+  claim if result.stop is :finished { @open_branches() == 0 }
+
+  start = @steps_taken
+  var answers = List<Answer>()
+  while answers.size < count {
+    match @next(budget - (@steps_taken - start)) {
+      :answer(answer) => answers.push(answer)
+      :finished => return Batch { answers, stop: :finished }
+      :out_of_steps => return Batch { answers, stop: :out_of_steps }
+    }
+  }
+
+  Batch { answers, stop: :enough }
 }
 
 internal type Turn { taken_by: Ticket<Branch>, answer: Answer? }

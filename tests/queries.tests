@@ -51,6 +51,16 @@ test "a search works only when asked, and only within its budget" {
   expect search.next(50) is :out_of_steps and search.steps_taken == 50
 }
 
+test "a batch says why it stopped, and the next one carries on" {
+  var search = sample_rules().ask(["x", "y"], :call("append", [x, y, numbers([1, 2, 3])]))
+  first = search.collect(count: 1, budget: 100)
+  second = search.collect(count: 9, budget: 4)
+  third = search.collect(count: 9, budget: 100)
+  expect [first.stop, second.stop, third.stop] == [:enough, :out_of_steps, :finished]
+  expect [first, second, third].map(batch => batch.answers.map(answer => "{answer.bindings["x"]}"))
+    == [["[]"], ["[1]"], ["[1, 2]", "[1, 2, 3]"]]
+}
+
 test "a finished search stays finished" {
   var search = sample_rules().ask([], :all_of([]))
   expect search.next(1) is :answer(_)
