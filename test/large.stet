@@ -1,0 +1,110 @@
+// Runs large, deep and wide queries through the built package, and prints how long each took.
+
+import relations { Answer, Goal, Rules, Term, list, node, pair }
+
+const x = Term.unknown("x")
+const y = Term.unknown("y")
+const z = Term.unknown("z")
+const head = Term.unknown("head")
+const tail = Term.unknown("tail")
+const rest = Term.unknown("rest")
+
+const size = 100_000
+
+fn large_rules() -> Rules {
+  var rules = Rules.new()
+  rules.define("append", ["x", "y", "z"], :any_of([
+    :all_of([:equal(x, :empty), :equal(y, z)]),
+    :fresh(["head", "tail", "rest"], :all_of([
+      :equal(x, pair(head, tail)),
+      :equal(z, pair(head, rest)),
+      :call("append", [tail, y, rest]),
+    ])),
+  ]))
+
+  // z is y after being paired with itself once for each item of x.
+  rules.define("doubled", ["x", "y", "z"], :any_of([
+    :all_of([:equal(x, :empty), :equal(y, z)]),
+    :fresh(["head", "tail"], :all_of([
+      :equal(x, pair(head, tail)),
+      :call("doubled", [tail, pair(y, y), z]),
+    ])),
+  ]))
+
+  rules.define("row", ["x"], :any_of(List.filled_by(size, at => Goal.equal(x, :number(at)))))
+  rules.define("spread", [], :any_of([:call("spread", []), :call("spread", [])]))
+  rules.define("grow", ["x"], :fresh(["y"], :all_of([
+    :equal(y, node("s", [x])),
+    :call("grow", [y]),
+  ])))
+  rules
+}
+
+fn numbers(count: Size) -> Term { list(List.filled_by(count, at => Term.number(at))) }
+
+fn check(title: Str, holds: fn() -> Bool fails relations.Mistake) {
+  start = Clock.monotonic()
+  if not holds() { panic("wrong result: {title}") }
+  Console.print("{(Clock.monotonic() - start).ms()} ms: {title}")
+}
+
+fn first_answers(rules: Rules, unknowns: [Text], goal: Goal, count: Size = 2) -> List<Answer> {
+  var search = rules.ask(unknowns, goal)
+  search.collect(count, budget: 2_000_000).answers
+}
+
+fn main() {
+  rules = large_rules()
+  long = numbers(size)
+
+  check("join a long list, and walk down the result", () => {
+    goal = Goal.all_of([:call("append", [long, y, x]), :call("append", [long, z, x])])
+    first_answers(rules, ["x", "y", "z"], goal) is [only]
+      and only.bindings["x"] == list(long.items() else [], :leftover(0))
+      and only.bindings["z"] == :leftover(0)
+  })
+
+  check("recover the front of a long list", () => {
+    first_answers(rules, ["x"], :call("append", [x, list([:number(size)]), numbers(size + 1)]))
+        is [only]
+      and only.bindings["x"] == long
+  })
+
+  check("compare and return terms with 2^100000 leaves", () => {
+    goal = Goal.all_of([:call("doubled", [long, y, x]), :call("doubled", [long, z, x])])
+    first_answers(rules, ["x", "y", "z"], goal) is [only]
+      and only.bindings["y"] == only.bindings["z"]
+  })
+
+  check("take the first pairs from a large table", () => {
+    first_answers(rules, ["x", "y"], :all_of([:call("row", [x]), :call("row", [y])]), size).size
+      == size
+  })
+
+  check("run a goal that's nested very deeply", () => {
+    var goal = Goal.any_of([])
+    for at in 0..size { goal = :any_of([:equal(x, :number(at)), goal]) }
+    first_answers(rules, ["x"], goal, size + 1).size == size
+  })
+
+  check("show many inequalities on one unknown", () => {
+    goal = Goal.all_of(List.filled_by(size, at => Goal.differ(x, :number(at / 2))))
+    first_answers(rules, ["x"], goal) is [only] and only.inequalities.size == size / 2
+  })
+
+  check("keep 200 unknowns all different", () => {
+    names = List.filled_by(200, at => "v{at}")
+    goals =
+      names.flat_map(a => names.filter(b => a < b).map(b => Goal.differ(:unknown(a), :unknown(b))))
+    first_answers(rules, names, :all_of(goals)) is [only]
+      and only.inequalities.size == 200 * 199 / 2
+  })
+
+  check("spend two million steps on endless branches", () => {
+    first_answers(rules, ["x"], :any_of([
+      :call("spread", []),
+      :call("grow", [x]),
+      :equal(x, :empty),
+    ])).size == 1
+  })
+}
