@@ -80,21 +80,21 @@ fn read_restriction(bindings: Bindings, apart: Apart, numbers: Map<Unknown, Size
 
 // Leaves out each inequality that follows from another. Of equivalent ones, it keeps the first.
 fn without_redundant(restrictions: [Restriction]) -> List<Inequality> {
-  // Breaking a restriction takes binding its first unknown, and to a value with the same symbol if
-  // that equation has one. Grouping them by those saves comparing every two.
-  var groups = Map<(Unknown, Symbol?), List<Size>>()
+  // Breaking a restriction takes binding its first unknown, to a term that starts as its own does.
+  // Grouping them by those saves comparing every two.
+  var groups = Map<(Unknown, List<Symbol>), List<Size>>()
   for at, restriction in restrictions {
-    first = restriction.equations[0]
-    groups.get_or_insert((first.unknown, first.value.symbol()), []).push(at)
+    unknown = restriction.equations[0].unknown
+    groups.get_or_insert((unknown, restriction.outline(unknown)), []).push(at)
   }
 
   var is_kept = List.filled(restrictions.size, true)
   for at, restriction in reverse restrictions {
     is_kept[at] = not restriction.groups_to_compare().any(key => {
       group = groups.get(key) else return false
-      group.any(
-        other => other != at and is_kept[other] and restriction.follows_from(restrictions[other])
-      )
+      group.any(other => {
+        other != at and is_kept[other] and restriction.follows_from(restrictions[other])
+      })
     })
   }
 
@@ -106,16 +106,26 @@ fn without_redundant(restrictions: [Restriction]) -> List<Inequality> {
   kept
 }
 
-fn Restriction.groups_to_compare(self) -> List<(Unknown, Symbol?)> {
-  var keys = List<(Unknown, Symbol?)>()
-  for equation in @equations {
-    keys.push((equation.unknown, none))
-    if @violating.resolve(equation.value).symbol() is some(symbol) {
-      keys.push((equation.unknown, symbol))
-    }
+// This only affects speed. A longer outline tells more terms apart, and takes more lookups.
+const outline_size = 16
+
+// Returns the first symbols of the term that's forbidden for an unknown, up to its first leftover.
+fn Restriction.outline(self, unknown: Unknown) -> List<Symbol> {
+  var pending: List<Value> = [:unknown(unknown)], symbols = List<Symbol>()
+  while symbols.size < outline_size and pending.pop() is some(value) {
+    :compound(shape, frame) = @violating.resolve(value) else break
+    symbols.push(shape.symbol)
+    for part in reverse shape.parts { pending.push(part.in_frame(frame)) }
   }
 
-  keys
+  symbols
+}
+
+fn Restriction.groups_to_compare(self) -> List<(Unknown, List<Symbol>)> {
+  @equations.flat_map(equation => {
+    outline = @outline(equation.unknown)
+    List.filled_by(outline.size + 1, size => (equation.unknown, copy outline[..size]))
+  })
 }
 
 // Whether every way of breaking this restriction breaks the other too.

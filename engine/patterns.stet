@@ -47,10 +47,6 @@ fn Pattern.slot_end(self) -> Size {
   }
 }
 
-pub fn Value.symbol(self) -> Symbol? {
-  if self is :compound(shape, _) { shape.symbol } else { none }
-}
-
 // Returns a number that's above every unknown that's written in the value.
 pub fn Value.unknown_end(self) -> Size {
   match self {

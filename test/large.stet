@@ -92,6 +92,12 @@ fn main() {
     first_answers(rules, ["x"], goal) is [only] and only.inequalities.size == size / 2
   })
 
+  check("show many inequalities whose terms start alike", () => {
+    rows = List.filled_by(10_000, at => node("row", [:atom("same"), list([:number(at), y])]))
+    goal = Goal.all_of(rows.map(row => Goal.differ(x, row)))
+    first_answers(rules, ["x", "y"], goal) is [only] and only.inequalities.size == rows.size
+  })
+
   check("keep 200 unknowns all different", () => {
     names = List.filled_by(200, at => "v{at}")
     goals =
