@@ -6,54 +6,54 @@
 // - The shares give each side of a split half the turns. But a branch that has split off n endless
 //   ones is then left with one turn in 2^n.
 
-import idmap { Id, IdMap }
-
 import ./shares { Place, Shares }
 
 // The line may still hold branches that have closed. They're dropped as they reach the front.
-pub type Schedule<T: Owned + Copy> {
-  entries: IdMap<Entry<T>>,
-  line: Deque<Ticket<T>>,
-  shares: Shares<Ticket<T>>,
+pub type Schedule<T: Owned> {
+  // Not an IdMap, since an unoptimized build checks all of one each time that it grows.
+  entries: Map<Ticket, Entry<T>>,
+  next_ticket: Ticket,
+  line: Deque<Ticket>,
+  shares: Shares<Ticket>,
   is_line_next: Bool = true,
 }
-  claim every ticket: Ticket<T> {
-    if @entries.has(ticket) { @line.items().has(ticket) }
+  claim every ticket: Ticket {
+    if @entries.has(ticket) { ticket < @next_ticket and @line.items().has(ticket) }
   }
 
 // Names one branch, and is never used for another.
-pub type Ticket<T: Owned + Copy> = Id<Entry<T>>
+pub type Ticket = Size
 
-pub type Entry<T: Owned + Copy> { branch: T, place: Place<Ticket<T>> }
+type Entry<T: Owned> { branch: T, place: Place }
 
 pub fn Schedule.new(take first: T) -> Schedule<T> {
-  var entries = IdMap<Entry<T>>.new(), shares = Shares<Ticket<T>>.new()
-  ticket = entries.add_by(ticket => Entry { branch: first, place: shares.add_first(ticket) })
-  Schedule { entries, line: Deque.of([ticket]), shares }
+  var entries = Map<Ticket, Entry<T>>(), shares = Shares<Ticket>.new()
+  entries[0] = Entry { branch: first, place: shares.add_first(0) }
+  Schedule { entries, next_ticket: 1, line: Deque<Ticket>.of([0]), shares }
 }
 
-pub fn Schedule.size(self) -> Size { @entries.size() }
+pub fn Schedule.size(self) -> Size { @entries.size }
 
-pub fn Schedule.is_open(self, ticket: Ticket<T>) -> Bool { @entries.has(ticket) }
+pub fn Schedule.is_open(self, ticket: Ticket) -> Bool { @entries.has(ticket) }
 
-pub fn Schedule.branch(self, ticket: Ticket<T>) -> edit T { @entries.at(ticket).branch }
+pub fn Schedule.branch(self, ticket: Ticket) -> edit T { @entries[ticket].branch }
 
 // The most turns that can go to other branches before this one has its next.
-pub spec fn Schedule.wait(self, ticket: Ticket<T>) -> Int {
+pub spec fn Schedule.wait(self, ticket: Ticket) -> Int {
   2 * (@line.items().find(ticket) else @line.size) + if @is_line_next { 0 } else { 1 }
 }
 
 pub spec fn Schedule.line_size(self) -> Int { @line.size }
 
 // Whether a branch that was open earlier is still open, and hasn't changed.
-pub spec fn Schedule.keeps(self, ticket: Ticket<T>, earlier: Schedule<T>) -> Bool {
+pub spec fn Schedule.keeps(self, ticket: Ticket, earlier: Schedule<T>) -> Bool {
   @is_open(ticket) and identical(@entries.get(ticket), earlier.entries.get(ticket))
 }
 
 // Returns the branch whose turn it is.
-pub fn Schedule.next_turn(edit self) -> Ticket<T> {
+pub fn Schedule.next_turn(edit self) -> Ticket {
   require @size() > 0
-  claim every ticket: Ticket<T> {
+  claim every ticket: Ticket {
     if (old self).is_open(ticket) {
       @keeps(ticket, old self) and (result == ticket or @wait(ticket) < (old self).wait(ticket))
     }
@@ -75,25 +75,27 @@ pub fn Schedule.next_turn(edit self) -> Ticket<T> {
 }
 
 // Adds a branch that has split off from `parent`.
-pub fn Schedule.split(edit self, parent: Ticket<T>, take branch: T) {
-  claim every ticket: Ticket<T> {
+pub fn Schedule.split(edit self, parent: Ticket, take branch: T) {
+  claim every ticket: Ticket {
     if (old self).is_open(ticket) {
       @keeps(ticket, old self) and @wait(ticket) == (old self).wait(ticket)
     }
   }
 
-  place = @entries.at(parent).place
-  added = @entries.add_by(ticket => Entry { branch, place: @shares.split(place, ticket) })
+  added = @next_ticket
+  @next_ticket += 1
+  place = @shares.split(@entries[parent].place, added)
+  @entries[added] = Entry { branch, place }
   @line.push_back(added)
 }
 
-pub fn Schedule.close(edit self, closed: Ticket<T>) {
-  claim every ticket: Ticket<T> {
+pub fn Schedule.close(edit self, closed: Ticket) {
+  claim every ticket: Ticket {
     if (old self).is_open(ticket) and ticket != closed {
       @keeps(ticket, old self) and @wait(ticket) == (old self).wait(ticket)
     }
   }
 
-  entry = @entries.remove(closed) else panic("only an open branch is closed")
+  entry = @entries.swap_remove(closed) else panic("only an open branch is closed")
   @shares.remove(entry.place)
 }

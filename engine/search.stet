@@ -70,14 +70,14 @@ pub fn Search.collect(edit self, count: Size, budget: Size) -> Batch {
   Batch { answers, stop: :enough }
 }
 
-internal type Turn { taken_by: Ticket<Branch>, answer: Answer? }
+internal type Turn { taken_by: Ticket, answer: Answer? }
 
 // Gives one step to the branch whose turn it is.
 fn Search.step(edit self) -> Turn {
   claim @steps_taken == old @steps_taken + 1
 
   // Whatever the step does, it leaves every other branch as it was, and nearer to its own turn.
-  claim every other: Ticket<Branch> {
+  claim every other: Ticket {
     if (old @schedule).is_open(other) and other != result.taken_by {
       @schedule.keeps(other, old @schedule) and @schedule.wait(other) < (old @schedule).wait(other)
     }
@@ -97,7 +97,7 @@ fn Search.step(edit self) -> Turn {
 
 // Nothing calls this. It's the claim that no branch starves, as a loop of real steps: whatever the
 // other branches do, an open one gets its turn within two steps for each place in the line.
-internal fn Search.run_until_turn_of(edit self, ticket: Ticket<Branch>) -> Turn {
+internal fn Search.run_until_turn_of(edit self, ticket: Ticket) -> Turn {
   require @schedule.is_open(ticket)
   claim result.taken_by == ticket
   claim @steps_taken - old @steps_taken <= 2 * (old @schedule).line_size()

@@ -1,48 +1,50 @@
 // Divides turns equally between the two sides of every split, however much each side goes on to
 // split. When all of one side has been removed, the other side gets its share.
 
-import idmap { Id, IdMap }
-
 // A binary tree, with a member at each leaf.
-pub type Shares<Member: Plain> { nodes: IdMap<Node<Member>>, root: Place<Member>? }
+pub type Shares<Member: Plain> {
+  nodes: List<Node<Member>> = [],
+  vacant: List<Place> = [],  // Nodes that have been removed, and can be used again.
+  root: Place? = none,
+}
 
 // A member keeps its place until it's removed.
-pub type Place<Member: Plain> = Id<Node<Member>>
+pub type Place = Size
 
-pub type Node<Member: Plain> { parent: Place<Member>?, kind: Kind<Member> }
+type Node<Member: Plain> { parent: Place?, kind: Kind<Member> }
 
 // A fork's first side is the one that gets its next turn.
-type Kind<Member: Plain> = leaf(Member) | fork(Place<Member>, Place<Member>)
+type Kind<Member: Plain> = leaf(Member) | fork(Place, Place)
 
-pub fn Shares.new() -> Shares<Member> { Shares { nodes: IdMap.new(), root: none } }
+pub fn Shares.new() -> Shares<Member> { Shares {} }
 
-pub fn Shares.add_first(edit self, member: Member) -> Place<Member> {
+pub fn Shares.add_first(edit self, member: Member) -> Place {
   require @root is none
 
-  place = @nodes.add(Node { parent: none, kind: :leaf(member) })
+  place = @add_node(:leaf(member))
   @root = place
   place
 }
 
 // Gives half of the share at `place` to a new member, and returns that member's place.
-pub fn Shares.split(edit self, place: Place<Member>, member: Member) -> Place<Member> {
-  sibling = @nodes.add(Node { parent: none, kind: :leaf(member) })
-  fork = @nodes.add(Node { parent: none, kind: :fork(place, sibling) })
+pub fn Shares.split(edit self, place: Place, member: Member) -> Place {
+  sibling = @add_node(:leaf(member))
+  fork = @add_node(:fork(place, sibling))
   @substitute(place, fork)
-  for side in [place, sibling] { @nodes.at(side).parent = fork }
+  for side in [place, sibling] { @nodes[side].parent = fork }
   sibling
 }
 
-pub fn Shares.remove(edit self, place: Place<Member>) {
-  if @nodes.at(place).parent is some(fork) {
+pub fn Shares.remove(edit self, place: Place) {
+  if @nodes[place].parent is some(fork) {
     (first, second) = @sides(fork)
     @substitute(fork, if first == place { second } else { first })
-    _ = @nodes.remove(fork)
+    @vacant.push(fork)
   } else {
     @root = none
   }
 
-  _ = @nodes.remove(place)
+  @vacant.push(place)
 }
 
 // Returns the member whose turn it is. A deep member's turn is rare, so on average this takes time
@@ -50,7 +52,7 @@ pub fn Shares.remove(edit self, place: Place<Member>) {
 pub fn Shares.next_turn(edit self) -> Member? {
   var place = try @root
   loop {
-    edit node = @nodes.at(place)
+    edit node = @nodes[place]
     match node.kind {
       :leaf(member) => return member
       :fork(first, second) => {
@@ -61,13 +63,24 @@ pub fn Shares.next_turn(edit self) -> Member? {
   }
 }
 
+fn Shares.add_node(edit self, kind: Kind<Member>) -> Place {
+  node = Node { parent: none, kind }
+  if @vacant.pop() is some(place) {
+    @nodes[place] = node
+    return place
+  }
+
+  @nodes.push(node)
+  @nodes.size - 1
+}
+
 // Hangs `incoming` where `outgoing` was.
-fn Shares.substitute(edit self, outgoing: Place<Member>, incoming: Place<Member>) {
-  parent = @nodes.at(outgoing).parent
-  @nodes.at(incoming).parent = parent
+fn Shares.substitute(edit self, outgoing: Place, incoming: Place) {
+  parent = @nodes[outgoing].parent
+  @nodes[incoming].parent = parent
   if parent is some(fork) {
     (first, second) = @sides(fork)
-    @nodes.at(fork).kind = if first == outgoing {
+    @nodes[fork].kind = if first == outgoing {
       :fork(incoming, second)
     } else {
       :fork(first, incoming)
@@ -77,7 +90,7 @@ fn Shares.substitute(edit self, outgoing: Place<Member>, incoming: Place<Member>
   }
 }
 
-fn Shares.sides(self, fork: Place<Member>) -> (Place<Member>, Place<Member>) {
-  :fork(first, second) = @nodes.at(fork).kind else panic("a parent is a fork")
+fn Shares.sides(self, fork: Place) -> (Place, Place) {
+  :fork(first, second) = @nodes[fork].kind else panic("a parent is a fork")
   (first, second)
 }

@@ -2,7 +2,7 @@ type Change = split(u8) | remove(u8) | turn
 type Changes = List<Change> where it.size <= 12
 
 // The model lists the splits that each member is under, and which side of each it's on.
-data Modeled { name: Int, place: Place<Int>, sides: List<(Int, Bool)> }
+data Modeled { name: Int, place: Place, sides: List<(Int, Bool)> }
 
 // A member's share is halved by each split that still has a member on its other side.
 fn halvings(member: Modeled, members: [Modeled]) -> Size {
@@ -33,6 +33,6 @@ test "each member gets exactly its share of the turns" (changes: Changes) {
     expect turns.count(turn => turn == member.name) == round >> halvings(member, members)
   }
 
-  expect shares.nodes.size() == max(2 * members.size - 1, 0)
+  expect shares.nodes.size - shares.vacant.size == max(2 * members.size - 1, 0)
   expect (shares.next_turn() is none) == members.is_empty()
 }
