@@ -11,3 +11,12 @@
 4. Every answer is true of my rules, and a search that says it's finished has missed none, whichever arguments I left unknown.
 5. Leftover unknowns are numbered in order of first appearance.
 6. A search never takes more steps than I gave it, and pausing it changes none of its answers.
+
+## Other rules
+- An answer comes once for each way that it holds, so the same one can come twice.
+- The order of answers is the same on every run, but needn't be the order that the alternatives were written in.
+- A `fresh` can't reuse a name that's in scope, since a goal built by a helper function could then capture its caller's unknown.
+- A relation can't be defined again, and a search doesn't see relations that are defined after it began.
+- A query is refused if any call that it could reach is undefined or has the wrong number of arguments, even on a branch that would never run.
+- An answer leaves out an inequality that follows from another, and sorts the rest by their leftovers' numbers.
+- An answer with no unknowns prints as `yes`. A name that isn't a plain word prints in quotes.
