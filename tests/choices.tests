@@ -1,8 +1,9 @@
 // The alternatives of one choice are treated alike, wherever they're written.
 
-import relations { Batch, Goal, Rules, Term, node }
+import random { Rng }
+import relations { Batch, Goal, Rules, Search, Term, node }
 
-import ./samples { answers, numbers, x, y, z }
+import ./samples { answers, numbers, sample_rules, x, y, z }
 
 const spread = Goal.call("spread", [])
 
@@ -59,4 +60,62 @@ test "a long join ends after alternatives that split forever" {
   items = numbers(List.filled(200, 7))
   goal = Goal.any_of(List.filled(spread_count, spread) + [Goal.call("append", [items, :empty, x])])
   expect answers(["x"], goal, count: 1, budget) == ["x = {items}"]
+}
+
+// These have no answers, and all but the last two run forever.
+fn random_rivals(edit rng: Rng, count: Size) -> List<Goal> {
+  kinds: List<Goal> = [
+    spread,
+    :call("spin", []),
+    :any_of(List.filled(9, spread)),
+    :all_of([:call("natural", [y]), :any_of([])]),
+    :call("append", [numbers([1, 2, 3]), :empty, :empty]),
+    :differ(x, x),
+  ]
+  List.filled_by(count, _ => kinds[rng.below(kinds.size)])
+}
+
+type Setting = in_query | in_relation | after_a_call | after_a_choice
+
+fn search_in(setting: Setting, alternatives: [Goal]) -> Search {
+  choice = Goal.any_of(alternatives)
+  var rules = sample_rules()
+  rules.define("choice", ["x", "y"], choice)
+  rules.ask(["x"], :fresh(["y", "z"], match setting {
+    :in_query => choice
+    :in_relation => :call("choice", [x, y])
+    :after_a_call => :all_of([:call("append", [numbers([1, 2]), :empty, z]), choice])
+    :after_a_choice => :all_of([:any_of([:equal(z, :empty), :differ(z, z)]), choice])
+  }))
+}
+
+test "an alternative's wait is in proportion to its choice's width" (setting: Setting, seed: u32) {
+  var rng = random.new(seed)
+  wanted = Goal.call("append", [numbers(List.filled(rng.below(20), 7)), :empty, x])
+  var alone = search_in(setting, [wanted])
+  expected = alone.next(1000)
+  expect expected is :answer(_)
+
+  var alternatives = random_rivals(edit rng, rng.below(80))
+  alternatives.insert(rng.below(alternatives.size + 1), wanted)
+  var search = search_in(setting, alternatives)
+  expect search.next(2 * alternatives.size * (alone.steps_taken + 1)) == expected
+}
+
+test "endless streams in one choice are heard about equally" (setting: Setting, seed: u32) {
+  var rng = random.new(seed), alternatives = random_rivals(edit rng, rng.below(20))
+  stream_count = 2 + rng.below(10)
+  for stream in 0..stream_count {
+    goal = Goal.all_of([:equal(x, :number(stream)), :call("again", [])])
+    alternatives.insert(rng.below(alternatives.size + 1), goal)
+  }
+
+  // An answer takes 3 steps, so an equal part of half of these steps is worth 30 answers.
+  budget = 2 * alternatives.size * 3 * 30
+  var search = search_in(setting, alternatives)
+  found = printed(search.collect(count: budget, budget))
+  counts = List.filled_by(stream_count, stream => found.count(answer => answer == "x = {stream}"))
+  for count in counts {
+    expect count >= 28 and counts.all(other => other <= count + 4)
+  }
 }

@@ -39,6 +39,9 @@ pub fn sample_rules() -> Rules {
     :fresh(["y"], :all_of([:equal(x, successor(y)), :call("natural", [y])])),
   ]))
 
+  // This holds in endlessly many ways.
+  rules.define("again", [], :any_of([:all_of([]), :call("again", [])]))
+
   // These never end, and have no answers.
   rules.define("spin", [], :call("spin", []))
   rules.define("spread", [], :any_of([:call("spread", []), :call("spread", [])]))
