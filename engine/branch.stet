@@ -14,7 +14,15 @@ type Job { task: Task, frame: Frame }
 // A branch can find a solution and still go on, if it has alternatives left to try.
 pub data Step { fate: Fate, solution: Store? = none }
 
-pub type Fate = goes_on | splits(Branch) | ends
+// A branch that comes to a choice tries the alternatives in order, and itself becomes the last one.
+pub type Fate =
+  | goes_on           // It has entered a relation or a last alternative.
+  | tries_more        // An alternative failed or was solved at once, and there are more.
+  | splits(Offshoot)  // An alternative goes on by itself, and there are more.
+  | ends
+
+// A fact is an alternative with no call or choice of its own. It goes on to the goals after it.
+pub data Offshoot { branch: Branch, is_fact: Bool }
 
 // The query's unknowns are the first of the store's.
 pub fn Branch.new(query: Relation) -> Branch {
@@ -33,30 +41,25 @@ pub fn Branch.step(edit self, relations: Map<Text, Relation>) -> Step {
       callee = relations.get(call.name) else panic("a query's calls were checked")
       arguments = call.arguments.map(argument => argument.in_frame(frame))
       callee_frame = @store.add_frame(callee.slot_count, arguments)
-      @attempt(callee.body, callee_frame, none)
+      @attempt(callee.body, callee_frame)
     }
     :choice(alternatives, tried) => {
       alternative = alternatives.get(tried) else return Step { fate: :ends }
-      if tried == alternatives.size - 1 { return @attempt(alternative, frame, none) }
+      if tried == alternatives.size - 1 { return @attempt(alternative, frame) }
 
-      var others = copy self
-      others.agenda.push(Job { task: :choice(copy alternatives, tried + 1), frame })
-      @attempt(alternative, frame, others)
+      var offshoot = copy self
+      @agenda.push(Job { task: :choice(copy alternatives, tried + 1), frame })
+      step = offshoot.attempt(alternative, frame)
+      if step.fate is :ends { return Step { fate: :tries_more, solution: step.solution } }
+      Step { fate: :splits(Offshoot { branch: offshoot, is_fact: alternative.tasks.is_empty() }) }
     }
   }
 }
 
-// Enters a block. `others` is the branch that will try the alternatives after it. If the block
-// fails or is solved at once, this branch becomes that one, so that nothing has to split.
-fn Branch.attempt(edit self, block: Block, frame: Frame, take others: Branch?) -> Step {
-  holds = @enter(block, frame)
-  if holds and not @agenda.is_empty() {
-    return Step { fate: if take others is some(branch) { :splits(branch) } else { :goes_on } }
-  }
-
-  solution = if holds { some(@store) } else { none }
-  self = others else return Step { fate: :ends, solution }
-  Step { fate: :goes_on, solution }
+// Enters a block, which ends the branch if it fails or leaves nothing to do.
+fn Branch.attempt(edit self, block: Block, frame: Frame) -> Step {
+  if not @enter(block, frame) { return Step { fate: :ends } }
+  if @agenda.is_empty() { Step { fate: :ends, solution: @store } } else { Step { fate: :goes_on } }
 }
 
 // Applies the block's constraints, and puts its tasks first on the agenda. Returns false if a

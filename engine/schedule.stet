@@ -3,8 +3,8 @@
 // Turns alternate between two ways of choosing, because each alone is fair only in the limit.
 // - The line serves every branch in rotation. But a branch that splits without end fills the line,
 //   and its neighbors then wait exponentially long.
-// - The shares give each side of a split half the turns. But a branch that has split off n endless
-//   ones is then left with one turn in 2^n.
+// - The shares divide a choice's turns equally among its alternatives. But a branch that's inside n
+//   choices, each with another endless alternative, is then left with one turn in 2^n.
 
 import ./shares { Place, Shares }
 
@@ -74,7 +74,7 @@ pub fn Schedule.next_turn(edit self) -> Ticket {
   }
 }
 
-// Adds a branch that has split off from `parent`.
+// Adds a branch for an alternative of the choice that `parent` is making.
 pub fn Schedule.split(edit self, parent: Ticket, take branch: T) {
   claim every ticket: Ticket {
     if (old self).is_open(ticket) {
@@ -88,6 +88,18 @@ pub fn Schedule.split(edit self, parent: Ticket, take branch: T) {
   @entries[added] = Entry { branch, place }
   @line.push_back(added)
 }
+
+// Records that a branch has tried an alternative, and has more to try.
+//
+// It stands for all of those, so it gets every other turn of its choice, and the last of n is tried
+// within 2n turns. But after a fact that goes on to later goals, it waits for a whole round.
+// Otherwise it would open all the rows of a table before the first few had got anywhere.
+pub fn Schedule.note_try(edit self, chooser: Ticket, opened_fact: Bool) {
+  if not opened_fact { @shares.hasten(@entries[chooser].place) }
+}
+
+// Records that a branch isn't in the middle of a choice.
+pub fn Schedule.end_choice(edit self, ticket: Ticket) { @shares.end_choice(@entries[ticket].place) }
 
 pub fn Schedule.close(edit self, closed: Ticket) {
   claim every ticket: Ticket {

@@ -14,11 +14,11 @@ test "open branches take turns, and closed ones get none" {
   schedule.split(first, "b")
   schedule.split(first, "c")
 
-  // The shares give "abcb" over and over, and the line gives "abc".
-  expect next_names(edit schedule, 12) == "aabbccbaabbc"
+  // The shares give "bac" over and over, and the line gives "abc".
+  expect next_names(edit schedule, 12) == "baabccbaabcc"
 
   schedule.close(first)
-  expect next_names(edit schedule, 4) == "cbbc"
+  expect next_names(edit schedule, 4) == "bbcc"
 
   for _ in 0..2 { schedule.close(schedule.next_turn()) }
   expect schedule.size() == 0

@@ -87,8 +87,12 @@ fn Search.step(edit self) -> Turn {
   step = @schedule.branch(ticket).step(@relations.value)
   @steps_taken += 1
   match take step.fate {
-    :goes_on => {}
-    :splits(others) => @schedule.split(ticket, others)
+    :goes_on => @schedule.end_choice(ticket)
+    :tries_more => @schedule.note_try(ticket, opened_fact: false)
+    :splits(offshoot) => {
+      @schedule.split(ticket, offshoot.branch)
+      @schedule.note_try(ticket, opened_fact: offshoot.is_fact)
+    }
     :ends => @schedule.close(ticket)
   }
 

@@ -1,7 +1,7 @@
-// Divides turns equally between the two sides of every split, however much each side goes on to
-// split. When all of one side has been removed, the other side gets its share.
+// Divides the turns of each choice equally among its alternatives, however much each goes on to
+// split. When all of an alternative has been removed, the others get its share.
 
-// A binary tree, with a member at each leaf.
+// A tree, with a member at each leaf and a fork for each choice that has two or more sides left.
 pub type Shares<Member: Plain> {
   nodes: List<Node<Member>> = [],
   vacant: List<Place> = [],  // Nodes that have been removed, and can be used again.
@@ -11,10 +11,17 @@ pub type Shares<Member: Plain> {
 // A member keeps its place until it's removed.
 pub type Place = Size
 
-type Node<Member: Plain> { parent: Place?, kind: Kind<Member> }
+// The sides of a fork are linked in a ring, in the order of their turns.
+type Node<Member: Plain> {
+  kind: Kind<Member>,
+  parent: Place? = none,
+  before: Place,
+  after: Place,
+  is_chooser: Bool = false,  // It's still adding alternatives to its parent.
+}
 
-// A fork's first side is the one that gets its next turn.
-type Kind<Member: Plain> = leaf(Member) | fork(Place, Place)
+// A fork holds the side that gets its next turn.
+type Kind<Member: Plain> = leaf(Member) | fork(Place)
 
 pub fn Shares.new() -> Shares<Member> { Shares {} }
 
@@ -26,20 +33,46 @@ pub fn Shares.add_first(edit self, member: Member) -> Place {
   place
 }
 
-// Gives half of the share at `place` to a new member, and returns that member's place.
-pub fn Shares.split(edit self, place: Place, member: Member) -> Place {
-  sibling = @add_node(:leaf(member))
-  fork = @add_node(:fork(place, sibling))
-  @substitute(place, fork)
-  for side in [place, sibling] { @nodes[side].parent = fork }
-  sibling
+// Adds an alternative to the choice that `chooser` is making, and returns its place. The chooser
+// and all that it adds before `end_choice` divide what was its share.
+pub fn Shares.split(edit self, chooser: Place, member: Member) -> Place {
+  added = @add_node(:leaf(member))
+  if @nodes[chooser].is_chooser {
+    @link_before(@next_side(@parent(chooser)), added)
+  } else {
+    fork = @add_node(:fork(added))
+    @substitute(chooser, fork)
+    @nodes[added].parent = fork
+    @link_before(added, chooser)
+    @nodes[chooser].is_chooser = true
+  }
+
+  added
+}
+
+// The chooser is now its own last alternative, so its next split begins a choice inside that.
+pub fn Shares.end_choice(edit self, chooser: Place) { @nodes[chooser].is_chooser = false }
+
+// Moves a chooser up, so that only one of its alternatives has a turn before it does.
+pub fn Shares.hasten(edit self, chooser: Place) {
+  if not @nodes[chooser].is_chooser { return }
+
+  next = @next_side(@parent(chooser))
+  if next != chooser {
+    @unlink(chooser)
+    @link_before(@nodes[next].after, chooser)
+  }
 }
 
 pub fn Shares.remove(edit self, place: Place) {
   if @nodes[place].parent is some(fork) {
-    (first, second) = @sides(fork)
-    @substitute(fork, if first == place { second } else { first })
-    @vacant.push(fork)
+    @unlink(place)
+    side = @next_side(fork)
+    if @nodes[side].after == side {
+      @nodes[side].is_chooser = false
+      @substitute(fork, side)
+      @vacant.push(fork)
+    }
   } else {
     @root = none
   }
@@ -52,45 +85,53 @@ pub fn Shares.remove(edit self, place: Place) {
 pub fn Shares.next_turn(edit self) -> Member? {
   var place = try @root
   loop {
-    edit node = @nodes[place]
-    match node.kind {
+    match @nodes[place].kind {
       :leaf(member) => return member
-      :fork(first, second) => {
-        node.kind = :fork(second, first)
-        place = first
+      :fork(side) => {
+        @nodes[place].kind = :fork(@nodes[side].after)
+        place = side
       }
     }
   }
 }
 
 fn Shares.add_node(edit self, kind: Kind<Member>) -> Place {
-  node = Node { parent: none, kind }
-  if @vacant.pop() is some(place) {
-    @nodes[place] = node
-    return place
-  }
-
-  @nodes.push(node)
-  @nodes.size - 1
+  place = @vacant.pop() else @nodes.size
+  node = Node { kind, before: place, after: place }
+  if place < @nodes.size { @nodes[place] = node } else { @nodes.push(node) }
+  place
 }
 
 // Hangs `incoming` where `outgoing` was.
 fn Shares.substitute(edit self, outgoing: Place, incoming: Place) {
-  parent = @nodes[outgoing].parent
-  @nodes[incoming].parent = parent
-  if parent is some(fork) {
-    (first, second) = @sides(fork)
-    @nodes[fork].kind = if first == outgoing {
-      :fork(incoming, second)
-    } else {
-      :fork(first, incoming)
-    }
-  } else {
+  if @nodes[outgoing].parent is none {
+    @nodes[incoming].parent = none
     @root = incoming
+  } else {
+    @link_before(@nodes[outgoing].after, incoming)
+    @unlink(outgoing)
   }
 }
 
-fn Shares.sides(self, fork: Place) -> (Place, Place) {
-  :fork(first, second) = @nodes[fork].kind else panic("a parent is a fork")
-  (first, second)
+// Puts `place` in the ring that `side` is in.
+fn Shares.link_before(edit self, side: Place, place: Place) {
+  before = @nodes[side].before
+  @nodes[place] = Node { ..@nodes[place], parent: @nodes[side].parent, before, after: side }
+  @nodes[before].after = place
+  @nodes[side].before = place
+}
+
+// Takes a side out of its ring. If its turn was next, the one after it gets that.
+fn Shares.unlink(edit self, side: Place) {
+  (fork, before, after) = (@parent(side), @nodes[side].before, @nodes[side].after)
+  @nodes[before].after = after
+  @nodes[after].before = before
+  if @next_side(fork) == side { @nodes[fork].kind = :fork(after) }
+}
+
+fn Shares.parent(self, side: Place) -> Place { @nodes[side].parent else panic("a side has a fork") }
+
+fn Shares.next_side(self, fork: Place) -> Place {
+  :fork(side) = @nodes[fork].kind else panic("a parent is a fork")
+  side
 }

@@ -119,3 +119,13 @@ test "endless streams in one choice are heard about equally" (setting: Setting, 
     expect count >= 28 and counts.all(other => other <= count + 4)
   }
 }
+
+test "a table's first rows go on to the goals after it before the rest are opened" {
+  rows = Goal.any_of(List.filled_by(5000, at => Goal.equal(x, :number(at))))
+  join = Goal.call("append", [numbers([1, 2, 3]), :empty, y])
+  var search = sample_rules().ask(["x", "y"], :all_of([rows, join]))
+
+  // Each row takes 13 steps.
+  expect search.collect(count: 100, budget: 1500).stop is :enough
+  expect search.open_branches() < 20
+}
