@@ -129,3 +129,11 @@ test "a table's first rows go on to the goals after it before the rest are opene
   expect search.collect(count: 100, budget: 1500).stop is :enough
   expect search.open_branches() < 20
 }
+
+// The goals after this are inside 50 choices, which leave them almost no share of the steps.
+fn deep_inside() -> Goal { :call("litter", [numbers(List.filled(50, 7))]) }
+
+test "a fact is found after 50 alternatives that split forever, deep inside other choices" {
+  choice = Goal.any_of(List.filled(50, spread) + [Goal.equal(x, :empty)])
+  expect answers(["x"], :all_of([deep_inside(), choice]), count: 1, budget: 20_000) == ["x = []"]
+}
