@@ -137,3 +137,31 @@ test "a fact is found after 50 alternatives that split forever, deep inside othe
   choice = Goal.any_of(List.filled(50, spread) + [Goal.equal(x, :empty)])
   expect answers(["x"], :all_of([deep_inside(), choice]), count: 1, budget: 20_000) == ["x = []"]
 }
+
+// What runs forever: the other alternatives, the goal after them, or a branch beside their choice.
+type Crowd = rivals | later_goal | neighbor
+
+test "a deep choice's alternatives cost about the same" (crowd: Crowd, seed: u32) {
+  var rng = random.new(seed)
+  count = rng.below(100)
+  others = match crowd {
+    :rivals => random_rivals(edit rng, count)
+    :later_goal => List.filled_by(count, at => Goal.equal(x, :number(at)))
+    :neighbor => List.filled(count, Goal.differ(x, x))
+  }
+
+  [first, elsewhere] = [0, rng.below(count + 1)].map(place => {
+    choice = Goal.any_of(others[..place] + [Goal.equal(x, :empty)] + others[place..])
+    goal = match crowd {
+      :rivals => choice
+      :later_goal => Goal.all_of([choice, :any_of([:equal(x, :empty), spread])])
+      :neighbor => Goal.any_of([spread, choice])
+    }
+
+    var search = sample_rules().ask(["x"], :fresh(["y"], :all_of([deep_inside(), goal])))
+    expect printed(search.collect(count: 1, budget: 30_000)) == ["x = []"]
+    search.steps_taken
+  }) else panic("there are two places")
+
+  expect elsewhere <= 2 * first
+}
