@@ -8,28 +8,46 @@
 
 import ./shares { Place, Shares }
 
-// The line may still hold branches that have closed. They're dropped as they reach the front.
+// The line may still hold places for branches that have closed, and spare ones for choices that
+// have ended. They're dropped as they reach the front.
 pub type Schedule<T: Owned> {
   // Not an IdMap, since an unoptimized build checks all of one each time that it grows.
   entries: Map<Ticket, Entry<T>>,
   next_ticket: Ticket,
-  line: Deque<Ticket>,
+  line: Deque<Spot>,
   shares: Shares<Ticket>,
   is_line_next: Bool = true,
 }
   claim every ticket: Ticket {
-    if @entries.has(ticket) { ticket < @next_ticket and @line.items().has(ticket) }
+    if @entries.has(ticket) { ticket < @next_ticket and @line.items().has(:own(ticket)) }
   }
 
 // Names one branch, and is never used for another.
 pub type Ticket = Size
 
-type Entry<T: Owned> { branch: T, place: Place }
+// A place in the line. Each open branch has its own, and may have spare ones for one of its
+// choices, which they name by number so that its next choice can't use them.
+type Spot = own(Ticket) | spare(Ticket, Size)
+
+type Entry<T: Owned> { branch: T, place: Place, progress: Progress = Progress {} }
+
+// How far a branch has got through the choice that it's in the middle of, if any.
+type Progress { choice: Size = 0, tried: Size = 0, facts_opened: Size = 0 }
+
+// Whether a choice has had little work, for a line of this many branches. While that's so, its
+// places in the line double in each round. With only one, it would try one alternative in a round,
+// and splitting branches can make each round twice as long as the last.
+//
+// Opening n facts is worth n^2 turns, as it is in the shares, so that a table doesn't fill the
+// line.
+fn Progress.is_behind(self, branch_count: Size) -> Bool {
+  @tried > 0 and @tried + @facts_opened * @facts_opened < branch_count
+}
 
 pub fn Schedule.new(take first: T) -> Schedule<T> {
   var entries = Map<Ticket, Entry<T>>(), shares = Shares<Ticket>.new()
   entries[0] = Entry { branch: first, place: shares.add_first(0) }
-  Schedule { entries, next_ticket: 1, line: Deque<Ticket>.of([0]), shares }
+  Schedule { entries, next_ticket: 1, line: Deque<Spot>.of([:own(0)]), shares }
 }
 
 pub fn Schedule.size(self) -> Size { @entries.size }
@@ -40,7 +58,7 @@ pub fn Schedule.branch(self, ticket: Ticket) -> edit T { @entries[ticket].branch
 
 // The most turns that can go to other branches before this one has its next.
 pub spec fn Schedule.wait(self, ticket: Ticket) -> Int {
-  2 * (@line.items().find(ticket) else @line.size) + if @is_line_next { 0 } else { 1 }
+  2 * (@line.items().find(:own(ticket)) else @line.size) + if @is_line_next { 0 } else { 1 }
 }
 
 pub spec fn Schedule.line_size(self) -> Int { @line.size }
@@ -67,10 +85,13 @@ pub fn Schedule.next_turn(edit self) -> Ticket {
   @is_line_next = false
   loop {
     front = @line.pop_front() else panic("every open branch is in the line")
-    if @entries.has(front) {
-      @line.push_back(front)
-      return front
-    }
+    :own(ticket) | :spare(ticket, _) = front
+    entry = @entries.get(ticket) else continue
+    if front is :spare(_, choice) and choice != entry.progress.choice { continue }
+
+    @line.push_back(front)
+    if entry.progress.is_behind(@size()) { @line.push_back(:spare(ticket, entry.progress.choice)) }
+    return ticket
   }
 }
 
@@ -86,7 +107,7 @@ pub fn Schedule.split(edit self, parent: Ticket, take branch: T) {
   @next_ticket += 1
   place = @shares.split(@entries[parent].place, added)
   @entries[added] = Entry { branch, place }
-  @line.push_back(added)
+  @line.push_back(:own(added))
 }
 
 // Records that a branch has tried an alternative, and has more to try.
@@ -95,11 +116,17 @@ pub fn Schedule.split(edit self, parent: Ticket, take branch: T) {
 // within 2n turns. But after a fact that goes on to later goals, it waits for a whole round.
 // Otherwise it would open all the rows of a table before the first few had got anywhere.
 pub fn Schedule.note_try(edit self, chooser: Ticket, opened_fact: Bool) {
-  if not opened_fact { @shares.hasten(@entries[chooser].place) }
+  edit entry = @entries[chooser]
+  entry.progress.tried += 1
+  if opened_fact { entry.progress.facts_opened += 1 } else { @shares.hasten(entry.place) }
 }
 
 // Records that a branch isn't in the middle of a choice.
-pub fn Schedule.end_choice(edit self, ticket: Ticket) { @shares.end_choice(@entries[ticket].place) }
+pub fn Schedule.end_choice(edit self, ticket: Ticket) {
+  edit entry = @entries[ticket]
+  entry.progress = Progress { choice: entry.progress.choice + 1 }
+  @shares.end_choice(entry.place)
+}
 
 pub fn Schedule.close(edit self, closed: Ticket) {
   claim every ticket: Ticket {

@@ -23,3 +23,17 @@ test "open branches take turns, and closed ones get none" {
   for _ in 0..2 { schedule.close(schedule.next_turn()) }
   expect schedule.size() == 0
 }
+
+test "a choice's spare places in the line end with it" {
+  var schedule = Schedule<Text>.new("a")
+  chooser = schedule.next_turn()
+  for name in ["b", "c"] { schedule.split(chooser, name) }
+  schedule.note_try(chooser, opened_fact: false)
+  _ = next_names(edit schedule, 6)
+  expect schedule.line.map(spot => spot) == [:own(0), :spare(0, 0), :own(1), :own(2)]
+
+  schedule.end_choice(chooser)
+  schedule.note_try(chooser, opened_fact: false)
+  _ = next_names(edit schedule, 6)
+  expect schedule.line.map(spot => spot) == [:own(0), :spare(0, 1), :own(1), :own(2)]
+}
