@@ -81,6 +81,18 @@ fn main() {
       == size
   })
 
+  check("find a fact after 100,000 alternatives that split forever", () => {
+    goal = Goal.any_of(List.filled(size, Goal.call("spread", [])) + [Goal.equal(x, :empty)])
+    var search = rules.ask(["x"], goal)
+    search.next(4 * size) is :answer(_)
+  })
+
+  check("read a large table that's written after endless alternatives", () => {
+    rows = List.filled_by(size, at => Goal.equal(x, :number(at)))
+    var search = rules.ask(["x"], :any_of(List.filled(50, Goal.call("spread", [])) + rows))
+    search.collect(size, budget: 5 * size).stop is :enough
+  })
+
   check("run a goal that's nested very deeply", () => {
     var goal = Goal.any_of([])
     for at in 0..size { goal = :any_of([:equal(x, :number(at)), goal]) }
