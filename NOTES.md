@@ -1,8 +1,7 @@
 # Notes
 
 ## Open questions
-- **What is a step?** The spec doesn't say. Here it's entering one relation, or trying one alternative, along with the equalities and inequalities written directly in it. So a step always ends, but takes longer on larger terms.
-- **Are there endlessly many terms?** It's assumed so. An inequality that involves an unknown which the answer doesn't show can then always be met, and is left out of the answer.
+- **How fast should a table's rows be opened when goals come after it?** Opening them all at once would treat them most alike, but a table of 100,000 facts would then give nothing until every row was open. So they're opened one in each round. If the later goals run forever for most rows, row n waits about n² steps, where the nth alternative of another choice is tried within about 4n.
 
 ## Rules that must always hold
 1. A branch that runs forever never keeps another branch from delivering its answers.
@@ -11,8 +10,11 @@
 4. Every answer is true of my rules, and a search that says it's finished has missed none, whichever arguments I left unknown.
 5. Leftover unknowns are numbered in order of first appearance.
 6. A search never takes more steps than I gave it, and pausing it changes none of its answers.
+7. Where I write an alternative in a choice doesn't decide whether I can afford its answers. Twice as many alternatives may make one wait a few times as long, but one more never doubles the wait.
 
 ## Other rules
+- A step is entering one relation, or trying one alternative, along with the equalities and inequalities written directly in it. So a step always ends, but takes longer on larger terms.
+- There are endlessly many terms. So an inequality that involves an unknown which the answer doesn't show can always be met, and is left out of the answer.
 - An answer comes once for each way that it holds, so the same one can come twice.
 - The order of answers is the same on every run, but needn't be the order that the alternatives were written in.
 - A `fresh` can't reuse a name that's in scope, since a goal built by a helper function could then capture its caller's unknown.

@@ -65,7 +65,16 @@ A `Term` is `:atom("tea")`, `:number(3)`, `:unknown("x")`, `:empty`, `pair(head,
 An `Answer` has `bindings`, a Map from each unknown that you asked for to its term. What's still unknown is `:leftover(0)`, `:leftover(1)` and so on, in order of first appearance. Each of its `inequalities` lists `differences`, of which at least one must hold, and prints as `_0 != 1` or `(_0 != 1 or _1 != 2)`.
 
 ## Steps and fairness
-A step enters one relation or tries one alternative. Every other step goes to the branch at the front of a line, which then goes to the back. The steps between are divided equally between the two sides of each split, so that a branch which keeps splitting can't crowd out its neighbors.
+A step enters one relation or tries one alternative. Every other step goes to the branch at the front of a line, which then goes to the back. The steps between are divided equally among the alternatives of each choice, so that one which keeps splitting can't crowd out the rest.
+
+**The alternatives of one choice are treated alike,** wherever they're written and wherever the choice is. They're tried in order, and then take turns. In a choice of n with nothing running beside it, an alternative that needs m steps alone gets them within about 2 × n × m, whatever the others do.
+
+**Choices inside one another divide the work at each level.** Inside three choices of 10 alternatives that all run forever, a branch can count on only one step in 2,000. A choice that comes after another in a conjunction is inside it too, while the earlier one has other alternatives running. The line still reaches a deep branch, but if anything else keeps splitting, each further level can multiply the wait, and so can a long computation down there. To keep the wait short:
+- Put all of the alternatives in one `:any_of`. Don't fold them into pairs, or pass "the rest" on to another relation.
+- Give each alternative an equality that makes it fail at once where it doesn't apply, since one that has ended takes no share.
+- Bound the recursion, for example by a list that gets shorter at each level, and ask again with a longer one.
+
+**A table with goals after it** opens its matching rows gradually, and they take turns too. If those goals take m steps for each row, the first answer comes after about m² / 2 steps, and then one about every m. If they run forever, row n is reached after about n² steps. So bind what you can before the table, to make fewer rows match.
 
 In a conjunction, equalities and inequalities are applied first, and then calls and choices run from left to right. So an endless call does hold up the goals after it in the same branch. Put the call that narrows the search most first.
 
@@ -74,10 +83,10 @@ A step takes about a microsecond on small terms, and longer on large ones. Memor
 ## What's proved
 These hold of the calls that return.
 - `next` and `collect` never take more steps than their budget. They say `:out_of_steps` only when it's all spent, and `:finished` only when no branch is open.
-- A step leaves every other open branch as it was, and nearer to its turn. So whatever the others do, an open branch gets its turn within two steps for each place in the line.
+- A step leaves every other open branch as it was, and nearer to its turn. So whatever the others do, an open branch gets its turn within two steps for each place in the line. Each open branch has a place, and one that's partway through a choice may have several.
 
 ## What's only tested
 - That answers are true, that none is missed, and that none violates an inequality or binds an unknown to a term containing it. Random rules without recursion are compared with a plain solver, and recursive ones are tested by example.
 - That leftovers are numbered in order, and that an answer shows just the inequalities that restrict it.
-- That each step ends, that a branch's turns lead to its answers, and that the two sides of a split get equal shares.
+- That each step ends, that a branch's turns lead to its answers, that the alternatives of a choice get equal shares, and that an alternative's place does little to its wait. Random choices are tried in a query, in a relation, after other goals and deep inside other choices.
 - That pausing a search changes nothing, and that lists, tables and nesting of size 100,000 work.
