@@ -40,7 +40,19 @@ fn random_goal(edit rng: Rng, names: [Text], callable: [Text], depth: Int) -> Go
   }
 }
 
-fn random_puzzle(edit rng: Rng) -> Puzzle {
+type Kind = flat | recursive
+
+fn random_puzzle(edit rng: Rng, kind: Kind) -> Puzzle {
+  match kind {
+    :flat => flat_puzzle(edit rng)
+    :recursive => {
+      levels = levels_of(1 + rng.below(4))
+      recursive_puzzle(edit rng, levels)
+    }
+  }
+}
+
+fn flat_puzzle(edit rng: Rng) -> Puzzle {
   var rules = Map<Text, Definition>()
   for name in ["first", "second"] {
     body = random_goal(edit rng, ["x", "y"], rules.keys(), 1)
@@ -51,10 +63,54 @@ fn random_puzzle(edit rng: Rng) -> Puzzle {
   Puzzle { rules, query: :all_of(goals) }
 }
 
-fn Puzzle.search(self) -> Search {
+const recursive_names: List<Text> = ["ping", "pong"]
+
+// Two relations that call themselves and each other. Each level of calls uses up an item of the
+// list `levels`, so the model can run them. If that's an unknown, nothing limits the recursion.
+fn recursive_puzzle(edit rng: Rng, levels: Term) -> Puzzle {
+  var rules = Map<Text, Definition>()
+  for name in recursive_names { rules[name] = recursive_definition(edit rng) }
+
+  var goals: List<Goal> = [
+    random_call(edit rng, asked, levels),
+    random_goal(edit rng, asked, [], 0),
+  ]
+  rng.shuffle(edit goals)
+  Puzzle { rules, query: :all_of(goals) }
+}
+
+// The case that ends the recursion may be first or last, and so may the calls in the other case.
+fn recursive_definition(edit rng: Rng) -> Definition {
+  names: List<Text> = ["x", "y", "a", "b"]
+  fewer = Term.unknown("fewer")
+  var goals = List.filled_by(1 + rng.below(2), _ => random_call(edit rng, names, fewer))
+  goals.push(:equal(:unknown(names[rng.below(2)]), random_term(edit rng, names[2..], 1)))
+  goals.push(random_goal(edit rng, names, [], 0))
+  rng.shuffle(edit goals)
+
+  var cases: List<Goal> = [random_goal(edit rng, names[..2], [], 0), :all_of(goals)]
+  rng.shuffle(edit cases)
+  body = Goal.all_of([:equal(:unknown("levels"), pair(:empty, fewer)), :any_of(cases)])
+  Definition { parameters: ["x", "y", "levels"], body: :fresh(["a", "b", "fewer"], body) }
+}
+
+fn random_call(edit rng: Rng, names: [Text], levels: Term) -> Goal {
+  // Most are unknowns, or few calls would succeed.
+  arguments = List.filled_by(2, _ => if rng.below(3) == 0 {
+    random_term(edit rng, names, 1)
+  } else {
+    Term.unknown(names[rng.below(names.size)])
+  })
+
+  :call(recursive_names[rng.below(recursive_names.size)], arguments + [levels])
+}
+
+fn levels_of(count: Size) -> Term { list(List.filled(count, Term.empty)) }
+
+fn Puzzle.search(self, unknowns: [Text] = asked) -> Search {
   var rules = Rules.new()
   for name, definition in @rules { rules.define(name, definition.parameters, definition.body) }
-  rules.ask(asked, @query)
+  rules.ask(unknowns, @query)
 }
 
 fn Puzzle.answers(self, budget: Size = 1000) -> List<Answer> {
@@ -100,32 +156,65 @@ fn random_instance(edit rng: Rng, terms: [Term]) -> List<Term> {
   terms.map(term => substituted(term, values))
 }
 
+// Expects the answers to stand for just what the model's solutions do.
+fn compare_with_model(edit rng: Rng, puzzle: Puzzle, answers: [Answer]) {
+  unknowns = asked.map(name => Term.unknown(name))
+  solutions = puzzle.solutions(unknowns)
+  expect answers.size == solutions.size
+
+  // Values that fit an answer's bindings can show it wrong, and a solution's can show one missing.
+  outlines = [unknowns]
+    + answers.map(answer => answer.bindings.values().map(opened))
+    + solutions.map(state => unknowns.map(unknown => substituted(unknown, state.solved)))
+
+  for _ in 0..10 {
+    values = random_instance(edit rng, outlines[rng.below(outlines.size)])
+    expect answers.count(answer => covers(answer, values)) == puzzle.solutions(values).size
+  }
+}
+
 test "values are covered by as many answers as there are ways for them to hold" (seed: u32) {
+  kind = each(Kind.all)
   var rng = random.new(seed)
   for _ in 0..5 {
-    puzzle = random_puzzle(edit rng)
-    answers = puzzle.answers()
-    unknowns = asked.map(name => Term.unknown(name))
-    solutions = puzzle.solutions(unknowns)
-    expect answers.size == solutions.size
+    puzzle = random_puzzle(edit rng, kind)
+    compare_with_model(edit rng, puzzle, puzzle.answers())
+  }
+}
 
-    // Values that fit an answer's bindings can show it wrong, and a solution's can show one
-    // missing.
-    outlines = [unknowns]
-      + answers.map(answer => answer.bindings.values().map(opened))
-      + solutions.map(state => unknowns.map(unknown => substituted(unknown, state.solved)))
+test "unlimited recursion gives just the model's answers, down to each depth" (seed: u32) {
+  var rng = random.new(seed)
+  for depth in 1..=3 {
+    var same_rng = copy rng
+    limited = recursive_puzzle(edit same_rng, levels_of(depth))
+    expected_count = limited.solutions(asked.map(name => Term.unknown(name))).size
 
-    for _ in 0..10 {
-      values = random_instance(edit rng, outlines[rng.below(outlines.size)])
-      expect answers.count(answer => covers(answer, values)) == puzzle.solutions(values).size
+    var search = recursive_puzzle(edit rng, :unknown("levels")).search(asked + ["levels"])
+    var shallow = List<Answer>()
+
+    // It carries on for a while after it has enough, in case there's one too many.
+    while search.steps_taken < if shallow.size < expected_count { 20_000 } else { 200 } {
+      batch = search.collect(count: 50, budget: 50)
+      for answer in batch.answers {
+        var bindings = copy answer.bindings
+        levels = bindings.swap_remove("levels") else panic("it was asked for")
+        if leaves(levels).count(leaf => leaf is :empty) <= depth {
+          shallow.push(Answer { ..answer, bindings })
+        }
+      }
+
+      if batch.stop is :finished { break }
     }
+
+    compare_with_model(edit rng, limited, shallow)
   }
 }
 
 test "leftovers are numbered as they appear, and inequalities mention no others" (seed: u32) {
+  kind = each(Kind.all)
   var rng = random.new(seed)
   for _ in 0..5 {
-    for answer in random_puzzle(edit rng).answers() {
+    for answer in random_puzzle(edit rng, kind).answers() {
       expect answer.bindings.keys() == asked
 
       var count = 0
@@ -145,9 +234,10 @@ test "leftovers are numbered as they appear, and inequalities mention no others"
 }
 
 test "each inequality in an answer can be broken without breaking another" (seed: u32) {
+  kind = each(Kind.all)
   var rng = random.new(seed)
   for _ in 0..5 {
-    for answer in random_puzzle(edit rng).answers() {
+    for answer in random_puzzle(edit rng, kind).answers() {
       sides = answer.inequalities.map(
         inequality => (
           opened(list(inequality.differences.map(each => Term.leftover(each.leftover)))),
@@ -167,12 +257,12 @@ test "each inequality in an answer can be broken without breaking another" (seed
 
 test "pausing changes neither the answers nor their order" (seed: u32) {
   var rng = random.new(seed)
-  puzzle = random_puzzle(edit rng)
+  puzzle = random_puzzle(edit rng, each(Kind.all))
   expect puzzle.answers(budget: 1 + rng.below(3)) == puzzle.answers()
 }
 
 test "endless neighbors hide none of a query's answers" (seed: u32) {
-  var rng = random.new(seed), puzzle = random_puzzle(edit rng)
+  var rng = random.new(seed), puzzle = random_puzzle(edit rng, each(Kind.all))
   expected = puzzle.answers().map(answer => "{answer}")
   spread = Goal.call("spread", [])
   puzzle.rules["spread"] = Definition { parameters: [], body: :any_of([spread, spread]) }
@@ -184,4 +274,16 @@ test "endless neighbors hide none of a query's answers" (seed: u32) {
   })
 
   expect found.sorted() == expected.sorted()
+}
+
+// The tests above would pass on rules that never got past their first call.
+test "many random recursive rules have answers that take three levels of calls" {
+  var rng = random.new(1), deep_count = 0
+  for _ in 0..200 {
+    var same_rng = copy rng
+    shallow = recursive_puzzle(edit same_rng, levels_of(2)).answers()
+    if recursive_puzzle(edit rng, levels_of(3)).answers().size > shallow.size { deep_count += 1 }
+  }
+
+  expect deep_count >= 30
 }

@@ -1,5 +1,5 @@
 // A slow and obvious solver, written from the spec. It shares only the types of terms and goals
-// with the package, and it searches depth first, so the rules that it's given mustn't recurse.
+// with the package, and it searches depth first, so any recursion in its rules has to end.
 
 import relations { Goal, Term }
 
