@@ -1,6 +1,6 @@
 // One line of the search, and what a step does to it.
 
-import ./goals { Block, Relation, Task }
+import ./goals { Block, Call, Relation, Task }
 import ./patterns { Frame }
 import ./stack { Stack }
 import ./store { Apart, Store }
@@ -35,12 +35,40 @@ pub fn Branch.new(query: Relation) -> Branch {
 
 // Enters one relation, or tries one alternative.
 pub fn Branch.step(edit self, relations: Map<Text, Relation>) -> Step {
+  spec jobs = (old @agenda).contents()
+
+  // A call is replaced by the body of its relation.
+  claim if jobs.first() is some(job) and job.task is :call(called) {
+    relations.get(called.name) is some(relation)
+      and with_frame(old @store, relation, called.value, job.frame) is (framed, inner)
+      and @carries_on(
+        result,
+        constrained(framed, relation.body, inner),
+        jobs_of(relation.body, inner) + jobs[1..],
+      )
+  }
+
+  // A choice tries its next alternative, and keeps all of the later ones, with the store as it was.
+  claim if jobs.first() is some(job) and job.task is :choice(blocks, at) {
+    if at >= blocks.size {
+      result.fate is :ends and result.solution is none
+    } else {
+      store = constrained(old @store, blocks[at], job.frame)
+      left = jobs_of(blocks[at], job.frame) + jobs[1..]
+      if at == blocks.size - 1 {
+        @carries_on(result, store, left)
+      } else {
+        later = Job { task: :choice(blocks, at + 1), frame: job.frame }
+        result.splits_off(store, left) and @is_at(old @store, [later] + jobs[1..])
+      }
+    }
+  }
+
   Job { task, frame } = @agenda.pop() else panic("an open branch has a task")
   match task {
     :call(call) => {
       callee = relations.get(call.name) else panic("a query's calls were checked")
-      arguments = call.arguments.map(argument => argument.in_frame(frame))
-      callee_frame = @store.add_frame(callee.slot_count, arguments)
+      callee_frame = add_frame(edit @store, callee, call.value, frame)
       @attempt(callee.body, callee_frame)
     }
     :choice(alternatives, tried) => {
@@ -58,24 +86,84 @@ pub fn Branch.step(edit self, relations: Map<Text, Relation>) -> Step {
 
 // Enters a block, which ends the branch if it fails or leaves nothing to do.
 fn Branch.attempt(edit self, block: Block, frame: Frame) -> Step {
-  if not @enter(block, frame) { return Step { fate: :ends } }
+  claim @carries_on(
+    result,
+    constrained(old @store, block, frame),
+    jobs_of(block, frame) + (old @agenda).contents(),
+  )
+
+  if not constrain(edit @store, block, frame) { return Step { fate: :ends } }
+
+  put_first(edit @agenda, block, frame)
   if @agenda.is_empty() { Step { fate: :ends, solution: @store } } else { Step { fate: :goes_on } }
 }
 
-// Applies the block's constraints, and puts its tasks first on the agenda. Returns false if a
-// constraint can't be met, which spoils the branch.
-fn Branch.enter(edit self, block: Block, frame: Frame) -> Bool {
+fn put_first(edit agenda: Stack<Job>, block: Block, frame: Frame) {
+  claim identical(agenda.contents(), jobs_of(block, frame) + (old agenda).contents())
+
+  for at, task in reverse block.tasks {
+    invariant identical(agenda.contents(), jobs_of(block, frame)[at..] + (old agenda).contents())
+
+    agenda.push(Job { task, frame })
+  }
+}
+
+// Makes the frame for a call that's written in `frame`.
+fn add_frame(edit store: Store, callee: Relation, call: Call, frame: Frame) -> Frame {
+  store.add_frame(callee.slot_count, call.arguments.map(argument => argument.in_frame(frame)))
+}
+
+// Applies the block's constraints. Returns false if one can't be met, which spoils the store.
+fn constrain(edit store: Store, block: Block, frame: Frame) -> Bool {
   for constraint in block.constraints {
     (left, right) = (constraint.left.in_frame(frame), constraint.right.in_frame(frame))
     holds = if constraint.must_equal {
-      @store.make_equal(left, right)
+      store.make_equal(left, right)
     } else {
-      @store.keep_apart(Apart { left, right })
+      store.keep_apart(Apart { left, right })
     }
 
     if not holds { return false }
   }
 
-  for task in reverse block.tasks { @agenda.push(Job { task, frame }) }
   true
+}
+
+// The rest is for claims. Those can't edit a store, so the next two return a new one.
+
+fn with_frame(store: Store, callee: Relation, call: Call, frame: Frame) -> (Store, Frame) {
+  var after = copy store
+  callee_frame = add_frame(edit after, callee, call, frame)
+  (after, callee_frame)
+}
+
+fn constrained(store: Store, block: Block, frame: Frame) -> Store? {
+  var after = copy store
+  if constrain(edit after, block, frame) { after } else { none }
+}
+
+spec fn jobs_of(block: Block, frame: Frame) -> [Job] {
+  block.tasks.map(task => Job { task, frame })
+}
+
+spec fn Branch.is_at(self, store: Store, jobs: [Job]) -> Bool {
+  identical(@store, store) and identical(@agenda.contents(), jobs)
+}
+
+// Whether the branch itself took on a block that left this store, if any, and these jobs.
+spec fn Branch.carries_on(self, step: Step, store: Store?, jobs: [Job]) -> Bool {
+  if store is some(met) and jobs.size > 0 {
+    step.fate is :goes_on and step.solution is none and @is_at(met, jobs)
+  } else {
+    step.fate is :ends and identical(step.solution, store)
+  }
+}
+
+// The same, for an alternative that has others after it.
+spec fn Step.splits_off(self, store: Store?, jobs: [Job]) -> Bool {
+  if store is some(met) and jobs.size > 0 {
+    @fate is :splits(offshoot) and @solution is none and offshoot.branch.is_at(met, jobs)
+  } else {
+    @fate is :tries_more and identical(@solution, store)
+  }
 }

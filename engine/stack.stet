@@ -4,15 +4,29 @@ pub type Stack<T: Owned + Copy> { top: Frozen<Link<T>>? = none }
 
 type Link<T: Owned + Copy> { item: T, below: Stack<T> }
 
+// The items, from the top down.
+pub spec fn Stack.contents(self) -> [T] {
+  if @top is some(link) { [link.item] + link.below.contents() } else { [] }
+}
+
 pub fn Stack.new() -> Stack<T> { Stack {} }
 
-pub fn Stack.is_empty(self) -> Bool { @top is none }
+pub fn Stack.is_empty(self) -> Bool {
+  claim result == (@contents().size == 0)
+
+  @top is none
+}
 
 pub fn Stack.push(edit self, take item: T) {
+  claim identical(@contents(), [item] + (old self).contents())
+
   @top = Frozen.of(Link { item, below: Stack { top: @top.take() } })
 }
 
 pub fn Stack.pop(edit self) -> T? {
+  claim (result is none) == ((old self).contents().size == 0)
+  claim if result is some(popped) { identical((old self).contents(), [popped] + @contents()) }
+
   Link { item, below } = take (try @top.take()).into_owned()
   self = below
   item
