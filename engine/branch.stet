@@ -129,7 +129,13 @@ fn constrain(edit store: Store, block: Block, frame: Frame) -> Bool {
   true
 }
 
-// The rest is for claims. Those can't edit a store, so the next two return a new one.
+// The rest is for claims. Those can't edit a value, so the next three return a new one.
+
+pub fn Branch.stepped(self, relations: Map<Text, Relation>) -> (Branch, Step) {
+  var after = copy self
+  step = after.step(relations)
+  (after, step)
+}
 
 fn with_frame(store: Store, callee: Relation, call: Call, frame: Frame) -> (Store, Frame) {
   var after = copy store

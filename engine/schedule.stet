@@ -63,6 +63,13 @@ pub spec fn Schedule.wait(self, ticket: Ticket) -> Int {
 
 pub spec fn Schedule.line_size(self) -> Int { @line.size }
 
+pub spec fn Schedule.branch_of(self, ticket: Ticket) -> T? {
+  if @entries.get(ticket) is some(entry) { entry.branch } else { none }
+}
+
+// The ticket that the next new branch will get.
+pub spec fn Schedule.unused_ticket(self) -> Ticket { @next_ticket }
+
 // Whether a branch that was open earlier is still open, and hasn't changed.
 pub spec fn Schedule.keeps(self, ticket: Ticket, earlier: Schedule<T>) -> Bool {
   @is_open(ticket) and identical(@entries.get(ticket), earlier.entries.get(ticket))

@@ -1,7 +1,7 @@
 // A query in progress.
 
 import ./answers { Answer, read_answer }
-import ./branch { Branch }
+import ./branch { Branch, Step }
 import ./goals { Relation }
 import ./schedule { Schedule, Ticket }
 
@@ -11,6 +11,7 @@ pub type Search {
   names: List<Text>,
   schedule: Schedule<Branch>,
   pub readonly steps_taken: Size = 0,
+  found: ProofOnly<List<Answer>> = proof_only([]),  // The answer for each solution so far.
 }
 
 pub type Outcome =
@@ -42,7 +43,12 @@ pub fn Search.next(edit self, budget: Size) -> Outcome {
   claim if result is :out_of_steps { @open_branches() > 0 }
   claim if result is :finished { @open_branches() == 0 }
 
+  // Each solution that it comes to is handed over, and nothing else is.
+  claim identical(@found, if result is :answer(given) { old @found + [given] } else { old @found })
+
   for _ in 0..budget {
+    invariant identical(@found, old @found)
+
     if @open_branches() == 0 { break }
     if @step().answer is some(answer) { return :answer(answer) }
   }
@@ -56,10 +62,13 @@ pub fn Search.collect(edit self, count: Size, budget: Size) -> Batch {
   claim result.answers.size <= count and (result.stop is :enough) == (result.answers.size == count)
   claim if result.stop is :out_of_steps { @steps_taken == old @steps_taken + budget }
   claim if result.stop is :finished { @open_branches() == 0 }
+  claim identical(@found, old @found + result.answers)
 
   start = @steps_taken
   var answers = List<Answer>()
   while answers.size < count {
+    invariant identical(@found, old @found + answers)
+
     match @next(budget - (@steps_taken - start)) {
       :answer(answer) => answers.push(answer)
       :finished => return Batch { answers, stop: :finished }
@@ -83,9 +92,28 @@ fn Search.step(edit self) -> Turn {
     }
   }
 
+  // The branch whose turn it was has taken its step, and nothing that came of that is dropped.
+  claim (old @schedule).branch_of(result.taken_by) is some(before)
+    and before.stepped(@relations.value) is (after, taken)
+    and identical(
+      @schedule.branch_of(result.taken_by),
+      if taken.fate is :ends { none } else { some(after) },
+    )
+    and identical(
+      @schedule.branch_of((old @schedule).unused_ticket()),
+      if taken.fate is :splits(added) { some(added.branch) } else { none },
+    )
+    and identical(result.answer, answer_for(taken, @names))
+  claim identical(
+    @found,
+    if result.answer is some(given) { old @found + [given] } else { old @found },
+  )
+
   ticket = @schedule.next_turn()
   step = @schedule.branch(ticket).step(@relations.value)
   @steps_taken += 1
+  answer = answer_for(step, @names)
+  @found = proof_only(if answer is some(given) { @found + [given] } else { @found })
   match take step.fate {
     :goes_on => @schedule.end_choice(ticket)
     :tries_more => @schedule.note_try(ticket, opened_fact: false)
@@ -96,7 +124,17 @@ fn Search.step(edit self) -> Turn {
     :ends => @schedule.close(ticket)
   }
 
-  Turn { taken_by: ticket, answer: step.solution.map(store => read_answer(store, @names)) }
+  Turn { taken_by: ticket, answer }
+}
+
+fn answer_for(step: Step, names: [Text]) -> Answer? {
+  claim if step.solution is some(solved) {
+    result is some(answer) and identical(answer, read_answer(solved, names))
+  } else {
+    result is none
+  }
+
+  step.solution.map(store => read_answer(store, names))
 }
 
 // Nothing calls this. It's the claim that no branch starves, as a loop of real steps: whatever the
