@@ -17,9 +17,32 @@ pub type Schedule<T: Owned> {
   line: Deque<Spot>,
   shares: Shares<Ticket>,
   is_line_next: Bool = true,
+  most_open: ProofOnly<Size> = proof_only(1),      // The most branches that have been open at once.
+  on_turn: ProofOnly<Ticket?> = proof_only(none),  // Its turn's outcome isn't recorded yet.
 }
   claim every ticket: Ticket {
     if @entries.has(ticket) { ticket < @next_ticket and @line.items().has(:own(ticket)) }
+  }
+  claim @entries.size <= @most_open
+  // No choice has as many spare places as there have been branches.
+  claim every ticket: Ticket {
+    every choice: Size { spares(@line.items(), ticket, choice) < @most_open }
+  }
+  // A choice earns each spare place by trying an alternative, and gets none for its first.
+  claim every ticket: Ticket {
+    if @entries.get(ticket) is some(entry) {
+      spares(@line.items(), ticket, entry.progress.choice)
+        <= if @on_turn == ticket { entry.progress.tried } else { max(entry.progress.tried - 1, 0) }
+    }
+  }
+  // A choice that hasn't begun has none.
+  claim every ticket: Ticket {
+    every choice: Size {
+      if ticket >= @next_ticket
+          or (@entries.get(ticket) is some(entry) and choice > entry.progress.choice) {
+        spares(@line.items(), ticket, choice) == 0
+      }
+    }
   }
 
 // Names one branch, and is never used for another.
@@ -28,6 +51,10 @@ pub type Ticket = Size
 // A place in the line. Each open branch has its own, and may have spare ones for one of its
 // choices, which they name by number so that its next choice can't use them.
 type Spot = own(Ticket) | spare(Ticket, Size)
+
+spec fn spares(line: [Spot], ticket: Ticket, choice: Size) -> Int {
+  line.count_of(:spare(ticket, choice))
+}
 
 type Entry<T: Owned> { branch: T, place: Place, progress: Progress = Progress {} }
 
@@ -63,6 +90,12 @@ pub spec fn Schedule.wait(self, ticket: Ticket) -> Int {
 
 pub spec fn Schedule.line_size(self) -> Int { @line.size }
 
+// Whether the line is no longer than this many finished turns can make it. Each may add a branch,
+// and every other one a spare place.
+pub spec fn Schedule.is_within(self, turns: Int) -> Bool {
+  @on_turn is none and 2 * @line.size <= 3 * turns + if @is_line_next { 2 } else { 3 }
+}
+
 pub spec fn Schedule.branch_of(self, ticket: Ticket) -> T? {
   if @entries.get(ticket) is some(entry) { entry.branch } else { none }
 }
@@ -75,9 +108,12 @@ pub spec fn Schedule.keeps(self, ticket: Ticket, earlier: Schedule<T>) -> Bool {
   @is_open(ticket) and identical(@entries.get(ticket), earlier.entries.get(ticket))
 }
 
-// Returns the branch whose turn it is.
+// Returns the branch whose turn it is. The turn ends with `note_try`, `end_choice` or `close`.
 pub fn Schedule.next_turn(edit self) -> Ticket {
   require @size() > 0
+  proved require @on_turn is none
+  claim @on_turn == result and @is_line_next != old @is_line_next
+  claim @line.size <= (old @line).size + if old @is_line_next { 1 } else { 0 }
   claim every ticket: Ticket {
     if (old self).is_open(ticket) {
       @keeps(ticket, old self) and (result == ticket or @wait(ticket) < (old self).wait(ticket))
@@ -86,7 +122,9 @@ pub fn Schedule.next_turn(edit self) -> Ticket {
 
   if not @is_line_next {
     @is_line_next = true
-    return @shares.next_turn() else panic("every open branch has a share")
+    ticket = @shares.next_turn() else panic("every open branch has a share")
+    @on_turn = proof_only(some(ticket))
+    return ticket
   }
 
   @is_line_next = false
@@ -98,6 +136,7 @@ pub fn Schedule.next_turn(edit self) -> Ticket {
 
     @line.push_back(front)
     if entry.progress.is_behind(@size()) { @line.push_back(:spare(ticket, entry.progress.choice)) }
+    @on_turn = proof_only(some(ticket))
     return ticket
   }
 }
@@ -115,6 +154,7 @@ pub fn Schedule.split(edit self, parent: Ticket, take branch: T) {
   place = @shares.split(@entries[parent].place, added)
   @entries[added] = Entry { branch, place }
   @line.push_back(:own(added))
+  @most_open = proof_only(max(@most_open, @entries.size))
 }
 
 // Records that a branch has tried an alternative, and has more to try.
@@ -123,19 +163,26 @@ pub fn Schedule.split(edit self, parent: Ticket, take branch: T) {
 // within 2n turns. But after a fact that goes on to later goals, it waits for a whole round.
 // Otherwise it would open all the rows of a table before the first few had got anywhere.
 pub fn Schedule.note_try(edit self, chooser: Ticket, opened_fact: Bool) {
+  proved require @on_turn == chooser
+
   edit entry = @entries[chooser]
   entry.progress.tried += 1
   if opened_fact { entry.progress.facts_opened += 1 } else { @shares.hasten(entry.place) }
+  @on_turn = proof_only(none)
 }
 
 // Records that a branch isn't in the middle of a choice.
 pub fn Schedule.end_choice(edit self, ticket: Ticket) {
+  proved require @on_turn == ticket
+
   edit entry = @entries[ticket]
   entry.progress = Progress { choice: entry.progress.choice + 1 }
   @shares.end_choice(entry.place)
+  @on_turn = proof_only(none)
 }
 
 pub fn Schedule.close(edit self, closed: Ticket) {
+  proved require @on_turn == closed
   claim every ticket: Ticket {
     if (old self).is_open(ticket) and ticket != closed {
       @keeps(ticket, old self) and @wait(ticket) == (old self).wait(ticket)
@@ -144,4 +191,5 @@ pub fn Schedule.close(edit self, closed: Ticket) {
 
   entry = @entries.swap_remove(closed) else panic("only an open branch is closed")
   @shares.remove(entry.place)
+  @on_turn = proof_only(none)
 }

@@ -13,6 +13,7 @@ pub type Search {
   pub readonly steps_taken: Size = 0,
   found: ProofOnly<List<Answer>> = proof_only([]),  // The answer for each solution so far.
 }
+  claim @schedule.is_within(@steps_taken)
 
 pub type Outcome =
   | answer(Answer)
@@ -138,11 +139,13 @@ fn answer_for(step: Step, names: [Text]) -> Answer? {
 }
 
 // Nothing calls this. It's the claim that no branch starves, as a loop of real steps: whatever the
-// other branches do, an open one gets its turn within two steps for each place in the line.
+// other branches do, an open one gets its turn within two steps for each place in the line. The
+// line grows slowly, so that's at most about three times the steps that were taken before.
 internal fn Search.run_until_turn_of(edit self, ticket: Ticket) -> Turn {
   require @schedule.is_open(ticket)
   claim result.taken_by == ticket
   claim @steps_taken - old @steps_taken <= 2 * (old @schedule).line_size()
+  claim @steps_taken - old @steps_taken <= 3 * (old @steps_taken + 1)
 
   loop {
     invariant @schedule.keeps(ticket, old @schedule)
