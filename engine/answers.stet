@@ -1,5 +1,7 @@
 // Answers, and how one is read from a branch that has met all its goals.
 
+part proofs/answers
+
 import ./bindings { Bindings, Equation }
 import ./patterns { CompoundId, Symbol, Unknown, Value }
 import ./store { Apart, Store }
@@ -33,21 +35,45 @@ pub Inequality is Shown {
   }
 }
 
+// The numbers of a term's leftovers, from left to right.
+spec fn leftovers(term: Term) -> [Int] {
+  match term {
+    :leftover(number) => [number]
+    :pair(head, tail) => leftovers(head.value) + leftovers(tail.value)
+    :node(_, children) => children.flat_map(child => leftovers(child))
+    else => []
+  }
+}
+
+spec fn leftovers_in(terms: [Term]) -> [Int] { terms.flat_map(term => leftovers(term)) }
+
+// Whether each number but 0 comes after the one below it.
+spec fn is_in_order(numbers: [Int]) -> Bool {
+  every at, number in numbers { number == 0 or numbers[..at].has(number - 1) }
+}
+
 // The names are those of the store's first unknowns.
 pub fn read_answer(store: Store, names: [Text]) -> Answer {
+  claim is_in_order(leftovers_in(result.bindings.values()))
+
   var numbers = Map<Unknown, Size>()
   values = List.filled_by(names.size, unknown => Value.unknown(unknown))
-  terms = read_terms(store.bindings, values, unknown => {
-    next_number = numbers.size
-    some(numbers.get_or_insert(unknown, next_number))
-  }) else panic("every unknown was given a number")
+  terms = read_terms(store.bindings, values, edit numbers, :number_it)
+    else panic("every unknown was given a number")
 
   var bindings = Map<Text, Term>()
-  for at, name in names { bindings[name] = terms[at] }
+  for at, name in names {
+    invariant bindings.values() == terms[..at]
+
+    if bindings.has(name) { panic("a query's unknowns have different names") }
+    bindings[name] = terms[at]
+  }
+
+  proof start_is_in_order(terms, names.size)
 
   restrictions = numbers.keys()
     .flat_map(unknown => store.filed_under(unknown))
-    .filter_map(apart => read_restriction(store.bindings, apart, numbers))
+    .filter_map(apart => read_restriction(store.bindings, apart, edit numbers))
 
   var inequalities = without_redundant(restrictions)
   inequalities.sort_by(inequality => inequality.differences.map(each => each.leftover))
@@ -62,13 +88,17 @@ type Restriction { inequality: Inequality, equations: List<Equation>, violating:
 // Returns none if the inequality doesn't restrict the leftovers. Either its sides can no longer be
 // equal, or it involves an unknown that the answer doesn't show, which can always be made to
 // differ.
-fn read_restriction(bindings: Bindings, apart: Apart, numbers: Map<Unknown, Size>) -> Restriction? {
+fn read_restriction(
+  bindings: Bindings,
+  apart: Apart,
+  edit numbers: Map<Unknown, Size>,
+) -> Restriction? {
   var violating = copy bindings
   equations = try violating.unify(apart.left, apart.right)
   if equations.is_empty() { panic("a store holds no violated inequality") }
 
   values = equations.map(equation => equation.value)
-  terms = try read_terms(violating, values, unknown => numbers.get(unknown))
+  terms = try read_terms(violating, values, edit numbers, :give_up)
   var differences = List<Difference>()
   for at, equation in equations {
     differences.push(difference(try numbers.get(equation.unknown), terms[at]))
@@ -148,16 +178,46 @@ fn difference(leftover: Size, take term: Term) -> Difference {
 // `build` makes a term of the last few that were finished.
 type Work = visit(Value) | build(CompoundId, Symbol, Size)
 
-// Returns the terms that the values stand for, or none if `number_of` does. That's asked about
-// unbound unknowns from left to right. What the bindings share is shared in the terms too.
-fn read_terms(bindings: Bindings, values: [Value], number_of: fn(Unknown) -> Size?) -> List<Term>? {
+// What to do about an unbound unknown that has no number yet.
+type IfNew = number_it | give_up
+
+// Returns the terms that the values stand for, or none if it gives up. What the bindings share is
+// shared in the terms too.
+fn read_terms(
+  bindings: Bindings,
+  values: [Value],
+  edit numbers: Map<Unknown, Size>,
+  if_new: IfNew,
+) -> List<Term>? {
+  spec is_first = (old numbers).size == 0
+  claim if is_first and result is some(terms) { is_in_order(leftovers_in(terms)) }
+
   var pending = values.reversed().map(value => Work.visit(value))
   var finished = List<Term>(), built = Map<CompoundId, Term>()
   while pending.pop() is some(work) {
+    invariant if is_first { counts_up_to(leftovers_in(finished), numbers.size) }
+    invariant if is_first {
+      every _, number in numbers { number < numbers.size }
+    }
+
+    invariant if is_first {
+      every _, term in built { is_below(leftovers(term), numbers.size) }
+    }
+
     match work {
       :visit(value) => match bindings.resolve(value) {
-        :unknown(unknown) => finished.push(:leftover(try number_of(unknown)))
+        :unknown(unknown) => {
+          count = numbers.size
+          number = match if_new {
+            :number_it => numbers.get_or_insert(unknown, count)
+            :give_up => try numbers.get(unknown)
+          }
+
+          proof one_more(finished, :leftover(number), count)
+          finished.push(:leftover(number))
+        }
         :compound(shape, frame) => if built.get(shape.id_in(frame)) is some(term) {
+          proof one_more(finished, term, numbers.size)
           finished.push(term)
         } else {
           pending.push(:build(shape.id_in(frame), shape.symbol, shape.parts.size))
@@ -165,7 +225,9 @@ fn read_terms(bindings: Bindings, values: [Value], number_of: fn(Unknown) -> Siz
         }
       }
       :build(id, symbol, child_count) => {
+        spec before = finished
         term = term_of(symbol, finished.split_off(finished.size - child_count))
+        proof regrouped(before, finished.size, term, numbers.size)
         if child_count > 0 { built[id] = term }
         finished.push(term)
       }
@@ -176,6 +238,9 @@ fn read_terms(bindings: Bindings, values: [Value], number_of: fn(Unknown) -> Siz
 }
 
 fn term_of(symbol: Symbol, take children: List<Term>) -> Term {
+  require symbol is :node(_) or children.size == if symbol is :pair { 2 } else { 0 }
+  claim leftovers(result) == leftovers_in(children)
+
   match symbol {
     :atom(name) => :atom(name)
     :number(number) => :number(number)
