@@ -12,12 +12,14 @@ pub type Symbol = atom(Text) | number(Int) | empty | pair | node(Text)
 
 pub type Pattern = slot(Size) | compound(Frozen<Shape>)
 
-pub data Shape {
+pub type Shape {
   id: Size,  // No other shape of the same relation has this.
-  symbol: Symbol,
-  parts: List<Pattern>,
-  slot_end: Size,  // One more than the highest slot anywhere in the shape, or 0 if it has none.
+  pub readonly symbol: Symbol,
+  pub readonly parts: List<Pattern>,
+  // One more than the highest slot anywhere in the shape, or 0 if it has none.
+  pub readonly slot_end: Size,
 }
+  claim every part in @parts { part.is_below(@slot_end) }
 
 // Unknowns are numbered in the order that their branch made them.
 pub type Unknown = Size
@@ -47,8 +49,26 @@ fn Pattern.slot_end(self) -> Size {
   }
 }
 
+// Whether every slot in the pattern is below `end`.
+pub spec fn Pattern.is_below(self, end: Int) -> Bool {
+  match self {
+    :slot(slot) => slot < end
+    :compound(shape) => shape.slot_end <= end
+  }
+}
+
+// Whether every unknown that's written in the value is below `end`.
+pub spec fn Value.is_below(self, end: Int) -> Bool {
+  match self {
+    :unknown(unknown) => unknown < end
+    :compound(shape, frame) => shape.slot_end == 0 or frame + shape.slot_end <= end
+  }
+}
+
 // Returns a number that's above every unknown that's written in the value.
 pub fn Value.unknown_end(self) -> Size {
+  claim @is_below(result)
+
   match self {
     :unknown(unknown) => unknown + 1
     :compound(shape, frame) => if shape.slot_end == 0 { 0 } else { frame + shape.slot_end }

@@ -1,0 +1,185 @@
+// What values mean, as plain trees. Only claims and proofs use this, so it may recurse.
+
+import ./patterns { Pattern, Symbol, Unknown, Value }
+
+// A finite term, with nothing shared and no bindings to follow.
+pub spec type Tree = leaf(Int) | node(Symbol, List<Tree>)
+
+// Gives each unknown a tree. Each starts as its own leaf, and then leaves are replaced in turn.
+pub spec type Reading = blank | replacing(Reading, Int, Tree)
+
+pub spec fn Reading.of_unknown(self, unknown: Int) -> Tree {
+  match self {
+    :blank => :leaf(unknown)
+    :replacing(earlier, leaf, tree) => earlier.of_unknown(unknown).replaced(leaf, tree)
+  }
+}
+
+pub spec fn Reading.of_pattern(self, pattern: Pattern, frame: Int) -> Tree {
+  match pattern {
+    :slot(slot) => @of_unknown(frame + slot)
+    :compound(shape) => :node(shape.symbol, shape.parts.map(part => @of_pattern(part, frame)))
+  }
+}
+
+pub spec fn Reading.tree(self, value: Value) -> Tree {
+  match value {
+    :unknown(unknown) => @of_unknown(unknown)
+    :compound(shape, frame) => @of_pattern(:compound(shape), frame)
+  }
+}
+
+// Whether no unknown reads as a newer one.
+pub spec fn Reading.prefers_older(self) -> Bool {
+  every unknown: Unknown {
+    if @of_unknown(unknown) is :leaf(leaf) { leaf <= unknown }
+  }
+}
+
+pub spec fn Tree.replaced(self, unknown: Int, tree: Tree) -> Tree {
+  match self {
+    :leaf(leaf) => if leaf == unknown { tree } else { self }
+    :node(symbol, children) => :node(symbol, children.map(child => child.replaced(unknown, tree)))
+  }
+}
+
+pub spec fn Tree.contains(self, unknown: Int) -> Bool {
+  match self {
+    :leaf(leaf) => leaf == unknown
+    :node(_, children) => any child in children { child.contains(unknown) }
+  }
+}
+
+pub spec fn Tree.weight(self) -> Int {
+  claim result >= 1
+
+  match self {
+    :leaf(_) => 1
+    :node(_, children) => 1 + children.sum(child => child.weight())
+  }
+}
+
+pub proof fn children_are_lighter(tree: Tree) {
+  claim if tree is :node(_, children) {
+    every child in children { child.weight() < tree.weight() }
+  }
+}
+
+pub proof fn replacing_absent_leaf(whole: Tree, unknown: Int, tree: Tree) {
+  claim if not whole.contains(unknown) { whole.replaced(unknown, tree) == whole }
+
+  if whole is :node(_, children) {
+    prove every child in children {
+      if not child.contains(unknown) { child.replaced(unknown, tree) == child }
+    } by {
+      replacing_absent_leaf(child, unknown, tree)
+    }
+  }
+}
+
+pub proof fn replacing_adds_no_other(whole: Tree, unknown: Int, tree: Tree, other: Int) {
+  claim if whole.replaced(unknown, tree).contains(other) {
+    whole.contains(other) or tree.contains(other)
+  }
+
+  if whole is :node(_, children) {
+    prove every child in children {
+      if child.replaced(unknown, tree).contains(other) {
+        child.contains(other) or tree.contains(other)
+      }
+    } by {
+      replacing_adds_no_other(child, unknown, tree, other)
+    }
+  }
+}
+
+pub proof fn replacing_in_value(reading: Reading, unknown: Int, tree: Tree, value: Value) {
+  claim Reading.replacing(reading, unknown, tree).tree(value)
+    == reading.tree(value).replaced(unknown, tree)
+
+  if value is :compound(shape, frame) {
+    replacing_in_pattern(reading, unknown, tree, :compound(shape), frame)
+  }
+}
+
+proof fn replacing_in_pattern(
+  reading: Reading,
+  unknown: Int,
+  tree: Tree,
+  pattern: Pattern,
+  frame: Int,
+) {
+  spec next = Reading.replacing(reading, unknown, tree)
+  claim next.of_pattern(pattern, frame)
+    == reading.of_pattern(pattern, frame).replaced(unknown, tree)
+
+  if pattern is :compound(shape) {
+    prove every part in shape.parts {
+      next.of_pattern(part, frame) == reading.of_pattern(part, frame).replaced(unknown, tree)
+    } by {
+      replacing_in_pattern(reading, unknown, tree, part, frame)
+    }
+  }
+}
+
+// Whether each tree that replaced a leaf is free of this unknown.
+pub spec fn Reading.never_adds(self, unknown: Int) -> Bool {
+  match self {
+    :blank => true
+    :replacing(earlier, _, tree) => earlier.never_adds(unknown) and not tree.contains(unknown)
+  }
+}
+
+// An unknown that's newer than all of a value's isn't in its tree, unless the reading adds it.
+pub proof fn newest_is_absent(reading: Reading, unknown: Int, value: Value) {
+  claim if reading.never_adds(unknown) and value.is_below(unknown) {
+    not reading.tree(value).contains(unknown)
+  }
+
+  match value {
+    :unknown(other) => absent_from_unknown(reading, unknown, other)
+    :compound(shape, frame) => absent_from_pattern(reading, unknown, :compound(shape), frame)
+  }
+}
+
+proof fn absent_from_unknown(reading: Reading, unknown: Int, other: Int) {
+  claim if reading.never_adds(unknown) and other != unknown {
+    not reading.of_unknown(other).contains(unknown)
+  }
+
+  if reading is :replacing(earlier, leaf, tree) {
+    absent_from_unknown(earlier, unknown, other)
+    replacing_adds_no_other(earlier.of_unknown(other), leaf, tree, unknown)
+  }
+}
+
+proof fn absent_from_pattern(reading: Reading, unknown: Int, pattern: Pattern, frame: Int) {
+  claim if reading.never_adds(unknown) and pattern.is_below(max(unknown - frame, 0)) {
+    not reading.of_pattern(pattern, frame).contains(unknown)
+  }
+
+  match pattern {
+    :slot(slot) => absent_from_unknown(reading, unknown, frame + slot)
+    :compound(shape) => {
+      prove every part in shape.parts {
+        if reading.never_adds(unknown) and part.is_below(max(unknown - frame, 0)) {
+          not reading.of_pattern(part, frame).contains(unknown)
+        }
+      } by {
+        absent_from_pattern(reading, unknown, part, frame)
+      }
+    }
+  }
+}
+
+pub proof fn ground_has_no_leaf(reading: Reading, unknown: Int, pattern: Pattern, frame: Int) {
+  claim if pattern.is_below(0) { not reading.of_pattern(pattern, frame).contains(unknown) }
+
+  if pattern is :compound(shape) {
+    prove every part in shape.parts {
+      if part.is_below(0) { not reading.of_pattern(part, frame).contains(unknown) }
+    } by {
+      ground_has_no_leaf(reading, unknown, part, frame)
+    }
+  }
+}
