@@ -1,6 +1,8 @@
 // What a branch knows about its unknowns, and unification.
 
-import ./patterns { CompoundId, Frame, Shape, Unknown, Value }
+part proofs/bindings
+
+import ./patterns { CompoundId, Frame, Shape, Symbol, Unknown, Value }
 import ./readings {
   Reading, Tree, children_are_lighter, ground_has_no_leaf, newest_is_absent, replacing_absent_leaf,
   replacing_in_value,
@@ -9,7 +11,7 @@ import ./trie { Trie }
 
 pub type Bindings {
   values: Trie<Value> = Trie.new(),
-  unknown_count: Size = 0,
+  pub readonly unknown_count: Size = 0,
   mentioned_end: Size = 0,  // Above every unknown that's written in one of the values.
   // What each unknown stands for, once all of the bindings have been followed.
   pub readonly reading: ProofOnly<Reading> = proof_only(Reading.blank),
@@ -44,11 +46,28 @@ pub spec fn Bindings.allows(self, reading: Reading) -> Bool { solves(reading, @v
 
 pub spec fn Bindings.is_bound(self, unknown: Int) -> Bool { @values.at(unknown) is not none }
 
+// Whether the equations are for just the unknowns that have been bound since `earlier`.
+pub spec fn Bindings.adds(self, equations: [Equation], earlier: Bindings) -> Bool {
+  (every each in equations {
+    @is_bound(each.unknown) and not earlier.is_bound(each.unknown)
+  })
+    and every unknown: Unknown {
+      if @is_bound(unknown) {
+        earlier.is_bound(unknown) or any each in equations { each.unknown == unknown }
+      }
+    }
+}
+
 pub fn Bindings.new() -> Bindings { Bindings {} }
 
 // Makes a frame whose first unknowns are bound to the arguments.
 pub fn Bindings.add_frame(edit self, slot_count: Size, arguments: [Value] = []) -> Frame {
   require arguments.size <= slot_count
+  claim result == old @unknown_count and @unknown_count >= result + slot_count
+  claim every unknown in 0..result { @is_bound(unknown) == (old self).is_bound(unknown) }
+  claim every reading: Reading {
+    @allows(reading) == ((old self).allows(reading) and reading.passes(arguments, result))
+  }
 
   frame = @unknown_count
 
@@ -56,6 +75,11 @@ pub fn Bindings.add_frame(edit self, slot_count: Size, arguments: [Value] = []) 
   @unknown_count += max(slot_count, 1)
   for slot, argument in arguments {
     invariant @mentioned_end <= frame
+    invariant every unknown in 0..frame { @is_bound(unknown) == (old self).is_bound(unknown) }
+    invariant every reading: Reading {
+      @allows(reading) == ((old self).allows(reading) and reading.passes(arguments[..slot], frame))
+    }
+
     invariant every unknown: Unknown {
       if @is_bound(unknown) { unknown < frame + slot }
     }
@@ -96,10 +120,49 @@ pub fn Bindings.resolve(self, value: Value) -> Value {
 // Makes the two values equal with as few bindings as it can, and returns those in the order that
 // it made them. If it can't, it returns none and leaves the work half done, so drop the Bindings.
 pub fn Bindings.unify(edit self, left: Value, right: Value) -> List<Equation>? {
-  var added = List<Equation>(), seen = Set<(CompoundId, CompoundId)>()
+  // It keeps just the readings in which the values are equal, and only fails if there are none.
+  claim every reading: Reading {
+    (result is not none and @allows(reading))
+      == ((old self).allows(reading) and reading.equates(left, right))
+  }
+
+  claim if result is some(equations) { @adds(equations, old self) }
+  claim if result is some([]) { identical(self, old self) }
+  claim @unknown_count == old @unknown_count
+
+  var added = List<Equation>(), seen = Map<(CompoundId, CompoundId), (Value, Value)>()
   var pending: List<(Value, Value)> = [(left, right)]
-  while pending.pop() is some((one, other)) {
-    match (@resolve(one), @resolve(other)) {
+  loop {
+    invariant @adds(added, old self) and @unknown_count == old @unknown_count
+    invariant added.size > 0 or identical(self, old self)
+    invariant every reading: Reading {
+      if @allows(reading) { (old self).allows(reading) }
+    }
+
+    invariant every reading: Reading {
+      if (old self).allows(reading) and reading.equates(left, right) {
+        @allows(reading) and equates_all(reading, pending)
+      }
+    }
+
+    invariant every reading: Reading {
+      if @allows(reading) and not reading.equates(left, right) {
+        differs_below(reading, pending, reading.tree(left).weight() + 1)
+      }
+    }
+
+    // A pair that was seen can be skipped, since if it differs, so does a lighter pending one.
+    invariant every reading: Reading {
+      every _, pair in seen {
+        if @allows(reading) and not reading.equates(pair.0, pair.1) {
+          differs_below(reading, pending, reading.tree(pair.0).weight())
+        }
+      }
+    }
+
+    (one, other) = pending.pop() else return added
+    resolved = (@resolve(one), @resolve(other))
+    match resolved {
       (:unknown(a), :unknown(b)) => if a != b {
         added.push(Equation { unknown: max(a, b), value: :unknown(min(a, b)) })
         @bind(max(a, b), :unknown(min(a, b)))
@@ -113,21 +176,75 @@ pub fn Bindings.unify(edit self, left: Value, right: Value) -> List<Equation>? {
         if a.symbol != b.symbol or a.parts.size != b.parts.size { return none }
 
         ids = (a.id_in(a_frame), b.id_in(b_frame))
-        if a.parts.is_empty() or ids.0 == ids.1 or not seen.add(ids) { continue }
-        for at, part in reverse a.parts {
-          pending.push((part.in_frame(a_frame), b.parts[at].in_frame(b_frame)))
+        if a.parts.is_empty() or (ids.0 == ids.1 and a == b) or seen.get(ids) == resolved {
+          continue
         }
+
+        seen[ids] = resolved
+        push_pairs(edit pending, a, a_frame, b, b_frame)
       }
     }
   }
+}
 
-  added
+fn push_pairs(
+  edit pending: List<(Value, Value)>,
+  a: Frozen<Shape>,
+  a_frame: Frame,
+  b: Frozen<Shape>,
+  b_frame: Frame,
+) {
+  proved require a.symbol == b.symbol and a.parts.size == b.parts.size
+  spec left = Value.compound(a, a_frame)
+  spec right = Value.compound(b, b_frame)
+  spec start = (old pending).size
+  claim pending.size >= start and pending[..start] == old pending
+  claim every reading: Reading {
+    reading.equates(left, right) == equates_all(reading, pending[start..])
+  }
+
+  claim every reading: Reading {
+    reading.equates(left, right) or differs_below(reading, pending, reading.tree(left).weight())
+  }
+
+  spec last = start + a.parts.size - 1
+  for at, part in reverse a.parts {
+    invariant pending.size == start + a.parts.size - at and pending[..start] == old pending
+    invariant every reading: Reading {
+      every done in start..pending.size {
+        reading.tree(pending[done].0) == reading.of_pattern(a.parts[last - done], a_frame)
+          and reading.tree(pending[done].1) == reading.of_pattern(b.parts[last - done], b_frame)
+      }
+    }
+
+    pending.push((part.in_frame(a_frame), b.parts[at].in_frame(b_frame)))
+  }
+
+  prove every reading: Reading {
+    reading.equates(left, right) == equates_all(reading, pending[start..])
+      and (reading.equates(left, right)
+        or differs_below(reading, pending, reading.tree(left).weight()))
+  } by {
+    compared_by_children(
+      reading,
+      pending,
+      start,
+      a.symbol,
+      a.parts.map(part => reading.of_pattern(part, a_frame)),
+      b.parts.map(part => reading.of_pattern(part, b_frame)),
+    )
+  }
 }
 
 fn Bindings.bind(edit self, unknown: Unknown, take value: Value) {
   require unknown < @unknown_count and value.unknown_end() <= @unknown_count
   proved require not @is_bound(unknown) and may_bind(unknown, value)
   proved require not @reading.tree(value).contains(unknown)
+  claim every reading: Reading {
+    @allows(reading)
+      == ((old self).allows(reading) and reading.of_unknown(unknown) == reading.tree(value))
+  }
+
   claim @values.at(unknown) == value
   claim every other: Unknown {
     other == unknown or @values.at(other) == (old @values).at(other)
@@ -163,6 +280,13 @@ fn Bindings.occurs_in(self, unknown: Unknown, value: Value) -> Bool {
   spec occurs = @reading.tree(value).contains(unknown)
   claim if occurs { result }
 
+  // It only refuses what no finite term could satisfy.
+  claim every reading: Reading {
+    if result and value is :compound(_, _) and @allows(reading) {
+      reading.of_unknown(unknown).weight() < reading.tree(value).weight()
+    }
+  }
+
   // This is the usual case. Without it, walking down a list would take quadratic time.
   proof newest_is_absent(@reading, unknown, value)
   if unknown >= max(@mentioned_end, value.unknown_end()) { return false }
@@ -174,6 +298,14 @@ fn Bindings.occurs_in(self, unknown: Unknown, value: Value) -> Bool {
   while pending.pop() is some(next) {
     invariant if occurs {
       lead.contains(unknown) and any each in pending { @reading.tree(each) == lead }
+    }
+
+    invariant every reading: Reading {
+      every each in pending {
+        if @allows(reading) {
+          each == value or reading.tree(each).weight() < reading.tree(value).weight()
+        }
+      }
     }
 
     invariant every _, each in seen {
@@ -207,6 +339,14 @@ fn push_parts(edit pending: List<Value>, shape: Frozen<Shape>, frame: Frame) {
       == :node(shape.symbol, pending[start..].map(each => reading.tree(each)))
   }
 
+  claim every reading: Reading {
+    every at in start..pending.size {
+      reading.tree(pending[at]).weight() < reading.tree(:compound(shape, frame)).weight()
+    }
+  } by {
+    children_are_lighter(reading.tree(:compound(shape, frame)))
+  }
+
   for at, part in shape.parts {
     invariant pending.size == start + at and pending[..start] == old pending
     invariant every reading: Reading {
@@ -217,18 +357,4 @@ fn push_parts(edit pending: List<Value>, shape: Frozen<Shape>, frame: Frame) {
 
     pending.push(part.in_frame(frame))
   }
-}
-
-// The lead once `opened` has been seen. It moves to a child of that if it has to.
-spec fn nearer(lead: Tree, opened: Tree, unknown: Int) -> Tree {
-  claim result.weight() <= lead.weight()
-  claim if opened is :node(_, _) and opened.contains(unknown) { result.weight() < opened.weight() }
-  claim result == lead
-    or (result.contains(unknown) and opened is :node(_, parts) and parts.has(result))
-
-  proof children_are_lighter(opened)
-
-  :node(_, children) = opened else return lead
-  if opened.weight() > lead.weight() { return lead }
-  children.first_where(child => child.contains(unknown)) else lead
 }

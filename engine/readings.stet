@@ -29,6 +29,13 @@ pub spec fn Reading.tree(self, value: Value) -> Tree {
   }
 }
 
+pub spec fn Reading.equates(self, left: Value, right: Value) -> Bool { @tree(left) == @tree(right) }
+
+// Whether the frame's first unknowns read as the arguments do.
+pub spec fn Reading.passes(self, arguments: [Value], frame: Int) -> Bool {
+  every slot, argument in arguments { @of_unknown(frame + slot) == @tree(argument) }
+}
+
 // Whether no unknown reads as a newer one.
 pub spec fn Reading.prefers_older(self) -> Bool {
   every unknown: Unknown {
