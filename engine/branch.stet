@@ -1,7 +1,8 @@
 // One line of the search, and what a step does to it.
 
-import ./goals { Block, Call, Relation, Task }
+import ./goals { Block, Call, Constraint, Relation, Task }
 import ./patterns { Frame }
+import ./readings { Reading }
 import ./stack { Stack }
 import ./store { Apart, Store }
 
@@ -110,12 +111,29 @@ fn put_first(edit agenda: Stack<Job>, block: Block, frame: Frame) {
 
 // Makes the frame for a call that's written in `frame`.
 fn add_frame(edit store: Store, callee: Relation, call: Call, frame: Frame) -> Frame {
+  claim every reading: Reading {
+    store.allows(reading)
+      == ((old store).allows(reading) and every slot, argument in call.arguments {
+        reading.of_unknown(result + slot) == reading.of_pattern(argument, frame)
+      })
+  }
+
   store.add_frame(callee.slot_count, call.arguments.map(argument => argument.in_frame(frame)))
 }
 
 // Applies the block's constraints. Returns false if one can't be met, which spoils the store.
 fn constrain(edit store: Store, block: Block, frame: Frame) -> Bool {
-  for constraint in block.constraints {
+  claim every reading: Reading {
+    (result and store.allows(reading))
+      == ((old store).allows(reading) and meets(reading, block.constraints, frame))
+  }
+
+  for at, constraint in block.constraints {
+    invariant every reading: Reading {
+      store.allows(reading)
+        == ((old store).allows(reading) and meets(reading, block.constraints[..at], frame))
+    }
+
     (left, right) = (constraint.left.in_frame(frame), constraint.right.in_frame(frame))
     holds = if constraint.must_equal {
       store.make_equal(left, right)
@@ -146,6 +164,13 @@ fn with_frame(store: Store, callee: Relation, call: Call, frame: Frame) -> (Stor
 fn constrained(store: Store, block: Block, frame: Frame) -> Store? {
   var after = copy store
   if constrain(edit after, block, frame) { after } else { none }
+}
+
+spec fn meets(reading: Reading, constraints: [Constraint], frame: Frame) -> Bool {
+  every each in constraints {
+    (reading.of_pattern(each.left, frame) == reading.of_pattern(each.right, frame))
+      == each.must_equal
+  }
 }
 
 spec fn jobs_of(block: Block, frame: Frame) -> [Job] {

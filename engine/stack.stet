@@ -34,8 +34,15 @@ pub fn Stack.pop(edit self) -> T? {
 
 // Returns the items in the order that they were pushed.
 pub fn Stack.items(self) -> List<T> {
+  claim identical(result, @contents().reversed())
+
   var rest = copy self, items = List<T>()
-  while rest.pop() is some(item) { items.push(item) }
+  while rest.pop() is some(item) {
+    invariant identical(items + rest.contents(), @contents())
+
+    items.push(item)
+  }
+
   items.reverse()
   items
 }

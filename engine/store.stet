@@ -1,7 +1,10 @@
 // A branch's bindings, and the inequalities that they mustn't violate.
 
-import ./bindings { Bindings, Equation }
+part proofs/store
+
+import ./bindings { Bindings, Equation, bound_is_filled_in }
 import ./patterns { Frame, Unknown, Value }
+import ./readings { Reading }
 import ./stack { Stack }
 import ./trie { Trie }
 
@@ -10,45 +13,144 @@ import ./trie { Trie }
 // it.
 pub type Store {
   pub readonly bindings: Bindings = Bindings.new(),
-  watching: Trie<Stack<Apart>> = Trie.new(),
+  watching: Watching = Trie.new(),
+  accepted: ProofOnly<List<Apart>> = proof_only([]),  // Every inequality so far, even if settled.
 }
+  // The bindings violate no inequality.
+  claim keeps_apart(@bindings.reading, @accepted)
+  claim every apart in @accepted { is_watched(@bindings, @watching, apart, []) }
+  claim only_has(@watching, @accepted, @bindings.unknown_count)
+
+type Watching = Trie<Stack<Apart>>
 
 // Two values that must never become equal.
 pub data Apart { left: Value, right: Value }
 
+// Whether the reading meets every binding and every inequality.
+pub spec fn Store.allows(self, reading: Reading) -> Bool {
+  @bindings.allows(reading) and keeps_apart(reading, @accepted)
+}
+
 pub fn Store.new() -> Store { Store {} }
 
 pub fn Store.add_frame(edit self, slot_count: Size, arguments: [Value] = []) -> Frame {
-  @bindings.add_frame(slot_count, arguments)
+  claim every reading: Reading {
+    @allows(reading) == ((old self).allows(reading) and reading.passes(arguments, result))
+  }
+
+  frame = @bindings.add_frame(slot_count, arguments)
+  proof watched_are_kept_apart(@bindings, @watching, @accepted)
+  frame
 }
 
-// Returns false if the values can't be equal. The store is then spoiled, and has to be dropped.
+// Returns false if the values can't be equal. The store is then emptied, and has to be dropped.
 pub fn Store.make_equal(edit self, left: Value, right: Value) -> Bool {
-  added = @bindings.unify(left, right) else return false
-  for equation in added {
-    for apart in @filed_under(equation.unknown) {
-      if not @keep_apart(apart) { return false }
+  claim every reading: Reading {
+    (result and @allows(reading)) == ((old self).allows(reading) and reading.equates(left, right))
+  }
+
+  if @bindings.unify(left, right) is some(added)
+      and refile(@bindings, edit @watching, added, @accepted) {
+    proof watched_are_kept_apart(@bindings, @watching, @accepted)
+    return true
+  }
+
+  self = Store.new()
+  false
+}
+
+// Returns false if the values are already equal.
+pub fn Store.keep_apart(edit self, apart: Apart) -> Bool {
+  claim every reading: Reading {
+    (result and @allows(reading))
+      == ((old self).allows(reading) and not reading.equates(apart.left, apart.right))
+  }
+
+  if not file(@bindings, edit @watching, apart) { return false }
+
+  @accepted = proof_only(@accepted + [apart])
+  proof watched_are_kept_apart(@bindings, @watching, @accepted)
+  true
+}
+
+// Returns the inequalities that are filed under an unknown. Some may have been settled since.
+pub fn Store.filed_under(self, unknown: Unknown) -> List<Apart> { watchers_of(@watching, unknown) }
+
+// Files again whatever was filed under the unknowns that have just been bound. Returns false if one
+// of those is now violated.
+fn refile(
+  bindings: Bindings,
+  edit watching: Watching,
+  added: [Equation],
+  accepted: ProofOnly<List<Apart>>,
+) -> Bool {
+  proved require only_has(watching, accepted, bindings.unknown_count)
+  proved require every each in accepted { is_watched(bindings, watching, each, added) }
+  claim only_has(watching, accepted, bindings.unknown_count)
+  claim if result {
+    every each in accepted { is_watched(bindings, watching, each, []) }
+  }
+
+  claim every reading: Reading {
+    if bindings.allows(reading) and keeps_apart(reading, accepted) { result }
+  }
+
+  for at, equation in added {
+    invariant only_has(watching, accepted, bindings.unknown_count)
+    invariant every each in accepted { is_watched(bindings, watching, each, added[at..]) }
+
+    spec before = watching
+    due = watchers_of(watching, equation.unknown)
+    for done, apart in due {
+      invariant only_has(watching, accepted, bindings.unknown_count)
+      invariant has_all(watching, before)
+      invariant every each in due[..done] { is_watched(bindings, watching, each, []) }
+
+      if not file(bindings, edit watching, apart) { return false }
+    }
+
+    prove every each in accepted { is_watched(bindings, watching, each, added[at + 1..]) } by {
+      still_watched(bindings, before, watching, each, added[at..])
     }
   }
 
   true
 }
 
-// Returns false if the values are already equal.
-pub fn Store.keep_apart(edit self, take apart: Apart) -> Bool {
-  var trial = copy @bindings
+// Files an inequality, unless it can never be violated. Returns false if it already is.
+fn file(bindings: Bindings, edit watching: Watching, apart: Apart) -> Bool {
+  claim if result { is_watched(bindings, watching, apart, []) }
+  claim every reading: Reading {
+    if bindings.allows(reading) and not reading.equates(apart.left, apart.right) { result }
+  }
+
+  claim has_all(watching, old watching)
+  claim every unknown: Unknown {
+    every each in filed(watching, unknown) {
+      filed(old watching, unknown).has(each) or (each == apart and unknown < bindings.unknown_count)
+    }
+  }
+
+  var trial = copy bindings
   needed = trial.unify(apart.left, apart.right) else return true
   [first, ..] = needed else return false
 
   // The first equation's value is compound or is an older unknown. Neither can come to stand for
   // its unknown, so that equation can only come true if its unknown is bound.
-  var watchers = copy @watching.get(first.unknown) else Stack.new()
+  proof bound_is_filled_in(trial, first.unknown)
+  var watchers = copy watching.get(first.unknown) else Stack.new()
   watchers.push(apart)
-  @watching.put(first.unknown, watchers)
+  watching.put(first.unknown, watchers)
+  prove filed(watching, first.unknown) == [apart] + filed(old watching, first.unknown)
   true
 }
 
-// Returns the inequalities that are filed under an unknown. Some may have been settled since.
-pub fn Store.filed_under(self, unknown: Unknown) -> List<Apart> {
-  if @watching.get(unknown) is some(watchers) { watchers.items() } else { [] }
+fn watchers_of(watching: Watching, unknown: Unknown) -> List<Apart> {
+  claim every apart: Apart { result.has(apart) == filed(watching, unknown).has(apart) }
+
+  if watching.get(unknown) is some(watchers) { watchers.items() } else { [] }
+}
+
+spec fn keeps_apart(reading: Reading, inequalities: [Apart]) -> Bool {
+  every apart in inequalities { not reading.equates(apart.left, apart.right) }
 }
