@@ -3,7 +3,8 @@
 part proofs/answers
 
 import ./bindings { Bindings, Equation }
-import ./patterns { CompoundId, Symbol, Unknown, Value }
+import ./patterns { CompoundId, Frame, Shape, Symbol, Unknown, Value }
+import ./readings { Reading, Tree }
 import ./store { Apart, Store }
 import ./terms { Term, spelled }
 
@@ -52,9 +53,36 @@ spec fn is_in_order(numbers: [Int]) -> Bool {
   every at, number in numbers { number == 0 or numbers[..at].has(number - 1) }
 }
 
+// The tree that a term stands for, if leftover n is `unknowns[n]`.
+spec fn tree_of(term: Term, unknowns: [Unknown]) -> Tree {
+  match term {
+    :atom(name) => :node(:atom(name), [])
+    :number(number) => :node(:number(number), [])
+    :empty => :node(:empty, [])
+    :pair(head, tail) =>
+      :node(:pair, [tree_of(head.value, unknowns), tree_of(tail.value, unknowns)])
+    :node(label, children) => :node(:node(label), children.map(child => tree_of(child, unknowns)))
+    :leftover(number) if number < unknowns.size => :leaf(unknowns[number])
+    else => :leaf(-1)  // No unknown has this number.
+  }
+}
+
+// Whether the terms are what the reading gives for its first unknowns.
+spec fn shows(terms: [Term], unknowns: [Unknown], reading: Reading) -> Bool {
+  (every later in 0..unknowns.size {
+    every at in 0..later { unknowns[at] != unknowns[later] }
+  }) and every at, term in terms { tree_of(term, unknowns) == reading.of_unknown(at) }
+}
+
 // The names are those of the store's first unknowns.
 pub fn read_answer(store: Store, names: [Text]) -> Answer {
   claim is_in_order(leftovers_in(result.bindings.values()))
+
+  // Its terms are the store's, with a different leftover for each unbound unknown.
+  claim result.bindings.keys() == names
+  claim any unknowns: List<Unknown> {
+    shows(result.bindings.values(), unknowns, store.bindings.reading)
+  }
 
   var numbers = Map<Unknown, Size>()
   values = List.filled_by(names.size, unknown => Value.unknown(unknown))
@@ -63,13 +91,14 @@ pub fn read_answer(store: Store, names: [Text]) -> Answer {
 
   var bindings = Map<Text, Term>()
   for at, name in names {
-    invariant bindings.values() == terms[..at]
+    invariant bindings.values() == terms[..at] and bindings.keys() == names[..at]
 
     if bindings.has(name) { panic("a query's unknowns have different names") }
     bindings[name] = terms[at]
   }
 
-  proof start_is_in_order(terms, names.size)
+  prove bindings.values() == terms
+  prove shows(terms, numbers.keys(), store.bindings.reading)
 
   restrictions = numbers.keys()
     .flat_map(unknown => store.filed_under(unknown))
@@ -176,7 +205,7 @@ fn difference(leftover: Size, take term: Term) -> Difference {
 }
 
 // `build` makes a term of the last few that were finished.
-type Work = visit(Value) | build(CompoundId, Symbol, Size)
+type Work = visit(Value) | build(Frozen<Shape>, Frame)
 
 // What to do about an unbound unknown that has no number yet.
 type IfNew = number_it | give_up
@@ -189,46 +218,80 @@ fn read_terms(
   edit numbers: Map<Unknown, Size>,
   if_new: IfNew,
 ) -> List<Term>? {
+  // The claims are for the first call, which numbers the leftovers.
   spec is_first = (old numbers).size == 0
-  claim if is_first and result is some(terms) { is_in_order(leftovers_in(terms)) }
+  spec wanted = values.map(value => bindings.reading.tree(value))
+  claim if is_first and result is some(terms) {
+    is_in_order(leftovers_in(terms)) and trees_of(terms, numbers.keys()) == wanted
+  }
 
-  var pending = values.reversed().map(value => Work.visit(value))
-  var finished = List<Term>(), built = Map<CompoundId, Term>()
+  var pending = List<Work>(), finished = List<Term>(), built = Map<CompoundId, (Value, Term)>()
+  for at, value in reverse values {
+    invariant leads_to(bindings.reading, pending, wanted[..at], wanted)
+
+    proof visited_next(bindings.reading, pending, value, wanted[..at], wanted)
+    pending.push(:visit(value))
+  }
+
   while pending.pop() is some(work) {
     invariant if is_first { counts_up_to(leftovers_in(finished), numbers.size) }
     invariant if is_first {
-      every _, number in numbers { number < numbers.size }
+      every unknown, number in numbers {
+        number < numbers.size and numbers.keys()[number] == unknown
+      }
     }
 
     invariant if is_first {
-      every _, term in built { is_below(leftovers(term), numbers.size) }
+      every _, known in built { is_below(leftovers(known.1), numbers.size) }
     }
 
-    match work {
-      :visit(value) => match bindings.resolve(value) {
-        :unknown(unknown) => {
-          count = numbers.size
-          number = match if_new {
-            :number_it => numbers.get_or_insert(unknown, count)
-            :give_up => try numbers.get(unknown)
-          }
+    // These hold however the unknowns that are still to come are numbered.
+    invariant every unknowns: List<Unknown> {
+      if is_first and numbers.keys().is_prefix_of(unknowns) {
+        leads_to(bindings.reading, pending, trees_of(finished, unknowns), wanted)
+      }
+    }
 
-          proof one_more(finished, :leftover(number), count)
-          finished.push(:leftover(number))
-        }
-        :compound(shape, frame) => if built.get(shape.id_in(frame)) is some(term) {
-          proof one_more(finished, term, numbers.size)
-          finished.push(term)
-        } else {
-          pending.push(:build(shape.id_in(frame), shape.symbol, shape.parts.size))
-          for part in reverse shape.parts { pending.push(:visit(part.in_frame(frame))) }
+    invariant every unknowns: List<Unknown> {
+      if is_first and numbers.keys().is_prefix_of(unknowns) {
+        every _, known in built { tree_of(known.1, unknowns) == bindings.reading.tree(known.0) }
+      }
+    }
+
+    spec before = finished
+    match take work {
+      :visit(value) => {
+        resolved = bindings.resolve(value)
+        prove bindings.reading.tree(resolved) == bindings.reading.tree(value)
+        match resolved {
+          :unknown(unknown) => {
+            count = numbers.size
+            number = match if_new {
+              :number_it => numbers.get_or_insert(unknown, count)
+              :give_up => try numbers.get(unknown)
+            }
+
+            proof one_more(finished, :leftover(number), count)
+            proof one_more_tree(finished, :leftover(number))
+            finished.push(:leftover(number))
+          }
+          :compound(shape, frame) => {
+            if built.get(shape.id_in(frame)) is some((source, term)) and source == resolved {
+              proof one_more(finished, term, numbers.size)
+              proof one_more_tree(finished, term)
+              finished.push(term)
+            } else {
+              push_work(edit pending, shape, frame, bindings.reading, proof_only(wanted))
+            }
+          }
         }
       }
-      :build(id, symbol, child_count) => {
-        spec before = finished
-        term = term_of(symbol, finished.split_off(finished.size - child_count))
+      :build(shape, frame) => {
+        term = term_of(shape.symbol, finished.split_off(finished.size - shape.parts.size))
         proof regrouped(before, finished.size, term, numbers.size)
-        if child_count > 0 { built[id] = term }
+        proof one_more_tree(finished, term)
+        proof trees_split(before, finished.size)
+        if shape.parts.size > 0 { built[shape.id_in(frame)] = (:compound(shape, frame), term) }
         finished.push(term)
       }
     }
@@ -237,9 +300,58 @@ fn read_terms(
   finished
 }
 
+// Plans to visit the shape's parts from left to right, and then to build its term.
+fn push_work(
+  edit pending: List<Work>,
+  shape: Frozen<Shape>,
+  frame: Frame,
+  reading: ProofOnly<Reading>,
+  wanted: ProofOnly<List<Tree>>,
+) {
+  spec whole = reading.tree(:compound(shape, frame))
+  claim every done: List<Tree> {
+    if leads_to(reading, old pending, done + [whole], wanted) {
+      leads_to(reading, pending, done, wanted)
+    }
+  }
+
+  spec children = shape.parts.map(part => reading.of_pattern(part, frame))
+  prove every done: List<Tree> {
+    if leads_to(reading, pending, done + [whole], wanted) {
+      leads_to(reading, pending + [Work.build(shape, frame)], done + children, wanted)
+    }
+  } by {
+    built_next(reading, pending, shape, frame, done, children, wanted)
+  }
+
+  pending.push(:build(shape, frame))
+  for at, part in reverse shape.parts {
+    invariant every done: List<Tree> {
+      if leads_to(reading, old pending, done + [whole], wanted) {
+        leads_to(reading, pending, done + children[..at], wanted)
+      }
+    }
+
+    value = part.in_frame(frame)
+    prove every done: List<Tree> {
+      if leads_to(reading, pending, done + children[..at + 1], wanted) {
+        leads_to(reading, pending + [Work.visit(value)], done + children[..at], wanted)
+      }
+    } by {
+      prove done + children[..at + 1] == done + children[..at] + [reading.tree(value)]
+      visited_next(reading, pending, value, done + children[..at], wanted)
+    }
+
+    pending.push(:visit(value))
+  }
+}
+
 fn term_of(symbol: Symbol, take children: List<Term>) -> Term {
   require symbol is :node(_) or children.size == if symbol is :pair { 2 } else { 0 }
   claim leftovers(result) == leftovers_in(children)
+  claim every unknowns: List<Unknown> {
+    tree_of(result, unknowns) == :node(symbol, trees_of(children, unknowns))
+  }
 
   match symbol {
     :atom(name) => :atom(name)

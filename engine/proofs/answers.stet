@@ -1,4 +1,4 @@
-// Why an answer's leftovers are numbered in order.
+// Why an answer's leftovers are numbered in order, and its terms are its store's.
 
 part of answers
 
@@ -36,9 +36,68 @@ proof fn regrouped(terms: [Term], at: Int, term: Term, count: Int) {
   prove leftovers_in(terms) == leftovers_in(terms[..at]) + leftovers_in(terms[at..])
 }
 
-proof fn start_is_in_order(terms: [Term], size: Int) {
-  require 0 <= size <= terms.size and is_in_order(leftovers_in(terms))
-  claim is_in_order(leftovers_in(terms[..size]))
+spec fn trees_of(terms: [Term], unknowns: [Unknown]) -> List<Tree> {
+  terms.map(term => tree_of(term, unknowns))
+}
 
-  prove leftovers_in(terms) == leftovers_in(terms[..size]) + leftovers_in(terms[size..])
+// Whether doing the pending work, from its end, turns the trees that are done into those wanted.
+spec fn leads_to(reading: Reading, pending: [Work], done: [Tree], wanted: [Tree]) -> Bool {
+  decreases pending.size
+
+  work = pending.last() else return done == wanted
+  rest = pending[..pending.size - 1]
+  match work {
+    :visit(value) => leads_to(reading, rest, done + [reading.tree(value)], wanted)
+    :build(shape, frame) => {
+      at = done.size - shape.parts.size
+      whole = reading.tree(:compound(shape, frame))
+      at >= 0
+        and whole == :node(shape.symbol, done[at..])
+        and leads_to(reading, rest, done[..at] + [whole], wanted)
+    }
+  }
+}
+
+proof fn visited_next(
+  reading: Reading,
+  pending: [Work],
+  value: Value,
+  done: [Tree],
+  wanted: [Tree],
+) {
+  claim leads_to(reading, pending + [Work.visit(value)], done, wanted)
+    == leads_to(reading, pending, done + [reading.tree(value)], wanted)
+}
+
+proof fn built_next(
+  reading: Reading,
+  pending: [Work],
+  shape: Frozen<Shape>,
+  frame: Frame,
+  done: [Tree],
+  children: List<Tree>,
+  wanted: [Tree],
+) {
+  spec whole = reading.tree(:compound(shape, frame))
+
+  require whole == :node(shape.symbol, children) and children.size == shape.parts.size
+
+  claim leads_to(reading, pending + [Work.build(shape, frame)], done + children, wanted)
+    == leads_to(reading, pending, done + [whole], wanted)
+
+  prove (done + children)[done.size..] == children and (done + children)[..done.size] == done
+}
+
+proof fn one_more_tree(terms: [Term], term: Term) {
+  claim every unknowns: List<Unknown> {
+    trees_of(terms + [term], unknowns) == trees_of(terms, unknowns) + [tree_of(term, unknowns)]
+  }
+}
+
+proof fn trees_split(terms: [Term], at: Int) {
+  require 0 <= at <= terms.size
+  claim every unknowns: List<Unknown> {
+    trees_of(terms, unknowns)[..at] == trees_of(terms[..at], unknowns)
+      and trees_of(terms, unknowns)[at..] == trees_of(terms[at..], unknowns)
+  }
 }
