@@ -76,6 +76,21 @@ fn main() {
       and only.bindings["y"] == only.bindings["z"]
   })
 
+  // The engine compares each value that it meets again with the one that it saw. If that walked
+  // down them, this would take 10^10 steps or run out of stack.
+  check("check, compare and return lists that repeat one long list 100,000 times", () => {
+    open_ended = list(long.items() else [], tail)
+    goal = Goal.all_of([
+      :equal(x, open_ended),
+      :equal(y, open_ended),
+      :equal(z, list(List.filled(size, x))),
+      :equal(z, list(List.filled(size, x))),
+      :equal(z, list(List.filled(size, y))),
+    ])
+    first_answers(rules, ["z", "x", "y", "tail"], goal) is [only]
+      and only.bindings["z"].items()?.size == size
+  })
+
   check("take the first pairs from a large table", () => {
     first_answers(rules, ["x", "y"], :all_of([:call("row", [x]), :call("row", [y])]), size).size
       == size
