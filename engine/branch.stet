@@ -27,6 +27,15 @@ pub data Offshoot { branch: Branch, is_fact: Bool }
 
 // The query's unknowns are the first of the store's.
 pub fn Branch.new(query: Relation) -> Branch {
+  // It starts with the whole query to do, and has ruled nothing out.
+  claim result.agenda.contents() is [only]
+    and only.frame == 0
+    and only.task is :choice([body], 0)
+    and body == query.body
+  claim every reading: Reading {
+    if reading.prefers_older() { result.store.allows(reading) }
+  }
+
   var store = Store.new(), agenda = Stack<Job>.new()
   frame = store.add_frame(query.slot_count)
   only_alternative: List<Block> = [query.body]

@@ -31,6 +31,9 @@ internal fn Search.new(
   take names: List<Text>,
   query: Relation,
 ) -> Search {
+  claim result.open_branches() == 1
+  claim identical(result.schedule.branch_of(0), some(Branch.new(query)))
+
   Search { relations, names, schedule: Schedule.new(Branch.new(query)) }
 }
 
@@ -90,6 +93,13 @@ fn Search.step(edit self) -> Turn {
   claim every other: Ticket {
     if (old @schedule).is_open(other) and other != result.taken_by {
       @schedule.keeps(other, old @schedule) and @schedule.wait(other) < (old @schedule).wait(other)
+    }
+  }
+
+  // It opens one branch at most.
+  claim every other: Ticket {
+    if @schedule.is_open(other) {
+      (old @schedule).is_open(other) or other == (old @schedule).unused_ticket()
     }
   }
 
