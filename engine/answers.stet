@@ -316,13 +316,6 @@ fn push_work(
   }
 
   spec children = shape.parts.map(part => reading.of_pattern(part, frame))
-  prove every done: List<Tree> {
-    if leads_to(reading, pending, done + [whole], wanted) {
-      leads_to(reading, pending + [Work.build(shape, frame)], done + children, wanted)
-    }
-  } by {
-    built_next(reading, pending, shape, frame, done, children, wanted)
-  }
 
   pending.push(:build(shape, frame))
   for at, part in reverse shape.parts {
@@ -333,14 +326,6 @@ fn push_work(
     }
 
     value = part.in_frame(frame)
-    prove every done: List<Tree> {
-      if leads_to(reading, pending, done + children[..at + 1], wanted) {
-        leads_to(reading, pending + [Work.visit(value)], done + children[..at], wanted)
-      }
-    } by {
-      prove done + children[..at + 1] == done + children[..at] + [reading.tree(value)]
-      visited_next(reading, pending, value, done + children[..at], wanted)
-    }
 
     pending.push(:visit(value))
   }

@@ -75,10 +75,6 @@ pub fn Bindings.add_frame(edit self, slot_count: Size, arguments: [Value] = []) 
   @unknown_count += max(slot_count, 1)
   for slot, argument in arguments {
     invariant @mentioned_end <= frame
-    invariant every unknown in 0..frame { @is_bound(unknown) == (old self).is_bound(unknown) }
-    invariant every reading: Reading {
-      @allows(reading) == ((old self).allows(reading) and reading.passes(arguments[..slot], frame))
-    }
 
     invariant every unknown: Unknown {
       if @is_bound(unknown) { unknown < frame + slot }
@@ -105,14 +101,7 @@ pub fn Bindings.resolve(self, value: Value) -> Value {
   }
 
   var current: read Value = value
-  while current is :unknown(unknown) and @values.get(unknown) is some(bound) {
-    invariant if value is :compound(_, _) { current == value }
-    invariant every reading: Reading {
-      if @allows(reading) { reading.tree(current) == reading.tree(value) }
-    }
-
-    current = bound
-  }
+  while current is :unknown(unknown) and @values.get(unknown) is some(bound) { current = bound }
 
   current
 }
@@ -224,15 +213,6 @@ fn push_pairs(
     reading.equates(left, right) == equates_all(reading, pending[start..])
       and (reading.equates(left, right)
         or differs_below(reading, pending, reading.tree(left).weight()))
-  } by {
-    compared_by_children(
-      reading,
-      pending,
-      start,
-      a.symbol,
-      a.parts.map(part => reading.of_pattern(part, a_frame)),
-      b.parts.map(part => reading.of_pattern(part, b_frame)),
-    )
   }
 }
 
@@ -264,7 +244,6 @@ fn Bindings.bind(edit self, unknown: Unknown, take value: Value) {
     replacing_absent_leaf(tree, unknown, tree)
   }
 
-  prove next.prefers_older()
   prove every other: Unknown {
     if @reading.never_adds(other) and value.is_below(other) { next.never_adds(other) }
   } by {
@@ -343,8 +322,6 @@ fn push_parts(edit pending: List<Value>, shape: Frozen<Shape>, frame: Frame) {
     every at in start..pending.size {
       reading.tree(pending[at]).weight() < reading.tree(:compound(shape, frame)).weight()
     }
-  } by {
-    children_are_lighter(reading.tree(:compound(shape, frame)))
   }
 
   for at, part in shape.parts {

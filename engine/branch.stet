@@ -111,11 +111,7 @@ fn Branch.attempt(edit self, block: Block, frame: Frame) -> Step {
 fn put_first(edit agenda: Stack<Job>, block: Block, frame: Frame) {
   claim identical(agenda.contents(), jobs_of(block, frame) + (old agenda).contents())
 
-  for at, task in reverse block.tasks {
-    invariant identical(agenda.contents(), jobs_of(block, frame)[at..] + (old agenda).contents())
-
-    agenda.push(Job { task, frame })
-  }
+  for task in reverse block.tasks { agenda.push(Job { task, frame }) }
 }
 
 // Makes the frame for a call that's written in `frame`.

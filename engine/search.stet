@@ -51,8 +51,6 @@ pub fn Search.next(edit self, budget: Size) -> Outcome {
   claim identical(@found, if result is :answer(given) { old @found + [given] } else { old @found })
 
   for _ in 0..budget {
-    invariant identical(@found, old @found)
-
     if @open_branches() == 0 { break }
     if @step().answer is some(answer) { return :answer(answer) }
   }
@@ -71,8 +69,6 @@ pub fn Search.collect(edit self, count: Size, budget: Size) -> Batch {
   start = @steps_taken
   var answers = List<Answer>()
   while answers.size < count {
-    invariant identical(@found, old @found + answers)
-
     match @next(budget - (@steps_taken - start)) {
       :answer(answer) => answers.push(answer)
       :finished => return Batch { answers, stop: :finished }

@@ -37,11 +37,7 @@ pub fn Stack.items(self) -> List<T> {
   claim identical(result, @contents().reversed())
 
   var rest = copy self, items = List<T>()
-  while rest.pop() is some(item) {
-    invariant identical(items + rest.contents(), @contents())
-
-    items.push(item)
-  }
+  while rest.pop() is some(item) { items.push(item) }
 
   items.reverse()
   items

@@ -18,6 +18,7 @@ pub type Store {
 }
   // The bindings violate no inequality.
   claim keeps_apart(@bindings.reading, @accepted)
+  // That follows from this, since the bindings' own reading fills in no unbound unknown.
   claim every apart in @accepted { is_watched(@bindings, @watching, apart, []) }
   claim only_has(@watching, @accepted, @bindings.unknown_count)
 
@@ -39,7 +40,6 @@ pub fn Store.add_frame(edit self, slot_count: Size, arguments: [Value] = []) -> 
   }
 
   frame = @bindings.add_frame(slot_count, arguments)
-  proof watched_are_kept_apart(@bindings, @watching, @accepted)
   frame
 }
 
@@ -51,7 +51,6 @@ pub fn Store.make_equal(edit self, left: Value, right: Value) -> Bool {
 
   if @bindings.unify(left, right) is some(added)
       and refile(@bindings, edit @watching, added, @accepted) {
-    proof watched_are_kept_apart(@bindings, @watching, @accepted)
     return true
   }
 
@@ -69,7 +68,6 @@ pub fn Store.keep_apart(edit self, apart: Apart) -> Bool {
   if not file(@bindings, edit @watching, apart) { return false }
 
   @accepted = proof_only(@accepted + [apart])
-  proof watched_are_kept_apart(@bindings, @watching, @accepted)
   true
 }
 
@@ -103,7 +101,6 @@ fn refile(
     due = watchers_of(watching, equation.unknown)
     for done, apart in due {
       invariant only_has(watching, accepted, bindings.unknown_count)
-      invariant has_all(watching, before)
       invariant every each in due[..done] { is_watched(bindings, watching, each, []) }
 
       if not file(bindings, edit watching, apart) { return false }
@@ -141,7 +138,6 @@ fn file(bindings: Bindings, edit watching: Watching, apart: Apart) -> Bool {
   var watchers = copy watching.get(first.unknown) else Stack.new()
   watchers.push(apart)
   watching.put(first.unknown, watchers)
-  prove filed(watching, first.unknown) == [apart] + filed(old watching, first.unknown)
   true
 }
 

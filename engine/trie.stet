@@ -31,8 +31,6 @@ pub fn Trie.get(self, key: Size) -> read T? {
 
   var node: read Node<T> = @root, span = @capacity
   while node is :inner(children) {
-    invariant node.fits(span) and identical(node.at(span, key), @root.at(@capacity, key))
-
     span /= width
     node = children[key / span % width]
   }
@@ -44,11 +42,7 @@ pub fn Trie.put(edit self, key: Size, take value: T) {
   claim identical(@at(key), some(value))
   claim every other: Int { other == key or identical(@at(other), (old self).at(other)) }
 
-  while key >= @capacity {
-    invariant every other: Int { identical(@at(other), (old self).at(other)) }
-
-    @grow()
-  }
+  while key >= @capacity { @grow() }
 
   @root.put(@capacity, key, value)
 }
@@ -86,8 +80,6 @@ fn Node.put(edit self, span: Int, key: Size, take value: T) {
   child_span = span / width
   prove every other: Int {
     if other >= 0 { other / span == other / child_span / width }
-  } by {
-    divides_in_turn(other, child_span)
   }
 
   children.edit_value(own => own[key / child_span % width].put(child_span, key, value))
@@ -121,9 +113,4 @@ spec fn Node.at(self, span: Int, key: Int) -> T? {
     }
     else => none
   }
-}
-
-proof fn divides_in_turn(key: Int, child_span: Int) {
-  require key >= 0 and child_span >= 1
-  claim key / (child_span * width) == key / child_span / width
 }

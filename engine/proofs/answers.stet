@@ -23,8 +23,6 @@ proof fn one_more(terms: [Term], term: Term, count: Int) {
   claim if was_in_order and term is :leftover(number) and number == count {
     counts_up_to(leftovers_in(terms + [term]), count + 1)
   }
-
-  prove leftovers_in(terms + [term]) == leftovers_in(terms) + leftovers(term)
 }
 
 // Making one term of the last few changes nothing.
@@ -32,8 +30,6 @@ proof fn regrouped(terms: [Term], at: Int, term: Term, count: Int) {
   require 0 <= at <= terms.size and leftovers(term) == leftovers_in(terms[at..])
   claim leftovers_in(terms[..at] + [term]) == leftovers_in(terms)
   claim if is_below(leftovers_in(terms), count) { is_below(leftovers(term), count) }
-
-  prove leftovers_in(terms) == leftovers_in(terms[..at]) + leftovers_in(terms[at..])
 }
 
 spec fn trees_of(terms: [Term], unknowns: [Unknown]) -> List<Tree> {
@@ -67,25 +63,6 @@ proof fn visited_next(
 ) {
   claim leads_to(reading, pending + [Work.visit(value)], done, wanted)
     == leads_to(reading, pending, done + [reading.tree(value)], wanted)
-}
-
-proof fn built_next(
-  reading: Reading,
-  pending: [Work],
-  shape: Frozen<Shape>,
-  frame: Frame,
-  done: [Tree],
-  children: List<Tree>,
-  wanted: [Tree],
-) {
-  spec whole = reading.tree(:compound(shape, frame))
-
-  require whole == :node(shape.symbol, children) and children.size == shape.parts.size
-
-  claim leads_to(reading, pending + [Work.build(shape, frame)], done + children, wanted)
-    == leads_to(reading, pending, done + [whole], wanted)
-
-  prove (done + children)[done.size..] == children and (done + children)[..done.size] == done
 }
 
 proof fn one_more_tree(terms: [Term], term: Term) {

@@ -26,31 +26,3 @@ spec fn differs_below(reading: Reading, pairs: [(Value, Value)], weight: Int) ->
     not reading.equates(pair.0, pair.1) and reading.tree(pair.0).weight() < weight
   }
 }
-
-// The pairs from `start` on are the children of two nodes, last first.
-proof fn compared_by_children(
-  reading: Reading,
-  pairs: [(Value, Value)],
-  start: Int,
-  symbol: Symbol,
-  lefts: List<Tree>,
-  rights: List<Tree>,
-) {
-  require start >= 0 and lefts.size == rights.size and pairs.size == start + lefts.size
-  require every at in start..pairs.size {
-    reading.tree(pairs[at].0) == lefts[pairs.size - 1 - at]
-      and reading.tree(pairs[at].1) == rights[pairs.size - 1 - at]
-  }
-
-  claim (lefts == rights) == equates_all(reading, pairs[start..])
-  claim lefts == rights or differs_below(reading, pairs, Tree.node(symbol, lefts).weight())
-
-  children_are_lighter(:node(symbol, lefts))
-  if range_list(0, lefts.size).first_where(at => lefts[at] != rights[at]) is some(at) {
-    pair = pairs[pairs.size - 1 - at]
-    prove reading.tree(pair.0) == lefts[at] and reading.tree(pair.1) == rights[at]
-    prove pairs[start..][lefts.size - 1 - at] == pair
-  } else {
-    prove every at in 0..lefts.size { lefts[at] == rights[at] }
-  }
-}

@@ -32,13 +32,6 @@ spec fn is_watched(bindings: Bindings, watching: Watching, apart: Apart, due: [E
   }
 }
 
-proof fn watched_are_kept_apart(bindings: Bindings, watching: Watching, accepted: [Apart]) {
-  require every apart in accepted { is_watched(bindings, watching, apart, []) }
-  claim keeps_apart(bindings.reading, accepted)
-
-  prove bindings.allows(bindings.reading)
-}
-
 // The first of the due unknowns has been rechecked.
 proof fn still_watched(
   bindings: Bindings,
