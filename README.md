@@ -81,12 +81,37 @@ In a conjunction, equalities and inequalities are applied first, and then calls 
 A step takes about a microsecond on small terms, and longer on large ones. Memory can grow with each step, so the budget limits that too. Terms share their parts, so a search can quickly return one that's far too large to print or compare.
 
 ## What's proved
-These hold of the calls that return.
+These hold of the calls that return. The proofs start from your rules as they've been compiled.
+
+**Answers**
+- No unknown is ever bound to a term that contains it, directly or through other unknowns.
+- A branch's bindings never violate an inequality that it has passed, whichever came first.
+- An equality or an inequality rules out just the values that break it, and ends a branch only if none are left.
+- An answer's terms are just what its branch bound your unknowns to, with a different leftover for each unknown that's unbound. The leftovers in those terms are numbered in order of first appearance.
+
+These stop at an answer's `bindings`. Its list of `inequalities` is only tested.
+
+**Steps**
 - `next` and `collect` never take more steps than their budget. They say `:out_of_steps` only when it's all spent, and `:finished` only when no branch is open.
-- A step leaves every other open branch as it was, and nearer to its turn. So whatever the others do, an open branch gets its turn within two steps for each place in the line. Each open branch has a place, and one that's partway through a choice may have several.
+- A search starts with one branch, which has the whole query to do. A turn moves its branch on, by replacing a call with the relation's body or trying a choice's next alternative, and keeps the goals after that.
+- A choice loses no alternative. The one that's tried fails, is a solution or goes on as an open branch, and all of the later ones are kept, with the bindings as they were.
+- `next` and `collect` hand over an answer for each solution that their steps come to, in order, and no others.
+
+These are about each step. That the steps add up to all of a query's answers is only tested.
+
+**Fairness**
+- A step leaves every other open branch as it was, and nearer to its turn. So whatever the others do, an open branch gets its turn within two steps for each place in the line.
+- Each open branch has a place, and one that's partway through a choice may have spare ones. A choice has fewer of those than the most branches that have been open at once. It also has at most one for each alternative that it has tried after its first, though counting the tries is only tested.
+- After n steps the line has at most 1.5 × (n + 1) places, spare ones included. So a branch that's open then gets its turn within 3 × (n + 1) more steps.
+
+That bounds one wait. The line can grow between a branch's turns, and many choices can hold spare places at once, so it doesn't make a long computation affordable. The shares do that, and they're only tested.
+
+## What's checked at run time
+A search panics if the engine breaks one of these, and the proofs rely on that: a binding mentions only unknowns that have been made, a call's arguments are older than the relation's own unknowns, a term has as many children as its kind needs, a query's unknowns have different names, each call is to a defined relation, and each turn goes to an open branch that has something to do.
 
 ## What's only tested
-- That answers are true, that none is missed, and that none violates an inequality or binds an unknown to a term containing it. Random rules without recursion are compared with a plain solver, and recursive ones are tested by example.
-- That leftovers are numbered in order, and that an answer shows just the inequalities that restrict it.
-- That each step ends, that a branch's turns lead to its answers, that the alternatives of a choice get equal shares, and that an alternative's place does little to its wait. Random choices are tried in a query, in a relation, after other goals and deep inside other choices.
+- That goals are compiled correctly, and so that answers are true of your rules as you wrote them and none is missed. Random rules are compared with a plain solver: without recursion, with up to four levels of it, and with no limit on it, where the answers that take up to three levels are compared.
+- That an answer lists just the inequalities that restrict its leftovers, and that those mention no other leftovers.
+- That each step ends, and doesn't panic.
+- That the alternatives of a choice get equal shares, and that an alternative's place does little to its wait. Random choices are tried in a query, in a relation, after other goals and deep inside other choices.
 - That pausing a search changes nothing, and that lists, tables and nesting of size 100,000 work.
