@@ -1,0 +1,67 @@
+// Checks that a search's time grows with the size of its data, and not with the square of that.
+// A budget can't show this, since it counts a slow step the same as a quick one.
+
+import relations { Answer, Goal, Mistake, Rules, Term, list, pair }
+
+const x = Term.unknown("x")
+const y = Term.unknown("y")
+const z = Term.unknown("z")
+const head = Term.unknown("head")
+const tail = Term.unknown("tail")
+const rest = Term.unknown("rest")
+
+// Sixteen times the size may take 64 times as long, where its square would take 256. The extra
+// seconds are for a busy machine.
+fn check(title: Str, holds: fn(Size) -> Bool fails Mistake) {
+  [small, large] = [2000, 32_000].map(size => {
+    start = Clock.monotonic()
+    if not holds(size) { panic("wrong result: {title}") }
+    Clock.monotonic() - start
+  }) else panic("there are two sizes")
+
+  Console.print("{small.ms()} ms, then {large.ms()} ms: {title}")
+  if large > small * 64 + 2s { panic("grows too fast: {title}") }
+}
+
+fn only_answer(rules: Rules, unknowns: [Text], goal: Goal) -> Answer {
+  var search = rules.ask(unknowns, goal)
+  [only] = search.collect(count: 2, budget: 2_000_000).answers else panic("expected one answer")
+  only
+}
+
+fn numbers(count: Size) -> Term { list(List.filled_by(count, at => Term.number(at))) }
+
+// Relates two lists x and y of one length. `cell` has to take both apart and go on to their tails.
+fn both_lists(cell: [Goal]) -> Goal {
+  :any_of([
+    :all_of([:equal(x, :empty), :equal(y, :empty)]),
+    :fresh(["head", "tail", "rest", "z"], :all_of(cell)),
+  ])
+}
+
+fn list_rules() -> Rules {
+  var rules = Rules.new()
+  rules.define("cons", ["x", "y", "z"], :equal(pair(x, y), z))
+  rules.define("copy", ["x", "y"], both_lists([
+    :equal(x, pair(head, tail)),
+    :equal(y, pair(head, rest)),
+    :call("copy", [tail, rest]),
+  ]))
+  rules
+}
+
+fn check_taking_apart() {
+  var rules = list_rules()
+  rules.define("copy_by_cons", ["x", "y"], both_lists([
+    :call("cons", [head, tail, x]),
+    :call("cons", [head, rest, y]),
+    :call("copy_by_cons", [tail, rest]),
+  ]))
+
+  check("take apart a list that the search built, through a helper relation", size => {
+    goal = Goal.all_of([:call("copy", [numbers(size), x]), :call("copy_by_cons", [x, y])])
+    only_answer(rules, ["x", "y"], goal).bindings["y"] == numbers(size)
+  })
+}
+
+fn main() { check_taking_apart() }
