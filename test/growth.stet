@@ -1,6 +1,7 @@
 // Checks that a search's time grows with the size of its data, and not with the square of that.
 // A budget can't show this, since it counts a slow step the same as a quick one.
 
+import random { Rng }
 import relations { Answer, Goal, Mistake, Rules, Term, list, pair }
 
 const x = Term.unknown("x")
@@ -42,6 +43,12 @@ fn both_lists(cell: [Goal]) -> Goal {
 fn list_rules() -> Rules {
   var rules = Rules.new()
   rules.define("cons", ["x", "y", "z"], :equal(pair(x, y), z))
+  rules.define("same", ["x", "y"], :equal(x, y))
+  rules.define("same_length", ["x", "y"], both_lists([
+    :equal(x, pair(head, tail)),
+    :equal(y, pair(z, rest)),
+    :call("same_length", [tail, rest]),
+  ]))
   rules.define("copy", ["x", "y"], both_lists([
     :equal(x, pair(head, tail)),
     :equal(y, pair(head, rest)),
@@ -64,4 +71,47 @@ fn check_taking_apart() {
   })
 }
 
-fn main() { check_taking_apart() }
+// The ways to say that a list has this first item and these others.
+type Spelling = directly | by_cons | by_same | through_an_unknown
+
+fn Spelling.goal(self, whole: Term, first: Term, others: Term) -> Goal {
+  cell = Term.unknown("cell")
+  match self {
+    :directly => :equal(whole, pair(first, others))
+    :by_cons => :call("cons", [first, others, whole])
+    :by_same => :call("same", [pair(first, others), whole])
+    :through_an_unknown => {
+      :fresh(["cell"], :all_of([:equal(cell, pair(first, others)), :equal(cell, whole)]))
+    }
+  }
+}
+
+type Job = copy_numbers | copy_unknowns | list_suffixes
+
+fn check_any_spelling(edit rng: Rng, job: Job, taking: Spelling, building: Spelling) {
+  // A call that takes x apart has to come before the recursion. The rest may be in any order.
+  var cell: List<Goal> = [taking.goal(x, head, tail), :call("walk", [tail, rest])]
+  if taking is :directly | :through_an_unknown { rng.shuffle(edit cell) }
+  item = if job is :list_suffixes { tail } else { head }
+  cell.insert(rng.below(3), building.goal(y, item, rest))
+
+  var rules = list_rules(), unknowns: List<Text> = ["x", "y"]
+  rules.define("walk", ["x", "y"], both_lists(cell))
+  rng.shuffle(edit unknowns)
+  source = if job is :copy_unknowns { "same_length" } else { "copy" }
+
+  check("{job}, taking apart {taking} and building {building}", size => {
+    goal = Goal.all_of([:call(source, [numbers(size), x]), :call("walk", [x, y])])
+    only_answer(rules, unknowns, goal).bindings["y"].items()?.size == size
+  })
+}
+
+fn main() {
+  var rng = random.new(1)
+  check_taking_apart()
+  for job in Job.all {
+    for taking in Spelling.all {
+      for building in Spelling.all { check_any_spelling(edit rng, job, taking, building) }
+    }
+  }
+}
