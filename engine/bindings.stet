@@ -3,16 +3,14 @@
 part proofs/bindings
 
 import ./patterns { CompoundId, Frame, Shape, Symbol, Unknown, Value }
-import ./readings {
-  Reading, Tree, children_are_lighter, ground_has_no_leaf, newest_is_absent, replacing_absent_leaf,
-  replacing_in_value,
-}
+import ./ranks { Ranks, binding_keeps_limits, lowest }
+import ./readings { Reading, Tree, children_are_lighter, replacing_absent_leaf, replacing_in_value }
 import ./trie { Trie }
 
 pub type Bindings {
   values: Trie<Value> = Trie.new(),
   pub readonly unknown_count: Size = 0,
-  mentioned_end: Size = 0,  // Above every unknown that's written in one of the values.
+  ranks: Ranks = Ranks.new(),
   // What each unknown stands for, once all of the bindings have been followed.
   pub readonly reading: ProofOnly<Reading> = proof_only(Reading.blank),
 }
@@ -25,8 +23,7 @@ pub type Bindings {
   claim every unknown: Unknown {
     if @values.at(unknown) is some(value) { unknown < @unknown_count and may_bind(unknown, value) }
   }
-  claim @mentioned_end <= @unknown_count
-  claim every unknown: Unknown { unknown < @mentioned_end or @reading.never_adds(unknown) }
+  claim @ranks.suit(@reading)
 
 pub data Equation { unknown: Unknown, value: Value }
 
@@ -74,19 +71,14 @@ pub fn Bindings.add_frame(edit self, slot_count: Size, arguments: [Value] = []) 
   // Even a frame with no slots uses up a number, since that's part of each CompoundId.
   @unknown_count += max(slot_count, 1)
   for slot, argument in arguments {
-    invariant @mentioned_end <= frame
-
     invariant every unknown: Unknown {
       if @is_bound(unknown) { unknown < frame + slot }
     }
 
     value = @resolve(argument)
-    if value.unknown_end() > frame {
+    if value.unknown_end() > frame or not @bind(frame + slot, value) {
       panic("an argument is older than the frame that it's passed to")
     }
-
-    proof newest_is_absent(@reading, frame + slot, value)
-    @bind(frame + slot, value)
   }
 
   frame
@@ -153,13 +145,12 @@ pub fn Bindings.unify(edit self, left: Value, right: Value) -> List<Equation>? {
     resolved = (@resolve(one), @resolve(other))
     match resolved {
       (:unknown(a), :unknown(b)) => if a != b {
+        if not @bind(max(a, b), :unknown(min(a, b))) { return none }
         added.push(Equation { unknown: max(a, b), value: :unknown(min(a, b)) })
-        @bind(max(a, b), :unknown(min(a, b)))
       }
       (:unknown(unknown), value) | (value, :unknown(unknown)) => {
-        if @occurs_in(unknown, value) { return none }
+        if not @bind(unknown, value) { return none }
         added.push(Equation { unknown, value })
-        @bind(unknown, value)
       }
       (:compound(a, a_frame), :compound(b, b_frame)) => {
         if a.symbol != b.symbol or a.parts.size != b.parts.size { return none }
@@ -216,21 +207,23 @@ fn push_pairs(
   }
 }
 
-fn Bindings.bind(edit self, unknown: Unknown, take value: Value) {
+// Returns false if the value contains the unknown.
+fn Bindings.bind(edit self, unknown: Unknown, take value: Value) -> Bool {
   require unknown < @unknown_count and value.unknown_end() <= @unknown_count
   proved require not @is_bound(unknown) and may_bind(unknown, value)
-  proved require not @reading.tree(value).contains(unknown)
+  proved require if value is :unknown(other) { not @is_bound(other) }
   claim every reading: Reading {
-    @allows(reading)
+    (result and @allows(reading))
       == ((old self).allows(reading) and reading.of_unknown(unknown) == reading.tree(value))
   }
 
-  claim @values.at(unknown) == value
+  claim @unknown_count == old @unknown_count
+  claim if result { @values.at(unknown) == value }
   claim every other: Unknown {
     other == unknown or @values.at(other) == (old @values).at(other)
   }
 
-  claim @mentioned_end == max(old @mentioned_end, value.unknown_end())
+  if not @rank_below(unknown, value) { return false }
 
   spec tree = @reading.tree(value)
   spec next = Reading.replacing(@reading, unknown, tree)
@@ -244,39 +237,38 @@ fn Bindings.bind(edit self, unknown: Unknown, take value: Value) {
     replacing_absent_leaf(tree, unknown, tree)
   }
 
-  prove every other: Unknown {
-    if @reading.never_adds(other) and value.is_below(other) { next.never_adds(other) }
-  } by {
-    newest_is_absent(@reading, other, value)
-  }
-
+  proof binding_keeps_limits(@ranks, @reading, unknown, tree)
   @reading = proof_only(next)
-  @mentioned_end = max(@mentioned_end, value.unknown_end())
   @values.put(unknown, value)
+  true
 }
 
-fn Bindings.occurs_in(self, unknown: Unknown, value: Value) -> Bool {
-  spec occurs = @reading.tree(value).contains(unknown)
-  claim if occurs { result }
+// The occurs check. Lowers each unknown in the value's tree until it ranks below `unknown`, and
+// returns false if one of them is that unknown itself.
+fn Bindings.rank_below(edit self, unknown: Unknown, value: Value) -> Bool {
+  proved require if value is :unknown(other) { other != unknown and not @is_bound(other) }
+  spec whole = (old @reading).tree(value)
+  claim identical(self, Bindings { ..old self, ranks: @ranks })
+  claim if result { @ranks.is_within(whole, @ranks.rank(unknown) - 1) }
 
   // It only refuses what no finite term could satisfy.
   claim every reading: Reading {
-    if result and value is :compound(_, _) and @allows(reading) {
+    if not result and @allows(reading) {
       reading.of_unknown(unknown).weight() < reading.tree(value).weight()
     }
   }
 
-  // This is the usual case. Without it, walking down a list would take quadratic time.
-  proof newest_is_absent(@reading, unknown, value)
-  if unknown >= max(@mentioned_end, value.unknown_end()) { return false }
+  rank = @ranks.of(unknown)
+  if @limit(value) < rank { return true }
 
-  var pending: List<Value> = [value], seen = Map<CompoundId, Value>()
-
-  // If the unknown occurs, this pending tree has it, and is lighter than any seen one that does.
-  spec var lead = @reading.tree(value)
+  var pending: List<Value> = [value]
   while pending.pop() is some(next) {
-    invariant if occurs {
-      lead.contains(unknown) and any each in pending { @reading.tree(each) == lead }
+    invariant identical(self, Bindings { ..old self, ranks: @ranks })
+    invariant @ranks.rank(unknown) == rank
+    invariant if pending.first() is some(outermost) {
+      outermost == value
+    } else {
+      @ranks.is_within(whole, rank - 1)
     }
 
     invariant every reading: Reading {
@@ -287,27 +279,51 @@ fn Bindings.occurs_in(self, unknown: Unknown, value: Value) -> Bool {
       }
     }
 
-    invariant every _, each in seen {
-      if @reading.tree(each).contains(unknown) { lead.weight() < @reading.tree(each).weight() }
-    }
-
     resolved = @resolve(next)
-    spec tree = @reading.tree(resolved)
-    prove tree == @reading.tree(next)
-    match resolved {
-      :unknown(other) => if other == unknown { return true }
-      :compound(shape, frame) => {
-        proof ground_has_no_leaf(@reading, unknown, :compound(shape), frame)
-        if shape.slot_end == 0 or seen.get(shape.id_in(frame)) == resolved { continue }
+    prove @reading.tree(resolved) == @reading.tree(next)
+    if @ranks.limit(resolved, @reading) < rank { continue }
 
-        seen[shape.id_in(frame)] = resolved
-        push_parts(edit pending, shape, frame)
-        spec lead = nearer(lead, tree, unknown)
+    match resolved {
+      :unknown(other) => {
+        if other == unknown { return false }
+        @ranks.lower(other, rank - 1, @reading)
+      }
+      :compound(shape, frame) => {
+        limit = @limit_of_parts(shape, frame)
+        if limit >= rank {
+          // It comes back to this value after its parts.
+          pending.push(next)
+          push_parts(edit pending, shape, frame)
+        } else if not pending.is_empty() {
+          // The outermost value is seldom met again, so its limit isn't worth the memory.
+          @ranks.set_limit(shape, frame, limit, @reading)
+        }
       }
     }
   }
 
-  false
+  true
+}
+
+fn Bindings.limit(self, value: Value) -> Int {
+  claim @ranks.is_within(@reading.tree(value), result)
+
+  @ranks.limit(@resolve(value), @reading)
+}
+
+fn Bindings.limit_of_parts(self, shape: Frozen<Shape>, frame: Frame) -> Int {
+  claim @ranks.is_within(@reading.tree(:compound(shape, frame)), result)
+
+  var highest = lowest
+  for at, part in shape.parts {
+    invariant every done in shape.parts[..at] {
+      @ranks.is_within(@reading.of_pattern(done, frame), highest)
+    }
+
+    highest = max(highest, @limit(part.in_frame(frame)))
+  }
+
+  highest
 }
 
 fn push_parts(edit pending: List<Value>, shape: Frozen<Shape>, frame: Frame) {

@@ -1,3 +1,4 @@
+import random
 import relations { Term, list, node, pair }
 
 import ./patterns { Scope }
@@ -34,6 +35,18 @@ test "an unknown isn't bound to a term that contains it" {
   expect not can_unify([(z, list([x])), (x, list([z]))])
   expect not can_unify([(x, z), (y, list([x])), (z, pair(one, y))])
   expect not can_unify([(node("f", [x, y]), node("f", [list([y]), list([x])]))])
+}
+
+test "a circle of terms is refused when it closes, in any order" (size: u8, seed: u32) {
+  var rng = random.new(seed), names = List.filled_by(1 + size % 12, at => "v{at}")
+  var equations = List.filled_by(names.size, at => {
+    next = Term.unknown(names[(at + 1) % names.size])
+    (Term.unknown(names[at]), if at > 0 and rng.below(3) == 0 { next } else { list([one, next]) })
+  })
+
+  rng.shuffle(edit names)
+  rng.shuffle(edit equations)
+  expect can_unify(equations[1..], names) and not can_unify(equations, names)
 }
 
 test "terms that double at each level are visited once per level" {

@@ -84,18 +84,22 @@ pub proof fn replacing_absent_leaf(whole: Tree, unknown: Int, tree: Tree) {
   }
 }
 
-pub proof fn replacing_adds_no_other(whole: Tree, unknown: Int, tree: Tree, other: Int) {
-  claim if whole.replaced(unknown, tree).contains(other) {
-    whole.contains(other) or tree.contains(other)
+pub proof fn leaves_after_replacing(whole: Tree, unknown: Int, tree: Tree) {
+  claim every leaf: Int {
+    if whole.replaced(unknown, tree).contains(leaf) {
+      whole.contains(leaf) or (whole.contains(unknown) and tree.contains(leaf))
+    }
   }
 
   if whole is :node(_, children) {
     prove every child in children {
-      if child.replaced(unknown, tree).contains(other) {
-        child.contains(other) or tree.contains(other)
+      every leaf: Int {
+        if child.replaced(unknown, tree).contains(leaf) {
+          child.contains(leaf) or (child.contains(unknown) and tree.contains(leaf))
+        }
       }
     } by {
-      replacing_adds_no_other(child, unknown, tree, other)
+      leaves_after_replacing(child, unknown, tree)
     }
   }
 }
@@ -129,64 +133,19 @@ proof fn replacing_in_pattern(
   }
 }
 
-// Whether each tree that replaced a leaf is free of this unknown.
-pub spec fn Reading.never_adds(self, unknown: Int) -> Bool {
-  match self {
-    :blank => true
-    :replacing(earlier, _, tree) => earlier.never_adds(unknown) and not tree.contains(unknown)
+// Each leaf of a pattern's tree comes from one of its slots.
+pub proof fn leaf_has_a_slot(reading: Reading, leaf: Int, pattern: Pattern, frame: Int, end: Int) {
+  claim if pattern.is_below(end) and reading.of_pattern(pattern, frame).contains(leaf) {
+    any slot in 0..end { reading.of_unknown(frame + slot).contains(leaf) }
   }
-}
-
-// An unknown that's newer than all of a value's isn't in its tree, unless the reading adds it.
-pub proof fn newest_is_absent(reading: Reading, unknown: Int, value: Value) {
-  claim if reading.never_adds(unknown) and value.is_below(unknown) {
-    not reading.tree(value).contains(unknown)
-  }
-
-  match value {
-    :unknown(other) => absent_from_unknown(reading, unknown, other)
-    :compound(shape, frame) => absent_from_pattern(reading, unknown, :compound(shape), frame)
-  }
-}
-
-proof fn absent_from_unknown(reading: Reading, unknown: Int, other: Int) {
-  claim if reading.never_adds(unknown) and other != unknown {
-    not reading.of_unknown(other).contains(unknown)
-  }
-
-  if reading is :replacing(earlier, leaf, tree) {
-    absent_from_unknown(earlier, unknown, other)
-    replacing_adds_no_other(earlier.of_unknown(other), leaf, tree, unknown)
-  }
-}
-
-proof fn absent_from_pattern(reading: Reading, unknown: Int, pattern: Pattern, frame: Int) {
-  claim if reading.never_adds(unknown) and pattern.is_below(max(unknown - frame, 0)) {
-    not reading.of_pattern(pattern, frame).contains(unknown)
-  }
-
-  match pattern {
-    :slot(slot) => absent_from_unknown(reading, unknown, frame + slot)
-    :compound(shape) => {
-      prove every part in shape.parts {
-        if reading.never_adds(unknown) and part.is_below(max(unknown - frame, 0)) {
-          not reading.of_pattern(part, frame).contains(unknown)
-        }
-      } by {
-        absent_from_pattern(reading, unknown, part, frame)
-      }
-    }
-  }
-}
-
-pub proof fn ground_has_no_leaf(reading: Reading, unknown: Int, pattern: Pattern, frame: Int) {
-  claim if pattern.is_below(0) { not reading.of_pattern(pattern, frame).contains(unknown) }
 
   if pattern is :compound(shape) {
     prove every part in shape.parts {
-      if part.is_below(0) { not reading.of_pattern(part, frame).contains(unknown) }
+      if part.is_below(end) and reading.of_pattern(part, frame).contains(leaf) {
+        any slot in 0..end { reading.of_unknown(frame + slot).contains(leaf) }
+      }
     } by {
-      ground_has_no_leaf(reading, unknown, part, frame)
+      leaf_has_a_slot(reading, leaf, part, frame, end)
     }
   }
 }

@@ -31,6 +31,8 @@ pub fn Trie.get(self, key: Size) -> read T? {
 
   var node: read Node<T> = @root, span = @capacity
   while node is :inner(children) {
+    invariant is_power(span) and node.fits(span) and identical(node.at(span, key), @at(key))
+
     span /= width
     node = children[key / span % width]
   }
