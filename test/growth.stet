@@ -106,6 +106,24 @@ fn check_any_spelling(edit rng: Rng, job: Job, taking: Spelling, building: Spell
   })
 }
 
+fn check_all_alike() {
+  // Every item of x is y. It compares the last items first.
+  var rules = list_rules()
+  rules.define("all_alike", ["x", "y"], :any_of([
+    :equal(x, :empty),
+    :fresh(["head", "tail"], :all_of([
+      :equal(x, pair(head, tail)),
+      :call("all_alike", [tail, head]),
+      :call("same", [head, y]),
+    ])),
+  ]))
+
+  check("make a list's unknown items equal, from the last to the first", size => {
+    goal = Goal.all_of([:call("same_length", [numbers(size), x]), :call("all_alike", [x, y])])
+    only_answer(rules, ["x", "y"], goal).bindings["x"] == list(List.filled(size, Term.leftover(0)))
+  })
+}
+
 fn main() {
   var rng = random.new(1)
   check_taking_apart()
@@ -114,4 +132,6 @@ fn main() {
       for building in Spelling.all { check_any_spelling(edit rng, job, taking, building) }
     }
   }
+
+  check_all_alike()
 }
