@@ -124,6 +124,27 @@ fn check_all_alike() {
   })
 }
 
+type Order = oldest_first | newest_first | shuffled
+
+// Each unknown is made equal to the next: first within runs of this length, and then between them.
+fn check_any_joining(order: Order, run: Size) {
+  check("make unknowns equal in runs of {run}, {order}", size => {
+    var rng = random.new(1), places = List.filled_by(size - 1, at => at + 1)
+    match order {
+      :oldest_first => {}
+      :newest_first => places.reverse()
+      :shuffled => rng.shuffle(edit places)
+    }
+
+    places.sort_by(at => at % run == 0)
+    names = List.filled_by(size, at => "v{at}")
+    joins = places.map(at => Goal.equal(:unknown(names[at - 1]), :unknown(names[at])))
+    uses = names.map(name => Goal.equal(:unknown(name), :empty))
+    answer = only_answer(Rules.new(), names, :all_of(joins + uses))
+    answer.bindings.all((_, term) => term == :empty)
+  })
+}
+
 fn main() {
   var rng = random.new(1)
   check_taking_apart()
@@ -134,4 +155,7 @@ fn main() {
   }
 
   check_all_alike()
+  for order in Order.all {
+    for run in [1, 2, 3, 8] { check_any_joining(order, run) }
+  }
 }
