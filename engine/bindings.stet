@@ -2,6 +2,7 @@
 
 part proofs/bindings
 
+import ./aliases { Aliases }
 import ./patterns { CompoundId, Frame, Shape, Symbol, Unknown, Value }
 import ./ranks { Ranks, binding_keeps_limits, lowest }
 import ./readings { Reading, Tree, children_are_lighter, replacing_absent_leaf, replacing_in_value }
@@ -10,6 +11,7 @@ import ./trie { Trie }
 pub type Bindings {
   values: Trie<Value> = Trie.new(),
   pub readonly unknown_count: Size = 0,
+  aliases: Aliases = Aliases.new(),
   ranks: Ranks = Ranks.new(),
   // What each unknown stands for, once all of the bindings have been followed.
   pub readonly reading: ProofOnly<Reading> = proof_only(Reading.blank),
@@ -22,6 +24,9 @@ pub type Bindings {
   }
   claim every unknown: Unknown {
     if @values.at(unknown) is some(value) { unknown < @unknown_count and may_bind(unknown, value) }
+  }
+  claim every reading: Reading {
+    if solves(reading, @values) { @aliases.hold_in(reading) }
   }
   claim @ranks.suit(@reading)
 
@@ -92,10 +97,14 @@ pub fn Bindings.resolve(self, value: Value) -> Value {
     if @allows(reading) { reading.tree(result) == reading.tree(value) }
   }
 
-  var current: read Value = value
-  while current is :unknown(unknown) and @values.get(unknown) is some(bound) { current = bound }
+  :unknown(first) = value else return value
+  var current = first
+  while @values.get(current) is some(bound) {
+    :unknown(older) = bound else return bound
+    current = @aliases.shortcut(current) else older
+  }
 
-  current
+  :unknown(current)
 }
 
 // Makes the two values equal with as few bindings as it can, and returns those in the order that
@@ -145,8 +154,10 @@ pub fn Bindings.unify(edit self, left: Value, right: Value) -> List<Equation>? {
     resolved = (@resolve(one), @resolve(other))
     match resolved {
       (:unknown(a), :unknown(b)) => if a != b {
-        if not @bind(max(a, b), :unknown(min(a, b))) { return none }
-        added.push(Equation { unknown: max(a, b), value: :unknown(min(a, b)) })
+        (older, newer) = (min(a, b), max(a, b))
+        if not @bind(newer, :unknown(older)) { return none }
+        @aliases.join(older, newer)
+        added.push(Equation { unknown: newer, value: :unknown(older) })
       }
       (:unknown(unknown), value) | (value, :unknown(unknown)) => {
         if not @bind(unknown, value) { return none }

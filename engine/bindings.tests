@@ -49,6 +49,20 @@ test "a circle of terms is refused when it closes, in any order" (size: u8, seed
   expect can_unify(equations[1..], names) and not can_unify(equations, names)
 }
 
+test "an unknown resolves to the oldest that it's equal to" (joins: List<(u8, u8)>) {
+  count = 24
+  var bindings = Bindings.new(), oldest = List.filled_by(count, at => at)
+  _ = bindings.add_frame(count)
+  for (one_end, other_end) in joins {
+    (a, b) = (Int(one_end) % count, Int(other_end) % count)
+    expect bindings.unify(:unknown(a), :unknown(b)) is not none
+
+    (kept, dropped) = (min(oldest[a], oldest[b]), max(oldest[a], oldest[b]))
+    oldest = oldest.map(each => if each == dropped { kept } else { each })
+    for at, expected in oldest { expect bindings.resolve(:unknown(at)) == :unknown(expected) }
+  }
+}
+
 test "terms that double at each level are visited once per level" {
   var names = List<Text>(), equations = List<(Term, Term)>()
   for side in ["a", "b"] {
