@@ -145,6 +145,13 @@ fn check_any_joining(order: Order, run: Size) {
   })
 }
 
+fn check_forbidden_list() {
+  check("build a list that mustn't be one that starts the same", size => {
+    goal = Goal.all_of([:differ(x, numbers(size + 1)), :call("copy", [numbers(size), x])])
+    only_answer(list_rules(), ["x"], goal).bindings["x"] == numbers(size)
+  })
+}
+
 fn main() {
   var rng = random.new(1)
   check_taking_apart()
@@ -158,4 +165,6 @@ fn main() {
   for order in Order.all {
     for run in [1, 2, 3, 8] { check_any_joining(order, run) }
   }
+
+  check_forbidden_list()
 }
