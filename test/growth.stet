@@ -152,6 +152,29 @@ fn check_forbidden_list() {
   })
 }
 
+// x and y are filled in with the same numbers, so the inequality has to fail, wherever it comes.
+fn check_any_filling(edit rng: Rng, first_way: Str, later_ways: [Text]) {
+  var rules = list_rules()
+  rules.define("unlike", ["x", "y"], :differ(x, y))
+  rules.define("copy_backward", ["x", "y"], both_lists([
+    :equal(x, pair(head, tail)),
+    :equal(y, pair(z, rest)),
+    :call("copy_backward", [tail, rest]),
+    :call("same", [head, z]),
+  ]))
+
+  (first, later) = if rng.below(2) == 0 { (x, y) } else { (y, x) }
+  place = rng.below(later_ways.size + 1)
+
+  check("keep {first} by {first_way} apart from {later} by {later_ways.join(", ")}", size => {
+    var goals: List<Goal> = [:call(first_way, [numbers(size), first])]
+    for way in later_ways { goals.push(:call(way, [numbers(size), later])) }
+    goals.insert(place, :call("unlike", [x, y]))
+    var search = rules.ask(["x", "y"], :all_of(goals))
+    search.next(2_000_000) is :finished
+  })
+}
+
 fn main() {
   var rng = random.new(1)
   check_taking_apart()
@@ -167,4 +190,10 @@ fn main() {
   }
 
   check_forbidden_list()
+  for first_way in ["same", "copy"] {
+    for way in ["same", "copy", "copy_backward"] {
+      check_any_filling(edit rng, first_way, [way])
+      check_any_filling(edit rng, first_way, ["same_length", way])
+    }
+  }
 }
