@@ -1,11 +1,10 @@
 // What a branch knows about its unknowns, and unification.
 
-part proofs/bindings
-
 import ./aliases { Aliases }
-import ./patterns { CompoundId, Frame, Shape, Symbol, Unknown, Value }
+import ./comparison { Comparison }
+import ./patterns { Frame, Shape, Unknown, Value }
 import ./ranks { Ranks, binding_keeps_limits, lowest }
-import ./readings { Reading, Tree, children_are_lighter, replacing_absent_leaf, replacing_in_value }
+import ./readings { Reading, replacing_absent_leaf, replacing_in_value }
 import ./trie { Trie }
 
 pub type Bindings {
@@ -39,7 +38,7 @@ spec fn solves(reading: Reading, values: Trie<Value>) -> Bool {
 }
 
 // If an unknown is bound to another, that one is older.
-spec fn may_bind(unknown: Int, value: Value) -> Bool {
+pub spec fn may_bind(unknown: Int, value: Value) -> Bool {
   if value is :unknown(other) { other < unknown } else { true }
 }
 
@@ -120,101 +119,28 @@ pub fn Bindings.unify(edit self, left: Value, right: Value) -> List<Equation>? {
   claim if result is some([]) { identical(self, old self) }
   claim @unknown_count == old @unknown_count
 
-  var added = List<Equation>(), seen = Map<(CompoundId, CompoundId), (Value, Value)>()
-  var pending: List<(Value, Value)> = [(left, right)]
+  var added = List<Equation>(), comparison = Comparison.new(left, right)
   loop {
     invariant @adds(added, old self) and @unknown_count == old @unknown_count
     invariant added.size > 0 or identical(self, old self)
     invariant every reading: Reading {
-      if @allows(reading) { (old self).allows(reading) }
+      if @allows(reading) { (old self).allows(reading) and comparison.is_sound(reading) }
     }
 
     invariant every reading: Reading {
-      if (old self).allows(reading) and reading.equates(left, right) {
-        @allows(reading) and equates_all(reading, pending)
-      }
+      (@allows(reading) and comparison.agrees(reading))
+        == ((old self).allows(reading) and reading.equates(left, right))
     }
 
-    invariant every reading: Reading {
-      if @allows(reading) and not reading.equates(left, right) {
-        differs_below(reading, pending, reading.tree(left).weight() + 1)
+    match take comparison.next(self) {
+      :done => return added
+      :clash => return none
+      :needs(equation) => {
+        if not @bind(equation.unknown, equation.value) { return none }
+        if equation.value is :unknown(older) { @aliases.join(older, equation.unknown) }
+        added.push(equation)
       }
     }
-
-    // A pair that was seen can be skipped, since if it differs, so does a lighter pending one.
-    invariant every reading: Reading {
-      every _, pair in seen {
-        if @allows(reading) and not reading.equates(pair.0, pair.1) {
-          differs_below(reading, pending, reading.tree(pair.0).weight())
-        }
-      }
-    }
-
-    (one, other) = pending.pop() else return added
-    resolved = (@resolve(one), @resolve(other))
-    match resolved {
-      (:unknown(a), :unknown(b)) => if a != b {
-        (older, newer) = (min(a, b), max(a, b))
-        if not @bind(newer, :unknown(older)) { return none }
-        @aliases.join(older, newer)
-        added.push(Equation { unknown: newer, value: :unknown(older) })
-      }
-      (:unknown(unknown), value) | (value, :unknown(unknown)) => {
-        if not @bind(unknown, value) { return none }
-        added.push(Equation { unknown, value })
-      }
-      (:compound(a, a_frame), :compound(b, b_frame)) => {
-        if a.symbol != b.symbol or a.parts.size != b.parts.size { return none }
-
-        ids = (a.id_in(a_frame), b.id_in(b_frame))
-        if a.parts.is_empty() or (ids.0 == ids.1 and a == b) or seen.get(ids) == resolved {
-          continue
-        }
-
-        seen[ids] = resolved
-        push_pairs(edit pending, a, a_frame, b, b_frame)
-      }
-    }
-  }
-}
-
-fn push_pairs(
-  edit pending: List<(Value, Value)>,
-  a: Frozen<Shape>,
-  a_frame: Frame,
-  b: Frozen<Shape>,
-  b_frame: Frame,
-) {
-  proved require a.symbol == b.symbol and a.parts.size == b.parts.size
-  spec left = Value.compound(a, a_frame)
-  spec right = Value.compound(b, b_frame)
-  spec start = (old pending).size
-  claim pending.size >= start and pending[..start] == old pending
-  claim every reading: Reading {
-    reading.equates(left, right) == equates_all(reading, pending[start..])
-  }
-
-  claim every reading: Reading {
-    reading.equates(left, right) or differs_below(reading, pending, reading.tree(left).weight())
-  }
-
-  spec last = start + a.parts.size - 1
-  for at, part in reverse a.parts {
-    invariant pending.size == start + a.parts.size - at and pending[..start] == old pending
-    invariant every reading: Reading {
-      every done in start..pending.size {
-        reading.tree(pending[done].0) == reading.of_pattern(a.parts[last - done], a_frame)
-          and reading.tree(pending[done].1) == reading.of_pattern(b.parts[last - done], b_frame)
-      }
-    }
-
-    pending.push((part.in_frame(a_frame), b.parts[at].in_frame(b_frame)))
-  }
-
-  prove every reading: Reading {
-    reading.equates(left, right) == equates_all(reading, pending[start..])
-      and (reading.equates(left, right)
-        or differs_below(reading, pending, reading.tree(left).weight()))
   }
 }
 
