@@ -288,12 +288,3 @@ fn push_parts(edit pending: List<Value>, shape: Frozen<Shape>, frame: Frame) {
     pending.push(part.in_frame(frame))
   }
 }
-
-// No reading leaves a bound unknown as it is.
-pub proof fn bound_is_filled_in(bindings: Bindings, unknown: Unknown) {
-  require bindings.is_bound(unknown)
-  claim unknown < bindings.unknown_count
-  claim every reading: Reading {
-    if bindings.allows(reading) { reading.of_unknown(unknown) != :leaf(unknown) }
-  }
-}

@@ -92,6 +92,46 @@ pub fn Comparison.next(edit self, bindings: Bindings) -> Finding {
   :done
 }
 
+// Returns the equations that have to hold for the values to be equal, or none if they clash. It
+// doesn't look for a clash between one equation and another, or do the occurs check.
+pub fn needed_equations(bindings: Bindings, left: Value, right: Value) -> List<Equation>? {
+  claim every reading: Reading {
+    if bindings.allows(reading) {
+      reading.equates(left, right) == (result is some(all) and all_hold(reading, all))
+    }
+  }
+
+  claim if result is some(all) {
+    every each in all {
+      not bindings.is_bound(each.unknown) and may_bind(each.unknown, each.value)
+    }
+  }
+
+  var needed = List<Equation>(), comparison = Comparison.new(left, right)
+  loop {
+    invariant every each in needed {
+      not bindings.is_bound(each.unknown) and may_bind(each.unknown, each.value)
+    }
+
+    invariant every reading: Reading {
+      if bindings.allows(reading) {
+        reading.equates(left, right) == (all_hold(reading, needed) and comparison.agrees(reading))
+          and (comparison.is_sound(reading) or not all_hold(reading, needed))
+      }
+    }
+
+    match take comparison.next(bindings) {
+      :done => return needed
+      :clash => return none
+      :needs(equation) => needed.push(equation)
+    }
+  }
+}
+
+pub spec fn all_hold(reading: Reading, equations: [Equation]) -> Bool {
+  every each in equations { reading.equates(:unknown(each.unknown), each.value) }
+}
+
 fn push_pairs(
   edit pending: List<(Value, Value)>,
   a: Frozen<Shape>,

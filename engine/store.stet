@@ -2,7 +2,8 @@
 
 part proofs/store
 
-import ./bindings { Bindings, Equation, bound_is_filled_in }
+import ./bindings { Bindings, Equation }
+import ./comparison { all_hold, needed_equations }
 import ./patterns { Frame, Unknown, Value }
 import ./readings { Reading }
 import ./stack { Stack }
@@ -20,9 +21,13 @@ pub type Store {
   claim keeps_apart(@bindings.reading, @accepted)
   // That follows from this, since the bindings' own reading fills in no unbound unknown.
   claim every apart in @accepted { is_watched(@bindings, @watching, apart, []) }
-  claim only_has(@watching, @accepted, @bindings.unknown_count)
+  claim only_has(@bindings, @watching, @accepted)
 
-type Watching = Trie<Stack<Apart>>
+type Watching = Trie<Stack<Watch>>
+
+// An inequality is violated once all of its open pairs are equal. A recheck carries on from those,
+// so that two long lists aren't compared from their fronts each time that one gets an item.
+type Watch { apart: Apart, open: Stack<Apart> }
 
 // Two values that must never become equal.
 pub data Apart { left: Value, right: Value }
@@ -65,14 +70,18 @@ pub fn Store.keep_apart(edit self, apart: Apart) -> Bool {
       == ((old self).allows(reading) and not reading.equates(apart.left, apart.right))
   }
 
-  if not file(@bindings, edit @watching, apart) { return false }
+  var open = Stack<Apart>.new()
+  open.push(apart)
+  if not file(@bindings, edit @watching, Watch { apart, open }) { return false }
 
   @accepted = proof_only(@accepted + [apart])
   true
 }
 
 // Returns the inequalities that are filed under an unknown. Some may have been settled since.
-pub fn Store.filed_under(self, unknown: Unknown) -> List<Apart> { watchers_of(@watching, unknown) }
+pub fn Store.filed_under(self, unknown: Unknown) -> List<Apart> {
+  watchers_of(@watching, unknown).map(watch => watch.apart)
+}
 
 // Files again whatever was filed under the unknowns that have just been bound. Returns false if one
 // of those is now violated.
@@ -82,9 +91,9 @@ fn refile(
   added: [Equation],
   accepted: ProofOnly<List<Apart>>,
 ) -> Bool {
-  proved require only_has(watching, accepted, bindings.unknown_count)
+  proved require only_has(bindings, watching, accepted)
   proved require every each in accepted { is_watched(bindings, watching, each, added) }
-  claim only_has(watching, accepted, bindings.unknown_count)
+  claim only_has(bindings, watching, accepted)
   claim if result {
     every each in accepted { is_watched(bindings, watching, each, []) }
   }
@@ -94,16 +103,16 @@ fn refile(
   }
 
   for at, equation in added {
-    invariant only_has(watching, accepted, bindings.unknown_count)
+    invariant only_has(bindings, watching, accepted)
     invariant every each in accepted { is_watched(bindings, watching, each, added[at..]) }
 
     spec before = watching
     due = watchers_of(watching, equation.unknown)
-    for done, apart in due {
-      invariant only_has(watching, accepted, bindings.unknown_count)
-      invariant every each in due[..done] { is_watched(bindings, watching, each, []) }
+    for done, watch in due {
+      invariant only_has(bindings, watching, accepted)
+      invariant every each in due[..done] { is_watched(bindings, watching, each.apart, []) }
 
-      if not file(bindings, edit watching, apart) { return false }
+      if not file(bindings, edit watching, watch) { return false }
     }
 
     prove every each in accepted { is_watched(bindings, watching, each, added[at + 1..]) } by {
@@ -114,35 +123,69 @@ fn refile(
   true
 }
 
-// Files an inequality, unless it can never be violated. Returns false if it already is.
-fn file(bindings: Bindings, edit watching: Watching, apart: Apart) -> Bool {
-  claim if result { is_watched(bindings, watching, apart, []) }
+// Files an inequality, unless its sides are seen to clash. Returns false if it's already violated.
+fn file(bindings: Bindings, edit watching: Watching, watch: Watch) -> Bool {
+  proved require watch.is_exact(bindings)
+  claim if result { is_watched(bindings, watching, watch.apart, []) }
   claim every reading: Reading {
-    if bindings.allows(reading) and not reading.equates(apart.left, apart.right) { result }
+    if bindings.allows(reading) and not reading.equates(watch.apart.left, watch.apart.right) {
+      result
+    }
   }
 
   claim has_all(watching, old watching)
   claim every unknown: Unknown {
     every each in filed(watching, unknown) {
-      filed(old watching, unknown).has(each) or (each == apart and unknown < bindings.unknown_count)
+      filed(old watching, unknown).has(each)
+        or (each.apart == watch.apart
+          and each.is_exact(bindings)
+          and unknown < bindings.unknown_count)
     }
   }
 
-  var trial = copy bindings
-  needed = trial.unify(apart.left, apart.right) else return true
-  [first, ..] = needed else return false
+  var open = copy watch.open
+  while open.pop() is some(pair) {
+    invariant every reading: Reading {
+      if bindings.allows(reading) {
+        reading.equates(watch.apart.left, watch.apart.right) == all_equal(reading, open.contents())
+      }
+    }
 
-  // The first equation's value is compound or is an older unknown. Neither can come to stand for
-  // its unknown, so that equation can only come true if its unknown is bound.
-  proof bound_is_filled_in(trial, first.unknown)
-  var watchers = copy watching.get(first.unknown) else Stack.new()
-  watchers.push(apart)
-  watching.put(first.unknown, watchers)
-  true
+    needed = needed_equations(bindings, pair.left, pair.right) else return true
+    [first, ..] = needed else continue
+    if first.unknown >= bindings.unknown_count { panic("a goal's unknowns have been made") }
+    push_equations(edit open, needed)
+
+    // The first equation's value is compound or is an older unknown. Neither can come to stand for
+    // its unknown, so that equation can only come true if its unknown is bound.
+    var watchers = copy watching.get(first.unknown) else Stack.new()
+    watchers.push(Watch { apart: watch.apart, open })
+    watching.put(first.unknown, watchers)
+    return true
+  }
+
+  false
 }
 
-fn watchers_of(watching: Watching, unknown: Unknown) -> List<Apart> {
-  claim every apart: Apart { result.has(apart) == filed(watching, unknown).has(apart) }
+// Leaves the first equation on top.
+fn push_equations(edit open: Stack<Apart>, equations: [Equation]) {
+  claim every reading: Reading {
+    all_equal(reading, open.contents())
+      == (all_hold(reading, equations) and all_equal(reading, (old open).contents()))
+  }
+
+  for at, equation in reverse equations {
+    invariant every reading: Reading {
+      all_equal(reading, open.contents())
+        == (all_hold(reading, equations[at..]) and all_equal(reading, (old open).contents()))
+    }
+
+    open.push(Apart { left: :unknown(equation.unknown), right: equation.value })
+  }
+}
+
+fn watchers_of(watching: Watching, unknown: Unknown) -> List<Watch> {
+  claim every watch: Watch { result.has(watch) == filed(watching, unknown).has(watch) }
 
   if watching.get(unknown) is some(watchers) { watchers.items() } else { [] }
 }

@@ -44,6 +44,7 @@ test "a violation is found whichever fact comes last" {
         [:differ(z, y), :equal(x, z), :equal(y, x)],
         [:differ(pair(x, y), pair(one, two)), :equal(x, one), :equal(y, two)],
         [:differ(x, list([y])), :equal(x, list([z])), :equal(y, z)],
+        [:differ(list([x, y]), list([list([y, z]), z])), :equal(x, list([z, y])), :equal(y, z)],
       )
     )
   )
@@ -55,6 +56,8 @@ test "terms differ if any part does" {
       each(
         [:differ(pair(x, y), pair(one, two)), :equal(x, one), :equal(y, one)],
         [:differ(x, y), :equal(x, list([y])), :equal(y, z)],
+        [:differ(list([x, x]), list([one, two])), :equal(x, y), :equal(y, one)],
+        [:differ(list([x, z]), list([list([y]), two])), :equal(x, list([one])), :equal(y, one)],
       )
     )
   )

@@ -2,19 +2,40 @@
 
 part of store
 
-spec fn filed(watching: Watching, unknown: Int) -> [Apart] {
+spec fn filed(watching: Watching, unknown: Int) -> [Watch] {
   if watching.at(unknown) is some(watchers) { watchers.contents() } else { [] }
 }
 
 spec fn has_all(watching: Watching, earlier: Watching) -> Bool {
   every unknown: Unknown {
-    every apart in filed(earlier, unknown) { filed(watching, unknown).has(apart) }
+    every apart: Apart {
+      if is_filed(earlier, unknown, apart) { is_filed(watching, unknown, apart) }
+    }
   }
 }
 
-spec fn only_has(watching: Watching, accepted: [Apart], unknown_count: Int) -> Bool {
+spec fn is_filed(watching: Watching, unknown: Int, apart: Apart) -> Bool {
+  filed(watching, unknown).map(watch => watch.apart).has(apart)
+}
+
+spec fn all_equal(reading: Reading, pairs: [Apart]) -> Bool {
+  every pair in pairs { reading.equates(pair.left, pair.right) }
+}
+
+// Whether the open pairs are equal just when the inequality is violated.
+spec fn Watch.is_exact(self, bindings: Bindings) -> Bool {
+  every reading: Reading {
+    if bindings.allows(reading) {
+      reading.equates(@apart.left, @apart.right) == all_equal(reading, @open.contents())
+    }
+  }
+}
+
+spec fn only_has(bindings: Bindings, watching: Watching, accepted: [Apart]) -> Bool {
   every unknown: Unknown {
-    every apart in filed(watching, unknown) { accepted.has(apart) and unknown < unknown_count }
+    every watch in filed(watching, unknown) {
+      accepted.has(watch.apart) and watch.is_exact(bindings) and unknown < bindings.unknown_count
+    }
   }
 }
 
@@ -24,7 +45,7 @@ spec fn is_watched(bindings: Bindings, watching: Watching, apart: Apart, due: [E
   every reading: Reading {
     if bindings.allows(reading) and reading.equates(apart.left, apart.right) {
       any unknown: Unknown {
-        filed(watching, unknown).has(apart)
+        is_filed(watching, unknown, apart)
           and reading.of_unknown(unknown) != :leaf(unknown)
           and (not bindings.is_bound(unknown) or any each in due { each.unknown == unknown })
       }
@@ -41,6 +62,6 @@ proof fn still_watched(
   due: [Equation],
 ) {
   require due.size > 0 and has_all(after, before) and is_watched(bindings, before, apart, due)
-  require if filed(before, due[0].unknown).has(apart) { is_watched(bindings, after, apart, []) }
+  require if is_filed(before, due[0].unknown, apart) { is_watched(bindings, after, apart, []) }
   claim is_watched(bindings, after, apart, due[1..])
 }
