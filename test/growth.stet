@@ -175,6 +175,14 @@ fn check_any_filling(edit rng: Rng, first_way: Str, later_ways: [Text]) {
   })
 }
 
+fn check_forbidden_pairs() {
+  check("show that a pair isn't in a table whose first column has two values", size => {
+    rows = List.filled_by(size, at => list([:number(at % 2), :number(at)]))
+    goal = Goal.all_of(rows.map(row => Goal.differ(list([x, y]), row)))
+    only_answer(Rules.new(), ["x", "y"], goal).inequalities.size == size
+  })
+}
+
 fn main() {
   var rng = random.new(1)
   check_taking_apart()
@@ -196,4 +204,6 @@ fn main() {
       check_any_filling(edit rng, first_way, ["same_length", way])
     }
   }
+
+  check_forbidden_pairs()
 }
