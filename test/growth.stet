@@ -183,6 +183,37 @@ fn check_forbidden_pairs() {
   })
 }
 
+// What comes before the number that tells one forbidden term from another.
+type Start = an_unknown | an_unknown_each | a_long_constant | binary_digits
+
+// The terms are forbidden for one unknown, or part by part for several.
+type Target = one_unknown | several_unknowns
+
+fn check_any_inequalities(start: Start, target: Target) {
+  check("show inequalities on {target} that start with {start}", size => {
+    names = List.filled_by(size + 10, at => "v{at}")
+    newest = names.last_items(10).map(name => Term.unknown(name))
+    goals = List.filled_by(size, at => {
+      row = at / 4
+      var parts = match start {
+        :an_unknown => [Term.unknown(names[0])]
+        :an_unknown_each => [Term.unknown(names[row])]
+        :a_long_constant => [numbers(10)]
+        :binary_digits => List.filled_by(8, bit => Term.number((row >> bit) & 1))
+      }
+
+      // Each row comes twice. Once more it has an extra part, and once more another number too.
+      parts.push(:number(if at % 4 == 3 { -row - 1 } else { row }))
+      if at % 4 >= 2 { parts.push(:empty) }
+      left = if target is :one_unknown { newest[0] } else { list(newest[..parts.size]) }
+      Goal.differ(left, list(parts))
+    })
+
+    kept_count = only_answer(Rules.new(), names, :all_of(goals)).inequalities.size
+    kept_count == size / 4 * if target is :one_unknown { 3 } else { 2 }
+  })
+}
+
 fn main() {
   var rng = random.new(1)
   check_taking_apart()
@@ -206,4 +237,7 @@ fn main() {
   }
 
   check_forbidden_pairs()
+  for start in Start.all {
+    for target in Target.all { check_any_inequalities(start, target) }
+  }
 }
