@@ -2,9 +2,10 @@
 
 part proofs/answers
 
-import ./bindings { Bindings, Equation }
+import ./bindings { Bindings }
 import ./patterns { CompoundId, Frame, Shape, Symbol, Unknown, Value }
 import ./readings { Reading, Tree }
+import ./restrictions { Restriction, without_redundant }
 import ./store { Apart, Store }
 import ./terms { Term, spelled }
 
@@ -109,11 +110,6 @@ pub fn read_answer(store: Store, names: [Text]) -> Answer {
   Answer { bindings, inequalities }
 }
 
-// An inequality that restricts the leftovers. Adding its equations to the answer's bindings gives
-// `violating`, which is the most general way to break it.
-type Restriction { inequality: Inequality, equations: List<Equation>, violating: Bindings }
-  where not equations.is_empty()
-
 // Returns none if the inequality doesn't restrict the leftovers. Either its sides can no longer be
 // equal, or it involves an unknown that the answer doesn't show, which can always be made to
 // differ.
@@ -135,64 +131,6 @@ fn read_restriction(
 
   differences.sort_by(each => each.leftover)
   Restriction { inequality: Inequality { differences }, equations, violating }
-}
-
-// Leaves out each inequality that follows from another. Of equivalent ones, it keeps the first.
-fn without_redundant(restrictions: [Restriction]) -> List<Inequality> {
-  // Breaking a restriction takes binding its first unknown, to a term that starts as its own does.
-  // Grouping them by those saves comparing every two.
-  var groups = Map<(Unknown, List<Symbol>), List<Size>>()
-  for at, restriction in restrictions {
-    unknown = restriction.equations[0].unknown
-    groups.get_or_insert((unknown, restriction.outline(unknown)), []).push(at)
-  }
-
-  var is_kept = List.filled(restrictions.size, true)
-  for at, restriction in reverse restrictions {
-    is_kept[at] = not restriction.groups_to_compare().any(key => {
-      group = groups.get(key) else return false
-      group.any(other => {
-        other != at and is_kept[other] and restriction.follows_from(restrictions[other])
-      })
-    })
-  }
-
-  var kept = List<Inequality>()
-  for at, restriction in restrictions {
-    if is_kept[at] { kept.push(restriction.inequality) }
-  }
-
-  kept
-}
-
-// This only affects speed. A longer outline tells more terms apart, and takes more lookups.
-const outline_size = 16
-
-// Returns the first symbols of the term that's forbidden for an unknown, up to its first leftover.
-fn Restriction.outline(self, unknown: Unknown) -> List<Symbol> {
-  var pending: List<Value> = [:unknown(unknown)], symbols = List<Symbol>()
-  while symbols.size < outline_size and pending.pop() is some(value) {
-    :compound(shape, frame) = @violating.resolve(value) else break
-    symbols.push(shape.symbol)
-    for part in reverse shape.parts { pending.push(part.in_frame(frame)) }
-  }
-
-  symbols
-}
-
-fn Restriction.groups_to_compare(self) -> List<(Unknown, List<Symbol>)> {
-  @equations.flat_map(equation => {
-    outline = @outline(equation.unknown)
-    List.filled_by(outline.size + 1, size => (equation.unknown, copy outline[..size]))
-  })
-}
-
-// Whether every way of breaking this restriction breaks the other too.
-fn Restriction.follows_from(self, other: Restriction) -> Bool {
-  var trial = copy @violating
-  other.equations.all(
-    equation => trial.unify(:unknown(equation.unknown), equation.value) is some([])
-  )
 }
 
 // Of two leftovers, the lower one goes on the left.

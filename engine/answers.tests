@@ -58,4 +58,15 @@ test "an inequality that follows from another is left out" {
   expect shown([(x, y)], [(x, one), (y, one)]) == "x = _0, y = _0 where _0 != 1"
 }
 
+test "an inequality follows from one whose term has an unknown or a shared part" {
+  expect shown([], [(pair(x, y), pair(list([one]), one)), (x, list([y]))])
+    == "x = _0, y = _1 where _0 != [_1]"
+  expect shown([(a, list([one]))], [(pair(x, y), pair(list([one], a), one)), (x, pair(one, a))])
+    == "x = _0, y = _1 where _0 != [1, 1]"
+  expect shown(
+    [(a, list([one]))],
+    [(x, pair(a, a)), (x, list([list([one]), one])), (x, pair(a, y))],
+  ) == "x = _0, y = _1 where _0 != [[1], 1], _0 != [[1] | _1]"
+}
+
 test "an answer with no unknowns says yes" { expect "{read_answer(Store.new(), [])}" == "yes" }

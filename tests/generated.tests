@@ -255,6 +255,36 @@ test "each inequality in an answer can be broken without breaking another" (seed
   }
 }
 
+// Random rules seldom leave more than two or three inequalities in one answer.
+test "of many inequalities, an answer shows just those that follow from no other" (seed: u32) {
+  var rng = random.new(seed), goals = List<Goal>(), broken = List<(Term, Term, State)>()
+  for _ in 0..20 {
+    left = list(List.filled_by(1 + rng.below(3), _ => random_term(edit rng, asked, 0)))
+    right = list((left.items() else []).map(_ => random_term(edit rng, asked, rng.below(2))))
+    if left == right { continue }
+
+    goals.push(:differ(left, right))
+    var state = State {}
+    if unify(edit state, left, right) { broken.push((left, right, state)) }
+  }
+
+  follows = List.filled_by(broken.size, at => broken.map(((left, right, _)) => {
+    substituted(left, broken[at].2.solved) == substituted(right, broken[at].2.solved)
+  }))
+
+  var needed_count = 0
+  for at, row in follows {
+    others =
+      List.filled_by(row.size, other => row[other] and (other < at or not follows[other][at]))
+    if not others.has(true) { needed_count += 1 }
+  }
+
+  puzzle = Puzzle { rules: Map(), query: :all_of(goals) }
+  answers = puzzle.answers()
+  expect answers.map(answer => answer.inequalities.size) == [needed_count]
+  compare_with_model(edit rng, puzzle, answers)
+}
+
 test "pausing changes neither the answers nor their order" (seed: u32) {
   var rng = random.new(seed)
   puzzle = random_puzzle(edit rng, each(Kind.all))

@@ -1,0 +1,142 @@
+// Finds which of an answer's inequalities follow from others.
+
+import ./answers { Inequality }
+import ./bindings { Bindings, Equation }
+import ./comparison { needed_equations }
+import ./patterns { CompoundId, Symbol, Unknown, Value }
+import ./stack { Stack }
+
+// An inequality that restricts the leftovers. Adding its equations to the answer's bindings gives
+// `violating`, which is the most general way to break it.
+pub data Restriction { inequality: Inequality, equations: List<Equation>, violating: Bindings }
+
+// Leaves out each inequality that follows from another. Of equivalent ones, it keeps the first.
+pub fn without_redundant(restrictions: [Restriction]) -> List<Inequality> {
+  var index = Index {}
+  for at, restriction in restrictions { index.add(restriction.marks(), at) }
+
+  var kept = List<Inequality>()
+  for at, restriction in restrictions {
+    // One that follows from another with as many equations is equivalent to it.
+    is_redundant = index.any_candidate(restriction, other => {
+      (other < at or restrictions[other].equations.size < restriction.equations.size)
+        and restriction.follows_from(restrictions[other])
+    })
+
+    if not is_redundant { kept.push(restriction.inequality) }
+  }
+
+  kept
+}
+
+// Whether every way of breaking this restriction breaks the other too.
+fn Restriction.follows_from(self, other: Restriction) -> Bool {
+  other.equations.all(
+    equation => needed_equations(@violating, :unknown(equation.unknown), equation.value) is some([])
+  )
+}
+
+type Mark =
+  | symbol(Symbol, Size)  // It has this many parts, which come next.
+  | unknown(Unknown)
+  | repeat  // A value that came earlier. Spelling those out again could take exponential time.
+
+// Spells out each equation's unknown, and then the term that's forbidden for it.
+fn Restriction.marks(self) -> List<Mark> {
+  var marks = List<Mark>(), seen = Set<CompoundId>()
+  for equation in @equations {
+    marks.push(:unknown(equation.unknown))
+    var pending: List<Value> = [equation.value]
+    while pending.pop() is some(value) {
+      match @violating.resolve(value) {
+        :unknown(unknown) => marks.push(:unknown(unknown))
+        :compound(shape, frame) => if shape.parts.is_empty() or seen.add(shape.id_in(frame)) {
+          marks.push(:symbol(shape.symbol, shape.parts.size))
+          for part in reverse shape.parts { pending.push(part.in_frame(frame)) }
+        } else {
+          marks.push(:repeat)
+        }
+      }
+    }
+  }
+
+  marks
+}
+
+// A tree in which each restriction's marks are a path from node 0. It saves comparing every two.
+type Index { nodes: List<Node> = [Node {}], edges: Map<(Size, Mark), Size> = Map() }
+
+type Node {
+  ends: List<Size> = [],         // The restrictions whose paths end here.
+  unknowns: List<Unknown> = [],  // Those that have an edge from here.
+}
+
+fn Index.add(edit self, marks: [Mark], restriction: Size) {
+  var at: Size = 0
+  for mark in marks {
+    next = @edges.get_or_insert((at, mark), @nodes.size)
+    if next == @nodes.size {
+      @nodes.push(Node {})
+      if mark is :unknown(unknown) { @nodes[at].unknowns.push(unknown) }
+    }
+
+    at = next
+  }
+
+  @nodes[at].ends.push(restriction)
+}
+
+// Whether the test passes for any candidate. Each restriction that this one follows from is a
+// candidate, since this one binds all of its unknowns, to terms that fit its marks.
+fn Index.any_candidate(self, restriction: Restriction, test: fn(Size) -> Bool) -> Bool {
+  bound = Set.of(restriction.equations.map(equation => equation.unknown))
+
+  // Each is a node, and the values that the next marks have to fit.
+  var pending: List<(Size, Stack<Value>)> = [(0, Stack.new())]
+  while pending.pop() is some((at, values)) {
+    node = @nodes[at]
+    var rest = values, ways = List<(Mark, Stack<Value>)>()
+    if rest.pop() is some(value) {
+      ways.push(first_mark(restriction.violating.resolve(value), rest))
+
+      // Either of these may stand for any value.
+      ways.push((:repeat, rest))
+      for unknown in node.unknowns_among(bound) { ways.push((:unknown(unknown), rest)) }
+    } else {
+      if node.ends.any(test) { return true }
+
+      for unknown in node.unknowns_among(bound) {
+        var forbidden = Stack<Value>.new()
+        forbidden.push(:unknown(unknown))
+        ways.push((:unknown(unknown), forbidden))
+      }
+    }
+
+    for (mark, left) in take ways {
+      if @edges.get((at, mark)) is some(next) { pending.push((next, left)) }
+    }
+  }
+
+  false
+}
+
+// Returns a resolved value's own mark, and the values that come after that.
+fn first_mark(value: Value, take later: Stack<Value>) -> (Mark, Stack<Value>) {
+  match value {
+    :unknown(unknown) => (:unknown(unknown), later)
+    :compound(shape, frame) => {
+      var values = later
+      for part in reverse shape.parts { values.push(part.in_frame(frame)) }
+      (:symbol(shape.symbol, shape.parts.size), values)
+    }
+  }
+}
+
+// It may return others of the set too. Either can be large, so it only goes through the smaller.
+fn Node.unknowns_among(self, set: Set<Unknown>) -> List<Unknown> {
+  if @unknowns.size <= set.size {
+    @unknowns.filter(unknown => set.has(unknown))
+  } else {
+    set.keys()
+  }
+}
