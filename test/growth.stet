@@ -106,6 +106,24 @@ fn check_any_spelling(edit rng: Rng, job: Job, taking: Spelling, building: Spell
   })
 }
 
+fn check_trying_suffixes() {
+  // y is what's left of x after any number of items.
+  var rules = list_rules()
+  rules.define("suffix", ["x", "y"], :any_of([
+    :equal(x, y),
+    :fresh(["head", "tail"], :all_of([:equal(x, pair(head, tail)), :call("suffix", [tail, y])])),
+  ]))
+
+  check("try each suffix of a list that the search built", size => {
+    goal = Goal.all_of([
+      :call("copy", [numbers(size), x]),
+      :call("suffix", [x, y]),
+      :call("same", [y, :empty]),
+    ])
+    only_answer(rules, ["y", "x"], goal).bindings["y"] == :empty
+  })
+}
+
 fn check_all_alike() {
   // Every item of x is y. It compares the last items first.
   var rules = list_rules()
@@ -223,6 +241,7 @@ fn main() {
     }
   }
 
+  check_trying_suffixes()
   check_all_alike()
   for order in Order.all {
     for run in [1, 2, 3, 8] { check_any_joining(order, run) }
