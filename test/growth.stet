@@ -54,6 +54,17 @@ fn list_rules() -> Rules {
     :equal(y, pair(head, rest)),
     :call("copy", [tail, rest]),
   ]))
+
+  // y is what's left of x after any number of items.
+  rules.define("suffix", ["x", "y"], :any_of([
+    :equal(x, y),
+    :fresh(["head", "tail"], :all_of([:equal(x, pair(head, tail)), :call("suffix", [tail, y])])),
+  ]))
+  rules.define("suffixes", ["x", "y"], both_lists([
+    :equal(x, pair(head, tail)),
+    :equal(y, pair(tail, rest)),
+    :call("suffixes", [tail, rest]),
+  ]))
   rules
 }
 
@@ -107,20 +118,52 @@ fn check_any_spelling(edit rng: Rng, job: Job, taking: Spelling, building: Spell
 }
 
 fn check_trying_suffixes() {
-  // y is what's left of x after any number of items.
+  check("try each suffix of a list that the search built", size => {
+    goal = Goal.all_of([:call("copy", [numbers(size), x]), Use.try_each_suffix.goal(size)])
+    only_answer(list_rules(), ["y", "x"], goal).bindings["y"] == :empty
+  })
+}
+
+// Each binds an unknown to most of the list x once for each of its items, and has one answer.
+type Use = try_each_suffix | try_in_each_row | keep_each_suffix
+
+fn Use.goal(self, size: Size) -> Goal {
+  match self {
+    :try_each_suffix => :all_of([:call("suffix", [x, y]), :call("same", [y, :empty])])
+    :try_in_each_row => {
+      rows = List.filled_by(size, at => Goal.equal(y, pair(:number(at), x)))
+      :fresh(["tail"], :all_of([:any_of(rows), :call("cons", [:number(0), tail, y])]))
+    }
+    :keep_each_suffix => :call("suffixes", [x, y])
+  }
+}
+
+type Direction = from_the_front | from_the_back | onto_another_list
+
+fn check_any_use(use: Use, direction: Direction, has_unknowns: Bool) {
+  item = if has_unknowns { z } else { head }
+  var cell: List<Goal> = [:equal(x, pair(head, tail)), :call("build", [tail, rest])]
+  cell.insert(if direction is :from_the_back { 2 } else { 0 }, :call("cons", [item, rest, y]))
+
   var rules = list_rules()
-  rules.define("suffix", ["x", "y"], :any_of([
-    :equal(x, y),
-    :fresh(["head", "tail"], :all_of([:equal(x, pair(head, tail)), :call("suffix", [tail, y])])),
+  rules.define("build", ["x", "y"], both_lists(cell))
+  rules.define("pile", ["x", "y", "rest"], :any_of([
+    :all_of([:equal(x, :empty), :equal(y, rest)]),
+    :fresh(["head", "tail", "z"], :all_of([
+      :equal(x, pair(head, tail)),
+      :call("pile", [tail, y, pair(item, rest)]),
+    ])),
   ]))
 
-  check("try each suffix of a list that the search built", size => {
-    goal = Goal.all_of([
-      :call("copy", [numbers(size), x]),
-      :call("suffix", [x, y]),
-      :call("same", [y, :empty]),
-    ])
-    only_answer(rules, ["y", "x"], goal).bindings["y"] == :empty
+  check("{use} of {if has_unknowns { "unknowns" } else { "numbers" }} built {direction}", size => {
+    build = if direction is :onto_another_list {
+      Goal.call("pile", [numbers(size), x, :empty])
+    } else {
+      Goal.call("build", [numbers(size), x])
+    }
+
+    answer = only_answer(rules, ["y", "x"], :all_of([build, use.goal(size)]))
+    answer.bindings["x"].items()?.size == size
   })
 }
 
@@ -242,6 +285,12 @@ fn main() {
   }
 
   check_trying_suffixes()
+  for use in Use.all {
+    for direction in Direction.all {
+      for has_unknowns in [false, true] { check_any_use(use, direction, has_unknowns) }
+    }
+  }
+
   check_all_alike()
   for order in Order.all {
     for run in [1, 2, 3, 8] { check_any_joining(order, run) }
