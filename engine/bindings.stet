@@ -97,13 +97,23 @@ pub fn Bindings.resolve(self, value: Value) -> Value {
   }
 
   :unknown(first) = value else return value
-  var current = first
-  while @values.get(current) is some(bound) {
-    :unknown(older) = bound else return bound
+  last = @last_alias(first)
+  @values.get(last) else :unknown(last)
+}
+
+// Follows bindings until it reaches an unknown that's unbound, or is bound to a compound value.
+fn Bindings.last_alias(self, unknown: Unknown) -> Unknown {
+  claim @values.at(result) is not some(:unknown(_))
+  claim every reading: Reading {
+    if @allows(reading) { reading.of_unknown(result) == reading.of_unknown(unknown) }
+  }
+
+  var current = unknown
+  while @values.get(current) is some(:unknown(older)) {
     current = @aliases.shortcut(current) else older
   }
 
-  :unknown(current)
+  current
 }
 
 // Makes the two values equal with as few bindings as it can, and returns those in the order that
@@ -216,14 +226,14 @@ fn Bindings.rank_below(edit self, unknown: Unknown, value: Value) -> Bool {
       }
     }
 
+    if @limit(next) < rank { continue }
+
     resolved = @resolve(next)
     prove @reading.tree(resolved) == @reading.tree(next)
-    if @ranks.limit(resolved, @reading) < rank { continue }
-
     match resolved {
       :unknown(other) => {
         if other == unknown { return false }
-        @ranks.lower(other, rank - 1, @reading)
+        @ranks.lower(other, rank - drop_for(next, value), @reading)
       }
       :compound(shape, frame) => {
         limit = @limit_of_parts(shape, frame)
@@ -232,7 +242,7 @@ fn Bindings.rank_below(edit self, unknown: Unknown, value: Value) -> Bool {
           pending.push(next)
           push_parts(edit pending, shape, frame)
         } else if not pending.is_empty() {
-          // The outermost value is seldom met again, so its limit isn't worth the memory.
+          // The outermost value needs no limit of its own, since its parts have theirs.
           @ranks.set_limit(shape, frame, limit, @reading)
         }
       }
@@ -242,10 +252,26 @@ fn Bindings.rank_below(edit self, unknown: Unknown, value: Value) -> Bool {
   true
 }
 
+// How far to lower an unknown that `found` leads to, somewhere inside `whole`. Any amount is
+// correct.
+//
+// A result that's built from its front falls by one for each piece. A term that was built elsewhere
+// falls much further, so that it can go into many of those pieces without being walked again.
+fn drop_for(found: Value, whole: Value) -> Int {
+  claim result >= 1
+
+  (:unknown(unknown), :compound(_, frame)) = (found, whole) else return 1
+  if frame <= unknown < whole.unknown_end() { 1 } else { 1 << 20 }
+}
+
 fn Bindings.limit(self, value: Value) -> Int {
   claim @ranks.is_within(@reading.tree(value), result)
+  claim if @reading.tree(value) is :leaf(unbound) { result <= @ranks.rank(unbound) }
 
-  @ranks.limit(@resolve(value), @reading)
+  :unknown(first) = value else return @ranks.limit(value, @reading)
+  last = @last_alias(first)
+  own = @ranks.limit(:unknown(last), @reading)
+  if @values.get(last) is some(bound) { min(own, @ranks.limit(bound, @reading)) } else { own }
 }
 
 fn Bindings.limit_of_parts(self, shape: Frozen<Shape>, frame: Frame) -> Int {

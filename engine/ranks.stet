@@ -1,6 +1,6 @@
 // Lets the occurs check skip most of a large term.
 //
-// Each unbound unknown has a rank, which starts as its own number and can only fall. An unknown is
+// Each unknown has a rank, which starts as its own number and can fall while it's unbound. It's
 // only bound to a term whose unknowns all rank below it, so that term can't contain it. And since
 // no binding raises the highest rank in any term, a limit that has been found for one stays true.
 
@@ -28,15 +28,18 @@ pub spec fn Ranks.is_within(self, tree: Tree, limit: Int) -> Bool {
   }
 }
 
-// Whether the limits are true of this reading, as is each unknown's number as a limit on its tree.
+// Whether the limits are true of this reading, as is each unknown's rank as a limit on its tree.
 pub spec fn Ranks.suit(self, reading: Reading) -> Bool {
-  (every holder: Unknown { @is_within(reading.of_unknown(holder), holder) }) and every frame: Int {
-    every shape: Int {
-      if @limits.at(frame) is some(shapes) and shapes.at(shape) is some(limit) {
-        @is_within(reading.tree(limit.value), limit.rank)
+  (every holder: Unknown {
+    @rank(holder) <= holder and @is_within(reading.of_unknown(holder), @rank(holder))
+  })
+    and every frame: Int {
+      every shape: Int {
+        if @limits.at(frame) is some(shapes) and shapes.at(shape) is some(limit) {
+          @is_within(reading.tree(limit.value), limit.rank)
+        }
       }
     }
-  }
 }
 
 pub fn Ranks.new() -> Ranks {
@@ -53,6 +56,7 @@ pub fn Ranks.of(self, unknown: Unknown) -> Int {
 
 pub fn Ranks.lower(edit self, unknown: Unknown, rank: Int, reading: ProofOnly<Reading>) {
   proved require rank <= @rank(unknown) and @suit(reading)
+  proved require reading.of_unknown(unknown) == :leaf(unknown)
   claim @suit(reading)
   claim every leaf: Int {
     @rank(leaf) == if leaf == unknown { rank } else { (old self).rank(leaf) }
@@ -64,9 +68,8 @@ pub fn Ranks.lower(edit self, unknown: Unknown, rank: Int, reading: ProofOnly<Re
 // Returns a limit on the ranks in a value's tree, without looking inside it.
 pub fn Ranks.limit(self, value: Value, reading: ProofOnly<Reading>) -> Int {
   proved require @suit(reading)
-  proved require if value is :unknown(unbound) { reading.tree(value) == :leaf(unbound) }
   claim @is_within(reading.tree(value), result)
-  claim if value is :unknown(unbound) { result == @rank(unbound) }
+  claim if value is :unknown(holder) { result == @rank(holder) }
 
   match value {
     :unknown(unknown) => @of(unknown)
