@@ -1,0 +1,137 @@
+// Checks that equal unknowns and inequalities take time in proportion to their number and size.
+
+import random { Rng }
+import relations { Goal, Rules, Term, list, pair }
+
+import ./growth/common {
+  both_lists, check, head, list_rules, numbers, only_answer, rest, tail, x, y, z,
+}
+
+fn check_all_alike() {
+  // Every item of x is y. It compares the last items first.
+  var rules = list_rules()
+  rules.define("all_alike", ["x", "y"], :any_of([
+    :equal(x, :empty),
+    :fresh(["head", "tail"], :all_of([
+      :equal(x, pair(head, tail)),
+      :call("all_alike", [tail, head]),
+      :call("same", [head, y]),
+    ])),
+  ]))
+
+  check("make a list's unknown items equal, from the last to the first", size => {
+    goal = Goal.all_of([:call("same_length", [numbers(size), x]), :call("all_alike", [x, y])])
+    only_answer(rules, ["x", "y"], goal).bindings["x"] == list(List.filled(size, Term.leftover(0)))
+  })
+}
+
+type Order = oldest_first | newest_first | shuffled
+
+// Each unknown is made equal to the next: first within runs of this length, and then between them.
+fn check_any_joining(order: Order, run: Size) {
+  check("make unknowns equal in runs of {run}, {order}", size => {
+    var rng = random.new(1), places = List.filled_by(size - 1, at => at + 1)
+    match order {
+      :oldest_first => {}
+      :newest_first => places.reverse()
+      :shuffled => rng.shuffle(edit places)
+    }
+
+    places.sort_by(at => at % run == 0)
+    names = List.filled_by(size, at => "v{at}")
+    joins = places.map(at => Goal.equal(:unknown(names[at - 1]), :unknown(names[at])))
+    uses = names.map(name => Goal.equal(:unknown(name), :empty))
+    answer = only_answer(Rules.new(), names, :all_of(joins + uses))
+    answer.bindings.all((_, term) => term == :empty)
+  })
+}
+
+fn check_forbidden_list() {
+  check("build a list that mustn't be one that starts the same", size => {
+    goal = Goal.all_of([:differ(x, numbers(size + 1)), :call("copy", [numbers(size), x])])
+    only_answer(list_rules(), ["x"], goal).bindings["x"] == numbers(size)
+  })
+}
+
+// x and y are filled in with the same numbers, so the inequality has to fail, wherever it comes.
+fn check_any_filling(edit rng: Rng, first_way: Str, later_ways: [Text]) {
+  var rules = list_rules()
+  rules.define("unlike", ["x", "y"], :differ(x, y))
+  rules.define("copy_backward", ["x", "y"], both_lists([
+    :equal(x, pair(head, tail)),
+    :equal(y, pair(z, rest)),
+    :call("copy_backward", [tail, rest]),
+    :call("same", [head, z]),
+  ]))
+
+  (first, later) = if rng.below(2) == 0 { (x, y) } else { (y, x) }
+  place = rng.below(later_ways.size + 1)
+
+  check("keep {first} by {first_way} apart from {later} by {later_ways.join(", ")}", size => {
+    var goals: List<Goal> = [:call(first_way, [numbers(size), first])]
+    for way in later_ways { goals.push(:call(way, [numbers(size), later])) }
+    goals.insert(place, :call("unlike", [x, y]))
+    var search = rules.ask(["x", "y"], :all_of(goals))
+    search.next(2_000_000) is :finished
+  })
+}
+
+fn check_forbidden_pairs() {
+  check("show that a pair isn't in a table whose first column has two values", size => {
+    rows = List.filled_by(size, at => list([:number(at % 2), :number(at)]))
+    goal = Goal.all_of(rows.map(row => Goal.differ(list([x, y]), row)))
+    only_answer(Rules.new(), ["x", "y"], goal).inequalities.size == size
+  })
+}
+
+// What comes before the number that tells one forbidden term from another.
+type Start = an_unknown | an_unknown_each | a_long_constant | binary_digits
+
+// The terms are forbidden for one unknown, or part by part for several.
+type Target = one_unknown | several_unknowns
+
+fn check_any_inequalities(start: Start, target: Target) {
+  check("show inequalities on {target} that start with {start}", size => {
+    names = List.filled_by(size + 10, at => "v{at}")
+    newest = names.last_items(10).map(name => Term.unknown(name))
+    goals = List.filled_by(size, at => {
+      row = at / 4
+      var parts = match start {
+        :an_unknown => [Term.unknown(names[0])]
+        :an_unknown_each => [Term.unknown(names[row])]
+        :a_long_constant => [numbers(10)]
+        :binary_digits => List.filled_by(8, bit => Term.number((row >> bit) & 1))
+      }
+
+      // Each row comes twice. Once more it has an extra part, and once more another number too.
+      parts.push(:number(if at % 4 == 3 { -row - 1 } else { row }))
+      if at % 4 >= 2 { parts.push(:empty) }
+      left = if target is :one_unknown { newest[0] } else { list(newest[..parts.size]) }
+      Goal.differ(left, list(parts))
+    })
+
+    kept_count = only_answer(Rules.new(), names, :all_of(goals)).inequalities.size
+    kept_count == size / 4 * if target is :one_unknown { 3 } else { 2 }
+  })
+}
+
+fn main() {
+  var rng = random.new(1)
+  check_all_alike()
+  for order in Order.all {
+    for run in [1, 2, 3, 8] { check_any_joining(order, run) }
+  }
+
+  check_forbidden_list()
+  for first_way in ["same", "copy"] {
+    for way in ["same", "copy", "copy_backward"] {
+      check_any_filling(edit rng, first_way, [way])
+      check_any_filling(edit rng, first_way, ["same_length", way])
+    }
+  }
+
+  check_forbidden_pairs()
+  for start in Start.all {
+    for target in Target.all { check_any_inequalities(start, target) }
+  }
+}
