@@ -32,6 +32,7 @@ pub fn Branch.new(query: Relation) -> Branch {
     and only.frame == 0
     and only.task is :choice([body], 0)
     and body == query.body
+  claim result.store.bindings.unknown_count >= query.slot_count
   claim every reading: Reading {
     if reading.prefers_older() { result.store.allows(reading) }
   }
@@ -116,6 +117,9 @@ fn put_first(edit agenda: Stack<Job>, block: Block, frame: Frame) {
 
 // Makes the frame for a call that's written in `frame`.
 fn add_frame(edit store: Store, callee: Relation, call: Call, frame: Frame) -> Frame {
+  // Each of the relation's unknowns is new, and no later frame will have it.
+  claim result == (old store).bindings.unknown_count
+  claim store.bindings.unknown_count >= result + callee.slot_count
   claim every reading: Reading {
     store.allows(reading)
       == ((old store).allows(reading) and every slot, argument in call.arguments {
@@ -128,12 +132,17 @@ fn add_frame(edit store: Store, callee: Relation, call: Call, frame: Frame) -> F
 
 // Applies the block's constraints. Returns false if one can't be met, which spoils the store.
 fn constrain(edit store: Store, block: Block, frame: Frame) -> Bool {
+  claim if result {
+    store.bindings.unknown_count == (old store).bindings.unknown_count
+  }
+
   claim every reading: Reading {
     (result and store.allows(reading))
       == ((old store).allows(reading) and meets(reading, block.constraints, frame))
   }
 
   for at, constraint in block.constraints {
+    invariant store.bindings.unknown_count == (old store).bindings.unknown_count
     invariant every reading: Reading {
       store.allows(reading)
         == ((old store).allows(reading) and meets(reading, block.constraints[..at], frame))
