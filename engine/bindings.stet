@@ -132,7 +132,6 @@ pub fn Bindings.unify(edit self, left: Value, right: Value) -> List<Equation>? {
   var added = List<Equation>(), comparison = Comparison.new(left, right)
   loop {
     invariant @adds(added, old self) and @unknown_count == old @unknown_count
-    invariant added.size > 0 or identical(self, old self)
     invariant every reading: Reading {
       if @allows(reading) { (old self).allows(reading) and comparison.is_sound(reading) }
     }
@@ -210,7 +209,6 @@ fn Bindings.rank_below(edit self, unknown: Unknown, value: Value) -> Bool {
 
   var pending: List<Value> = [value]
   while pending.pop() is some(next) {
-    invariant identical(self, Bindings { ..old self, ranks: @ranks })
     invariant @ranks.rank(unknown) == rank
     invariant if pending.first() is some(outermost) {
       outermost == value

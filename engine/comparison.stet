@@ -109,10 +109,6 @@ pub fn needed_equations(bindings: Bindings, left: Value, right: Value) -> List<E
 
   var needed = List<Equation>(), comparison = Comparison.new(left, right)
   loop {
-    invariant every each in needed {
-      not bindings.is_bound(each.unknown) and may_bind(each.unknown, each.value)
-    }
-
     invariant every reading: Reading {
       if bindings.allows(reading) {
         reading.equates(left, right) == (all_hold(reading, needed) and comparison.agrees(reading))

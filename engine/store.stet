@@ -103,13 +103,12 @@ fn refile(
   }
 
   for at, equation in added {
-    invariant only_has(bindings, watching, accepted)
+    // The prover can find this, but it's why the loop is right: only the later unknowns are due.
     invariant every each in accepted { is_watched(bindings, watching, each, added[at..]) }
 
     spec before = watching
     due = watchers_of(watching, equation.unknown)
     for done, watch in due {
-      invariant only_has(bindings, watching, accepted)
       invariant every each in due[..done] { is_watched(bindings, watching, each.apart, []) }
 
       if not file(bindings, edit watching, watch) { return false }
@@ -174,12 +173,7 @@ fn push_equations(edit open: Stack<Apart>, equations: [Equation]) {
       == (all_hold(reading, equations) and all_equal(reading, (old open).contents()))
   }
 
-  for at, equation in reverse equations {
-    invariant every reading: Reading {
-      all_equal(reading, open.contents())
-        == (all_hold(reading, equations[at..]) and all_equal(reading, (old open).contents()))
-    }
-
+  for equation in reverse equations {
     open.push(Apart { left: :unknown(equation.unknown), right: equation.value })
   }
 }
