@@ -64,7 +64,7 @@ fn check_trying_suffixes() {
 }
 
 // Each binds an unknown to most of the list x once for each of its items, and has one answer.
-type Use = try_each_suffix | try_in_each_row | keep_each_suffix
+type Use = try_each_suffix | try_in_each_row | keep_each_suffix | keep_between_items
 
 fn Use.goal(self, size: Size) -> Goal {
   match self {
@@ -74,6 +74,7 @@ fn Use.goal(self, size: Size) -> Goal {
       :fresh(["tail"], :all_of([:any_of(rows), :call("cons", [:number(0), tail, y])]))
     }
     :keep_each_suffix => :call("suffixes", [x, y])
+    :keep_between_items => :call("interleave", [x, y, x])
   }
 }
 
@@ -86,6 +87,12 @@ fn check_any_use(use: Use, direction: Direction, has_unknowns: Bool) {
 
   var rules = list_rules()
   rules.define("build", ["x", "y"], both_lists(cell))
+  rules.define("interleave", ["x", "y", "filler"], both_lists([
+    :equal(x, pair(head, tail)),
+    :call("cons", [:unknown("filler"), rest, z]),
+    :call("cons", [head, z, y]),
+    :call("interleave", [tail, rest, :unknown("filler")]),
+  ]))
   rules.define("pile", ["x", "y", "rest"], :any_of([
     :all_of([:equal(x, :empty), :equal(y, rest)]),
     :fresh(["head", "tail", "z"], :all_of([
