@@ -189,6 +189,12 @@ fn Bindings.bind(edit self, unknown: Unknown, take value: Value) -> Bool {
   true
 }
 
+// These only affect speed. A result that's built from its front falls by one rank for each piece.
+// Once a walk has this many values pending, it's inside a large term. That's lowered much further
+// than it has to be, so that it can go into many such pieces without being walked again.
+const deep = 16
+const headroom = 1 << 20
+
 // The occurs check. Lowers each unknown in the value's tree until it ranks below `unknown`, and
 // returns false if one of them is that unknown itself.
 fn Bindings.rank_below(edit self, unknown: Unknown, value: Value) -> Bool {
@@ -224,18 +230,19 @@ fn Bindings.rank_below(edit self, unknown: Unknown, value: Value) -> Bool {
       }
     }
 
-    if @limit(next) < rank { continue }
+    (target, drop) = if pending.size < deep { (rank, 1) } else { (rank - headroom, headroom) }
+    if @limit(next) < target { continue }
 
     resolved = @resolve(next)
     prove @reading.tree(resolved) == @reading.tree(next)
     match resolved {
       :unknown(other) => {
         if other == unknown { return false }
-        @ranks.lower(other, rank - drop_for(next, value), @reading)
+        @ranks.lower(other, target - drop, @reading)
       }
       :compound(shape, frame) => {
         limit = @limit_of_parts(shape, frame)
-        if limit >= rank {
+        if limit >= target {
           // It comes back to this value after its parts.
           pending.push(next)
           push_parts(edit pending, shape, frame)
@@ -248,18 +255,6 @@ fn Bindings.rank_below(edit self, unknown: Unknown, value: Value) -> Bool {
   }
 
   true
-}
-
-// How far to lower an unknown that `found` leads to, somewhere inside `whole`. Any amount is
-// correct.
-//
-// A result that's built from its front falls by one for each piece. A term that was built elsewhere
-// falls much further, so that it can go into many of those pieces without being walked again.
-fn drop_for(found: Value, whole: Value) -> Int {
-  claim result >= 1
-
-  (:unknown(unknown), :compound(_, frame)) = (found, whole) else return 1
-  if frame <= unknown < whole.unknown_end() { 1 } else { 1 << 20 }
 }
 
 fn Bindings.limit(self, value: Value) -> Int {
