@@ -2,6 +2,7 @@
 
 ## Open questions
 - **How fast should a table's rows be opened when goals come after it?** Opening them all at once would treat them most alike, but a table of 100,000 facts would then give nothing until every row was open. So they're opened one in each round. If the later goals run forever for most rows, row n waits about n² steps, where the nth alternative of another choice is tried within about 4n.
+- **Does rule 7 cover an alternative that has endless choices inside it?** It's taken not to, since nested choices may divide the work at each level. But the result is steep. An answer 20 levels down, with an endless branch left at each, takes 1,729 steps alone, and isn't found in 5,000,000 once one more alternative that splits forever is put beside it. Giving each alternative a line of its own would limit that to a few times the wait, but every nested choice would then lose half of its share.
 
 ## Rules that must always hold
 1. A branch that runs forever never keeps another branch from delivering its answers.

@@ -67,9 +67,9 @@ An `Answer` has `bindings`, a Map from each unknown that you asked for to its te
 ## Steps and fairness
 A step enters one relation or tries one alternative. Every other step goes to the branch at the front of a line, which then goes to the back. The steps between are divided equally among the alternatives of each choice, so that one which keeps splitting can't crowd out the rest.
 
-**The alternatives of one choice are treated alike,** wherever they're written and wherever the choice is. They're tried in order, and then take turns. In a choice of n with nothing running beside it, an alternative that needs m steps alone gets them within about 2 × n × m, whatever the others do.
+**The alternatives of one choice are treated alike,** wherever they're written and wherever the choice is. They're tried in order, and then take turns. In a choice of n with nothing running beside it, each alternative gets about one step in 2 × n, whatever the others do. So a computation that takes m steps alone, such as joining two known lists, ends within about 2 × n × m. One that leaves branches of its own running can take far longer, as the next limit says.
 
-**Choices inside one another divide the work at each level.** Inside three choices of 10 alternatives that all run forever, a branch can count on only one step in 2,000. A choice that comes after another in a conjunction is inside it too, while the earlier one has other alternatives running. The line still reaches a deep branch, but if anything else keeps splitting, each further level can multiply the wait, and so can a long computation down there. To keep the wait short:
+**Choices inside one another divide the work at each level.** Inside three choices of 10 alternatives that all run forever, a branch can count on only one step in 2,000. A choice that comes after another in a conjunction is inside it too, while the earlier one has other alternatives running. The line still reaches a deep branch, but if anything else keeps splitting, each further level can multiply the wait, and so can a long computation down there. For example, an answer 20 levels down, with an endless branch left at each, takes about 2,000 steps alone, and over 5,000,000 beside one alternative that splits forever. To keep the wait short:
 - Put all of the alternatives in one `:any_of`. Don't fold them into pairs, or pass "the rest" on to another relation.
 - Give each alternative an equality that makes it fail at once where it doesn't apply, since one that has ended takes no share.
 - Bound the recursion, for example by a list that gets shorter at each level, and ask again with a longer one.
@@ -78,7 +78,15 @@ A step enters one relation or tries one alternative. Every other step goes to th
 
 In a conjunction, equalities and inequalities are applied first, and then calls and choices run from left to right. So an endless call does hold up the goals after it in the same branch. Put the call that narrows the search most first.
 
-A step takes about a microsecond on small terms, and longer on large ones. Memory can grow with each step, so the budget limits that too. Terms share their parts, so a search can quickly return one that's far too large to print or compare.
+## Time and memory
+A step takes a microsecond or two on small terms. Memory can grow with each step, so the budget limits that too. Walking down a list or building one takes time in proportion to its length, whether the rule uses equalities or helper relations. So does keeping a list different from another, or showing an answer's inequalities.
+
+The budget counts steps, and doesn't limit these:
+- A step may have to look through a long term that the search built, to see that an unknown isn't bound to a term that contains it. That's usually done once for each term, but unusual rules can repeat it at every step. One example is a rule that adds eight or more items to its result at a time, with a long list of unknowns among them.
+- Binding an unknown rechecks the inequalities on it, so trying each row of a large table against very many of those is slow.
+- Terms share their parts, so a search can quickly return one that's far too large to print, compare or put in another goal.
+
+Stet's own `==` runs out of stack on nodes that are nested about a million deep. Searching with those and printing them both work.
 
 ## What's proved
 These hold of the calls that return. The proofs start from your rules as they've been compiled.
@@ -93,7 +101,7 @@ These stop at an answer's `bindings`. Its list of `inequalities` is only tested.
 
 **Steps**
 - `next` and `collect` never take more steps than their budget. They say `:out_of_steps` only when it's all spent, and `:finished` only when no branch is open.
-- A search starts with one branch, which has the whole query to do. A turn moves its branch on, by replacing a call with the relation's body or trying a choice's next alternative, and keeps the goals after that.
+- A search starts with one branch, which has the whole query to do. A turn moves its branch on, by replacing a call with the relation's body or trying a choice's next alternative, and keeps the goals after that. Each call gets new unknowns.
 - A choice loses no alternative. The one that's tried fails, is a solution or goes on as an open branch, and all of the later ones are kept, with the bindings as they were.
 - `next` and `collect` hand over an answer for each solution that their steps come to, in order, and no others.
 
@@ -107,7 +115,7 @@ These are about each step. That the steps add up to all of a query's answers is 
 That bounds one wait. The line can grow between a branch's turns, and many choices can hold spare places at once, so it doesn't make a long computation affordable. The shares do that, and they're only tested.
 
 ## What's checked at run time
-A search panics if the engine breaks one of these, and the proofs rely on that: a binding mentions only unknowns that have been made, a call's arguments are older than the relation's own unknowns, a term has as many children as its kind needs, a query's unknowns have different names, each call is to a defined relation, and each turn goes to an open branch that has something to do.
+A search panics if the engine breaks one of these, and the proofs rely on that: a binding mentions only unknowns that have been made, an inequality waits only for such an unknown, a call's arguments are older than the relation's own unknowns, a term has as many children as its kind needs, a query's unknowns have different names, each call is to a defined relation, and each turn goes to an open branch that has something to do.
 
 ## What's only tested
 - That goals are compiled correctly, and so that answers are true of your rules as you wrote them and none is missed. Random rules are compared with a plain solver: without recursion, with up to four levels of it, and with no limit on it, where the answers that take up to three levels are compared.
@@ -115,3 +123,4 @@ A search panics if the engine breaks one of these, and the proofs rely on that: 
 - That each step ends, and doesn't panic.
 - That the alternatives of a choice get equal shares, and that an alternative's place does little to its wait. Random choices are tried in a query, in a relation, after other goals and deep inside other choices.
 - That pausing a search changes nothing, and that lists, tables and nesting of size 100,000 work.
+- That time grows in proportion to size. About 100 ways of writing list rules, equalities and inequalities are timed at two sizes.
