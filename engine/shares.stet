@@ -1,7 +1,8 @@
 // Divides the turns of each choice equally among its alternatives, however much each goes on to
 // split. When all of an alternative has been removed, the others get its share.
 
-// A tree, with a member at each leaf and a fork for each choice that has two or more sides left.
+// A tree, with a member at each leaf and a fork for each choice that has two or more sides left, or
+// that a member may come back to.
 pub type Shares<Member: Plain> {
   nodes: List<Node<Member>> = [],
   vacant: List<Place> = [],  // Nodes that have been removed, and can be used again.
@@ -18,10 +19,12 @@ type Node<Member: Plain> {
   before: Place,
   after: Place,
   is_chooser: Bool = false,  // It's still adding alternatives to its parent.
+  is_kept: Bool = false,     // It's a fork that stays, however few sides it has.
 }
 
-// A fork holds the side that gets its next turn.
-type Kind<Member: Plain> = leaf(Member) | fork(Place)
+// A fork holds the side that gets its next turn. One with no sides is idle. That still knows its
+// parent, but isn't in the ring.
+type Kind<Member: Plain> = leaf(Member) | fork(Place) | idle
 
 pub fn Shares.new() -> Shares<Member> { Shares {} }
 
@@ -40,11 +43,39 @@ pub fn Shares.split(edit self, chooser: Place, member: Member) -> Place {
   if @nodes[chooser].is_chooser {
     @link_before(@next_side(@parent(chooser)), added)
   } else {
-    fork = @add_node(:fork(added))
-    @substitute(chooser, fork)
-    @nodes[added].parent = fork
-    @link_before(added, chooser)
-    @nodes[chooser].is_chooser = true
+    @begin_choice(chooser, added)
+    @link_before(chooser, added)
+  }
+
+  added
+}
+
+// Keeps the choice that `chooser` is making, or begins one, and returns it for `rejoin`. While none
+// of its sides has a member, it takes no share.
+pub fn Shares.reserve(edit self, chooser: Place) -> Place {
+  if not @nodes[chooser].is_chooser { @begin_choice(chooser, chooser) }
+
+  fork = @parent(chooser)
+  @nodes[fork].is_kept = true
+  fork
+}
+
+// Adds a member that carries on with a choice that was reserved, and returns its place.
+pub fn Shares.rejoin(edit self, choice: Place, member: Member) -> Place {
+  added = @add_node(:leaf(member))
+  @nodes[added].parent = choice
+  @nodes[added].is_chooser = true
+
+  var side = added
+  while @nodes[side].parent is some(fork) {
+    if @nodes[fork].kind is :fork(next) {
+      @link_before(next, side)
+      break
+    }
+
+    @link_alone(fork, side)
+    @nodes[fork].kind = :fork(side)
+    side = fork
   }
 
   added
@@ -65,15 +96,23 @@ pub fn Shares.hasten(edit self, chooser: Place) {
 }
 
 pub fn Shares.remove(edit self, place: Place) {
-  if @nodes[place].parent is some(fork) {
-    @unlink(place)
+  var leaving = place
+  while @nodes[leaving].parent is some(fork) and @nodes[leaving].after == leaving {
+    @nodes[fork].kind = :idle
+    leaving = fork
+  }
+
+  if @nodes[leaving].parent is some(fork) {
+    @unlink(leaving)
+    if leaving != place { @nodes[fork].is_kept = true }  // The idle fork's way back leads here.
+
     side = @next_side(fork)
-    if @nodes[side].after == side {
+    if @nodes[side].after == side and not @nodes[fork].is_kept {
       @nodes[side].is_chooser = false
       @substitute(fork, side)
       @vacant.push(fork)
     }
-  } else {
+  } else if leaving == place {
     @root = none
   }
 
@@ -87,6 +126,7 @@ pub fn Shares.next_turn(edit self) -> Member? {
   loop {
     match @nodes[place].kind {
       :leaf(member) => return member
+      :idle => return none
       :fork(side) => {
         @nodes[place].kind = :fork(@nodes[side].after)
         place = side
@@ -102,6 +142,14 @@ fn Shares.add_node(edit self, kind: Kind<Member>) -> Place {
   place
 }
 
+// Puts the chooser under a new fork, whose first turn will go to `first`.
+fn Shares.begin_choice(edit self, chooser: Place, first: Place) {
+  fork = @add_node(:fork(first))
+  @substitute(chooser, fork)
+  @link_alone(fork, chooser)
+  @nodes[chooser].is_chooser = true
+}
+
 // Hangs `incoming` where `outgoing` was.
 fn Shares.substitute(edit self, outgoing: Place, incoming: Place) {
   if @nodes[outgoing].parent is none {
@@ -111,6 +159,10 @@ fn Shares.substitute(edit self, outgoing: Place, incoming: Place) {
     @link_before(@nodes[outgoing].after, incoming)
     @unlink(outgoing)
   }
+}
+
+fn Shares.link_alone(edit self, fork: Place, side: Place) {
+  @nodes[side] = Node { ..@nodes[side], parent: fork, before: side, after: side }
 }
 
 // Puts `place` in the ring that `side` is in.

@@ -1,3 +1,5 @@
+import random
+
 type Change = split(u8) | end_choice(u8) | hasten(u8) | remove(u8) | turn
 type Changes = List<Change> where it.size <= 12
 
@@ -17,46 +19,91 @@ fn divisor(member: Modeled, members: [Modeled]) -> Int {
   product
 }
 
-test "each member gets exactly its share of the turns" (changes: Changes) {
+data Trial { shares: Shares<Int>, members: List<Modeled> }
+
+fn Trial.new() -> Trial {
   var shares = Shares<Int>.new()
-  var members: List<Modeled> = [Modeled { name: -1, place: shares.add_first(-1), sides: [] }]
-  for name, change in changes {
-    if members.is_empty() { break }
-    match change {
-      :split(pick) => {
-        edit chosen = members[Int(pick) % members.size]
-        if not chosen.is_choosing { chosen.sides.push(Side { choice: name, name: chosen.name }) }
-        chosen.is_choosing = true
+  place = shares.add_first(-1)
+  Trial { shares, members: [Modeled { name: -1, place, sides: [] }] }
+}
 
-        var sides = copy chosen.sides
-        sides[sides.size - 1].name = name
-        added = Modeled { name, place: shares.split(chosen.place, name), sides }
-        members.push(added)
-      }
-      :end_choice(pick) => {
-        edit chosen = members[Int(pick) % members.size]
-        shares.end_choice(chosen.place)
-        chosen.is_choosing = false
-      }
-      :hasten(pick) => shares.hasten(members[Int(pick) % members.size].place)
-      :remove(pick) => shares.remove(members.remove(Int(pick) % members.size).place)
-      :turn => _ = shares.next_turn()
+fn Modeled.choose(edit self, choice: Int) {
+  if not @is_choosing { @sides.push(Side { choice, name: @name }) }
+  @is_choosing = true
+}
+
+// The sides of a new alternative in the choice that this member is making.
+fn Modeled.beside(self, name: Int) -> List<Side> {
+  var sides = copy @sides
+  sides[sides.size - 1].name = name
+  sides
+}
+
+fn Trial.apply(edit self, name: Int, change: Change) {
+  if @members.is_empty() { return }
+  match change {
+    :split(pick) => {
+      edit chosen = @members[Int(pick) % @members.size]
+      chosen.choose(name)
+      added = Modeled { name, place: @shares.split(chosen.place, name), sides: chosen.beside(name) }
+      @members.push(added)
     }
+    :end_choice(pick) => {
+      edit chosen = @members[Int(pick) % @members.size]
+      @shares.end_choice(chosen.place)
+      chosen.is_choosing = false
+    }
+    :hasten(pick) => @shares.hasten(@members[Int(pick) % @members.size].place)
+    :remove(pick) => @shares.remove(@members.remove(Int(pick) % @members.size).place)
+    :turn => _ = @shares.next_turn()
   }
+}
 
-  divisors = members.map(member => divisor(member, members))
+fn Trial.expect_exact_shares(edit self) {
+  divisors = @members.map(member => divisor(member, @members))
   var round = 1
   for each in divisors { round *= each / round.gcd(each) }
-  turns = List.filled_by(round, _ => shares.next_turn())
-  for at, member in members {
+  turns = List.filled_by(round, _ => @shares.next_turn())
+  for at, member in @members {
     expect turns.count(turn => turn == member.name) == round / divisors[at]
   }
 
+  expect (@shares.next_turn() is none) == @members.is_empty()
+}
+
+test "each member gets exactly its share of the turns" (changes: Changes) {
+  var trial = Trial.new()
+  for name, change in changes { trial.apply(name, change) }
+  trial.expect_exact_shares()
+
   // A choice has a node only while it has two sides or more.
-  sides = Set.of(members.flat_map(member => member.sides)).keys()
+  sides = Set.of(trial.members.flat_map(member => member.sides)).keys()
   forks = sides.group_by(side => side.choice).count((_, group) => group.size > 1)
-  expect shares.nodes.size - shares.vacant.size == members.size + forks
-  expect (shares.next_turn() is none) == members.is_empty()
+  expect trial.shares.nodes.size - trial.shares.vacant.size == trial.members.size + forks
+}
+
+test "a member that rejoins a choice gets exactly an alternative's share of it" (seed: u32) {
+  var rng = random.new(seed), trial = Trial.new(), reserved = List<(Place, Modeled)>()
+  for name in 0..20 {
+    pick = u8(rng.below(256))
+    match rng.below(8) {
+      0 | 1 => trial.apply(name, :split(pick))
+      2 | 3 => trial.apply(name, :remove(pick))
+      4 => trial.apply(name, :end_choice(pick))
+      5 => trial.apply(name, :hasten(pick))
+      6 => if not trial.members.is_empty() {
+        edit chosen = trial.members[Int(pick) % trial.members.size]
+        chosen.choose(name)
+        reserved.push((trial.shares.reserve(chosen.place), chosen))
+      }
+      else => if rng.choice(reserved) is some((choice, chooser)) {
+        place = trial.shares.rejoin(choice, name)
+        trial.members.push(Modeled { name, place, sides: chooser.beside(name), is_choosing: true })
+      }
+    }
+
+    trial.expect_exact_shares()
+  }
 }
 
 test "a chooser that's hastened gets every other turn, and the rest keep their order" {
