@@ -16,6 +16,8 @@ pub type Schedule<T: Owned> {
   next_ticket: Ticket,
   line: Deque<Spot>,
   shares: Shares<Ticket>,
+  waiting: Map<Signal, List<Waiting<T>>> = Map(),  // These aren't open, and get no turns.
+  waiting_count: Size = 0,
   is_line_next: Bool = true,
   most_open: ProofOnly<Size> = proof_only(1),      // The most branches that have been open at once.
   on_turn: ProofOnly<Ticket?> = proof_only(none),  // Its turn's outcome isn't recorded yet.
@@ -47,6 +49,13 @@ pub type Schedule<T: Owned> {
 
 // Names one branch, and is never used for another.
 pub type Ticket = Size
+
+// Names something that branches can wait for.
+pub type Signal = Size
+
+// A waiting branch comes back to the choice that it was making. If it came back anywhere else, an
+// alternative could take other alternatives' shares by leaving many branches to wait.
+type Waiting<T: Owned> { branch: T, choice: Place }
 
 // A place in the line. Each open branch has its own, and may have spare ones for one of its
 // choices, which they name by number so that its next choice can't use them.
@@ -90,10 +99,15 @@ pub spec fn Schedule.wait(self, ticket: Ticket) -> Int {
 
 pub spec fn Schedule.line_size(self) -> Int { @line.size }
 
-// Whether the line is no longer than this many finished turns can make it. Each may add a branch,
-// and every other one a spare place.
+// Whether the line is no longer than this many finished turns can make it, even if every waiting
+// branch woke. Each turn may add a branch, and every other one a spare place.
 pub spec fn Schedule.is_within(self, turns: Int) -> Bool {
-  @on_turn is none and 2 * @line.size <= 3 * turns + if @is_line_next { 2 } else { 3 }
+  @on_turn is none
+    and 2 * (@line.size + @waiting_count) <= 3 * turns + if @is_line_next { 2 } else { 3 }
+}
+
+pub spec fn Schedule.waiting_for(self, signal: Signal) -> [T] {
+  if @waiting.get(signal) is some(all) { all.map(each => each.branch) } else { [] }
 }
 
 pub spec fn Schedule.branch_of(self, ticket: Ticket) -> T? {
@@ -149,9 +163,29 @@ pub fn Schedule.split(edit self, parent: Ticket, take branch: T) {
     }
   }
 
+  @open(branch, @shares.split(@entries[parent].place, @next_ticket))
+}
+
+// Sets a branch aside until the signal, as the rest of the choice that `parent` is making.
+pub fn Schedule.set_aside(edit self, parent: Ticket, take branch: T, signal: Signal) {
+  choice = @shares.reserve(@entries[parent].place)
+  @waiting.get_or_insert(signal, []).push(Waiting { branch, choice })
+  @waiting_count += 1
+}
+
+// Opens the branches that are waiting for the signal.
+pub fn Schedule.wake(edit self, signal: Signal) {
+  woken = @waiting.swap_remove(signal) else return
+  for each in take woken {
+    @waiting_count -= 1
+    @open(each.branch, @shares.rejoin(each.choice, @next_ticket))
+  }
+}
+
+// The place has to have been made for the next ticket.
+fn Schedule.open(edit self, take branch: T, place: Place) {
   added = @next_ticket
   @next_ticket += 1
-  place = @shares.split(@entries[parent].place, added)
   @entries[added] = Entry { branch, place }
   @line.push_back(:own(added))
   @most_open = proof_only(max(@most_open, @entries.size))

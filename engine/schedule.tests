@@ -37,3 +37,29 @@ test "a choice's spare places in the line end with it" {
   _ = next_names(edit schedule, 6)
   expect schedule.line.map(spot => spot) == [:own(0), :spare(0, 1), :own(1), :own(2)]
 }
+
+test "a waiting branch gets no turns until its own signal, and is woken once" {
+  var schedule = Schedule<Text>.new("a")
+  first = schedule.next_turn()
+  for (name, signal) in [("b", 7), ("c", 8), ("d", 7)] { schedule.set_aside(first, name, signal) }
+  expect next_names(edit schedule, 4) == "aaaa"
+
+  schedule.close(first)
+  expect schedule.size() == 0
+
+  for _ in 0..2 { schedule.wake(7) }
+  expect schedule.size() == 2 and next_names(edit schedule, 8) == "bbddbbdd"
+}
+
+test "woken branches divide the share of the alternative that they came from" {
+  var schedule = Schedule<Text>.new("a")
+  first = schedule.next_turn()
+  schedule.split(first, "b")
+  schedule.end_choice(first)
+  for _ in 0..50 { schedule.set_aside(first, "c", 0) }
+  schedule.close(first)
+  schedule.wake(0)
+
+  // Half of the turns are the shares', and half of those are b's.
+  expect next_names(edit schedule, 100).count("b") >= 25
+}
