@@ -13,13 +13,27 @@ pub type Symbol = atom(Text) | number(Int) | empty | pair | node(Text)
 pub type Pattern = slot(Size) | compound(Frozen<Shape>)
 
 pub type Shape {
-  id: Size,  // No other shape of the same relation has this.
+  pub readonly id: Size,  // No other shape of the same relation, or of the same catalog, has this.
+  pub readonly origin: Origin,
   pub readonly symbol: Symbol,
   pub readonly parts: List<Pattern>,
   // One more than the highest slot anywhere in the shape, or 0 if it has none.
   pub readonly slot_end: Size,
 }
   claim every part in @parts { part.is_below(@slot_end) }
+
+// A frame is only used with shapes of one origin, so that their ids can't be confused.
+pub type Origin = compiled | cataloged
+
+pub fn Shape.new(
+  id: Size,
+  origin: Origin,
+  take symbol: Symbol,
+  take parts: List<Pattern>,
+) -> Shape {
+  slot_end = parts.map(part => part.slot_end()).max() else 0
+  Shape { id, origin, symbol, parts, slot_end }
+}
 
 // Unknowns are numbered in the order that their branch made them.
 pub type Unknown = Size
@@ -137,8 +151,7 @@ pub fn Scope.compile(edit self, term: Term) -> Pattern {
       }
       :build(symbol, part_count) => {
         parts = finished.split_off(finished.size - part_count)
-        slot_end = parts.map(part => part.slot_end()).max() else 0
-        finished.push(:compound(Frozen.of(Shape { id: @shape_count, symbol, parts, slot_end })))
+        finished.push(:compound(Frozen.of(Shape.new(@shape_count, :compiled, symbol, parts))))
         @shape_count += 1
       }
     }
