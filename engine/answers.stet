@@ -101,13 +101,17 @@ pub fn read_answer(store: Store, names: [Text]) -> Answer {
   prove bindings.values() == terms
   prove shows(terms, numbers.keys(), store.bindings.reading)
 
-  restrictions = numbers.keys()
-    .flat_map(unknown => store.filed_under(unknown))
-    .filter_map(apart => read_restriction(store.bindings, apart, edit numbers))
-
-  var inequalities = without_redundant(restrictions)
+  var inequalities = restrictions_on(store, numbers).map(restriction => restriction.inequality)
   inequalities.sort_by(inequality => inequality.differences.map(each => each.leftover))
   Answer { bindings, inequalities }
+}
+
+// Returns the inequalities that restrict the numbered unknowns and follow from no other.
+pub fn restrictions_on(store: Store, take numbers: Map<Unknown, Size>) -> List<Restriction> {
+  filed = numbers.keys().flat_map(unknown => store.filed_under(unknown))
+  without_redundant(
+    filed.filter_map(apart => read_restriction(store.bindings, apart, edit numbers))
+  )
 }
 
 // Returns none if the inequality doesn't restrict the leftovers. Either its sides can no longer be

@@ -11,11 +11,11 @@ import ./stack { Stack }
 pub data Restriction { inequality: Inequality, equations: List<Equation>, violating: Bindings }
 
 // Leaves out each inequality that follows from another. Of equivalent ones, it keeps the first.
-pub fn without_redundant(restrictions: [Restriction]) -> List<Inequality> {
+pub fn without_redundant(restrictions: [Restriction]) -> List<Restriction> {
   var index = Index {}
   for at, restriction in restrictions { index.add(restriction.marks(), at) }
 
-  var kept = List<Inequality>()
+  var kept = List<Restriction>()
   for at, restriction in restrictions {
     // One that follows from another with as many equations is equivalent to it.
     is_redundant = index.any_candidate(restriction, other => {
@@ -23,7 +23,7 @@ pub fn without_redundant(restrictions: [Restriction]) -> List<Inequality> {
         and restriction.follows_from(restrictions[other])
     })
 
-    if not is_redundant { kept.push(restriction.inequality) }
+    if not is_redundant { kept.push(restriction) }
   }
 
   kept

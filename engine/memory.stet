@@ -1,0 +1,120 @@
+// The remembered calls that one search has made, and the answers that it has found for each.
+
+import ./answers { restrictions_on }
+import ./bindings { Bindings }
+import ./catalog { Catalog, Code, code_of }
+import ./goals { Block, Call, Constraint, Relation }
+import ./patterns { Frame, Pattern, Unknown, Value }
+import ./restrictions { Restriction }
+import ./store { Store }
+
+pub type Memory { catalog: Catalog = Catalog.new(), memos: Map<(Text, List<Code>), Memo> = Map() }
+
+// An answer is a relation with only equalities and inequalities. Its parameters are the call's
+// unknowns, so handing it to a caller is like entering it, and makes its leftovers anew.
+type Memo { unknown_count: Size, answers: Map<List<Code>, Relation> = Map() }
+
+// A memo's position. None is ever removed.
+pub type MemoId = Size
+
+pub data Recalled {
+  memo: MemoId,
+  is_new: Bool,
+  call: Call,               // Its slots are numbered in order of first appearance.
+  unknowns: List<Unknown>,  // What each of those slots is to this caller.
+}
+
+pub fn Memory.new() -> Memory { Memory {} }
+
+// Finds or adds the memo for a call that's written in `frame`. It only looks at the caller's
+// bindings, since other callers needn't have the same inequalities.
+pub fn Memory.recall(edit self, bindings: Bindings, call: Call, frame: Frame) -> Recalled {
+  var slots = Map<Unknown, Size>()
+  values = call.arguments.map(argument => argument.in_frame(frame))
+  arguments = @catalog.read(bindings, values, unknown => slots.get_or_insert(unknown, slots.size))
+
+  memo_count = @memos.size
+  key = (call.name, arguments.map(code_of))
+  memo = @memos.position_or_insert(key, Memo { unknown_count: slots.size })
+  Recalled {
+    memo,
+    is_new: memo == memo_count,
+    call: Call { name: call.name, arguments },
+    unknowns: slots.keys(),
+  }
+}
+
+pub fn Memory.answer_count(self, memo: MemoId) -> Size { @memos.value_at(memo).answers.size }
+
+// Answers are numbered in the order that they were found.
+pub fn Memory.answer(self, memo: MemoId, at: Size) -> read Relation {
+  @memos.value_at(memo).answers.value_at(at)
+}
+
+// Remembers what a solution says about the call's unknowns, which are the first of its store's.
+// Returns false if the memo has that answer already.
+pub fn Memory.add_answer(edit self, memo: MemoId, solution: Store) -> Bool {
+  (key, answer) = read_solution(edit @catalog, solution, @memos.value_at(memo).unknown_count)
+  edit answers = @memos.value_at(memo).answers
+  if answers.has(key) { return false }
+
+  answers[key] = answer
+  true
+}
+
+// Returns the answer, and a key that's the same for two answers just when they are the same.
+//
+// There are endlessly many terms, so an inequality only follows from several if it follows from one
+// of them. So once those are left out, two sets that allow the same values match one to one.
+fn read_solution(edit catalog: Catalog, solution: Store, arity: Size) -> (List<Code>, Relation) {
+  var slots = Map<Unknown, Size>()
+  terms = catalog.read(
+    solution.bindings,
+    List.filled_by(arity, unknown => Value.unknown(unknown)),
+    unknown => slots.get_or_insert(unknown, arity + slots.size),
+  )
+
+  var inequalities =
+    restrictions_on(solution, slots).map(each => inequality(edit catalog, each, slots))
+  inequalities.sort_by(each => (code_of(each.left), code_of(each.right)))
+
+  var key = terms.map(code_of)
+  for each in inequalities { key.extend([code_of(each.left), code_of(each.right)]) }
+
+  equalities =
+    List.filled_by(arity, at => Constraint { must_equal: true, left: :slot(at), right: terms[at] })
+  body = Block { constraints: equalities + inequalities }
+  (key, Relation { arity, slot_count: arity + slots.size, body, calls: [] })
+}
+
+// Writes a restriction in the one form that it shares with all that are equivalent to it. On the
+// left are the slots that breaking it would bind or make equal, in order. On the right is what each
+// would then be, where slots that would be equal are all written as the lowest of them.
+fn inequality(
+  edit catalog: Catalog,
+  restriction: Restriction,
+  slots: Map<Unknown, Size>,
+) -> Constraint {
+  var involved = restriction.equations.map(equation => equation.unknown)
+  var lowest = Map<Unknown, Size>()  // For each group, by its oldest unknown.
+  for unknown in involved {
+    if restriction.violating.resolve(:unknown(unknown)) is :unknown(oldest) {
+      edit slot = lowest.get_or_insert(oldest, slots[oldest])
+      slot = min(slot, slots[unknown])
+    }
+  }
+
+  involved.append(lowest.keys())
+  involved.sort_by(unknown => slots[unknown])
+  forbidden = catalog.read(
+    restriction.violating,
+    involved.map(unknown => Value.unknown(unknown)),
+    unknown => lowest.get(unknown) else slots[unknown],
+  )
+
+  Constraint {
+    must_equal: false,
+    left: catalog.compound(:node(""), involved.map(unknown => Pattern.slot(slots[unknown]))),
+    right: catalog.compound(:node(""), forbidden),
+  }
+}
