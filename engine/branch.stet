@@ -1,19 +1,27 @@
 // One line of the search, and what a step does to it.
 
-import ./goals { Block, Call, Constraint, Relation, Task }
-import ./patterns { Frame }
+import ./goals { Block, Call, Caller, Constraint, Relation, Task }
+import ./memory { MemoId, Memory }
+import ./patterns { Frame, Pattern }
 import ./readings { Reading }
 import ./stack { Stack }
 import ./store { Apart, Store }
 
 // What's known so far, and the tasks that are left. A copy takes constant time. An open branch
 // always has a task.
-pub type Branch { store: Store, agenda: Stack<Job> }
+pub type Branch {
+  store: Store,
+  agenda: Stack<Job>,
+  pub readonly works_for: MemoId? = none,  // Who gets its solutions, if the query doesn't.
+}
 
 type Job { task: Task, frame: Frame }
 
 // A branch can find a solution and still go on, if it has alternatives left to try.
-pub data Step { fate: Fate, solution: Store? = none }
+pub data Step { fate: Fate, solution: Store? = none, waiter: Waiter? = none }
+
+// A caller that has had all of a memo's answers so far, and can't go on until there's another.
+pub data Waiter { memo: MemoId, branch: Frozen<Branch> }
 
 // A branch that comes to a choice tries the alternatives in order, and itself becomes the last one.
 pub type Fate =
@@ -44,19 +52,23 @@ pub fn Branch.new(query: Relation) -> Branch {
   Branch { store, agenda }
 }
 
-// Enters one relation, or tries one alternative.
-pub fn Branch.step(edit self, relations: Map<Text, Relation>) -> Step {
+// Enters one relation, tries one alternative or takes one remembered answer.
+pub fn Branch.step(edit self, relations: Map<Text, Relation>, edit memory: Memory) -> Step {
   spec jobs = (old @agenda).contents()
 
-  // A call is replaced by the body of its relation.
+  // An ordinary call is replaced by the body of its relation.
   claim if jobs.first() is some(job) and job.task is :call(called) {
     relations.get(called.name) is some(relation)
-      and with_frame(old @store, relation, called.value, job.frame) is (framed, inner)
-      and @carries_on(
-        result,
-        constrained(framed, relation.body, inner),
-        jobs_of(relation.body, inner) + jobs[1..],
-      )
+      and if relation.is_remembered {
+        true
+      } else {
+        with_frame(old @store, relation, called.value, job.frame) is (framed, inner)
+          and @carries_on(
+            result,
+            constrained(framed, relation.body, inner),
+            jobs_of(relation.body, inner) + jobs[1..],
+          )
+      }
   }
 
   // A choice tries its next alternative, and keeps all of the later ones, with the store as it was.
@@ -79,8 +91,11 @@ pub fn Branch.step(edit self, relations: Map<Text, Relation>) -> Step {
   match task {
     :call(call) => {
       callee = relations.get(call.name) else panic("a query's calls were checked")
-      callee_frame = add_frame(edit @store, callee, call.value, frame)
-      @attempt(callee.body, callee_frame)
+      if callee.is_remembered {
+        return @call_remembered(callee, call.value, frame, edit memory)
+      }
+
+      @enter(callee, call.value, frame)
     }
     :choice(alternatives, tried) => {
       alternative = alternatives.get(tried) else return Step { fate: :ends }
@@ -89,10 +104,61 @@ pub fn Branch.step(edit self, relations: Map<Text, Relation>) -> Step {
       var offshoot = copy self
       @agenda.push(Job { task: :choice(copy alternatives, tried + 1), frame })
       step = offshoot.attempt(alternative, frame)
-      if step.fate is :ends { return Step { fate: :tries_more, solution: step.solution } }
-      Step { fate: :splits(Offshoot { branch: offshoot, is_fact: alternative.tasks.is_empty() }) }
+      split_off(offshoot, step, is_fact: alternative.tasks.is_empty())
     }
+    :answers(caller, taken) => @take_answer(caller, taken, memory)
   }
+}
+
+// The branch becomes a caller, which takes the memo's answers from the first. If the call is new,
+// the caller waits and this branch works the call out, knowing nothing but its arguments.
+fn Branch.call_remembered(
+  edit self,
+  callee: Relation,
+  call: Call,
+  frame: Frame,
+  edit memory: Memory,
+) -> Step {
+  recalled = memory.recall(@store.bindings, call, frame)
+  memo = recalled.memo
+
+  // In frame 0, each slot is the unknown with the same number.
+  arguments = recalled.unknowns.map(unknown => Pattern.slot(unknown))
+  caller = Caller { memo, call: Call { name: call.name, arguments } }
+  @agenda.push(Job { task: :answers(Frozen.of(caller), 0), frame: 0 })
+  if memory.answer_count(memo) > 0 { return Step { fate: :goes_on } }
+
+  waiter = Waiter { memo, branch: Frozen.of(copy self) }
+  if not recalled.is_new { return Step { fate: :ends, waiter } }
+
+  self = Branch { store: Store.new(), agenda: Stack.new(), works_for: memo }
+  unknowns = @store.add_frame(recalled.unknowns.size)
+  Step { ..@enter(callee, recalled.call, unknowns), waiter }
+}
+
+// A memo's answers are like a choice's alternatives, except that more may follow the last.
+fn Branch.take_answer(edit self, caller: Frozen<Caller>, taken: Size, memory: Memory) -> Step {
+  answer = memory.answer(caller.memo, taken)
+  var later = copy self
+  later.agenda.push(Job { task: :answers(copy caller, taken + 1), frame: 0 })
+
+  step = @enter(answer, caller.call, 0)
+  if taken + 1 == memory.answer_count(caller.memo) {
+    return Step { ..step, waiter: Waiter { memo: caller.memo, branch: Frozen.of(later) } }
+  }
+
+  split_off(replace(edit self, later), step, is_fact: true)
+}
+
+// Turns an alternative's own step into its chooser's, which has more to try.
+fn split_off(take offshoot: Branch, take step: Step, is_fact: Bool) -> Step {
+  if step.fate is :ends { return Step { fate: :tries_more, solution: step.solution } }
+  Step { fate: :splits(Offshoot { branch: offshoot, is_fact }) }
+}
+
+fn Branch.enter(edit self, callee: Relation, call: Call, frame: Frame) -> Step {
+  callee_frame = add_frame(edit @store, callee, call, frame)
+  @attempt(callee.body, callee_frame)
 }
 
 // Enters a block, which ends the branch if it fails or leaves nothing to do.
@@ -163,10 +229,14 @@ fn constrain(edit store: Store, block: Block, frame: Frame) -> Bool {
 
 // The rest is for claims. Those can't edit a value, so the next three return a new one.
 
-pub fn Branch.stepped(self, relations: Map<Text, Relation>) -> (Branch, Step) {
-  var after = copy self
-  step = after.step(relations)
-  (after, step)
+pub fn Branch.stepped(
+  self,
+  relations: Map<Text, Relation>,
+  memory: Memory,
+) -> (Branch, Step, Memory) {
+  var after = copy self, later_memory = copy memory
+  step = after.step(relations, edit later_memory)
+  (after, step, later_memory)
 }
 
 fn with_frame(store: Store, callee: Relation, call: Call, frame: Frame) -> (Store, Frame) {

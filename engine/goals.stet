@@ -1,5 +1,6 @@
 // The goals that callers build, and the compiled form that a search runs.
 
+import ./memory { MemoId }
 import ./patterns { Pattern, Scope }
 import ./terms { Term }
 
@@ -12,7 +13,13 @@ pub type Goal =
   | call(Text, List<Term>)   // The named relation holds of these arguments.
 
 // A compiled relation or query.
-pub data Relation { arity: Size, slot_count: Size, body: Block, calls: List<Frozen<Call>> }
+pub data Relation {
+  arity: Size,
+  slot_count: Size,
+  body: Block,
+  calls: List<Frozen<Call>>,
+  is_remembered: Bool = false,
+}
 
 // A conjunction. Its constraints are all applied before any of its tasks, wherever they were
 // written, since they always end and may save a recursion from running forever.
@@ -23,8 +30,12 @@ pub data Constraint { must_equal: Bool, left: Pattern, right: Pattern }
 pub type Task =
   | call(Frozen<Call>)
   | choice(Frozen<List<Block>>, Size)  // The alternatives, and how many have been tried.
+  | answers(Frozen<Caller>, Size)      // A remembered call becomes this. It has had this many.
 
 pub data Call { name: Text, arguments: List<Pattern> }
+
+// `call` passes the caller's unknowns to each of the memo's answers.
+pub data Caller { memo: MemoId, call: Call }
 
 type Work =
   | visit(read Goal)

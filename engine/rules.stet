@@ -12,9 +12,19 @@ pub fn Rules.new() -> Rules { Rules { relations: Frozen.of(Map<Text, Relation>()
 // Adds a relation, which holds of its parameters whenever `body` does. The body may call this
 // relation, and ones that aren't defined yet. A definition that's refused changes nothing.
 pub fn Rules.define(edit self, name: Str, parameters: [Text], body: Goal) fails Mistake {
+  @add(name, parameters, body, is_remembered: false)
+}
+
+// The same, for a relation that's remembered. A search works out each different call of it once,
+// and gives each caller each different answer once, so a cycle that finds nothing new ends.
+pub fn Rules.define_remembered(edit self, name: Str, parameters: [Text], body: Goal) fails Mistake {
+  @add(name, parameters, body, is_remembered: true)
+}
+
+fn Rules.add(edit self, name: Str, parameters: [Text], body: Goal, is_remembered: Bool) {
   if @relations.has(name) { fail Mistake.defined_twice(name) }
 
-  relation = compile(parameters, body)
+  relation = Relation { ..compile(parameters, body), is_remembered }
   @relations.edit_value(relations => relations[name] = relation)
 }
 

@@ -27,3 +27,18 @@ test "a definition that's refused changes nothing" {
   expect rules.define("same", [], :all_of([])) fails :defined_twice("same")
   expect complaint(rules, :call("same", [x])) == "none"
 }
+
+test "a remembered relation is refused for the same mistakes" {
+  var rules = Rules.new()
+  rules.define("plain", [], :all_of([]))
+  expect rules.define_remembered("plain", [], :all_of([])) fails :defined_twice("plain")
+  expect rules.define_remembered("kept", [], :equal(x, x)) fails :undeclared("x")
+  expect rules.define_remembered("kept", ["x", "x"], :equal(x, x)) fails :declared_twice("x")
+  expect rules.define_remembered("kept", ["x"], :equal(x, :leftover(0))) fails :leftover_in_goal(0)
+
+  rules.define_remembered("kept", ["x"], :call("odd", [x]))
+  expect rules.define("kept", [], :all_of([])) fails :defined_twice("kept")
+  expect complaint(rules, :call("kept", [x])) == "kept calls odd, which isn't defined"
+  expect complaint(rules, :call("kept", []))
+    == "the query calls kept with 0 arguments, but it takes 1"
+}

@@ -1,15 +1,18 @@
 // A query in progress.
 
 import ./answers { Answer, read_answer }
-import ./branch { Branch, Step }
+import ./branch { Branch }
 import ./goals { Relation }
+import ./memory { MemoId, Memory }
 import ./schedule { Schedule, Ticket }
+import ./store { Store }
 
 // A search only works while it's being asked for an answer. A copy carries on by itself.
 pub type Search {
   relations: Frozen<Map<Text, Relation>>,
   names: List<Text>,
-  schedule: Schedule<Branch>,
+  schedule: Schedule<Branch>,  // A caller waits there for the signal with its memo's number.
+  memory: Memory = Memory.new(),
   pub readonly steps_taken: Size = 0,
   found: ProofOnly<List<Answer>> = proof_only([]),  // The answer for each solution so far.
 }
@@ -37,7 +40,8 @@ internal fn Search.new(
   Search { relations, names, schedule: Schedule.new(Branch.new(query)) }
 }
 
-// The number of branches that haven't ended. The search is finished when this is 0.
+// The number of branches that have something to do. The search is finished when this is 0. A caller
+// that's waiting for a remembered answer isn't counted, since only one of these could find it one.
 pub fn Search.open_branches(self) -> Size { @schedule.size() }
 
 // Looks for one more answer, in at most `budget` steps.
@@ -92,6 +96,29 @@ fn Search.step(edit self) -> Turn {
     }
   }
 
+  claim identical(
+    @found,
+    if result.answer is some(given) { old @found + [given] } else { old @found },
+  )
+
+  Move { taken_by, works_for, solution } = @advance()
+  solved = solution else return Turn { taken_by, answer: none }
+  if works_for is some(memo) {
+    @remember(memo, solved)
+    return Turn { taken_by, answer: none }
+  }
+
+  answer = read_answer(solved, @names)
+  @found = proof_only(@found + [answer])
+  Turn { taken_by, answer }
+}
+
+data Move { taken_by: Ticket, works_for: MemoId?, solution: Store? }
+
+// All of a step, except for handing on the solution that it may come to.
+fn Search.advance(edit self) -> Move {
+  claim @steps_taken == old @steps_taken + 1
+
   // It opens one branch at most.
   claim every other: Ticket {
     if @schedule.is_open(other) {
@@ -101,7 +128,7 @@ fn Search.step(edit self) -> Turn {
 
   // The branch whose turn it was has taken its step, and nothing that came of that is dropped.
   claim (old @schedule).branch_of(result.taken_by) is some(before)
-    and before.stepped(@relations.value) is (after, taken)
+    and before.stepped(@relations.value, old @memory) is (after, taken, memory)
     and identical(
       @schedule.branch_of(result.taken_by),
       if taken.fate is :ends { none } else { some(after) },
@@ -110,17 +137,19 @@ fn Search.step(edit self) -> Turn {
       @schedule.branch_of((old @schedule).unused_ticket()),
       if taken.fate is :splits(added) { some(added.branch) } else { none },
     )
-    and identical(result.answer, answer_for(taken, @names))
-  claim identical(
-    @found,
-    if result.answer is some(given) { old @found + [given] } else { old @found },
-  )
+    and identical(@memory, memory)
+    and identical(result.solution, taken.solution)
+    and result.works_for == after.works_for
 
   ticket = @schedule.next_turn()
-  step = @schedule.branch(ticket).step(@relations.value)
+  edit branch = @schedule.branch(ticket)
+  step = branch.step(@relations.value, edit @memory)
+  works_for = branch.works_for
   @steps_taken += 1
-  answer = answer_for(step, @names)
-  @found = proof_only(if answer is some(given) { @found + [given] } else { @found })
+  if take step.waiter is some(waiter) {
+    @schedule.set_aside(ticket, waiter.branch.into_owned(), waiter.memo)
+  }
+
   match take step.fate {
     :goes_on => @schedule.end_choice(ticket)
     :tries_more => @schedule.note_try(ticket, opened_fact: false)
@@ -131,17 +160,11 @@ fn Search.step(edit self) -> Turn {
     :ends => @schedule.close(ticket)
   }
 
-  Turn { taken_by: ticket, answer }
+  Move { taken_by: ticket, works_for, solution: step.solution }
 }
 
-fn answer_for(step: Step, names: [Text]) -> Answer? {
-  claim if step.solution is some(solved) {
-    result is some(answer) and identical(answer, read_answer(solved, names))
-  } else {
-    result is none
-  }
-
-  step.solution.map(store => read_answer(store, names))
+fn Search.remember(edit self, memo: MemoId, solution: Store) {
+  if @memory.add_answer(memo, solution) { @schedule.wake(memo) }
 }
 
 // Nothing calls this. It's the claim that no branch starves, as a loop of real steps: whatever the
