@@ -3,7 +3,9 @@
 import random { Rng }
 import relations { Answer, Goal, Rules, Search, Term, list, node, pair }
 
-import ./model { Definition, State, leaves, solve, substituted, unify, with_leaves }
+import ./model {
+  Definition, State, assignments, leaves, solve, substituted, true_calls, unify, with_leaves,
+}
 
 const asked: List<Text> = ["x", "y", "z"]
 const constants: List<Term> = [:atom("a"), :number(1), :empty]
@@ -109,7 +111,14 @@ fn levels_of(count: Size) -> Term { list(List.filled(count, Term.empty)) }
 
 fn Puzzle.search(self, unknowns: [Text] = asked) -> Search {
   var rules = Rules.new()
-  for name, definition in @rules { rules.define(name, definition.parameters, definition.body) }
+  for name, definition in @rules {
+    if definition.is_remembered {
+      rules.define_remembered(name, definition.parameters, definition.body)
+    } else {
+      rules.define(name, definition.parameters, definition.body)
+    }
+  }
+
   rules.ask(unknowns, @query)
 }
 
@@ -233,18 +242,21 @@ test "leftovers are numbered as they appear, and inequalities mention no others"
   }
 }
 
+fn inequality_sides(answer: Answer) -> List<(Term, Term)> {
+  answer.inequalities.map(
+    inequality => (
+      opened(list(inequality.differences.map(each => Term.leftover(each.leftover)))),
+      opened(list(inequality.differences.map(each => each.term))),
+    )
+  )
+}
+
 test "each inequality in an answer can be broken without breaking another" (seed: u32) {
   kind = each(Kind.all)
   var rng = random.new(seed)
   for _ in 0..5 {
     for answer in random_puzzle(edit rng, kind).answers() {
-      sides = answer.inequalities.map(
-        inequality => (
-          opened(list(inequality.differences.map(each => Term.leftover(each.leftover)))),
-          opened(list(inequality.differences.map(each => each.term))),
-        )
-      )
-
+      sides = inequality_sides(answer)
       for (left, right) in sides {
         var state = State {}
         expect left != right and unify(edit state, left, right)
@@ -316,4 +328,162 @@ test "many random recursive rules have answers that take three levels of calls" 
   }
 
   expect deep_count >= 30
+}
+
+// Whether the second answer's inequalities rule out all that the first one's do.
+fn rules_out_as_much(first: Answer, second: Answer) -> Bool {
+  inequality_sides(first).all(((left, right)) => {
+    var state = State {}
+    unify(edit state, left, right)
+      and inequality_sides(second)
+        .any(((a, b)) => substituted(a, state.solved) == substituted(b, state.solved))
+  })
+}
+
+fn is_same(a: Answer, b: Answer) -> Bool {
+  a.bindings == b.bindings and rules_out_as_much(a, b) and rules_out_as_much(b, a)
+}
+
+// Makes the query a remembered relation, and each other relation remembered or not.
+fn Puzzle.remembered(self, edit rng: Rng) -> Puzzle {
+  var rules = copy @rules
+  for name in rules.keys() { rules[name].is_remembered = rng.below(3) > 0 }
+  rules["query"] = Definition { parameters: asked, body: @query, is_remembered: true }
+  Puzzle { rules, query: :call("query", asked.map(name => Term.unknown(name))) }
+}
+
+fn compare_with_ordinary(edit rng: Rng, puzzle: Puzzle) {
+  (ordinary, remembered) = (puzzle.answers(), puzzle.remembered(edit rng).answers())
+  for answer in ordinary {
+    expect remembered.count(other => is_same(answer, other)) == 1
+  }
+
+  for answer in remembered { expect ordinary.any(other => is_same(answer, other)) }
+}
+
+test "a remembered call gives each of the ordinary one's different answers once" (seed: u32) {
+  kind = each(Kind.all)
+  var rng = random.new(seed)
+  for _ in 0..5 {
+    puzzle = random_puzzle(edit rng, kind)
+    compare_with_ordinary(edit rng, puzzle)
+  }
+}
+
+// Random rules seldom write the same inequalities in two ways.
+test "answers are the same just when their inequalities allow the same values" (seed: u32) {
+  var rng = random.new(seed)
+  hidden: List<Text> = ["a", "b", "c"]
+  alternatives = List.filled_by(30, _ => {
+    // Which of the leftovers is the oldest differs from one alternative to the next.
+    var ages = hidden.map(name => Term.unknown(name)), goals = List<Goal>()
+    rng.shuffle(edit ages)
+    goals.push(:equal(list(ages), list(ages)))
+    goals.push(:equal(:unknown("x"), list(hidden.map(name => Term.unknown(name)))))
+
+    terms = ages + [Term.empty, list([ages[0]])]
+    for _ in 0..1 + rng.below(2) {
+      left = List.filled_by(1 + rng.below(2), _ => ages[rng.below(ages.size)])
+      goals.push(:differ(list(left), list(left.map(_ => terms[rng.below(terms.size)]))))
+    }
+
+    Goal.fresh(hidden, :all_of(goals))
+  })
+
+  // Each is a relation of its own, since one relation numbers an unknown once for all its uses.
+  var puzzle = Puzzle { rules: Map(), query: :any_of([]) }, calls = List<Goal>()
+  for at, body in alternatives {
+    puzzle.rules["way{at}"] = Definition { parameters: ["x"], body }
+    calls.push(:call("way{at}", [:unknown("x")]))
+  }
+
+  puzzle.query = :any_of(calls)
+  compare_with_ordinary(edit rng, puzzle)
+}
+
+// The rules name the first three. The others stand for all other terms, of which one alternative
+// can tell only three apart.
+const flat_values: List<Term> = "a b c p q r".words().map(name => Term.atom(name))
+
+fn flat_term(edit rng: Rng, names: [Text]) -> Term {
+  if rng.below(4) == 0 { flat_values[rng.below(3)] } else { :unknown(names[rng.below(names.size)]) }
+}
+
+// A call can have over 50 answers, so five in a row would take hundreds of millions of steps.
+fn flat_goals(edit rng: Rng, callable: [Text], most_calls: Size) -> Goal {
+  :all_of(List.filled_by(1 + rng.below(3), at => {
+    (a, b) = (flat_term(edit rng, asked), flat_term(edit rng, asked))
+    match rng.below(if at < most_calls { 5 } else { 2 }) {
+      0 => Goal.equal(a, b)
+      1 => Goal.differ(a, b)
+      else => Goal.call(callable[rng.below(callable.size)], [a, b])
+    }
+  }))
+}
+
+// The relations call each other freely, except that the ordinary one doesn't call itself.
+fn cyclic_puzzle(edit rng: Rng) -> Puzzle {
+  names: List<Text> = ["ping", "pong", "plain"]
+  var rules = Map<Text, Definition>()
+  for name in names {
+    is_remembered = name != "plain"
+    (callable, most_calls) = if is_remembered { (names[..], 2) } else { (names[..2], 1) }
+    var cases = List.filled_by(1 + rng.below(2), _ => {
+      Goal.fresh(["z"], flat_goals(edit rng, callable, most_calls))
+    })
+
+    for _ in 0..rng.below(3) {
+      row = List.filled_by(2, _ => flat_term(edit rng, asked[..2]))
+      cases.push(:equal(list([:unknown("x"), :unknown("y")]), list(row)))
+    }
+
+    rng.shuffle(edit cases)
+    rules[name] = Definition { parameters: ["x", "y"], body: :any_of(cases), is_remembered }
+  }
+
+  Puzzle { rules, query: flat_goals(edit rng, names, 2) }
+}
+
+test "rules that go round in cycles finish, with just the values that follow from them" (
+  seed: u32,
+) {
+  var rng = random.new(seed), puzzle = cyclic_puzzle(edit rng)
+  var search = puzzle.search()
+  batch = search.collect(count: 1_000_000, budget: 1_000_000)
+  expect batch.stop is :finished
+  expect puzzle.answers(budget: 1) == batch.answers
+
+  puzzle.rules["query"] = Definition { parameters: asked, body: puzzle.query }
+  known = true_calls(puzzle.rules, flat_values)
+  different = Map<Text, Answer>.of(batch.answers, answer => ("{answer}", answer)).values()
+  for names in assignments(asked, flat_values, Map()) {
+    values = names.values()
+    expect different.any(answer => covers(answer, values)) == known.has("query{values}")
+  }
+}
+
+test "a call in a cycle gives no answer twice" (seed: u32) {
+  var rng = random.new(seed), puzzle = cyclic_puzzle(edit rng)
+  puzzle.query = :call("ping", List.filled_by(2, _ => flat_term(edit rng, asked)))
+  answers = puzzle.answers()
+  for answer in answers { expect answers.count(other => is_same(answer, other)) == 1 }
+}
+
+test "endless neighbors hide none of the answers from a cycle" (seed: u32) {
+  var rng = random.new(seed), puzzle = cyclic_puzzle(edit rng)
+  puzzle.query = :call("ping", [:unknown("x"), :unknown("y")])
+  expected = puzzle.answers()
+
+  // This makes endlessly many different calls, and leaves a caller waiting on the cycle in each.
+  deeper = ["l", "r"].map(side => Goal.call("grow", [node(side, [:unknown("z")])]))
+  waits = Goal.fresh(["x", "y"], :all_of([puzzle.query, :any_of([])]))
+  body = Goal.any_of(deeper + [waits])
+  puzzle.rules["grow"] = Definition { parameters: ["z"], body, is_remembered: true }
+  grow = Goal.call("grow", [:empty])
+  puzzle.rules["ping"].body = :any_of([grow, puzzle.rules["ping"].body])
+  puzzle.query = :any_of([grow, puzzle.query, grow])
+
+  var search = puzzle.search()
+  found = search.collect(count: expected.size, budget: 200_000).answers
+  for answer in expected { expect found.any(other => is_same(answer, other)) }
 }

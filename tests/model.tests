@@ -3,7 +3,8 @@
 
 import relations { Goal, Term }
 
-pub data Definition { parameters: List<Text>, body: Goal }
+// Remembering a relation doesn't change what it holds of, so the model takes no notice of that.
+pub data Definition { parameters: List<Text>, body: Goal, is_remembered: Bool = false }
 
 // Each binding is applied to the whole state as soon as it's made.
 pub data State {
@@ -56,6 +57,49 @@ pub fn solve(
   is_violated =
     next.apart.any(((a, b)) => substituted(a, next.solved) == substituted(b, next.solved))
   if is_violated { [] } else { [next] }
+}
+
+// For rules that go round in cycles. Returns each call on these values that holds, as text, by
+// adding what follows from the calls that are known until nothing more does.
+pub fn true_calls(rules: Map<Text, Definition>, values: [Term]) -> Set<Text> {
+  var known = Set<Text>()
+  loop {
+    count = known.size
+    for name, definition in rules {
+      for names in assignments(definition.parameters, values, Map()) {
+        if is_true(definition.body, names, values, known) { known.add("{name}{names.values()}") }
+      }
+    }
+
+    if known.size == count { return known }
+  }
+}
+
+fn is_true(goal: Goal, names: Map<Text, Term>, values: [Term], known: Set<Text>) -> Bool {
+  match goal {
+    :equal(a, b) => substituted(a, names) == substituted(b, names)
+    :differ(a, b) => substituted(a, names) != substituted(b, names)
+    :all_of(goals) => goals.all(each => is_true(each, names, values, known))
+    :any_of(goals) => goals.any(each => is_true(each, names, values, known))
+    :fresh(declared, body) => {
+      assignments(declared, values, names).any(inner => is_true(body, inner, values, known))
+    }
+    :call(name, arguments) => known.has("{name}{arguments.map(each => substituted(each, names))}")
+  }
+}
+
+// Returns each way of adding values for the declared names.
+pub fn assignments(
+  declared: [Text],
+  values: [Term],
+  names: Map<Text, Term>,
+) -> List<Map<Text, Term>> {
+  first = declared.first() else return [names]
+  values.flat_map(value => {
+    var more = copy names
+    more[first] = value
+    assignments(declared[1..], values, more)
+  })
 }
 
 pub fn unify(edit state: State, left: Term, right: Term) -> Bool {
