@@ -75,7 +75,7 @@ fn read_solution(edit catalog: Catalog, solution: Store, arity: Size) -> (List<C
   )
 
   var inequalities =
-    restrictions_on(solution, slots).map(each => inequality(edit catalog, each, slots))
+    restrictions_on(solution, copy slots).map(each => inequality(edit catalog, each, slots))
   inequalities.sort_by(each => (code_of(each.left), code_of(each.right)))
 
   var key = terms.map(code_of)

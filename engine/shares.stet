@@ -78,6 +78,7 @@ pub fn Shares.rejoin(edit self, choice: Place, member: Member) -> Place {
     side = fork
   }
 
+  _ = @past_lone_forks(side)
   added
 }
 
@@ -127,12 +128,35 @@ pub fn Shares.next_turn(edit self) -> Member? {
     match @nodes[place].kind {
       :leaf(member) => return member
       :idle => return none
+      :fork(side) if @nodes[side].after == side => place = @past_lone_forks(place)
       :fork(side) => {
         @nodes[place].kind = :fork(@nodes[side].after)
         place = side
       }
     }
   }
+}
+
+// Kept forks with one side each can make a chain of any length, which every turn would have to walk
+// down. So below this many, each is made an idle child of the last one that stays. No member's
+// share changes, but those that rejoin down there divide it equally, and not level by level.
+const most_lone_forks = 8
+
+// Returns the first node, from `top` down, that isn't a fork with one side.
+fn Shares.past_lone_forks(edit self, top: Place) -> Place {
+  var place = top, passed = 0
+  while @nodes[place].kind is :fork(side) and @nodes[side].after == side {
+    // A chooser has to stay in its own choice.
+    if passed >= most_lone_forks and @nodes[side].kind is :fork(_) {
+      @substitute(place, side)
+      @nodes[place].kind = :idle
+    }
+
+    passed += 1
+    place = side
+  }
+
+  place
 }
 
 fn Shares.add_node(edit self, kind: Kind<Member>) -> Place {

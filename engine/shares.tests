@@ -118,3 +118,31 @@ test "a chooser that's hastened gets every other turn, and the rest keep their o
 
   expect turns == "a*b*c*a*b*c*"
 }
+
+test "a long chain of reserved choices is shortened, and each can still be rejoined" {
+  var shares = Shares<Int>.new(), choices = List<Place>()
+  chooser = shares.add_first(-1)
+  _ = shares.split(chooser, -2)
+  for _ in 0..100 {
+    shares.end_choice(chooser)
+    choices.push(shares.reserve(chooser))
+  }
+
+  var last = chooser
+  if each(true, false) {
+    for _ in 0..2 { _ = shares.next_turn() }
+  } else {
+    shares.remove(chooser)
+    last = shares.rejoin(choices[99], -1)
+  }
+
+  var depth = 0
+  while shares.nodes[last].parent is some(fork) { (last, depth) = (fork, depth + 1) }
+  expect depth <= 10
+
+  // The alternative beside the chain keeps its half, and the chain's first levels keep theirs.
+  for name in [0] + List.filled_by(90, at => at + 10) { _ = shares.rejoin(choices[name], name) }
+  turns = List.filled_by(4 * 90 * 2, _ => shares.next_turn() else panic("there are members"))
+  expect turns.count(turn => turn == -2) == 360 and turns.count(turn => turn == 0) == 180
+  expect Set.of(turns).size == 93
+}
