@@ -6,7 +6,7 @@
 // - The shares divide a choice's turns equally among its alternatives. But a branch that's inside n
 //   choices, each with another endless alternative, is then left with one turn in 2^n.
 
-import ./shares { Place, Shares }
+import ./portions { Portions, Seat }
 
 // The line may still hold places for branches that have closed, and spare ones for choices that
 // have ended. They're dropped as they reach the front.
@@ -15,7 +15,7 @@ pub type Schedule<T: Owned> {
   entries: Map<Ticket, Entry<T>>,
   next_ticket: Ticket,
   line: Deque<Spot>,
-  shares: Shares<Ticket>,
+  shares: Portions<Ticket>,
   waiting: Map<Signal, List<Waiting<T>>> = Map(),  // These aren't open, and get no turns.
   waiting_count: Size = 0,
   is_line_next: Bool = true,
@@ -55,7 +55,7 @@ pub type Signal = Size
 
 // A waiting branch comes back to the choice that it was making. If it came back anywhere else, an
 // alternative could take other alternatives' shares by leaving many branches to wait.
-type Waiting<T: Owned> { branch: T, choice: Place }
+type Waiting<T: Owned> { branch: T, choice: Seat }
 
 // A place in the line. Each open branch has its own, and may have spare ones for one of its
 // choices, which they name by number so that its next choice can't use them.
@@ -65,7 +65,7 @@ spec fn spares(line: [Spot], ticket: Ticket, choice: Size) -> Int {
   line.count_of(:spare(ticket, choice))
 }
 
-type Entry<T: Owned> { branch: T, place: Place, progress: Progress = Progress {} }
+type Entry<T: Owned> { branch: T, seat: Seat, progress: Progress = Progress {} }
 
 // How far a branch has got through the choice that it's in the middle of, if any.
 type Progress { choice: Size = 0, tried: Size = 0, facts_opened: Size = 0 }
@@ -81,8 +81,8 @@ fn Progress.is_behind(self, branch_count: Size) -> Bool {
 }
 
 pub fn Schedule.new(take first: T) -> Schedule<T> {
-  var entries = Map<Ticket, Entry<T>>(), shares = Shares<Ticket>.new()
-  entries[0] = Entry { branch: first, place: shares.add_first(0) }
+  var entries = Map<Ticket, Entry<T>>(), shares = Portions<Ticket>.new()
+  entries[0] = Entry { branch: first, seat: shares.add_first(0) }
   Schedule { entries, next_ticket: 1, line: Deque<Spot>.of([:own(0)]), shares }
 }
 
@@ -163,14 +163,20 @@ pub fn Schedule.split(edit self, parent: Ticket, take branch: T) {
     }
   }
 
-  @open(branch, @shares.split(@entries[parent].place, @next_ticket))
+  @open(branch, @shares.split(@entries[parent].seat, @next_ticket))
 }
 
 // Sets a branch aside until the signal, as the rest of the choice that `parent` is making.
 pub fn Schedule.set_aside(edit self, parent: Ticket, take branch: T, signal: Signal) {
-  choice = @shares.reserve(@entries[parent].place)
+  choice = @shares.reserve(@entries[parent].seat)
   @waiting.get_or_insert(signal, []).push(Waiting { branch, choice })
   @waiting_count += 1
+}
+
+// Records that a branch has begun to work out a remembered call.
+pub fn Schedule.begin_call(edit self, ticket: Ticket) {
+  edit entry = @entries[ticket]
+  entry.seat = @shares.begin_call(entry.seat, ticket)
 }
 
 // Opens the branches that are waiting for the signal.
@@ -182,11 +188,11 @@ pub fn Schedule.wake(edit self, signal: Signal) {
   }
 }
 
-// The place has to have been made for the next ticket.
-fn Schedule.open(edit self, take branch: T, place: Place) {
+// The seat has to have been made for the next ticket.
+fn Schedule.open(edit self, take branch: T, seat: Seat) {
   added = @next_ticket
   @next_ticket += 1
-  @entries[added] = Entry { branch, place }
+  @entries[added] = Entry { branch, seat }
   @line.push_back(:own(added))
   @most_open = proof_only(max(@most_open, @entries.size))
 }
@@ -201,7 +207,7 @@ pub fn Schedule.note_try(edit self, chooser: Ticket, opened_fact: Bool) {
 
   edit entry = @entries[chooser]
   entry.progress.tried += 1
-  if opened_fact { entry.progress.facts_opened += 1 } else { @shares.hasten(entry.place) }
+  if opened_fact { entry.progress.facts_opened += 1 } else { @shares.hasten(entry.seat) }
   @on_turn = proof_only(none)
 }
 
@@ -211,7 +217,7 @@ pub fn Schedule.end_choice(edit self, ticket: Ticket) {
 
   edit entry = @entries[ticket]
   entry.progress = Progress { choice: entry.progress.choice + 1 }
-  @shares.end_choice(entry.place)
+  @shares.end_choice(entry.seat)
   @on_turn = proof_only(none)
 }
 
@@ -224,6 +230,6 @@ pub fn Schedule.close(edit self, closed: Ticket) {
   }
 
   entry = @entries.swap_remove(closed) else panic("only an open branch is closed")
-  @shares.remove(entry.place)
+  @shares.remove(entry.seat)
   @on_turn = proof_only(none)
 }

@@ -143,12 +143,15 @@ fn Search.advance(edit self) -> Move {
 
   ticket = @schedule.next_turn()
   edit branch = @schedule.branch(ticket)
+  worked_for = branch.works_for
   step = branch.step(@relations.value, edit @memory)
   works_for = branch.works_for
   @steps_taken += 1
   if take step.waiter is some(waiter) {
     @schedule.set_aside(ticket, waiter.branch.into_owned(), waiter.memo)
   }
+
+  if works_for != worked_for { @schedule.begin_call(ticket) }
 
   match take step.fate {
     :goes_on => @schedule.end_choice(ticket)

@@ -60,6 +60,13 @@ pub fn Shares.reserve(edit self, chooser: Place) -> Place {
   fork
 }
 
+// Returns a new choice for `rejoin`, as one side of the outermost. It's used in place of
+// `add_first`.
+pub fn Shares.reserve_outermost(edit self) -> Place {
+  if @root is none { @root = @add_idle_fork(none) }
+  @add_idle_fork(@root)
+}
+
 // Adds a member that carries on with a choice that was reserved, and returns its place.
 pub fn Shares.rejoin(edit self, choice: Place, member: Member) -> Place {
   added = @add_node(:leaf(member))
@@ -164,6 +171,13 @@ fn Shares.add_node(edit self, kind: Kind<Member>) -> Place {
   node = Node { kind, before: place, after: place }
   if place < @nodes.size { @nodes[place] = node } else { @nodes.push(node) }
   place
+}
+
+fn Shares.add_idle_fork(edit self, parent: Place?) -> Place {
+  fork = @add_node(:idle)
+  @nodes[fork].parent = parent
+  @nodes[fork].is_kept = true
+  fork
 }
 
 // Puts the chooser under a new fork, whose first turn will go to `first`.

@@ -1,0 +1,98 @@
+// What endless branches may cost a caller of a remembered relation, and its neighbors.
+
+import relations { Goal, Rules, Search, Term, node, pair }
+
+import ./samples { numbers, sample_rules, successor, x, y, z }
+
+const spread = Goal.call("spread", [])
+const head = Term.unknown("head")
+const tail = Term.unknown("tail")
+
+fn items(count: Size) -> Term { numbers(List.filled(count, 7)) }
+
+// Takes 3 steps for each item.
+fn delay(count: Size) -> Goal { :fresh(["z"], :call("append", [items(count), :empty, z])) }
+
+fn endless_rules() -> Rules {
+  var rules = sample_rules()
+  rules.define_remembered("nat", ["x"], :any_of([
+    :equal(x, :atom("zero")),
+    :fresh(["y"], :all_of([:equal(x, successor(y)), :call("nat", [y])])),
+  ]))
+
+  // This makes a different call for each item.
+  rules.define_remembered("is_list", ["x"], :any_of([
+    :equal(x, :empty),
+    :fresh(["head", "tail"], :all_of([:equal(x, pair(head, tail)), :call("is_list", [tail])])),
+  ]))
+
+  // These have no answers. They split into endlessly many branches, calls and callers.
+  rules.define_remembered("hidden_spread", [], spread)
+  rules.define_remembered("grow", ["x"], :any_of([
+    :call("grow", [node("l", [x])]),
+    :call("grow", [node("r", [x])]),
+  ]))
+  rules.define("crowd", [], :fresh(["x"], :all_of([:call("nat", [x]), :call("crowd", [])])))
+  rules
+}
+
+fn endless_goal() -> Goal {
+  each(
+    spread,
+    :call("hidden_spread", []),
+    :call("grow", [:empty]),
+    :call("crowd", []),
+    :fresh(["z"], :all_of([:call("nat", [z]), spread])),
+  )
+}
+
+fn steps_to_answer(take search: Search, budget: Size) -> Size {
+  var own = search
+  expect own.next(budget) is :answer(_)
+  own.steps_taken
+}
+
+test "a long computation keeps its share beside an endless one, whichever is remembered" {
+  var rules = endless_rules()
+  wanted = each(delay(100), :call("is_list", [items(100)]))
+  alone = steps_to_answer(rules.ask([], wanted), 1000)
+
+  choice =
+    Goal.any_of(if each(true, false) { [wanted, endless_goal()] } else { [endless_goal(), wanted] })
+  rules.define_remembered("choice", [], choice)
+  _ = steps_to_answer(rules.ask([], each(choice, :call("choice", []))), 5 * alone)
+}
+
+test "a caller keeps its share of a call that an endless neighbor uses too" {
+  var wanted = Term.atom("zero")
+  for _ in 0..30 { wanted = successor(wanted) }
+
+  patient = Goal.all_of([:call("nat", [x]), :any_of([:equal(x, wanted)]), delay(100)])
+  choice = Goal.any_of(
+    if each(true, false) { [patient, endless_goal()] } else { [endless_goal(), patient] }
+  )
+  _ = steps_to_answer(endless_rules().ask(["x"], choice), 10_000)
+}
+
+// If the call's answers were handed over as fast as they're found, no row would ever get to its
+// end.
+test "a long goal after a call with endlessly many answers ends for each of them" {
+  var search = endless_rules().ask(["x"], :all_of([:call("nat", [x]), delay(30)]))
+  expect search.collect(count: 20, budget: 20_000).stop is :enough
+}
+
+// The first caller's share is about 2^-30, and the line is full of branches that split.
+test "a call that was first made deep inside other choices isn't slow for a later caller" {
+  var rules = endless_rules()
+  rules.define_remembered("slow", [], :any_of([endless_goal(), delay(100)]))
+  slow = Goal.call("slow", [])
+  deep = Goal.all_of([:call("litter", [items(30)]), slow, :any_of([])])
+  _ = steps_to_answer(rules.ask([], :any_of([deep, :all_of([delay(2000), slow])])), 100_000)
+}
+
+test "one more alternative that's remembered and endless doesn't double another's wait" {
+  rules = endless_rules()
+  alternatives = List.filled(each(2, 10), spread) + [delay(100)]
+  before = steps_to_answer(rules.ask([], :any_of(alternatives)), 10_000)
+  _ = steps_to_answer(rules.ask([], :any_of(alternatives + [endless_goal()])), 2 * before - 1)
+}
