@@ -151,18 +151,18 @@ fn Branch.take_answer(edit self, caller: Frozen<Caller>, taken: Size, memory: Me
 }
 
 // Turns an alternative's own step into its chooser's, which has more to try.
-fn split_off(take offshoot: Branch, take step: Step, is_fact: Bool) -> Step {
+inline fn split_off(take offshoot: Branch, take step: Step, is_fact: Bool) -> Step {
   if step.fate is :ends { return Step { fate: :tries_more, solution: step.solution } }
   Step { fate: :splits(Offshoot { branch: offshoot, is_fact }) }
 }
 
-fn Branch.enter(edit self, callee: Relation, call: Call, frame: Frame) -> Step {
+inline fn Branch.enter(edit self, callee: Relation, call: Call, frame: Frame) -> Step {
   callee_frame = add_frame(edit @store, callee, call, frame)
   @attempt(callee.body, callee_frame)
 }
 
 // Enters a block, which ends the branch if it fails or leaves nothing to do.
-fn Branch.attempt(edit self, block: Block, frame: Frame) -> Step {
+inline fn Branch.attempt(edit self, block: Block, frame: Frame) -> Step {
   claim @carries_on(
     result,
     constrained(old @store, block, frame),

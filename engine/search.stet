@@ -116,7 +116,7 @@ fn Search.step(edit self) -> Turn {
 data Move { taken_by: Ticket, works_for: MemoId?, solution: Store? }
 
 // All of a step, except for handing on the solution that it may come to.
-fn Search.advance(edit self) -> Move {
+inline fn Search.advance(edit self) -> Move {
   claim @steps_taken == old @steps_taken + 1
 
   // It opens one branch at most.

@@ -135,10 +135,10 @@ pub fn Shares.next_turn(edit self) -> Member? {
     match @nodes[place].kind {
       :leaf(member) => return member
       :idle => return none
-      :fork(side) if @nodes[side].after == side => place = @past_lone_forks(place)
       :fork(side) => {
-        @nodes[place].kind = :fork(@nodes[side].after)
-        place = side
+        after = @nodes[side].after
+        @nodes[place].kind = :fork(after)
+        place = if after == side { @past_lone_forks(place) } else { side }
       }
     }
   }
