@@ -1,7 +1,8 @@
 // One line of the search, and what a step does to it.
 
+import ./bindings { Bindings }
 import ./goals { Block, Call, Caller, Constraint, Relation, Task }
-import ./memory { MemoId, Memory }
+import ./memory { MemoId, Memory, Recalled }
 import ./patterns { Frame, Pattern }
 import ./readings { Reading }
 import ./stack { Stack }
@@ -60,7 +61,9 @@ pub fn Branch.step(edit self, relations: Map<Text, Relation>, edit memory: Memor
   claim if jobs.first() is some(job) and job.task is :call(called) {
     relations.get(called.name) is some(relation)
       and if relation.is_remembered {
-        true
+        recalled_by(old memory, (old @store).bindings, called.value, job.frame) is (recalled, later)
+          and identical(memory, later)
+          and @has_called(result, old self, jobs[1..], relation, recalled, memory)
       } else {
         with_frame(old @store, relation, called.value, job.frame) is (framed, inner)
           and @carries_on(
@@ -68,8 +71,28 @@ pub fn Branch.step(edit self, relations: Map<Text, Relation>, edit memory: Memor
             constrained(framed, relation.body, inner),
             jobs_of(relation.body, inner) + jobs[1..],
           )
+          and result.waiter is none
+          and @works_for == old @works_for
       }
   }
+
+  claim if jobs.first() is some(job) and job.task is :answers(caller, taken) {
+    @has_taken(result, old self, jobs[1..], caller.value, taken, memory)
+  }
+
+  claim if jobs.first() is some(job) and job.task is :choice(_, _) {
+    result.waiter is none and @works_for == old @works_for
+  }
+
+  claim if result.fate is :splits(added) {
+    added.branch.works_for == old @works_for and result.waiter is none
+  }
+
+  claim every memo: MemoId {
+    identical(memory.answers_of(memo), (old memory).answers_of(memo))
+  }
+
+  claim if result.waiter is some(waiter) { waiter.branch.has_had_all(waiter.memo, memory) }
 
   // A choice tries its next alternative, and keeps all of the later ones, with the store as it was.
   claim if jobs.first() is some(job) and job.task is :choice(blocks, at) {
@@ -106,7 +129,7 @@ pub fn Branch.step(edit self, relations: Map<Text, Relation>, edit memory: Memor
       step = offshoot.attempt(alternative, frame)
       split_off(offshoot, step, is_fact: alternative.tasks.is_empty())
     }
-    :answers(caller, taken) => @take_answer(caller, taken, memory)
+    :answers(own, count) => @take_answer(own, count, memory)
   }
 }
 
@@ -119,25 +142,55 @@ fn Branch.call_remembered(
   frame: Frame,
   edit memory: Memory,
 ) -> Step {
+  claim recalled_by(old memory, (old @store).bindings, call, frame) is (expected, later)
+    and identical(memory, later)
+    and @has_called(result, old self, (old @agenda).contents(), callee, expected, memory)
+  claim result.fate is not :splits(_)
+  claim every each: MemoId {
+    identical(memory.answers_of(each), (old memory).answers_of(each))
+  }
+
+  claim if result.waiter is some(waiting) { waiting.branch.has_had_all(waiting.memo, memory) }
+
   recalled = memory.recall(@store.bindings, call, frame)
   memo = recalled.memo
-
-  // In frame 0, each slot is the unknown with the same number.
-  arguments = recalled.unknowns.map(unknown => Pattern.slot(unknown))
-  caller = Caller { memo, call: Call { name: call.name, arguments } }
-  @agenda.push(Job { task: :answers(Frozen.of(caller), 0), frame: 0 })
+  @agenda.push(Job { task: :answers(Frozen.of(caller_of(recalled)), 0), frame: 0 })
   if memory.answer_count(memo) > 0 { return Step { fate: :goes_on } }
 
   waiter = Waiter { memo, branch: Frozen.of(copy self) }
   if not recalled.is_new { return Step { fate: :ends, waiter } }
 
-  self = Branch { store: Store.new(), agenda: Stack.new(), works_for: memo }
-  unknowns = @store.add_frame(recalled.unknowns.size)
-  Step { ..@enter(callee, recalled.call, unknowns), waiter }
+  self = Branch { store: blank_store(recalled.unknowns.size), agenda: Stack.new(), works_for: memo }
+  Step { ..@enter(callee, recalled.call, 0), waiter }
+}
+
+// Its call is written in frame 0, where each slot is the unknown with the same number.
+fn caller_of(recalled: Recalled) -> Caller {
+  arguments = recalled.unknowns.map(unknown => Pattern.slot(unknown))
+  Caller { memo: recalled.memo, call: Call { name: recalled.call.name, arguments } }
+}
+
+// The unknowns are frame 0.
+fn blank_store(unknown_count: Size) -> Store {
+  claim result.bindings.unknown_count >= unknown_count
+  claim every reading: Reading {
+    if reading.prefers_older() { result.allows(reading) }
+  }
+
+  var store = Store.new()
+  _ = store.add_frame(unknown_count)
+  store
 }
 
 // A memo's answers are like a choice's alternatives, except that more may follow the last.
 fn Branch.take_answer(edit self, caller: Frozen<Caller>, taken: Size, memory: Memory) -> Step {
+  claim @has_taken(result, old self, (old @agenda).contents(), caller.value, taken, memory)
+  claim if result.fate is :splits(added) {
+    added.branch.works_for == old @works_for and result.waiter is none
+  }
+
+  claim if result.waiter is some(waiter) { waiter.branch.has_had_all(waiter.memo, memory) }
+
   answer = memory.answer(caller.memo, taken)
   var later = copy self
   later.agenda.push(Job { task: :answers(copy caller, taken + 1), frame: 0 })
@@ -168,6 +221,7 @@ inline fn Branch.attempt(edit self, block: Block, frame: Frame) -> Step {
     constrained(old @store, block, frame),
     jobs_of(block, frame) + (old @agenda).contents(),
   )
+  claim result.waiter is none and @works_for == old @works_for
 
   if not constrain(edit @store, block, frame) { return Step { fate: :ends } }
 
@@ -227,7 +281,7 @@ fn constrain(edit store: Store, block: Block, frame: Frame) -> Bool {
   true
 }
 
-// The rest is for claims. Those can't edit a value, so the next three return a new one.
+// The rest is for claims. Those can't edit a value, so the next four return a new one.
 
 pub fn Branch.stepped(
   self,
@@ -237,6 +291,12 @@ pub fn Branch.stepped(
   var after = copy self, later_memory = copy memory
   step = after.step(relations, edit later_memory)
   (after, step, later_memory)
+}
+
+fn recalled_by(memory: Memory, bindings: Bindings, call: Call, frame: Frame) -> (Recalled, Memory) {
+  var after = copy memory
+  recalled = after.recall(bindings, call, frame)
+  (recalled, after)
 }
 
 fn with_frame(store: Store, callee: Relation, call: Call, frame: Frame) -> (Store, Frame) {
@@ -281,4 +341,79 @@ spec fn Step.splits_off(self, store: Store?, jobs: [Job]) -> Bool {
   } else {
     @fate is :tries_more and identical(@solution, store)
   }
+}
+
+// Whether the branch's next task is to take an answer that the memo doesn't have yet.
+pub spec fn Branch.has_had_all(self, memo: MemoId, memory: Memory) -> Bool {
+  @agenda.contents().first() is some(job)
+    and job.task is :answers(caller, taken)
+    and caller.memo == memo
+    and taken == memory.answers_of(memo).size
+}
+
+// Whether this is the branch that was `before`, with its store as it was, which has had `taken` of
+// the caller's answers and then has these jobs.
+spec fn Branch.is_caller(self, before: Branch, caller: Caller, taken: Int, jobs: [Job]) -> Bool {
+  identical(@store, before.store)
+    and @works_for == before.works_for
+    and @agenda.contents().first() is some(job)
+    and job.task is :answers(own, count)
+    and identical(own.value, caller)
+    and count == taken
+    and identical(@agenda.contents()[1..], jobs)
+}
+
+// Whether the caller is kept, to take every answer from the first. A call that's new is begun, from
+// a store that has nothing of the caller's, and one that isn't new is not.
+spec fn Branch.has_called(
+  self,
+  step: Step,
+  before: Branch,
+  jobs: [Job],
+  callee: Relation,
+  recalled: Recalled,
+  memory: Memory,
+) -> Bool {
+  caller = caller_of(recalled)
+  if memory.answers_of(recalled.memo).size > 0 {
+    return step is Step { fate: :goes_on, solution: none, waiter: none }
+      and @is_caller(before, caller, 0, jobs)
+  }
+
+  step.waiter is some(waiter)
+    and waiter.memo == recalled.memo
+    and waiter.branch.is_caller(before, caller, 0, jobs)
+    and if recalled.is_new {
+      (framed, inner) = with_frame(blank_store(recalled.unknowns.size), callee, recalled.call, 0)
+      @works_for == recalled.memo
+        and @carries_on(step, constrained(framed, callee.body, inner), jobs_of(callee.body, inner))
+    } else {
+      step.fate is :ends and step.solution is none
+    }
+}
+
+// Whether the caller has tried its next answer, and is kept to take the later ones.
+spec fn Branch.has_taken(
+  self,
+  step: Step,
+  before: Branch,
+  jobs: [Job],
+  caller: Caller,
+  taken: Int,
+  memory: Memory,
+) -> Bool {
+  answers = memory.answers_of(caller.memo)
+  answer = answers.get(taken) else return false
+  (framed, inner) = with_frame(before.store, answer, caller.call, 0)
+  (store, left) = (constrained(framed, answer.body, inner), jobs_of(answer.body, inner) + jobs)
+  @works_for == before.works_for
+    and if step.waiter is some(waiter) {
+      waiter.memo == caller.memo
+        and waiter.branch.is_caller(before, caller, taken + 1, jobs)
+        and @carries_on(step, store, left)
+    } else {
+      taken + 1 < answers.size
+        and @is_caller(before, caller, taken + 1, jobs)
+        and step.splits_off(store, left)
+    }
 }

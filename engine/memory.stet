@@ -24,11 +24,19 @@ pub data Recalled {
   unknowns: List<Unknown>,  // What each of those slots is to this caller.
 }
 
+// A memo's answers, in the order that they were found.
+pub spec fn Memory.answers_of(self, memo: Int) -> [Relation] {
+  if 0 <= memo < @memos.size { @memos.value_at(memo).answers.values() } else { [] }
+}
+
 pub fn Memory.new() -> Memory { Memory {} }
 
 // Finds or adds the memo for a call that's written in `frame`. It only looks at the caller's
 // bindings, since other callers needn't have the same inequalities.
 pub fn Memory.recall(edit self, bindings: Bindings, call: Call, frame: Frame) -> Recalled {
+  claim every memo: MemoId { identical(@answers_of(memo), (old self).answers_of(memo)) }
+  claim if result.is_new { @answers_of(result.memo).size == 0 }
+
   var slots = Map<Unknown, Size>()
   values = call.arguments.map(argument => argument.in_frame(frame))
   arguments = @catalog.read(bindings, values, unknown => slots.get_or_insert(unknown, slots.size))
@@ -44,16 +52,29 @@ pub fn Memory.recall(edit self, bindings: Bindings, call: Call, frame: Frame) ->
   }
 }
 
-pub fn Memory.answer_count(self, memo: MemoId) -> Size { @memos.value_at(memo).answers.size }
+pub fn Memory.answer_count(self, memo: MemoId) -> Size {
+  claim result == @answers_of(memo).size
 
-// Answers are numbered in the order that they were found.
+  @memos.value_at(memo).answers.size
+}
+
 pub fn Memory.answer(self, memo: MemoId, at: Size) -> read Relation {
+  claim at < @answers_of(memo).size and identical(result, @answers_of(memo)[at])
+
   @memos.value_at(memo).answers.value_at(at)
 }
 
 // Remembers what a solution says about the call's unknowns, which are the first of its store's.
 // Returns false if the memo has that answer already.
 pub fn Memory.add_answer(edit self, memo: MemoId, solution: Store) -> Bool {
+  // No answer is lost or moved, so a caller only has to count those that it has had.
+  spec earlier = (old self).answers_of(memo)
+  claim @answers_of(memo).size == earlier.size + if result { 1 } else { 0 }
+  claim identical(@answers_of(memo)[..earlier.size], earlier)
+  claim every other: MemoId {
+    other == memo or identical(@answers_of(other), (old self).answers_of(other))
+  }
+
   (key, answer) = read_solution(edit @catalog, solution, @memos.value_at(memo).unknown_count)
   edit answers = @memos.value_at(memo).answers
   if answers.has(key) { return false }

@@ -106,6 +106,17 @@ pub spec fn Schedule.is_within(self, turns: Int) -> Bool {
     and 2 * (@line.size + @waiting_count) <= 3 * turns + if @is_line_next { 2 } else { 3 }
 }
 
+pub spec fn Schedule.is_on_turn(self, ticket: Ticket) -> Bool {
+  @on_turn == ticket and @is_open(ticket)
+}
+
+// Whether the turn that was being taken earlier has ended, and has added one branch at most.
+pub spec fn Schedule.has_ended_turn(self, earlier: Schedule<T>) -> Bool {
+  @on_turn is none
+    and @is_line_next == earlier.is_line_next
+    and @line.size + @waiting_count <= earlier.line.size + earlier.waiting_count + 1
+}
+
 pub spec fn Schedule.waiting_for(self, signal: Signal) -> [T] {
   if @waiting.get(signal) is some(all) { all.map(each => each.branch) } else { [] }
 }
@@ -120,6 +131,22 @@ pub spec fn Schedule.unused_ticket(self) -> Ticket { @next_ticket }
 // Whether a branch that was open earlier is still open, and hasn't changed.
 pub spec fn Schedule.keeps(self, ticket: Ticket, earlier: Schedule<T>) -> Bool {
   @is_open(ticket) and identical(@entries.get(ticket), earlier.entries.get(ticket))
+}
+
+// Whether the branches that were waiting for the signal have been opened, and no others.
+pub spec fn Schedule.has_woken(self, signal: Signal, earlier: Schedule<T>) -> Bool {
+  woken = earlier.waiting_for(signal)
+  @waiting_for(signal).size == 0
+    and (every other: Signal {
+      other == signal or identical(@waiting_for(other), earlier.waiting_for(other))
+    })
+    and every ticket: Ticket {
+      if ticket < earlier.next_ticket {
+        identical(@branch_of(ticket), earlier.branch_of(ticket))
+      } else {
+        identical(@branch_of(ticket), woken.get(ticket - earlier.next_ticket))
+      }
+    }
 }
 
 // Returns the branch whose turn it is. The turn ends with `note_try`, `end_choice` or `close`.
@@ -168,6 +195,18 @@ pub fn Schedule.split(edit self, parent: Ticket, take branch: T) {
 
 // Sets a branch aside until the signal, as the rest of the choice that `parent` is making.
 pub fn Schedule.set_aside(edit self, parent: Ticket, take branch: T, signal: Signal) {
+  claim identical(self, Schedule {
+    ..old self,
+    shares: @shares,
+    waiting: @waiting,
+    waiting_count: old @waiting_count + 1,
+  })
+
+  claim identical(@waiting_for(signal), (old self).waiting_for(signal) + [branch])
+  claim every other: Signal {
+    other == signal or identical(@waiting_for(other), (old self).waiting_for(other))
+  }
+
   choice = @shares.reserve(@entries[parent].seat)
   @waiting.get_or_insert(signal, []).push(Waiting { branch, choice })
   @waiting_count += 1
@@ -175,14 +214,43 @@ pub fn Schedule.set_aside(edit self, parent: Ticket, take branch: T, signal: Sig
 
 // Records that a branch has begun to work out a remembered call.
 pub fn Schedule.begin_call(edit self, ticket: Ticket) {
+  claim identical(self, Schedule { ..old self, shares: @shares, entries: @entries })
+  claim every each: Ticket { identical(@branch_of(each), (old self).branch_of(each)) }
+  claim every other: Ticket {
+    other == ticket or identical(@entries.get(other), (old @entries).get(other))
+  }
+
   edit entry = @entries[ticket]
   entry.seat = @shares.begin_call(entry.seat, ticket)
 }
 
 // Opens the branches that are waiting for the signal.
 pub fn Schedule.wake(edit self, signal: Signal) {
+  claim @has_woken(signal, old self)
+  claim @line.size + @waiting_count == (old @line).size + old @waiting_count
+  claim @on_turn == old @on_turn and @is_line_next == old @is_line_next
+  claim every ticket: Ticket {
+    if (old self).is_open(ticket) {
+      @keeps(ticket, old self) and @wait(ticket) == (old self).wait(ticket)
+    }
+  }
+
   woken = @waiting.swap_remove(signal) else return
-  for each in take woken {
+  spec all = woken
+  for at, each in take woken {
+    invariant @next_ticket == old @next_ticket + at
+    invariant every ticket: Ticket {
+      if ticket < old @next_ticket {
+        identical(@entries.get(ticket), (old @entries).get(ticket))
+      } else if ticket < @next_ticket {
+        identical(@branch_of(ticket), some(all[ticket - old @next_ticket].branch))
+      }
+    }
+
+    invariant every ticket: Ticket {
+      if (old self).is_open(ticket) { @wait(ticket) == (old self).wait(ticket) }
+    }
+
     @waiting_count -= 1
     @open(each.branch, @shares.rejoin(each.choice, @next_ticket))
   }
@@ -190,6 +258,15 @@ pub fn Schedule.wake(edit self, signal: Signal) {
 
 // The seat has to have been made for the next ticket.
 fn Schedule.open(edit self, take branch: T, seat: Seat) {
+  claim identical(@branch_of(old @next_ticket), some(branch))
+  claim every other: Ticket {
+    other == old @next_ticket or identical(@entries.get(other), (old @entries).get(other))
+  }
+
+  claim every ticket: Ticket {
+    if (old self).is_open(ticket) { @wait(ticket) == (old self).wait(ticket) }
+  }
+
   added = @next_ticket
   @next_ticket += 1
   @entries[added] = Entry { branch, seat }

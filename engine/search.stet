@@ -1,7 +1,7 @@
 // A query in progress.
 
 import ./answers { Answer, read_answer }
-import ./branch { Branch }
+import ./branch { Branch, Fate, Waiter }
 import ./goals { Relation }
 import ./memory { MemoId, Memory }
 import ./schedule { Schedule, Ticket }
@@ -17,6 +17,10 @@ pub type Search {
   found: ProofOnly<List<Answer>> = proof_only([]),  // The answer for each solution so far.
 }
   claim @schedule.is_within(@steps_taken)
+  // A caller only waits if it has had every answer so far, so none is owed one when a search ends.
+  claim every memo: MemoId {
+    every caller in @schedule.waiting_for(memo) { caller.has_had_all(memo, @memory) }
+  }
 
 pub type Outcome =
   | answer(Answer)
@@ -96,6 +100,42 @@ fn Search.step(edit self) -> Turn {
     }
   }
 
+  // The branch whose turn it was has taken its step, and what that leaves open stays open.
+  claim (old @schedule).branch_of(result.taken_by) is some(before)
+    and before.stepped(@relations.value, old @memory) is (after, taken, _)
+    and identical(
+      @schedule.branch_of(result.taken_by),
+      if taken.fate is :ends { none } else { some(after) },
+    )
+    and if taken.fate is :splits(added) {
+      identical(@schedule.branch_of((old @schedule).unused_ticket()), some(added.branch))
+    } else {
+      true
+    }
+
+  // Unless it solves a remembered call, it opens no branch but one that it splits off.
+  claim every other: Ticket {
+    if @schedule.is_open(other) and not (old @schedule).is_open(other) {
+      (old @schedule).branch_of(result.taken_by) is some(before)
+        and before.stepped(@relations.value, old @memory) is (after, taken, _)
+        and ((other == (old @schedule).unused_ticket() and taken.fate is :splits(_))
+          or (taken.solution is not none and after.works_for is not none))
+    }
+  }
+
+  // A solution goes to whoever its branch works for, and nothing else goes to either.
+  claim (old @schedule).branch_of(result.taken_by) is some(before)
+    and before.stepped(@relations.value, old @memory) is (after, taken, memory)
+    and if taken.solution is some(store) {
+      if after.works_for is some(owner) {
+        result.answer is none and identical(@memory, with_answer(memory, owner, store))
+      } else {
+        identical(result.answer, some(read_answer(store, @names))) and identical(@memory, memory)
+      }
+    } else {
+      result.answer is none and identical(@memory, memory)
+    }
+
   claim identical(
     @found,
     if result.answer is some(given) { old @found + [given] } else { old @found },
@@ -119,6 +159,12 @@ data Move { taken_by: Ticket, works_for: MemoId?, solution: Store? }
 inline fn Search.advance(edit self) -> Move {
   claim @steps_taken == old @steps_taken + 1
 
+  claim every other: Ticket {
+    if (old @schedule).is_open(other) and other != result.taken_by {
+      @schedule.keeps(other, old @schedule) and @schedule.wait(other) < (old @schedule).wait(other)
+    }
+  }
+
   // It opens one branch at most.
   claim every other: Ticket {
     if @schedule.is_open(other) {
@@ -128,7 +174,7 @@ inline fn Search.advance(edit self) -> Move {
 
   // The branch whose turn it was has taken its step, and nothing that came of that is dropped.
   claim (old @schedule).branch_of(result.taken_by) is some(before)
-    and before.stepped(@relations.value, old @memory) is (after, taken, memory)
+    and before.stepped(@relations.value, old @memory) is (after, taken, _)
     and identical(
       @schedule.branch_of(result.taken_by),
       if taken.fate is :ends { none } else { some(after) },
@@ -137,9 +183,19 @@ inline fn Search.advance(edit self) -> Move {
       @schedule.branch_of((old @schedule).unused_ticket()),
       if taken.fate is :splits(added) { some(added.branch) } else { none },
     )
+  claim (old @schedule).branch_of(result.taken_by) is some(before)
+    and before.stepped(@relations.value, old @memory) is (after, taken, memory)
     and identical(@memory, memory)
     and identical(result.solution, taken.solution)
     and result.works_for == after.works_for
+  claim every memo: MemoId {
+    (old @schedule).branch_of(result.taken_by) is some(before)
+      and before.stepped(@relations.value, old @memory) is (_, taken, _)
+      and identical(
+        @schedule.waiting_for(memo),
+        (old @schedule).waiting_for(memo) + left_for(memo, taken.waiter),
+      )
+  }
 
   ticket = @schedule.next_turn()
   edit branch = @schedule.branch(ticket)
@@ -147,27 +203,88 @@ inline fn Search.advance(edit self) -> Move {
   step = branch.step(@relations.value, edit @memory)
   works_for = branch.works_for
   @steps_taken += 1
-  if take step.waiter is some(waiter) {
-    @schedule.set_aside(ticket, waiter.branch.into_owned(), waiter.memo)
-  }
-
-  if works_for != worked_for { @schedule.begin_call(ticket) }
-
-  match take step.fate {
-    :goes_on => @schedule.end_choice(ticket)
-    :tries_more => @schedule.note_try(ticket, opened_fact: false)
-    :splits(offshoot) => {
-      @schedule.split(ticket, offshoot.branch)
-      @schedule.note_try(ticket, opened_fact: offshoot.is_fact)
-    }
-    :ends => @schedule.close(ticket)
-  }
-
+  end_turn(edit @schedule, ticket, take step.fate, take step.waiter, works_for != worked_for)
   Move { taken_by: ticket, works_for, solution: step.solution }
 }
 
+// Tells the schedule what came of a branch's step.
+inline fn end_turn(
+  edit schedule: Schedule<Branch>,
+  ticket: Ticket,
+  take fate: Fate,
+  take waiter: Waiter?,
+  has_begun_call: Bool,
+) {
+  proved require schedule.is_on_turn(ticket) and (waiter is none or fate is not :splits(_))
+  spec added = (old schedule).unused_ticket()
+  claim schedule.has_ended_turn(old schedule)
+  claim every other: Ticket {
+    if (old schedule).is_open(other) and other != ticket {
+      schedule.keeps(other, old schedule) and schedule.wait(other) == (old schedule).wait(other)
+    }
+  }
+
+  claim every other: Ticket {
+    if schedule.is_open(other) { (old schedule).is_open(other) or other == added }
+  }
+
+  claim identical(
+    schedule.branch_of(ticket),
+    if fate is :ends { none } else { (old schedule).branch_of(ticket) },
+  )
+  claim identical(
+    schedule.branch_of(added),
+    if fate is :splits(split) { some(split.branch) } else { none },
+  )
+  claim every memo: MemoId {
+    identical(schedule.waiting_for(memo), (old schedule).waiting_for(memo) + left_for(memo, waiter))
+  }
+
+  if take waiter is some(left) {
+    schedule.set_aside(ticket, left.branch.into_owned(), left.memo)
+  }
+
+  if has_begun_call { schedule.begin_call(ticket) }
+
+  match take fate {
+    :goes_on => schedule.end_choice(ticket)
+    :tries_more => schedule.note_try(ticket, opened_fact: false)
+    :splits(offshoot) => {
+      schedule.split(ticket, offshoot.branch)
+      schedule.note_try(ticket, opened_fact: offshoot.is_fact)
+    }
+    :ends => schedule.close(ticket)
+  }
+}
+
+spec fn left_for(memo: MemoId, waiter: Waiter?) -> [Branch] {
+  if waiter is some(left) and left.memo == memo { [left.branch.value] } else { [] }
+}
+
 fn Search.remember(edit self, memo: MemoId, solution: Store) {
+  claim identical(@memory, with_answer(old @memory, memo, solution))
+
+  // A new answer opens just the callers that were waiting for it.
+  claim if @memory.answers_of(memo).size > (old @memory).answers_of(memo).size {
+    @schedule.has_woken(memo, old @schedule)
+  } else {
+    identical(@schedule, old @schedule)
+  }
+
+  claim every other: Ticket {
+    if (old @schedule).is_open(other) {
+      @schedule.keeps(other, old @schedule) and @schedule.wait(other) == (old @schedule).wait(other)
+    }
+  }
+
   if @memory.add_answer(memo, solution) { @schedule.wake(memo) }
+}
+
+// For claims, which can't edit a value.
+fn with_answer(memory: Memory, memo: MemoId, solution: Store) -> Memory {
+  var after = copy memory
+  _ = after.add_answer(memo, solution)
+  after
 }
 
 // Nothing calls this. It's the claim that no branch starves, as a loop of real steps: whatever the
