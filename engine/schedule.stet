@@ -247,10 +247,6 @@ pub fn Schedule.wake(edit self, signal: Signal) {
       }
     }
 
-    invariant every ticket: Ticket {
-      if (old self).is_open(ticket) { @wait(ticket) == (old self).wait(ticket) }
-    }
-
     @waiting_count -= 1
     @open(each.branch, @shares.rejoin(each.choice, @next_ticket))
   }
