@@ -1,5 +1,8 @@
 # Notes
 
+## Open questions
+- **Must a part that several of an answer's inequalities share be counted once?** Remembering an answer counts a shared part once in its terms, and once in each inequality. So n inequalities on one list of n items take time and memory in proportion to n², as showing them in an answer already does. Doing better needs a new way to find the inequalities that follow from others.
+
 ## Rules that must always hold
 1. A branch that runs forever never keeps another branch from delivering its answers, remembered or not.
 2. No answer violates an inequality, and an answer shows each inequality that still restricts its unknowns.

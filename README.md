@@ -55,26 +55,79 @@ A `Term` is `:atom("tea")`, `:number(3)`, `:unknown("x")`, `:empty`, `pair(head,
 | Call | What it does |
 |-|-|
 | `rules.define(name, parameters, goal)` | Adds a relation. It may call itself, and relations that are defined later. |
+| `rules.define_remembered(name, parameters, goal)` | Adds a [remembered](#remembered-relations) relation, in the same way. |
 | `rules.ask(unknowns, goal)` | Returns a `Search`, which hasn't taken any steps yet. |
 | `search.next(budget)` | Returns `:answer(answer)`, `:finished` or `:out_of_steps`. Call it again to carry on. |
 | `search.collect(count, budget)` | Returns up to `count` `answers`, and its `stop`: `:enough`, `:finished` or `:out_of_steps`. |
-| `search.steps_taken`, `search.open_branches()` | Say how far it has got. |
+| `search.steps_taken`, `search.open_branches()` | Say how far it has got. No branch is open just when it's finished. |
 
-`define` and `ask` fail with a `Mistake` if a name is undeclared, undefined or used twice, if a call has the wrong number of arguments, or if a goal holds an answer's leftover.
+`define`, `define_remembered` and `ask` fail with a `Mistake` if a name is undeclared, undefined or used twice, if a call has the wrong number of arguments, or if a goal holds an answer's leftover.
 
 An `Answer` has `bindings`, a Map from each unknown that you asked for to its term. What's still unknown is `:leftover(0)`, `:leftover(1)` and so on, in order of first appearance. Each of its `inequalities` lists `differences`, of which at least one must hold, and prints as `_0 != 1` or `(_0 != 1 or _1 != 2)`.
 
+## Remembered relations
+An ordinary relation that goes round a cycle repeats its answers forever. Define it as remembered, and the search can finish, even if the relation calls itself before anything else.
+
+```stet
+import local/relations { Goal, Rules, Term }
+
+fn main() {
+  (x, y, z) = (Term.unknown("x"), Term.unknown("y"), Term.unknown("z"))
+  edges = [("a", "b"), ("b", "c"), ("c", "a"), ("c", "d")]
+
+  var rules = Rules.new()
+  rules.define("edge", ["x", "y"], :any_of(edges.map(((from, to)) => {
+    Goal.all_of([:equal(x, :atom(from)), :equal(y, :atom(to))])
+  })))
+  rules.define_remembered("path", ["x", "y"], :any_of([
+    :call("edge", [x, y]),
+    :fresh(["z"], :all_of([:call("path", [x, z]), :call("edge", [z, y])])),
+  ]))
+
+  var search = rules.ask(["y"], :call("path", [:atom("a"), y]))
+  batch = search.collect(count: 100, budget: 1000)
+  for answer in batch.answers { Console.print("{answer}") }
+  Console.print("{batch.stop}")
+}
+```
+```
+y = b
+y = c
+y = a
+y = d
+finished
+```
+
+It holds of just the same values as an ordinary one, and the two kinds may call each other.
+- **Each call is worked out once in a search.** Two calls are the same if their arguments differ only in the names of their unknowns. Every caller gets all of the answers, as they're found. A new search remembers nothing, and a copy carries on by itself.
+- **A call gives each different answer once.** Two answers are the same if they differ only in the names of their unknowns, and their inequalities allow the same values. A special case of another answer is a different one. A query can still repeat an answer, as when it has two callers or doesn't show all of a call's unknowns.
+- **Callers stay apart.** An answer keeps its inequalities, and its leftovers are new for each use. A caller's own inequalities only restrict what that caller gets.
+
+**A search finishes** if it reaches finitely many different remembered calls, each with finitely many different answers, and no branch runs forever through ordinary relations. So it still won't finish if:
+- A call has endlessly many answers, such as all lists, or all the routes round a cycle. Each is still delivered.
+- The calls keep changing, as when `r(x)` calls `r(s(x))`, or passes on a list of where it has been.
+- An ordinary relation recurses forever, even if it calls a remembered one on the way. Remember a relation in each cycle of calls.
+- Only the caller's inequalities or later goals would have stopped the work. The work doesn't see those, so remembering a relation can make such a search endless.
+
+**What it costs**
+- Making a call is a step, and so is handing one answer to one caller. A caller that's waiting takes no steps, and isn't an open branch. Several calls in a row still try every combination of their answers.
+- Remembering a call or an answer takes time in proportion to its size, counting a shared part once. But each of an answer's inequalities is read by itself, so a part that several of those share counts once for each: 2,000 inequalities on one list of 2,000 items take about 4 s. A part with no unknowns that came from another remembered call or answer isn't read again, except in an inequality. So walking down a known list of n items takes time in proportion to n, and a list of unknowns n².
+- Every call, answer and caller is kept until the search is dropped.
+- A call's work goes on even if no caller needs more answers.
+
 ## Steps and fairness
-A step enters one relation or tries one alternative. Every other step goes to the branch at the front of a line, which then goes to the back. The steps between are divided equally among the alternatives of each choice, so that one which keeps splitting can't crowd out the rest.
+A step enters one relation, tries one alternative or hands one remembered answer to one caller. Every other step goes to the branch at the front of a line, which then goes to the back. The steps between are divided equally among the alternatives of each choice, so that one which keeps splitting can't crowd out the rest.
 
 **The alternatives of one choice are treated alike,** wherever they're written and wherever the choice is. They're tried in order, and then take turns. In a choice of n with nothing running beside it, each alternative gets about one step in 2 × n, whatever the others do. So a computation that takes m steps alone, such as joining two known lists, ends within about 2 × n × m. One that leaves branches of its own running can take far longer, as the next limit says.
 
-**Choices inside one another divide the work at each level.** Inside three choices of 10 alternatives that all run forever, a branch can count on only one step in 2,000. A choice that comes after another in a conjunction is inside it too, while the earlier one has other alternatives running. The line still reaches a deep branch, but if anything else keeps splitting, each further level can multiply the wait, and so can a long computation down there. For example, an answer 20 levels down, with an endless branch left at each, takes about 2,000 steps alone, and over 5,000,000 beside one alternative that splits forever. To keep the wait short:
+**Choices inside one another divide the work at each level,** so the promise above doesn't cover an alternative with endless choices inside it. Inside three choices of 10 alternatives that all run forever, a branch can count on only one step in 2,000. A choice that comes after another in a conjunction is inside it too, while the earlier one has other alternatives running. The line still reaches a deep branch, but if anything else keeps splitting, each further level can multiply the wait, and so can a long computation down there. For example, an answer 20 levels down, with an endless branch left at each, takes about 2,000 steps alone, and over 5,000,000 beside one alternative that splits forever. To keep the wait short:
 - Put all of the alternatives in one `:any_of`. Don't fold them into pairs, or pass "the rest" on to another relation.
 - Give each alternative an equality that makes it fail at once where it doesn't apply, since one that has ended takes no share.
 - Bound the recursion, for example by a list that gets shorter at each level, and ask again with a longer one.
 
-**A table with goals after it** opens its matching rows gradually, and they take turns too. If those goals take m steps for each row, the first answer comes after about m² / 2 steps, and then one about every m. If they run forever, row n is reached after about n² steps. So bind what you can before the table, to make fewer rows match.
+**A table with goals after it** opens its matching rows one in each round, and they take turns too. If those goals take m steps for each row, the first answer comes after about m² / 2 steps, and then one about every m. If they run forever, row n is reached after about n² steps. So bind what you can before the table, to make fewer rows match. A remembered call's answers are opened in the same way.
+
+**A remembered call's work** is done out of its first caller's share, and what a caller does with an answer is done out of its own. While any such work is left, one step in 16 is also divided among the calls themselves, favoring the earliest. So a call that was first made deep inside other choices doesn't starve a later caller, though it may run much more slowly than that caller's share would allow.
 
 In a conjunction, equalities and inequalities are applied first, and then calls and choices run from left to right. So an endless call does hold up the goals after it in the same branch. Put the call that narrows the search most first.
 
@@ -101,11 +154,19 @@ These stop at an answer's `bindings`. Its list of `inequalities` is only tested.
 
 **Steps**
 - `next` and `collect` never take more steps than their budget. They say `:out_of_steps` only when it's all spent, and `:finished` only when no branch is open.
-- A search starts with one branch, which has the whole query to do. A turn moves its branch on, by replacing a call with the relation's body or trying a choice's next alternative, and keeps the goals after that. Each call gets new unknowns.
+- A search starts with one branch, which has the whole query to do. A turn moves its branch on, by replacing an ordinary call with the relation's body or trying a choice's next alternative, and keeps the goals after that. Each call gets new unknowns.
 - A choice loses no alternative. The one that's tried fails, is a solution or goes on as an open branch, and all of the later ones are kept, with the bindings as they were.
-- `next` and `collect` hand over an answer for each solution that their steps come to, in order, and no others.
+- `next` and `collect` hand over an answer for each solution of the query that their steps come to, in order, and no others.
 
 These are about each step. That the steps add up to all of a query's answers is only tested.
+
+**Remembered relations**
+- A caller tries its call's answers in order from the first, each once and with new unknowns, and keeps its own bindings, inequalities and later goals.
+- A caller only waits once it has had every answer so far, and a new answer wakes all that wait for it. So when a search is finished, no waiting caller is owed an answer.
+- A call's work is begun only if the call is found to be new, and starts with none of its caller's inequalities. Its solutions go to that call, and not to the query.
+- An answer that has been remembered is never lost or changed.
+
+These stop at the memory. Finding whether a call or an answer is new, and that what's stored means the same as what was found, are only tested.
 
 **Fairness**
 - A step leaves every other open branch as it was, and nearer to its turn. So whatever the others do, an open branch gets its turn within two steps for each place in the line.
@@ -115,11 +176,13 @@ These are about each step. That the steps add up to all of a query's answers is 
 That bounds one wait. The line can grow between a branch's turns, and many choices can hold spare places at once, so it doesn't make a long computation affordable. The shares do that, and they're only tested.
 
 ## What's checked at run time
-A search panics if the engine breaks one of these, and the proofs rely on that: a binding mentions only unknowns that have been made, an inequality waits only for such an unknown, a call's arguments are older than the relation's own unknowns, a term has as many children as its kind needs, a query's unknowns have different names, each call is to a defined relation, and each turn goes to an open branch that has something to do.
+A search panics if the engine breaks one of these, and the proofs rely on that: a binding mentions only unknowns that have been made, an inequality waits only for such an unknown, a call's arguments are older than the relation's own unknowns, a term has as many children as its kind needs, a query's unknowns have different names, each call is to a defined relation, a caller only takes an answer that's there, no more callers wake than were waiting, and each turn goes to an open branch that has something to do.
 
 ## What's only tested
 - That goals are compiled correctly, and so that answers are true of your rules as you wrote them and none is missed. Random rules are compared with a plain solver: without recursion, with up to four levels of it, and with no limit on it, where the answers that take up to three levels are compared.
 - That an answer lists just the inequalities that restrict its leftovers, and that those mention no other leftovers.
+- That remembering changes no values, gives no answer twice and lets a cycle finish. Random rules are compared with the same rules left ordinary, and random cycles over a few atoms with a plain solver that adds facts until no more follow.
+- That a long computation keeps its share beside endless remembered calls and callers, and that remembering takes time in proportion to size.
 - That each step ends, and doesn't panic.
 - That the alternatives of a choice get equal shares, and that an alternative's place does little to its wait. Random choices are tried in a query, in a relation, after other goals and deep inside other choices.
 - That pausing a search changes nothing, and that lists, tables and nesting of size 100,000 work.

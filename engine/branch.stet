@@ -57,7 +57,7 @@ pub fn Branch.new(query: Relation) -> Branch {
 pub fn Branch.step(edit self, relations: Map<Text, Relation>, edit memory: Memory) -> Step {
   spec jobs = (old @agenda).contents()
 
-  // An ordinary call is replaced by the body of its relation.
+  // An ordinary call is replaced by the body of its relation, and a remembered one by its answers.
   claim if jobs.first() is some(job) and job.task is :call(called) {
     relations.get(called.name) is some(relation)
       and if relation.is_remembered {
@@ -76,24 +76,6 @@ pub fn Branch.step(edit self, relations: Map<Text, Relation>, edit memory: Memor
       }
   }
 
-  claim if jobs.first() is some(job) and job.task is :answers(caller, taken) {
-    @has_taken(result, old self, jobs[1..], caller.value, taken, memory)
-  }
-
-  claim if jobs.first() is some(job) and job.task is :choice(_, _) {
-    result.waiter is none and @works_for == old @works_for
-  }
-
-  claim if result.fate is :splits(added) {
-    added.branch.works_for == old @works_for and result.waiter is none
-  }
-
-  claim every memo: MemoId {
-    identical(memory.answers_of(memo), (old memory).answers_of(memo))
-  }
-
-  claim if result.waiter is some(waiter) { waiter.branch.has_had_all(waiter.memo, memory) }
-
   // A choice tries its next alternative, and keeps all of the later ones, with the store as it was.
   claim if jobs.first() is some(job) and job.task is :choice(blocks, at) {
     if at >= blocks.size {
@@ -109,6 +91,26 @@ pub fn Branch.step(edit self, relations: Map<Text, Relation>, edit memory: Memor
       }
     }
   }
+
+  claim if jobs.first() is some(job) and job.task is :choice(_, _) {
+    result.waiter is none and @works_for == old @works_for
+  }
+
+  // A caller tries its next answer, and is kept for the later ones.
+  claim if jobs.first() is some(job) and job.task is :answers(caller, taken) {
+    @has_taken(result, old self, jobs[1..], caller.value, taken, memory)
+  }
+
+  claim if result.fate is :splits(added) {
+    added.branch.works_for == old @works_for and result.waiter is none
+  }
+
+  // It changes no memo's answers, and only leaves a caller waiting that has had them all.
+  claim every memo: MemoId {
+    identical(memory.answers_of(memo), (old memory).answers_of(memo))
+  }
+
+  claim if result.waiter is some(waiter) { waiter.branch.has_had_all(waiter.memo, memory) }
 
   Job { task, frame } = @agenda.pop() else panic("an open branch has a task")
   match task {
