@@ -1,8 +1,5 @@
 # Notes
 
-## Open questions
-- **Must a part that several of an answer's inequalities share be counted once?** Remembering an answer counts a shared part once in its terms, and once in each inequality. So n inequalities on one list of n items take time and memory in proportion to n², as showing them in an answer already does. Doing better needs a new way to find the inequalities that follow from others.
-
 ## Rules that must always hold
 1. A branch that runs forever never keeps another branch from delivering its answers, remembered or not.
 2. No answer violates an inequality, and an answer shows each inequality that still restricts its unknowns.
@@ -13,6 +10,8 @@
 7. Where I write an alternative in a choice doesn't decide whether I can afford its answers. Twice as many alternatives may make one wait a few times as long, but one more never doubles the wait. This doesn't cover an alternative with endless choices inside it.
 8. Remembering a relation never changes which values it holds of.
 9. One call of a remembered relation never gives the same answer twice, and a cycle that finds nothing new ends.
+10. A filled-in answer has no leftovers, so each of its terms can go straight into a goal.
+11. The same answer is always filled in the same way, and filling it in again changes nothing.
 
 ## Other rules
 - A step is entering one relation, or trying one alternative, along with the equalities and inequalities written directly in it. Handing one remembered answer to one caller is a step too. So a step always ends, but takes longer on larger terms.
@@ -27,3 +26,6 @@
 - A query is refused if any call that it could reach is undefined or has the wrong number of arguments, even on a branch that would never run.
 - An answer leaves out an inequality that follows from another, and sorts the rest by their leftovers' numbers.
 - An answer with no unknowns prints as `yes`. A name that isn't a plain word prints in quotes.
+- Filling in gives `_0` the lowest number from 0 up that will do, then `_1`, and so on. A number won't do if it's in the answer's bindings, if another leftover has it, or if it would break one of the answer's inequalities (rules 2 and 4). So a filled-in answer has no inequalities left to show.
+- An inequality on several leftovers only holds back the last of them. A number that's only in an inequality is free for any leftover that it isn't forbidden for.
+- An answer that I built or edited myself is filled in by the same rules. An inequality on a leftover that isn't in its bindings can always be met. One that nothing can meet, such as `_0 != _0`, is a panic.
