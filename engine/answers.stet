@@ -3,6 +3,8 @@
 part proofs/answers
 
 import ./bindings { Bindings }
+import ./filling { filling_for }
+import ./leaves { with_numbers }
 import ./patterns { CompoundId, Frame, Shape, Symbol, Unknown, Value }
 import ./readings { Reading, Tree }
 import ./restrictions { Restriction, without_redundant }
@@ -19,6 +21,16 @@ pub data Answer {
 pub data Inequality { differences: List<Difference> }
 
 pub data Difference { leftover: Size, term: Term }
+
+// Returns one example of what the answer stands for, with a different number for each leftover.
+// `_0` gets the lowest from 0 up that isn't in the bindings and breaks no inequality, then `_1`
+// does, and so on.
+pub fn Answer.filled_in(self) -> Answer {
+  filling = filling_for(self)
+  var bindings = Map<Text, Term>()
+  for name, term in @bindings { bindings[name] = with_numbers(term, filling) }
+  Answer { bindings, inequalities: [] }
+}
 
 pub Answer is Shown {
   fn text(self) -> Text {
