@@ -4,7 +4,8 @@ import random { Rng }
 import relations { Answer, Goal, Rules, Search, Term, list, node, pair }
 
 import ./model {
-  Definition, State, assignments, leaves, solve, substituted, true_calls, unify, with_leaves,
+  Definition, State, assignments, filled_terms, leaves, solve, substituted, true_calls, unify,
+  with_leaves,
 }
 
 const asked: List<Text> = ["x", "y", "z"]
@@ -486,4 +487,71 @@ test "endless neighbors hide none of the answers from a cycle" (seed: u32) {
   var search = puzzle.search()
   found = search.collect(count: expected.size, budget: 200_000).answers
   for answer in expected { expect found.any(other => is_same(answer, other)) }
+}
+
+// Random rules have only one number, so they seldom forbid one that a leftover would get.
+fn numeric_puzzle(edit rng: Rng) -> Puzzle {
+  hidden: List<Text> = ["a", "b"]
+  unknowns = (asked[1..] + hidden).map(name => Term.unknown(name))
+  small = List.filled_by(4, at => Term.number(at))
+  terms = unknowns + small + [Term.number(-1), list([unknowns[0]])]
+  shown = List.filled_by(rng.below(5), _ => terms[rng.below(terms.size)])
+
+  var goals: List<Goal> = [:equal(:unknown("x"), node("f", shown))]
+  for _ in 0..rng.below(60) {
+    width = if rng.below(10) == 0 { 1 } else { 2 + rng.below(2) }
+    var left = copy unknowns
+    rng.shuffle(edit left)
+    left.truncate(width)
+    choices = if rng.below(4) == 0 { terms } else { small }
+    right = left.map(_ => choices[rng.below(choices.size)])
+    if left != right { goals.push(:differ(list(left), list(right))) }
+  }
+
+  Puzzle { rules: Map(), query: :fresh(hidden, :all_of(goals)) }
+}
+
+fn check_filling(puzzle: Puzzle, answers: [Answer]) {
+  for answer in answers {
+    example = answer.filled_in()
+    values = example.bindings.values()
+    expect example.bindings.keys() == asked and example.inequalities.is_empty()
+    expect values == filled_terms(answer)
+    expect example.filled_in() == example
+
+    // Whatever numbers it chose, the example has to be true of the rules.
+    expect covers(answer, values) and puzzle.solutions(values).size > 0
+  }
+}
+
+test "a filled-in answer is true of the rules, and has the model's numbers" (seed: u32) {
+  var rng = random.new(seed)
+  for kind in Kind.all {
+    puzzle = random_puzzle(edit rng, kind)
+    check_filling(puzzle, puzzle.answers())
+    check_filling(puzzle, puzzle.remembered(edit rng).answers())
+  }
+}
+
+test "a filled-in answer meets many inequalities on small numbers" (seed: u32) {
+  var rng = random.new(seed)
+  for _ in 0..5 {
+    puzzle = numeric_puzzle(edit rng)
+    check_filling(puzzle, puzzle.answers())
+  }
+}
+
+// The test above would pass on inequalities that never got in the way.
+test "inequalities on one leftover, and on several, often change how an answer is filled in" {
+  var rng = random.new(1), single_count = 0, joint_count = 0
+  for _ in 0..300 {
+    for answer in numeric_puzzle(edit rng).answers() {
+      singles = answer.inequalities.filter(inequality => inequality.differences.size == 1)
+      by_singles = Answer { ..answer, inequalities: singles }.filled_in()
+      if by_singles != Answer { ..answer, inequalities: [] }.filled_in() { single_count += 1 }
+      if by_singles != answer.filled_in() { joint_count += 1 }
+    }
+  }
+
+  expect single_count >= 30 and joint_count >= 30
 }

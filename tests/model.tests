@@ -1,7 +1,8 @@
-// A slow and obvious solver, written from the spec. It shares only the types of terms and goals
-// with the package, and it searches depth first, so any recursion in its rules has to end.
+// A slow and obvious solver, written from the spec. It shares only the types of terms, goals
+// and answers with the package, and it searches depth first, so any recursion in its rules has to
+// end.
 
-import relations { Goal, Term }
+import relations { Answer, Goal, Term }
 
 // Remembering a relation doesn't change what it holds of, so the model takes no notice of that.
 pub data Definition { parameters: List<Text>, body: Goal, is_remembered: Bool = false }
@@ -99,6 +100,38 @@ pub fn assignments(
     var more = copy names
     more[first] = value
     assignments(declared[1..], values, more)
+  })
+}
+
+// Fills in one leftover at a time, trying each number from 0 up. Returns the terms.
+pub fn filled_terms(answer: Answer) -> List<Term> {
+  var terms = answer.bindings.values(), numbers = List<Term>()
+  while terms.flat_map(leaves).any(leaf => leaf is :leftover(_)) {
+    var number = 0
+    while terms.flat_map(leaves).has(:number(number))
+        or breaks_inequality(answer, numbers + [Term.number(number)]) {
+      number += 1
+    }
+
+    numbers.push(:number(number))
+    terms = terms.map(term => with_first_leftovers(term, numbers))
+  }
+
+  terms
+}
+
+fn breaks_inequality(answer: Answer, values: [Term]) -> Bool {
+  answer.inequalities.any(inequality => inequality.differences.all(each => {
+    with_first_leftovers(:leftover(each.leftover), values)
+      == with_first_leftovers(each.term, values)
+  }))
+}
+
+fn with_first_leftovers(term: Term, values: [Term]) -> Term {
+  with_leaves(term, leaf => if leaf is :leftover(at) and at < values.size {
+    values[at]
+  } else {
+    leaf
   })
 }
 
