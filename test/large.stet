@@ -53,6 +53,66 @@ fn first_answers(rules: Rules, unknowns: [Text], goal: Goal, count: Size = 2) ->
   search.collect(count, budget: 2_000_000).answers
 }
 
+// Prints the answer too, since filling it in should take about as long as that.
+fn check_filling(title: Str, rules: Rules, goal: Goal, expected: Term) {
+  [answer] = first_answers(rules, ["x"], goal) else panic("expected one answer")
+  check("print {title}", () => "{answer}".size > size)
+
+  start = Clock.monotonic()
+  check("fill in {title}", () => answer.filled_in().bindings["x"] == expected)
+  if Clock.monotonic() - start >= 10s { panic("too slow: {title}") }
+}
+
+fn nested(bottom: Term) -> Term {
+  var term = bottom
+  for _ in 0..size { term = node("s", [term]) }
+  term
+}
+
+fn check_fillings(rules: Rules) {
+  names = List.filled_by(size, at => "v{at}")
+  unknowns = names.map(name => Term.unknown(name))
+  all = Goal.equal(x, list(unknowns))
+  check_filling("100,000 different leftovers", rules, :fresh(names, all), numbers(size))
+  check_filling(
+    "a leftover that's 100,000 deep",
+    rules,
+    :fresh(["y"], :equal(x, nested(y))),
+    nested(:number(0)),
+  )
+
+  known = List.filled_by(size, at => Term.number(at))
+  check_filling(
+    "100,000 leftovers before as many numbers",
+    rules,
+    :fresh(names, :equal(x, list(unknowns + known))),
+    list(List.filled_by(size, at => Term.number(size + at)) + known),
+  )
+
+  // Nobody takes 0, so each leftover has to get past it without trying all the others again.
+  check_filling(
+    "100,000 leftovers that mustn't be 0",
+    rules,
+    :fresh(names, :all_of([all] + unknowns.map(unknown => Goal.differ(unknown, :number(0))))),
+    list(List.filled_by(size, at => Term.number(at + 1))),
+  )
+
+  // All the others then take the numbers that the first one passed over.
+  check_filling(
+    "100,000 leftovers whose first has as many inequalities",
+    rules,
+    :fresh(names, :all_of([all] + known.map(number => Goal.differ(unknowns[0], number)))),
+    pair(:number(size), numbers(size - 1)),
+  )
+
+  check_filling(
+    "100,000 leftovers that share one inequality",
+    rules,
+    :fresh(names, :all_of([all, :differ(x, numbers(size))])),
+    list(known[..size - 1] + [Term.number(size)]),
+  )
+}
+
 fn main() {
   rules = large_rules()
   long = numbers(size)
@@ -140,4 +200,6 @@ fn main() {
       :equal(x, :empty),
     ])).size == 1
   })
+
+  check_fillings(rules)
 }
