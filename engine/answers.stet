@@ -3,8 +3,8 @@
 part proofs/answers
 
 import ./bindings { Bindings }
-import ./filling { filling_for }
-import ./leaves { with_numbers }
+import ./filling { filling_for, fills_every_leftover, fits, is_lowest }
+import ./leaves { Filling, filled, has_leftovers, with_numbers }
 import ./patterns { CompoundId, Frame, Shape, Symbol, Unknown, Value }
 import ./readings { Reading, Tree }
 import ./restrictions { Restriction, without_redundant }
@@ -26,9 +26,30 @@ pub data Difference { leftover: Size, term: Term }
 // `_0` gets the lowest from 0 up that isn't in the bindings and breaks no inequality, then `_1`
 // does, and so on.
 pub fn Answer.filled_in(self) -> Answer {
+  claim result.bindings.keys() == @bindings.keys() and result.inequalities.is_empty()
+  claim any filling: Filling {
+    fits(self, filling)
+      and is_lowest(self, filling)
+      and result.bindings.values() == @bindings.values().map(term => filled(term, filling))
+  }
+
+  claim not result.bindings.values().any(term => has_leftovers(term))
+  claim if not @bindings.values().any(term => has_leftovers(term)) {
+    result.bindings.values() == @bindings.values()
+  }
+
   filling = filling_for(self)
+  proof fills_every_leftover(self, filling)
+
   var bindings = Map<Text, Term>()
-  for name, term in @bindings { bindings[name] = with_numbers(term, filling) }
+  for at, name in @bindings.keys() {
+    invariant bindings.keys() == @bindings.keys()[..at]
+    invariant bindings.values() == @bindings.values()[..at].map(term => filled(term, filling))
+
+    bindings[name] = with_numbers(@bindings[name], filling)
+  }
+
+  prove bindings.values() == @bindings.values().map(term => filled(term, filling))
   Answer { bindings, inequalities: [] }
 }
 
