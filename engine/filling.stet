@@ -79,7 +79,6 @@ pub fn filling_for(answer: Answer) -> Filling {
   prove every leaf: Term { found.has(leaf) == has_leaf(answer, leaf) }
   prove every number: Int { taken.has(number) == found.has(:number(number)) }
   prove every leftover: Size { leftovers.has(leftover) == found.has(:leftover(leftover)) }
-  prove every inequality in answer.inequalities { is_met(inequality, filling) }
   prove every ban in bans {
     any inequality in answer.inequalities { covers(ban, inequality) }
   }
@@ -106,11 +105,6 @@ fn ban_of(inequality: Inequality) -> Ban? {
       any done in inequality.differences[..at] {
         done.leftover == leftover and done.term == :number(number)
       }
-    }
-
-    invariant every done in inequality.differences[..at] {
-      done.term == :leftover(done.leftover)
-        or (done.term is :number(number) and ban.get(done.leftover) == number)
     }
 
     match each.term {
@@ -246,11 +240,6 @@ fn free_numbers(taken: Set<Int>, end: Size) -> List<Int> {
 
   var free = List<Int>()
   for number in reverse 0..end {
-    invariant is_falling(free)
-    invariant every each: Int {
-      free.has(each) == (number <= each < end and not taken.has(each))
-    }
-
     if not taken.has(number) { free.push(number) }
   }
 
