@@ -176,29 +176,9 @@ fn lowest_filling(leftovers: [Size], taken: Set<Int>, bans: [Ban]) -> Filling {
       if spare.has(lower) { refused.has(lower) }
     }
 
-    prove every other, _ in filling { other < leftover }
     spec before = filling
     filling[leftover] = spare.remove(at)
-    prove every ban in bans {
-      if is_broken(ban, filling) { completes(ban, before, leftover, filling[leftover]) }
-    }
-
-    prove every ban in bans {
-      every each: Size {
-        every lower: Int {
-          if each <= leftover and completes(ban, before, each, lower) {
-            completes(ban, filling, each, lower)
-          }
-        }
-      }
-    }
-
-    prove every each: Size {
-      every lower: Int {
-        if is_given_before(before, each, lower) { is_given_before(filling, each, lower) }
-      }
-    }
-
+    proof one_more_number(bans, before, leftover, filling[leftover], filling)
     prove every lower in 0..filling[leftover] {
       taken.has(lower)
         or is_given_before(before, leftover, lower)

@@ -31,6 +31,37 @@ spec fn is_falling(numbers: [Int]) -> Bool {
   }
 }
 
+// Numbering the next leftover only breaks a ban that it completes, and whatever held back an
+// earlier one still does.
+proof fn one_more_number(bans: [Ban], before: Filling, next: Size, number: Int, after: Filling) {
+  require every leftover, _ in before { leftover < next }
+  require every leftover: Size {
+    after.get(leftover) == if leftover == next { number } else { before.get(leftover) }
+  }
+
+  claim every ban in bans {
+    if is_broken(ban, after) {
+      is_broken(ban, before) or completes(ban, before, next, number)
+    }
+  }
+
+  claim every ban in bans {
+    every leftover: Size {
+      every lower: Int {
+        if leftover <= next and completes(ban, before, leftover, lower) {
+          completes(ban, after, leftover, lower)
+        }
+      }
+    }
+  }
+
+  claim every leftover: Size {
+    every lower: Int {
+      if is_given_before(before, leftover, lower) { is_given_before(after, leftover, lower) }
+    }
+  }
+}
+
 pub proof fn fills_every_leftover(answer: Answer, filling: Filling) {
   require fits(answer, filling)
   claim every term in answer.bindings.values() {
