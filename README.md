@@ -65,6 +65,30 @@ A `Term` is `:atom("tea")`, `:number(3)`, `:unknown("x")`, `:empty`, `pair(head,
 
 An `Answer` has `bindings`, a Map from each unknown that you asked for to its term. What's still unknown is `:leftover(0)`, `:leftover(1)` and so on, in order of first appearance. Each of its `inequalities` lists `differences`, of which at least one must hold, and prints as `_0 != 1` or `(_0 != 1 or _1 != 2)`.
 
+## Filling in an answer
+`answer.filled_in()` returns another answer, with a whole number in place of each leftover. Its terms can go straight into a goal, or into your own code as test data. With the `rules` from the first example:
+
+```stet
+var search = rules.ask(["x", "y", "z"], :all_of([:call("join", [x, y, z]), :differ(y, :number(0))]))
+for answer in search.collect(count: 3, budget: 1000).answers {
+  Console.print("{answer}")
+  Console.print("  {answer.filled_in()}")
+}
+```
+```
+x = [], y = _0, z = _0 where _0 != 0
+  x = [], y = 1, z = 1
+x = [_0], y = _1, z = [_0 | _1] where _1 != 0
+  x = [0], y = 1, z = [0 | 1]
+x = [_0, _1], y = _2, z = [_0, _1 | _2] where _2 != 0
+  x = [0, 1], y = 2, z = [0, 1 | 2]
+```
+
+- **`_0` gets the lowest number from 0 up that will do,** then `_1`, and so on. A number won't do if it's already in the bindings, or another leftover has it. So `x = [0, _0, 2, _1, _0]` becomes `x = [0, 1, 2, 3, 1]`.
+- **Nor will one that breaks an inequality,** since the example wouldn't be true of your rules. So `x = _0, y = _1 where _0 != 0` becomes `x = 1, y = 0`, and has no inequalities left to show.
+- An answer with no leftovers comes back as it is, so filling in twice changes nothing.
+- It needs only the answer, leaves that as it was and takes none of a search's steps. Its time grows with the answer's printed size: 100,000 leftovers take about 20 ms, which is a few times as long as printing them.
+
 ## Remembered relations
 An ordinary relation that goes round a cycle repeats its answers forever. Define it as remembered, and the search can finish, even if the relation calls itself before anything else.
 
@@ -137,7 +161,7 @@ A step takes a microsecond or two on small terms. Memory can grow with each step
 The budget counts steps, and doesn't limit these:
 - A step may have to look through a long term that the search built, to see that an unknown isn't bound to a term that contains it. That's usually done once for each term, but unusual rules can repeat it at every step. One example is a rule that adds eight or more items to its result at a time, with a long list of unknowns among them.
 - Binding an unknown rechecks the inequalities on it, so trying each row of a large table against very many of those is slow.
-- Terms share their parts, so a search can quickly return one that's far too large to print, compare or put in another goal.
+- Terms share their parts, so a search can quickly return one that's far too large to print, fill in, compare or put in another goal.
 
 Stet's own `==` runs out of stack on nodes that are nested about a million deep. Searching with those and printing them both work.
 
@@ -151,6 +175,14 @@ These hold of the calls that return. The proofs start from your rules as they've
 - An answer's terms are just what its branch bound your unknowns to, with a different leftover for each unknown that's unbound. The leftovers in those terms are numbered in order of first appearance.
 
 These stop at an answer's `bindings`. Its list of `inequalities` is only tested.
+
+**Filling in**
+- A filled-in answer has the same names in the same order, and no leftovers or inequalities. Its terms are the original's, with one number for each leftover, wherever that appears.
+- Different leftovers get different numbers. None is negative or already in the bindings, and together they meet each inequality that the answer lists.
+- No leftover could have had a lower number, given those before it.
+- An answer with no leftovers keeps its terms.
+
+These start from the answer. That a filled-in answer is true of your rules is only tested.
 
 **Steps**
 - `next` and `collect` never take more steps than their budget. They say `:out_of_steps` only when it's all spent, and `:finished` only when no branch is open.
@@ -178,11 +210,14 @@ That bounds one wait. The line can grow between a branch's turns, and many choic
 ## What's checked at run time
 A search panics if the engine breaks one of these, and the proofs rely on that: a binding mentions only unknowns that have been made, an inequality waits only for such an unknown, a call's arguments are older than the relation's own unknowns, a term has as many children as its kind needs, a query's unknowns have different names, each call is to a defined relation, a caller only takes an answer that's there, no more callers wake than were waiting, and each turn goes to an open branch that has something to do.
 
+Filling in panics in the same way if it runs out of numbers to try or loses a part of a term. It also panics on an inequality that nothing can meet, such as `_0 != _0`, which only an answer that you built yourself can have.
+
 ## What's only tested
 - That goals are compiled correctly, and so that answers are true of your rules as you wrote them and none is missed. Random rules are compared with a plain solver: without recursion, with up to four levels of it, and with no limit on it, where the answers that take up to three levels are compared.
 - That an answer lists just the inequalities that restrict its leftovers, and that those mention no other leftovers.
 - That remembering changes no values, gives no answer twice and lets a cycle finish. Random rules are compared with the same rules left ordinary, and random cycles over a few atoms with a plain solver that adds facts until no more follow.
 - That a long computation keeps its share beside endless remembered calls and callers, and that remembering takes time in proportion to size.
+- That a filled-in answer is true of your rules, and that filling in a search's answer doesn't panic. The answers to random rules are filled in, put to the plain solver and compared with a plain way of filling in. Answers with 100,000 leftovers, levels or inequalities are timed.
 - That each step ends, and doesn't panic.
 - That the alternatives of a choice get equal shares, and that an alternative's place does little to its wait. Random choices are tried in a query, in a relation, after other goals and deep inside other choices.
 - That pausing a search changes nothing, and that lists, tables and nesting of size 100,000 work.

@@ -127,3 +127,11 @@ test "an inequality that nothing can meet is a panic" {
   answer = each(by_hand([]), by_hand([(2, :leftover(2))]))
   expect tasks.isolated(() => answer.filled_in()) fails tasks.StopReport { .. }
 }
+
+test "the examples in README.md" {
+  goal = Goal.all_of([:call("append", [x, y, z]), :differ(y, zero)])
+  var search = sample_rules().ask(["x", "y", "z"], goal)
+  expect search.collect(count: 3, budget: 1000).answers.map(answer => "{answer.filled_in()}")
+    == ["x = [], y = 1, z = 1", "x = [0], y = 1, z = [0 | 1]", "x = [0, 1], y = 2, z = [0, 1 | 2]"]
+  expect filled(["x"], [:equal(x, list([zero, a, two, b, a]))]) == "x = [0, 1, 2, 3, 1]"
+}
