@@ -10,7 +10,7 @@
 7. Where I write an alternative in a choice doesn't decide whether I can afford its answers. Twice as many alternatives may make one wait a few times as long, but one more never doubles the wait. This doesn't cover an alternative with endless choices inside it.
 8. Remembering a relation never changes which values it holds of.
 9. One call of a remembered relation never gives the same answer twice, and a cycle that finds nothing new ends.
-10. A filled-in answer has no leftovers, so each of its terms can go straight into a goal.
+10. A filled-in answer has no leftovers, so each of its terms can go straight into a goal. Rules 2 and 4 hold of it too.
 11. The same answer is always filled in the same way, and filling it in again changes nothing.
 
 ## Other rules
@@ -26,6 +26,5 @@
 - A query is refused if any call that it could reach is undefined or has the wrong number of arguments, even on a branch that would never run.
 - An answer leaves out an inequality that follows from another, and sorts the rest by their leftovers' numbers.
 - An answer with no unknowns prints as `yes`. A name that isn't a plain word prints in quotes.
-- Filling in gives `_0` the lowest number from 0 up that will do, then `_1`, and so on. A number won't do if it's in the answer's bindings, if another leftover has it, or if it would break one of the answer's inequalities (rules 2 and 4). So a filled-in answer has no inequalities left to show.
-- An inequality on several leftovers only holds back the last of them. A number that's only in an inequality is free for any leftover that it isn't forbidden for.
-- An answer that I built or edited myself is filled in by the same rules. An inequality on a leftover that isn't in its bindings can always be met. One that nothing can meet, such as `_0 != _0`, is a panic.
+- In filling in, an inequality on several leftovers only holds back the last of them. So `x = _0, y = _1 where (_0 != 0 or _1 != 1)` becomes `x = 0, y = 2`.
+- An answer that I built or edited myself is filled in by the same rules. An inequality on a leftover that isn't in its bindings can always be met.
