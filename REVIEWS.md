@@ -1,0 +1,60 @@
+# Reviews
+
+## 2027-01-07, at 7ffc8e7
+Three bugs, all in how long an answer takes. I saw no wrong, missing or repeated answer, and no panic.
+
+**What I tried,** through a built caller:
+- About 25,000 random sets of rules without recursion, both ordinary and remembered, against a separate solver. The terms, the inequalities and the numbering all matched, and each filled-in answer was an example of its original.
+- 2,500 random sets of freely recursive rules, for 20,000 steps each, both with and without remembering. 37 of those runs were cut off for time. The 36 with remembered relations slow down with about the square of the steps, and the other keeps an inequality between terms that keep growing.
+- About 40 everyday rules at two sizes (lists, queues, lookups, type inference, left-recursive grammars), recursion a million deep, odd names and numbers, a budget of 0, a copied search and an answer built by hand.
+- Long computations beside endless alternatives, with the alternatives in each order.
+
+Below, `,` is `:all_of` and `;` is `:any_of`, and capitals are unknowns, which are fresh unless they're parameters or asked for. `1..n` is a known list of n different numbers, `fail` is `:any_of([])`, and `join` is as in README.md.
+```
+spin               :- spin
+spread             :- spread ; spread
+litter(X)          :- X = [] ; spin ; X = [H | T], litter(T)
+same_length(X, Y)  :- X = [], Y = [] ; X = [A | S], Y = [B | T], same_length(S, T)
+absent(X, Y)       :- Y = [] ; Y = [H | T], X != H, absent(X, T)
+is_list(X)         :- X = [] ; X = [H | T], is_list(T)    remembered
+grow(X)            :- grow(l(X)) ; grow(r(X))             remembered
+```
+
+### Bug 1. Endless alternatives starve one that only checks a 20-item list with a remembered relation
+**Input.** A query with no unknowns, and one choice of three alternatives:
+```
+  litter(1..20), is_list(1..20), fail
+; join(1..150, [], X), is_list(1..20)
+; join(1..150, [], X), grow([])
+```
+**Right answer.** `yes`, within a few thousand steps. The second alternative takes 538 steps alone, and has no endless choice inside it. README.md gives it about 2 × 3 × 538 steps "whatever the others do", and says that a call first made deep inside other choices "doesn't starve a later caller". SPEC.md and NOTES.md rule 1 say the same of any endless branch. README.md does allow such a call to run "much more slowly", but here each item about doubles the wait.
+
+**What it did.** `:out_of_steps` after 5,000,000 steps and 13 s, in all six orders of the alternatives.
+
+| Items in both `is_list` calls | Steps | With `is_list` ordinary |
+|-|-|-|
+| 10 | 5,750 | 2,438 |
+| 15 | 284,966 | 2,534 |
+| 20 | over 5,000,000 | 2,630 |
+| 50 | over 5,000,000 | 3,226 |
+
+With 20 items it takes 1,242 steps without the first alternative, 1,836 without the third, and 3,254 with `spread` in place of `grow([])`. It depends on timing: with `1..200` in both joins, 20 items take 3,174 steps, and 50 take over 5,000,000.
+
+### Bug 2. Handing over an answer takes minutes, for inequalities that it doesn't even show
+**Input.** Ask for `M` alone, in `same_length(1..n, L), same_length(1..n, M), absent(L, M)`.
+
+**Right answer.** `M = [_0, _1, …]` with no inequalities, in well under a second for n = 8,000. README.md says that showing an answer's inequalities takes time in proportion to length. Its warning about many inequalities on one list is only for remembered answers.
+
+**What it did.** One `next` took 4 s for n = 2,000, 18 s for 4,000 and 114 s for 8,000, and hadn't ended after 330 s for 32,000. With `fail` after it, so that there's no answer to hand over, the search for 4,000 takes 34 ms.
+
+### Bug 3. One more alternative can nearly triple another's wait
+**Input.** `join(1..200, [], X) ; spin`, and then the same with `; spread` added.
+
+**Right answer.** Fewer than twice the steps, by NOTES.md rule 7: "one more never doubles the wait". The join has no endless choice inside it, so the rule's exception doesn't apply.
+
+**What it did.** 1,205 steps, and then 3,502. With nine `spin`s it's 5,990 and then 12,636, or 14,510 if the one added is `grow([])`. The counts are the same as with `spread` if the added alternative is a finite tree of choices, 12 deep. The waits with `spread` are within README.md's 2 × n × m, so the owner may prefer to reword the rule.
+
+### For the owner to decide
+README.md names these limits, but everyday rules run into them.
+- **Should an ordinary relation be able to walk down a known list, and call a remembered one at each place, in linear time?** With `starts(S) :- S = [0, 1 | T]` remembered, `join(A, S, 1..32000), starts(S)` takes 275 s to finish. With `starts` ordinary it takes 0.24 s. README.md allows each call time in proportion to its size, but also says "walking down a known list of n items takes time in proportion to n", which a reader could take to cover this. A long constant list that a remembered relation's body passes to another is slow in the same way: 16,000 calls with a list of 4,000 take 17 s.
+- **Is a lookup that's run backward fast enough?** `lookup(K, L, V) :- L = [p(K, V) | T] ; L = [p(J, W) | T], K != J, lookup(K, T, V)` takes 18 s to list the entries of a 16,000-item list, and 0.3 s for 2,000. README.md says that binding an unknown rechecks its inequalities.
