@@ -166,11 +166,13 @@ The budget counts steps, and doesn't limit these:
 Stet's own `==` runs out of stack on nodes that are nested about a million deep. Searching with those and printing them both work.
 
 ## What's proved
-These hold of the calls that return. The proofs start from your rules as they've been compiled.
+These hold whenever one of the package's functions returns. That it does return, without a panic, is only tested. So is turning your goals into the form that a search runs, which is where the proofs start.
+
+A *branch* is one way through the choices so far, with its own bindings and inequalities. It's *open* while it has something to do, and is a *solution* once it has met all of its goals.
 
 **Answers**
 - No unknown is ever bound to a term that contains it, directly or through other unknowns.
-- A branch's bindings never violate an inequality that it has passed, whichever came first.
+- A branch's bindings never violate one of its inequalities, whether they were made before it or after.
 - An equality or an inequality rules out just the values that break it, and ends a branch only if none are left.
 - An answer's terms are just what its branch bound your unknowns to, with a different leftover for each unknown that's unbound. The leftovers in those terms are numbered in order of first appearance.
 
@@ -182,11 +184,11 @@ These stop at an answer's `bindings`. Its list of `inequalities` is only tested.
 - No leftover could have had a lower number, given those before it.
 - An answer with no leftovers keeps its terms.
 
-These start from the answer. That a filled-in answer is true of your rules is only tested.
+These take the original answer as given. That a filled-in answer is true of your rules is only tested.
 
 **Steps**
 - `next` and `collect` never take more steps than their budget. They say `:out_of_steps` only when it's all spent, and `:finished` only when no branch is open.
-- A search starts with one branch, which has the whole query to do. A turn moves its branch on, by replacing an ordinary call with the relation's body or trying a choice's next alternative, and keeps the goals after that. Each call gets new unknowns.
+- A search starts with one branch, which has the whole query to do. At an ordinary call, a step puts the relation's body in its place, and at a choice it tries the next alternative. Either way it keeps the goals after that. Each call gets new unknowns.
 - A choice loses no alternative. The one that's tried fails, is a solution or goes on as an open branch, and all of the later ones are kept, with the bindings as they were.
 - `next` and `collect` hand over an answer for each solution of the query that their steps come to, in order, and no others.
 
@@ -198,14 +200,14 @@ These are about each step. That the steps add up to all of a query's answers is 
 - A call's work is begun only if the call is found to be new, and starts with none of its caller's inequalities. Its solutions go to that call, and not to the query.
 - An answer that has been remembered is never lost or changed.
 
-These stop at the memory. Finding whether a call or an answer is new, and that what's stored means the same as what was found, are only tested.
+These are about who gets which answers, and not about what the answers say. It's only tested that a call is worked out for its caller's arguments, that an answer's terms and inequalities reach the caller's unknowns intact, and that repeated calls and answers are told from new ones. So the proofs don't show that an answer which came through a remembered relation meets that relation's equalities and inequalities.
 
 **Fairness**
-- A step leaves every other open branch as it was, and nearer to its turn. So whatever the others do, an open branch gets its turn within two steps for each place in the line.
-- Each open branch has a place, and one that's partway through a choice may have spare ones. A choice has fewer of those than the most branches that have been open at once. It also has at most one for each alternative that it has tried after its first, though counting the tries is only tested.
-- After n steps the line has at most 1.5 × (n + 1) places, spare ones included. So a branch that's open then gets its turn within 3 × (n + 1) more steps.
+- A branch that's open after n steps gets its turn within 3 × (n + 1) more, whatever the others do. Until then, their steps leave it as it was.
+- More exactly, it waits at most two steps for each place in [the line](#steps-and-fairness), which has at most 1.5 × (n + 1) places after n steps.
+- Each open branch has a place in the line. One that's partway through a choice may have spare places too, but fewer than the most branches that have been open at once. It also has at most one for each alternative that it has tried after its first, though counting the tries is only tested.
 
-That bounds one wait. The line can grow between a branch's turns, and many choices can hold spare places at once, so it doesn't make a long computation affordable. The shares do that, and they're only tested.
+That bounds the wait for one turn, and not for an answer, since each wait can be a few times as long as the last. That a long computation or a remembered call's work keeps its share of the steps is only tested, and REVIEWS.md has a case where a remembered call's doesn't.
 
 ## What's checked at run time
 A search panics if the engine breaks one of these, and the proofs rely on that: a binding mentions only unknowns that have been made, an inequality waits only for such an unknown, a call's arguments are older than the relation's own unknowns, a term has as many children as its kind needs, a query's unknowns have different names, each call is to a defined relation, a caller only takes an answer that's there, no more callers wake than were waiting, and each turn goes to an open branch that has something to do.
