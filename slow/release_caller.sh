@@ -1,6 +1,7 @@
 #!/bin/sh
 # Releases README.md's first example, in a new program that adds this package as README.md says.
-# Run it from the package's folder. It takes a few minutes.
+# Then proves all of the package's claims from there. A caller isn't given proofs/found/, so a proof
+# that only just passes here can fail there. Run it from the package's folder. It takes minutes.
 set -eu
 
 package=$PWD
@@ -22,4 +23,5 @@ git -c user.name=caller -c user.email=caller@example.com commit --quiet --messag
 stet release
 block 2 > ../expected
 out/main | diff ../expected -
-echo "The caller is released."
+stet prove deps
+echo "The caller is released, and has proved the package's claims."
