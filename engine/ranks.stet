@@ -114,25 +114,32 @@ pub fn Ranks.set_limit(
 }
 
 // Binding an unknown to a tree that ranks below it keeps every limit true.
-pub proof fn binding_keeps_limits(ranks: Ranks, reading: Reading, unknown: Int, tree: Tree) {
+pub proof fn binding_keeps_limits(ranks: Ranks, reading: Reading, unknown: Unknown, tree: Tree) {
   require ranks.suit(reading) and ranks.is_within(tree, ranks.rank(unknown) - 1)
 
   spec next = Reading.replacing(reading, unknown, tree)
   claim ranks.suit(next)
 
-  prove every whole: Tree {
-    every leaf: Int {
-      if whole.replaced(unknown, tree).contains(leaf) {
-        whole.contains(leaf) or (whole.contains(unknown) and tree.contains(leaf))
-      }
-    }
-  } by {
-    leaves_after_replacing(whole, unknown, tree)
+  // First for each unknown's rank.
+  prove every holder: Unknown { ranks.is_within(next.of_unknown(holder), ranks.rank(holder)) } by {
+    stays_within(ranks, reading.of_unknown(holder), ranks.rank(holder), unknown, tree)
   }
 
-  prove every each: Value {
-    next.tree(each) == reading.tree(each).replaced(unknown, tree)
+  // Then for each limit that has been found.
+  prove every limit: Limit {
+    if ranks.is_within(reading.tree(limit.value), limit.rank) {
+      ranks.is_within(next.tree(limit.value), limit.rank)
+    }
   } by {
-    replacing_in_value(reading, unknown, tree, each)
+    replacing_in_value(reading, unknown, tree, limit.value)
+    stays_within(ranks, reading.tree(limit.value), limit.rank, unknown, tree)
   }
+}
+
+// The same, for one limit.
+proof fn stays_within(ranks: Ranks, whole: Tree, limit: Int, unknown: Unknown, tree: Tree) {
+  require ranks.is_within(whole, limit) and ranks.is_within(tree, ranks.rank(unknown) - 1)
+  claim ranks.is_within(whole.replaced(unknown, tree), limit)
+
+  leaves_after_replacing(whole, unknown, tree)
 }

@@ -107,16 +107,41 @@ fn refile(
     invariant every each in accepted { is_watched(bindings, watching, each, added[at..]) }
 
     spec before = watching
-    due = watchers_of(watching, equation.unknown)
-    for done, watch in due {
-      invariant every each in due[..done] { is_watched(bindings, watching, each.apart, []) }
-
-      if not file(bindings, edit watching, watch) { return false }
-    }
+    if not refile_under(bindings, edit watching, equation.unknown, accepted) { return false }
 
     prove every each in accepted { is_watched(bindings, watching, each, added[at + 1..]) } by {
-      still_watched(bindings, before, watching, each, added[at..])
+      still_watched(bindings, before, watching, each, added, at)
     }
+  }
+
+  true
+}
+
+// The same, for one unknown.
+fn refile_under(
+  bindings: Bindings,
+  edit watching: Watching,
+  unknown: Unknown,
+  accepted: ProofOnly<List<Apart>>,
+) -> Bool {
+  proved require only_has(bindings, watching, accepted)
+  claim only_has(bindings, watching, accepted) and has_all(watching, old watching)
+  claim every apart: Apart {
+    if result and is_filed(old watching, unknown, apart) {
+      is_watched(bindings, watching, apart, [])
+    }
+  }
+
+  claim every reading: Reading {
+    if bindings.allows(reading) and keeps_apart(reading, accepted) { result }
+  }
+
+  due = watchers_of(watching, unknown)
+  for done, watch in due {
+    invariant only_has(bindings, watching, accepted) and has_all(watching, old watching)
+    invariant every each in due[..done] { is_watched(bindings, watching, each.apart, []) }
+
+    if not file(bindings, edit watching, watch) { return false }
   }
 
   true
@@ -132,7 +157,7 @@ fn file(bindings: Bindings, edit watching: Watching, watch: Watch) -> Bool {
     }
   }
 
-  claim has_all(watching, old watching)
+  claim has_all(watching, old watching) and (result or identical(watching, old watching))
   claim every unknown: Unknown {
     every each in filed(watching, unknown) {
       filed(old watching, unknown).has(each)

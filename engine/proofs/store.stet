@@ -53,15 +53,17 @@ spec fn is_watched(bindings: Bindings, watching: Watching, apart: Apart, due: [E
   }
 }
 
-// The first of the due unknowns has been rechecked.
+// The due unknown at this place has been rechecked.
 proof fn still_watched(
   bindings: Bindings,
   before: Watching,
   after: Watching,
   apart: Apart,
   due: [Equation],
+  at: Int,
 ) {
-  require due.size > 0 and has_all(after, before) and is_watched(bindings, before, apart, due)
-  require if is_filed(before, due[0].unknown, apart) { is_watched(bindings, after, apart, []) }
-  claim is_watched(bindings, after, apart, due[1..])
+  require 0 <= at < due.size and has_all(after, before)
+  require is_watched(bindings, before, apart, due[at..])
+  require if is_filed(before, due[at].unknown, apart) { is_watched(bindings, after, apart, []) }
+  claim is_watched(bindings, after, apart, due[at + 1..])
 }
