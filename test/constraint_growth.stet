@@ -115,7 +115,44 @@ fn check_any_inequalities(start: Start, target: Target) {
   })
 }
 
+fn check_left_out() {
+  var rules = list_rules()
+  rules.define("absent", ["x", "y"], :any_of([
+    :equal(y, :empty),
+    :fresh(["head", "tail"], :all_of([
+      :equal(y, pair(head, tail)),
+      :differ(x, head),
+      :call("absent", [x, tail]),
+    ])),
+  ]))
+  rules.define("again", ["z", "x", "y"], :any_of([
+    :equal(z, :empty),
+    :fresh(["head", "tail"], :all_of([
+      :equal(z, pair(head, tail)),
+      :differ(x, y),
+      :call("again", [tail, x, y]),
+    ])),
+  ]))
+
+  check("leave out inequalities on a long list that isn't shown", size => {
+    answer = only_answer(rules, ["y"], :fresh(["x"], :all_of([
+      :call("same_length", [numbers(size), x]),
+      :call("same_length", [numbers(size), y]),
+      :call("absent", [x, y]),
+    ])))
+
+    answer.bindings["y"] == list(List.filled_by(size, at => Term.leftover(at)))
+      and answer.inequalities.is_empty()
+  })
+
+  check("show an inequality once, though it was stated for each item", size => {
+    answer = only_answer(rules, ["x"], :call("again", [numbers(size), x, numbers(size)]))
+    "{answer}" == "x = _0 where _0 != {numbers(size)}"
+  })
+}
+
 fn main() {
+  check_left_out()
   var rng = random.new(1)
   check_all_alike()
   for order in Order.all {

@@ -1,4 +1,4 @@
-import relations { list }
+import relations { Goal, Term, list }
 
 import ./samples { answers, numbers, sample_rules, x, y, z }
 
@@ -28,6 +28,20 @@ test "a relation's inequalities reach the answer" {
   expect answers(["x"], :call("absent", [x, numbers([1, 2])]))
     == ["x = _0 where _0 != 1, _0 != 2", "finished"]
   expect answers([], :call("absent", [:number(2), numbers([1, 2])])) == ["finished"]
+}
+
+test "an inequality on a list of unknowns is shown only if that list is" {
+  (a, b) = (Term.unknown("a"), Term.unknown("b"))
+  (c, d) = (Term.unknown("c"), Term.unknown("d"))
+  goal = Goal.fresh(["a", "b", "c", "d"], :all_of([
+    :equal(x, list([a, b])),
+    :equal(y, list([c, d])),
+    :call("absent", [x, y]),
+  ]))
+
+  expect answers(["y"], :fresh(["x"], goal)) == ["y = [_0, _1]", "finished"]
+  expect answers(["x", "y"], goal)
+    == ["x = [_0, _1], y = [_2, _3] where _2 != [_0, _1], _3 != [_0, _1]", "finished"]
 }
 
 test "no list is itself with an item in front" {
