@@ -1,7 +1,7 @@
 // Checks that equal unknowns and inequalities take time in proportion to their number and size.
 
 import random { Rng }
-import relations { Goal, Rules, Term, list, pair }
+import relations { Goal, Rules, Term, list, node, pair }
 
 import ./growth/common {
   both_lists, check, head, list_rules, numbers, only_answer, rest, tail, x, y, z,
@@ -151,8 +151,74 @@ fn check_left_out() {
   })
 }
 
+// Why an answer doesn't show an inequality.
+type Reason = not_shown | not_shown_at_the_end | repeated | special_case | circular | settled_later
+
+// The long list that all of the inequalities share.
+type Shared = of_numbers | of_leftovers | written_in_a_relation
+
+// Many inequalities share one long list z, and the answer shows one of them at most.
+fn check_any_left_out(reason: Reason, shared: Shared, is_remembered: Bool) {
+  check("leave out what's {reason}, on a list {shared}, remembered: {is_remembered}", size => {
+    names = List.filled_by(size, at => "v{at}")
+    items = List.filled_by(size, at => {
+      if shared is :of_leftovers { Term.unknown(names[at]) } else { Term.number(at) }
+    })
+
+    // The relation is given a different number y each time, and makes its own terms around z.
+    long = if shared is :written_in_a_relation { list(items) } else { z }
+    (left, right, shown_count) = match reason {
+      :not_shown => (x, list([y, rest], long), 0)
+      :not_shown_at_the_end => (x, list([y, long, rest]), 0)
+      :repeated => (pair(y, x), pair(y, node("f", [long])), 1)
+      :special_case => (pair(x, head), pair(long, y), 1)
+      :circular => (x, list([y, x, long]), 0)
+      :settled_later => (pair(x, tail), pair(pair(y, long), :empty), 0)
+    }
+
+    var rules = Rules.new()
+    parameters: List<Text> = ["x", "head", "tail", "z"]
+    given = parameters.map(name => Term.unknown(name))
+    rules.define("apart", parameters + ["y"], :fresh(["rest"], :differ(left, right)))
+
+    var goals = List.filled_by(size, at => Goal.call("apart", given + [Term.number(at)]))
+    goals.push(:equal(z, list(items)))
+    goals.push(:any_of([:equal(tail, :number(0))]))
+    if reason is :special_case { goals.push(:any_of([:differ(x, z)])) }
+
+    body = Goal.fresh(names, :all_of(goals))
+    if is_remembered {
+      rules.define_remembered("all", parameters, body)
+    } else {
+      rules.define("all", parameters, body)
+    }
+
+    only_answer(rules, parameters, :call("all", given)).inequalities.size == shown_count
+  })
+}
+
+fn check_special_cases_of_a_pair() {
+  check("leave out special cases of an inequality on two unknowns", size => {
+    goals = List.filled_by(size, at => {
+      Goal.differ(list([x, y, head]), list([:empty, :empty, pair(:number(at), z)]))
+    })
+
+    general = Goal.differ(pair(x, y), pair(:empty, :empty))
+    goal = Goal.fresh(["z"], :all_of([Goal.equal(z, numbers(size))] + goals + [general]))
+    "{only_answer(Rules.new(), ["x", "y", "head"], goal).inequalities}"
+      == "[(_0 != [] or _1 != [])]"
+  })
+}
+
 fn main() {
   check_left_out()
+  check_special_cases_of_a_pair()
+  for reason in Reason.all {
+    for shared in Shared.all {
+      for is_remembered in [false, true] { check_any_left_out(reason, shared, is_remembered) }
+    }
+  }
+
   var rng = random.new(1)
   check_all_alike()
   for order in Order.all {
