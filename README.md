@@ -156,11 +156,12 @@ A step enters one relation, tries one alternative or hands one remembered answer
 In a conjunction, equalities and inequalities are applied first, and then calls and choices run from left to right. So an endless call does hold up the goals after it in the same branch. Put the call that narrows the search most first.
 
 ## Time and memory
-A step takes a microsecond or two on small terms. Memory can grow with each step, so the budget limits that too. Walking down a list or building one takes time in proportion to its length, whether the rule uses equalities or helper relations. So does keeping a list different from another, or showing an answer's inequalities.
+A step takes a microsecond or two on small terms. Memory can grow with each step, so the budget limits that too. Walking down a list or building one takes time in proportion to its length, whether the rule uses equalities or helper relations. So does keeping a list different from another, or showing an answer's inequalities. Those that an answer leaves out cost little, however many of them share one long term.
 
 The budget counts steps, and doesn't limit these:
 - A step may have to look through a long term that the search built, to see that an unknown isn't bound to a term that contains it. That's usually done once for each term, but unusual rules can repeat it at every step. One example is a rule that adds eight or more items to its result at a time, with a long list of unknowns among them.
 - Binding an unknown rechecks the inequalities on it, so trying each row of a large table against very many of those is slow.
+- An inequality may take as long as its terms before it's left out of an answer, if it compares two long terms that have become equal, or follows from another in a less plain way than `(x != 1 or y != 2)` does from `x != 1`.
 - Terms share their parts, so a search can quickly return one that's far too large to print, fill in, compare or put in another goal.
 
 Stet's own `==` runs out of stack on nodes that are nested about a million deep. Searching with those and printing them both work.

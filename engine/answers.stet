@@ -7,8 +7,8 @@ import ./filling { filling_for, fills_every_leftover, fits, is_lowest }
 import ./leaves { Filling, filled, has_leftovers, with_numbers }
 import ./patterns { CompoundId, Frame, Shape, Symbol, Unknown, Value }
 import ./readings { Reading, Tree }
-import ./restrictions { Restriction, without_redundant }
-import ./store { Apart, Store }
+import ./restrictions { Restriction, restrictions_on }
+import ./store { Store }
 import ./terms { Term, spelled }
 
 // Stands for every way of filling in its leftovers that meets all its inequalities.
@@ -120,8 +120,7 @@ pub fn read_answer(store: Store, names: [Text]) -> Answer {
 
   var numbers = Map<Unknown, Size>()
   values = List.filled_by(names.size, unknown => Value.unknown(unknown))
-  terms = read_terms(store.bindings, values, edit numbers, :number_it)
-    else panic("every unknown was given a number")
+  terms = read_terms(store.bindings, values, edit numbers)
 
   var bindings = Map<Text, Term>()
   for at, name in names {
@@ -134,40 +133,23 @@ pub fn read_answer(store: Store, names: [Text]) -> Answer {
   prove bindings.values() == terms
   prove shows(terms, numbers.keys(), store.bindings.reading)
 
-  var inequalities = restrictions_on(store, numbers).map(restriction => restriction.inequality)
+  var inequalities =
+    restrictions_on(store, numbers).map(restriction => read_inequality(restriction, edit numbers))
   inequalities.sort_by(inequality => inequality.differences.map(each => each.leftover))
   Answer { bindings, inequalities }
 }
 
-// Returns the inequalities that restrict the numbered unknowns and follow from no other.
-pub fn restrictions_on(store: Store, take numbers: Map<Unknown, Size>) -> List<Restriction> {
-  filed = numbers.keys().flat_map(unknown => store.filed_under(unknown))
-  without_redundant(
-    filed.filter_map(apart => read_restriction(store.bindings, apart, edit numbers))
-  )
-}
+fn read_inequality(restriction: Restriction, edit numbers: Map<Unknown, Size>) -> Inequality {
+  values = restriction.equations.map(equation => equation.value)
+  terms = read_terms(restriction.violating, values, edit numbers)
 
-// Returns none if the inequality doesn't restrict the leftovers. Either its sides can no longer be
-// equal, or it involves an unknown that the answer doesn't show, which can always be made to
-// differ.
-fn read_restriction(
-  bindings: Bindings,
-  apart: Apart,
-  edit numbers: Map<Unknown, Size>,
-) -> Restriction? {
-  var violating = copy bindings
-  equations = try violating.unify(apart.left, apart.right)
-  if equations.is_empty() { panic("a store holds no violated inequality") }
-
-  values = equations.map(equation => equation.value)
-  terms = try read_terms(violating, values, edit numbers, :give_up)
   var differences = List<Difference>()
-  for at, equation in equations {
-    differences.push(difference(try numbers.get(equation.unknown), terms[at]))
+  for at, equation in restriction.equations {
+    differences.push(difference(numbers[equation.unknown], terms[at]))
   }
 
   differences.sort_by(each => each.leftover)
-  Restriction { inequality: Inequality { differences }, equations, violating }
+  Inequality { differences }
 }
 
 // Of two leftovers, the lower one goes on the left.
@@ -182,22 +164,14 @@ fn difference(leftover: Size, take term: Term) -> Difference {
 // `build` makes a term of the last few that were finished.
 type Work = visit(Value) | build(Frozen<Shape>, Frame)
 
-// What to do about an unbound unknown that has no number yet.
-type IfNew = number_it | give_up
-
-// Returns the terms that the values stand for, or none if it gives up. What the bindings share is
-// shared in the terms too.
-fn read_terms(
-  bindings: Bindings,
-  values: [Value],
-  edit numbers: Map<Unknown, Size>,
-  if_new: IfNew,
-) -> List<Term>? {
+// Returns the terms that the values stand for, and numbers each unbound unknown that's new. What
+// the bindings share is shared in the terms too.
+fn read_terms(bindings: Bindings, values: [Value], edit numbers: Map<Unknown, Size>) -> List<Term> {
   // The claims are for the first call, which numbers the leftovers.
   spec is_first = (old numbers).size == 0
   spec wanted = values.map(value => bindings.reading.tree(value))
-  claim if is_first and result is some(terms) {
-    is_in_order(leftovers_in(terms)) and trees_of(terms, numbers.keys()) == wanted
+  claim if is_first {
+    is_in_order(leftovers_in(result)) and trees_of(result, numbers.keys()) == wanted
   }
 
   var pending = List<Work>(), finished = List<Term>(), built = Map<CompoundId, (Value, Term)>()
@@ -241,11 +215,7 @@ fn read_terms(
         match resolved {
           :unknown(unknown) => {
             count = numbers.size
-            number = match if_new {
-              :number_it => numbers.get_or_insert(unknown, count)
-              :give_up => try numbers.get(unknown)
-            }
-
+            number = numbers.get_or_insert(unknown, count)
             proof one_more(finished, :leftover(number), count)
             proof one_more_tree(finished, :leftover(number))
             finished.push(:leftover(number))

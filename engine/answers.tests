@@ -1,6 +1,7 @@
 import relations { list, node, pair }
 
 import ./patterns { Scope }
+import ./store { Apart }
 
 const x = Term.unknown("x")
 const y = Term.unknown("y")

@@ -44,8 +44,8 @@ type Work =
   | end_choice(Size)  // The number of alternatives.
 
 // This doesn't recurse, so a goal that was built by folding a long list is fine.
-pub fn compile(parameters: [Text], body: Goal) -> Relation {
-  var scope = Scope.new(parameters), calls = List<Frozen<Call>>()
+pub fn compile(parameters: [Text], body: Goal, relation_number: Size = 0) -> Relation {
+  var scope = Scope.new(parameters, relation_number), calls = List<Frozen<Call>>()
   var pending: List<Work> = [:visit(body)], blocks: List<Block> = [Block {}]
   while pending.pop() is some(work) {
     match work {

@@ -1,11 +1,10 @@
 // The remembered calls that one search has made, and the answers that it has found for each.
 
-import ./answers { restrictions_on }
 import ./bindings { Bindings }
 import ./catalog { Catalog, Code, code_of }
 import ./goals { Block, Call, Constraint, Relation }
 import ./patterns { Frame, Pattern, Unknown, Value }
-import ./restrictions { Restriction }
+import ./restrictions { Restriction, restrictions_on }
 import ./store { Store }
 
 pub type Memory { catalog: Catalog = Catalog.new(), memos: Map<(Text, List<Code>), Memo> = Map() }
@@ -96,7 +95,7 @@ fn read_solution(edit catalog: Catalog, solution: Store, arity: Size) -> (List<C
   )
 
   var inequalities =
-    restrictions_on(solution, copy slots).map(each => inequality(edit catalog, each, slots))
+    restrictions_on(solution, slots).map(each => inequality(edit catalog, each, slots))
   inequalities.sort_by(each => (code_of(each.left), code_of(each.right)))
 
   var key = terms.map(code_of)

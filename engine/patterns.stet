@@ -23,7 +23,9 @@ pub type Shape {
   claim every part in @parts { part.is_below(@slot_end) }
 
 // A frame is only used with shapes of one origin, so that their ids can't be confused.
-pub type Origin = compiled | cataloged
+pub type Origin =
+  | compiled(Size)  // It's written in the relation with this number.
+  | cataloged
 
 pub fn Shape.new(
   id: Size,
@@ -48,6 +50,13 @@ pub type Value = unknown(Unknown) | compound(Frozen<Shape>, Frame)
 pub data CompoundId { shape: Size, frame: Frame }
 
 pub fn Shape.id_in(self, frame: Frame) -> CompoundId { CompoundId { shape: @id, frame } }
+
+// The same, but a shape with no slots has one id, whichever frames it's used in.
+pub data TermId { origin: Origin, id: CompoundId }
+
+pub fn Shape.term_id(self, frame: Frame) -> TermId {
+  TermId { origin: @origin, id: @id_in(if @slot_end == 0 { 0 } else { frame }) }
+}
 
 pub fn Pattern.in_frame(self, frame: Frame) -> Value {
   match self {
@@ -94,14 +103,16 @@ pub fn Value.unknown_end(self) -> Size {
 // A fresh unknown gets its slot where it's first used, and not where it's declared. It's then
 // usually the newest unknown around when it's bound, which makes the occurs check free.
 pub type Scope {
+  origin: Origin,
   slots: Map<Text, Size?> = Map(),
   pub readonly slot_count: Size = 0,
   shape_count: Size = 0,
 }
 
-// The parameters get the first slots, in order.
-pub fn Scope.new(parameters: [Text]) -> Scope {
-  var scope = Scope {}
+// The parameters get the first slots, in order. No two relations of one search have the same
+// number.
+pub fn Scope.new(parameters: [Text], relation_number: Size = 0) -> Scope {
+  var scope = Scope { origin: :compiled(relation_number) }
   scope.declare(parameters)
   for name in parameters { _ = scope.slot_of(name) }
   scope
@@ -151,7 +162,7 @@ pub fn Scope.compile(edit self, term: Term) -> Pattern {
       }
       :build(symbol, part_count) => {
         parts = finished.split_off(finished.size - part_count)
-        finished.push(:compound(Frozen.of(Shape.new(@shape_count, :compiled, symbol, parts))))
+        finished.push(:compound(Frozen.of(Shape.new(@shape_count, @origin, symbol, parts))))
         @shape_count += 1
       }
     }

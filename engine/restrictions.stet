@@ -1,32 +1,55 @@
-// Finds which of an answer's inequalities follow from others.
+// Finds the inequalities that an answer has to show.
 
-import ./answers { Inequality }
 import ./bindings { Bindings, Equation }
 import ./comparison { needed_equations }
 import ./patterns { CompoundId, Symbol, Unknown, Value }
+import ./sifting { sifted }
 import ./stack { Stack }
+import ./store { Apart, Store }
 
 // An inequality that restricts the leftovers. Adding its equations to the answer's bindings gives
 // `violating`, which is the most general way to break it.
-pub data Restriction { inequality: Inequality, equations: List<Equation>, violating: Bindings }
+pub data Restriction { equations: List<Equation>, violating: Bindings }
+
+// Returns the inequalities that restrict the numbered unknowns and follow from no other. They
+// involve no other unknowns.
+pub fn restrictions_on(store: Store, numbers: Map<Unknown, Size>) -> List<Restriction> {
+  filed = numbers.keys().flat_map(unknown => store.filed_under(unknown))
+  without_redundant(
+    sifted(store.bindings, filed, numbers).filter_map(apart => restriction(store.bindings, apart))
+  )
+}
+
+// Returns none if the inequality's sides can no longer be equal.
+fn restriction(bindings: Bindings, apart: Apart) -> Restriction? {
+  var violating = copy bindings
+  equations = try violating.unify(apart.left, apart.right)
+  if equations.is_empty() { panic("a store holds no violated inequality") }
+  Restriction { equations, violating }
+}
 
 // Leaves out each inequality that follows from another. Of equivalent ones, it keeps the first.
-pub fn without_redundant(restrictions: [Restriction]) -> List<Restriction> {
-  var index = Index {}
-  for at, restriction in restrictions { index.add(restriction.marks(), at) }
-
-  var kept = List<Restriction>()
-  for at, restriction in restrictions {
-    // One that follows from another with as many equations is equivalent to it.
-    is_redundant = index.any_candidate(restriction, other => {
-      (other < at or restrictions[other].equations.size < restriction.equations.size)
-        and restriction.follows_from(restrictions[other])
-    })
-
-    if not is_redundant { kept.push(restriction) }
+fn without_redundant(take restrictions: List<Restriction>) -> List<Restriction> {
+  // One with a single equation only follows from the same again, and those have been sifted out.
+  if restrictions.size < 2 or restrictions.all(each => each.equations.size == 1) {
+    return restrictions
   }
 
-  kept
+  // One only follows from those with fewer equations, or from equivalent ones, which have as many.
+  // So in this order, one that's left out is never spelled out in the index.
+  var order = List.filled_by(restrictions.size, at => at)
+  order.sort_by_int(at => restrictions[at].equations.size)
+
+  var index = Index {}, kept = List<Size>()
+  for at in order {
+    each = restrictions[at]
+    if not index.any_candidate(each, other => each.follows_from(restrictions[other])) {
+      index.add(each.marks(), at)
+      kept.push(at)
+    }
+  }
+
+  kept.sorted().map(at => restrictions[at])
 }
 
 // Whether every way of breaking this restriction breaks the other too.

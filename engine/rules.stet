@@ -24,13 +24,13 @@ pub fn Rules.define_remembered(edit self, name: Str, parameters: [Text], body: G
 fn Rules.add(edit self, name: Str, parameters: [Text], body: Goal, is_remembered: Bool) {
   if @relations.has(name) { fail Mistake.defined_twice(name) }
 
-  relation = Relation { ..compile(parameters, body), is_remembered }
+  relation = Relation { ..compile(parameters, body, @relations.size), is_remembered }
   @relations.edit_value(relations => relations[name] = relation)
 }
 
 // Starts a search for values of the unknowns that make the goal hold. It takes no steps yet.
 pub fn Rules.ask(self, unknowns: [Text], goal: Goal) -> Search fails Mistake {
-  query = compile(unknowns, goal)
+  query = compile(unknowns, goal, @relations.size)
   @check_calls(query)
   Search.new(@relations, unknowns, query)
 }

@@ -145,6 +145,11 @@ fn check_left_out() {
       and answer.inequalities.is_empty()
   })
 
+  check("leave out that a long list isn't one of its own items", size => {
+    goal = Goal.all_of([:call("same_length", [numbers(size), y]), :call("absent", [y, y])])
+    only_answer(rules, ["y"], goal).inequalities.is_empty()
+  })
+
   check("show an inequality once, though it was stated for each item", size => {
     answer = only_answer(rules, ["x"], :call("again", [numbers(size), x, numbers(size)]))
     "{answer}" == "x = _0 where _0 != {numbers(size)}"
