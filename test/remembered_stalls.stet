@@ -1,0 +1,77 @@
+// Searches with remembered calls that must answer within a given number of steps, and 10 seconds.
+
+import relations { Goal, Outcome, Rules, Search, Term, list, node, pair }
+
+import ./growth/common { head, rest, tail, x, y, z }
+
+const never_holds = Goal.any_of([])
+const spin = Goal.call("spin", [])
+
+fn up_to(count: Size) -> Term { list(List.filled_by(count, at => Term.number(at + 1))) }
+
+fn join(count: Size) -> Goal { :fresh(["z"], :call("join", [up_to(count), :empty, z])) }
+
+// x is empty, or the goals hold of its head and tail.
+fn each_cell(goals: [Goal], others: [Goal] = []) -> Goal {
+  cell = Goal.fresh(["head", "tail"], :all_of([Goal.equal(x, pair(head, tail))] + goals))
+  :any_of([Goal.equal(x, :empty)] + others + [cell])
+}
+
+fn stall_rules() -> Rules {
+  var rules = Rules.new()
+  rules.define("join", ["x", "y", "z"], :any_of([
+    :all_of([:equal(x, :empty), :equal(y, z)]),
+    :fresh(["head", "tail", "rest"], :all_of([
+      :equal(x, pair(head, tail)),
+      :equal(z, pair(head, rest)),
+      :call("join", [tail, y, rest]),
+    ])),
+  ]))
+  rules.define("spin", [], spin)
+  rules.define("litter", ["x"], each_cell([:call("litter", [tail])], others: [spin]))
+  rules.define_remembered("is_list", ["x"], each_cell([:call("is_list", [tail])]))
+  rules.define_remembered("grow", ["x"], :any_of([
+    :call("grow", [node("l", [x])]),
+    :call("grow", [node("r", [x])]),
+  ]))
+  rules
+}
+
+fn next_in_time(title: Str, edit search: Search, budget: Size) -> Outcome {
+  start = Clock.monotonic()
+  outcome = search.next(budget)
+  taken = Clock.monotonic() - start
+  Console.print("{search.steps_taken} steps, {taken.ms()} ms: {title}")
+  if taken > 10s { panic("too slow: {title}") }
+  outcome
+}
+
+fn check_yes(title: Str, rules: Rules, goal: Goal, budget: Size) {
+  var search = rules.ask([], goal)
+  if next_in_time(title, edit search, budget) is not :answer(_) { panic("no answer: {title}") }
+}
+
+const orders_of_three = [[0, 1, 2], [0, 2, 1], [1, 0, 2], [1, 2, 0], [2, 0, 1], [2, 1, 0]]
+
+fn check_shared_call(rules: Rules, size: Size, depth: Size, delay: Size) {
+  is_list = Goal.call("is_list", [up_to(size)])
+  alternatives: List<Goal> = [
+    :all_of([:call("litter", [up_to(depth)]), is_list, never_holds]),
+    :all_of([join(delay), is_list]),
+    :all_of([join(delay), :call("grow", [:empty])]),
+  ]
+
+  for order in orders_of_three {
+    title = "check {size} items, {delay} after a first caller that's {depth} deep, in order {order}"
+    check_yes(title, rules, :any_of(order.map(at => alternatives[at])), 100_000)
+  }
+}
+
+fn main() {
+  rules = stall_rules()
+  for size in [10, 15, 20, 50, 200] {
+    for depth in [20, size] {
+      for delay in [150, 200] { check_shared_call(rules, size, depth, delay) }
+    }
+  }
+}
