@@ -34,6 +34,21 @@ fn stall_rules() -> Rules {
     :call("grow", [node("l", [x])]),
     :call("grow", [node("r", [x])]),
   ]))
+  rules.define_remembered("ok", ["x"], :all_of([]))
+  rules.define_remembered("two", ["x"], :any_of([
+    :equal(x, :number(1)),
+    :all_of([:equal(x, :number(2)), join(5000)]),
+  ]))
+  rules.define("all_ok", ["x"], each_cell([:call("ok", [head]), :call("all_ok", [tail])]))
+  rules.define("each", ["x"], each_cell([
+    :fresh(["y"], :all_of([
+      :call("two", [y]),
+      :any_of([
+        :all_of([:equal(y, :number(1)), :call("each", [tail])]),
+        :all_of([:equal(y, :number(2)), spin]),
+      ]),
+    ])),
+  ]))
   rules
 }
 
@@ -67,8 +82,26 @@ fn check_shared_call(rules: Rules, size: Size, depth: Size, delay: Size) {
   }
 }
 
+// Only goes on with one of the two answers. The choice keeps the equality from being applied first.
+fn two_giving(number: Int) -> Goal {
+  :fresh(["y"], :all_of([:call("two", [y]), :any_of([:equal(y, :number(number)), never_holds])]))
+}
+
+fn check_ended_calls(rules: Rules, ended_count: Size, size: Size) {
+  rival = Goal.all_of([:call("each", [up_to(size)]), never_holds])
+  wanted = Goal.all_of([two_giving(2), join(10_000)])
+  for choice in [Goal.any_of([rival, wanted]), Goal.any_of([wanted, rival])] {
+    goal = Goal.all_of([two_giving(1), :call("all_ok", [up_to(ended_count)]), choice])
+    check_yes("join beside {size} callers, after {ended_count} ended calls", rules, goal, 250_000)
+  }
+}
+
 fn main() {
   rules = stall_rules()
+  for ended_count in [0, 6, 7, 40] {
+    for size in [10, 100, 1000] { check_ended_calls(rules, ended_count, size) }
+  }
+
   for size in [10, 15, 20, 50, 200] {
     for depth in [20, size] {
       for delay in [150, 200] { check_shared_call(rules, size, depth, delay) }
