@@ -1,5 +1,6 @@
 // What endless branches may cost a caller of a remembered relation, and its neighbors.
 
+import random { Rng }
 import relations { Goal, Rules, Search, Term, node, pair }
 
 import ./samples { numbers, sample_rules, successor, x, y, z }
@@ -36,15 +37,15 @@ fn endless_rules() -> Rules {
   rules
 }
 
-fn endless_goal() -> Goal {
-  each(
-    spread,
-    :call("hidden_spread", []),
-    :call("grow", [:empty]),
-    :call("crowd", []),
-    :fresh(["z"], :all_of([:call("nat", [z]), spread])),
-  )
-}
+const endless_goals: List<Goal> = [
+  spread,
+  :call("hidden_spread", []),
+  :call("grow", [:empty]),
+  :call("crowd", []),
+  :fresh(["z"], :all_of([:call("nat", [z]), spread])),
+]
+
+fn endless_goal() -> Goal { each(endless_goals) }
 
 fn steps_to_answer(take search: Search, budget: Size) -> Size {
   var own = search
@@ -95,4 +96,63 @@ test "one more alternative that's remembered and endless doesn't double another'
   alternatives = List.filled(each(2, 10), spread) + [delay(100)]
   before = steps_to_answer(rules.ask([], :any_of(alternatives)), 10_000)
   _ = steps_to_answer(rules.ask([], :any_of(alternatives + [endless_goal()])), 2 * before - 1)
+}
+
+// How each of a run of remembered calls waits for the later ones.
+type Nest = chain | twice | ladder | left_recursive | ring | both_ways
+
+// Defines `name` as a run of `depth` remembered calls, with the goal at the bottom. Returns the
+// call at the top, which has the same answer.
+fn nested(edit rules: Rules, name: Str, nest: Nest, depth: Size, bottom: Goal) -> Goal {
+  level = List.filled_by(depth + 2, at => Goal.call("{name}{min(at, depth)}", []))
+  for at in 0..depth {
+    rules.define_remembered("{name}{at}", [], match nest {
+      :chain | :ring => level[at + 1]
+      :twice => :any_of([level[at + 1], level[at + 1]])
+      :ladder => :any_of([level[at + 1], level[at + 2]])
+      :left_recursive => :any_of([level[at], level[at + 1]])
+      :both_ways => :any_of([level[max(at - 1, 0)], level[at + 1]])
+    })
+  }
+
+  last = if nest is :ring { Goal.any_of([level[0], bottom]) } else { bottom }
+  rules.define_remembered("{name}{depth}", [], last)
+  level[0]
+}
+
+fn random_nest(edit rng: Rng) -> Nest { Nest.all[rng.below(Nest.all.size)] }
+
+fn steps_to_finish(take search: Search) -> Size {
+  var own = search
+  expect own.collect(count: 1000, budget: 100_000).stop is :finished
+  own.steps_taken
+}
+
+// Whatever the shape of the calls that an alternative needs, whoever made them first, whatever
+// ended before and wherever the choice is, the alternative gets its part of every other step.
+test "an alternative that needs remembered calls keeps its share" (seed: u32) {
+  var rng = random.new(seed), rules = endless_rules()
+  shared = nested(edit rules, "shared", random_nest(edit rng), rng.below(60), delay(100))
+  earlier = Goal.all_of(List.filled_by(rng.below(12), at => {
+    nested(edit rules, "ended{at}_", random_nest(edit rng), rng.below(4), :all_of([]))
+  }))
+
+  wanted = Goal.all_of([delay(rng.below(150)), shared, delay(100)])
+  var alternatives: List<Goal> = [
+    wanted,
+    :all_of([:call("litter", [items(20)]), shared, :any_of([])]),
+    :all_of([delay(rng.below(150)), endless_goals[rng.below(endless_goals.size)]]),
+  ]
+  rng.shuffle(edit alternatives)
+
+  var queries = [wanted, Goal.any_of(alternatives)].map(goal => Goal.all_of([earlier, goal]))
+  if rng.below(2) == 0 {
+    (nest, depth) = (random_nest(edit rng), rng.below(60))
+    for at in 0..2 {
+      queries[at] = nested(edit rules, "around{at}_", nest, depth, queries[at])
+    }
+  }
+
+  alone = steps_to_finish(rules.ask([], queries[0]))
+  _ = steps_to_answer(rules.ask([], queries[1]), 2 * alternatives.size * alone)
 }
