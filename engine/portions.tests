@@ -1,17 +1,41 @@
-test "one turn in 8 goes by call, and later calls take little from an early one" {
-  // Member 0 works for the query, and has half of the turns by choice. The rest begin a call each.
+// Has a member call, and begin the call's work. Returns the caller's seat and the member's new one.
+fn Portions.call_new(edit self, seat: Seat, call: CallId, member: Member) -> (Seat, Seat) {
+  caller = @add_caller(seat, call)
+  (caller, @begin_call(seat, call, member))
+}
+
+fn Portions.next_turns(edit self, count: Size) -> List<Member> {
+  List.filled_by(count, _ => @next_turn() else panic("there are members"))
+}
+
+test "a call's work gets the shares of all of its callers, however many calls it goes through" {
+  // There are four alternatives. Member 0 makes a chain of calls, and 1 waits for the first of
+  // them.
   var portions = Portions<Int>.new()
-  query = portions.add_first(0)
-  chooser = portions.split(query, -1)
-  for member in 1..=255 {
-    _ = portions.begin_call(portions.split(chooser, member), member)
+  var worker = portions.add_first(0)
+  others = [1, 2, 3].map(member => portions.split(worker, member))
+  portions.end_choice(worker)
+  for call in 0..1000 { worker = portions.call_new(worker, call, 0).1 }
+  _ = portions.add_caller(others[0], 0)
+  portions.remove(others[0], 1)
+
+  // The last call's work has two alternatives of its own.
+  _ = portions.split(worker, 4)
+  expect portions.next_turns(40).sorted() == [0, 2, 3, 4].flat_map(each => List.filled(10, each))
+}
+
+test "a caller whose call has ended takes no share, even if that call waits for itself" {
+  var portions = Portions<Int>.new()
+  var seat = portions.add_first(0)
+  _ = portions.split(seat, 1)
+  portions.end_choice(seat)
+  for call in 0..40 {
+    (caller, worker) = portions.call_new(seat, call, 0)
+    if call % 2 == 0 { _ = portions.add_caller(worker, call) }
+    portions.remove(worker, 0)
+    seat = portions.wake(caller, 0)
+    _ = portions.add_caller(seat, call)
   }
 
-  portions.remove(chooser)
-
-  turns = List.filled_by(8 * 80, _ => portions.next_turn() else panic("there are members"))
-  expect turns.count(turn => turn == 0) == 7 * 80 / 2
-
-  // There are 8 generations, and the first call has one to itself.
-  expect turns.chunks(8).map(round => round[7]).count(turn => turn == 1) == 80 / 8
+  expect portions.next_turns(20).count(turn => turn == 0) == 10
 }

@@ -16,7 +16,7 @@ pub type Schedule<T: Owned> {
   next_ticket: Ticket,
   line: Deque<Spot>,
   shares: Portions<Ticket>,
-  waiting: Map<Signal, List<Waiting<T>>> = Map(),  // These aren't open, and get no turns.
+  waiting: Map<Signal, List<Waiting<T>>> = Map(),  // These aren't open, and take no steps.
   waiting_count: Size = 0,
   is_line_next: Bool = true,
   most_open: ProofOnly<Size> = proof_only(1),      // The most branches that have been open at once.
@@ -50,12 +50,11 @@ pub type Schedule<T: Owned> {
 // Names one branch, and is never used for another.
 pub type Ticket = Size
 
-// Names something that branches can wait for.
+// Names a remembered call, whose answers branches can wait for. They're numbered as they're begun.
 pub type Signal = Size
 
-// A waiting branch comes back to the choice that it was making. If it came back anywhere else, an
-// alternative could take other alternatives' shares by leaving many branches to wait.
-type Waiting<T: Owned> { branch: T, choice: Seat }
+// A waiting branch keeps its seat in the choice that it was making, until its call ends.
+type Waiting<T: Owned> { branch: T, seat: Seat }
 
 // A place in the line. Each open branch has its own, and may have spare ones for one of its
 // choices, which they name by number so that its next choice can't use them.
@@ -207,13 +206,13 @@ pub fn Schedule.set_aside(edit self, parent: Ticket, take branch: T, signal: Sig
     other == signal or identical(@waiting_for(other), (old self).waiting_for(other))
   }
 
-  choice = @shares.reserve(@entries[parent].seat)
-  @waiting.get_or_insert(signal, []).push(Waiting { branch, choice })
+  seat = @shares.add_caller(@entries[parent].seat, signal)
+  @waiting.get_or_insert(signal, []).push(Waiting { branch, seat })
   @waiting_count += 1
 }
 
 // Records that a branch has begun to work out a remembered call.
-pub fn Schedule.begin_call(edit self, ticket: Ticket) {
+pub fn Schedule.begin_call(edit self, ticket: Ticket, signal: Signal) {
   claim identical(self, Schedule { ..old self, shares: @shares, entries: @entries })
   claim every each: Ticket { identical(@branch_of(each), (old self).branch_of(each)) }
   claim every other: Ticket {
@@ -221,7 +220,7 @@ pub fn Schedule.begin_call(edit self, ticket: Ticket) {
   }
 
   edit entry = @entries[ticket]
-  entry.seat = @shares.begin_call(entry.seat, ticket)
+  entry.seat = @shares.begin_call(entry.seat, signal, ticket)
 }
 
 // Opens the branches that are waiting for the signal.
@@ -248,7 +247,7 @@ pub fn Schedule.wake(edit self, signal: Signal) {
     }
 
     @waiting_count -= 1
-    @open(each.branch, @shares.rejoin(each.choice, @next_ticket))
+    @open(each.branch, @shares.wake(each.seat, @next_ticket))
   }
 }
 
@@ -303,6 +302,6 @@ pub fn Schedule.close(edit self, closed: Ticket) {
   }
 
   entry = @entries.swap_remove(closed) else panic("only an open branch is closed")
-  @shares.remove(entry.seat)
+  @shares.remove(entry.seat, closed)
   @on_turn = proof_only(none)
 }

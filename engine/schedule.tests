@@ -38,17 +38,32 @@ test "a choice's spare places in the line end with it" {
   expect schedule.line.map(spot => spot) == [:own(0), :spare(0, 1), :own(1), :own(2)]
 }
 
+// Has the branch split off one with this name, which begins the next remembered call.
+fn begin_call_from(
+  edit schedule: Schedule<Text>,
+  parent: Ticket,
+  name: Str,
+  signal: Signal,
+) -> Ticket {
+  worker = schedule.next_ticket
+  schedule.split(parent, name)
+  schedule.begin_call(worker, signal)
+  worker
+}
+
 test "a waiting branch gets no turns until its own signal, and is woken once" {
   var schedule = Schedule<Text>.new("a")
   first = schedule.next_turn()
-  for (name, signal) in [("b", 7), ("c", 8), ("d", 7)] { schedule.set_aside(first, name, signal) }
-  expect next_names(edit schedule, 4) == "aaaa"
+  workers = [0, 1].map(signal => begin_call_from(edit schedule, first, "a", signal))
+  for (name, signal) in [("b", 0), ("c", 1), ("d", 0)] { schedule.set_aside(first, name, signal) }
+  expect next_names(edit schedule, 8) == "aaaaaaaa"
 
-  schedule.close(first)
+  for ticket in workers + [first] { schedule.close(ticket) }
   expect schedule.size() == 0
 
-  for _ in 0..2 { schedule.wake(7) }
-  expect schedule.size() == 2 and next_names(edit schedule, 8) == "bbddbbdd"
+  for _ in 0..2 { schedule.wake(0) }
+  names = next_names(edit schedule, 8)
+  expect schedule.size() == 2 and names.count("b") == 4 and names.count("d") == 4
 }
 
 test "woken branches divide the share of the alternative that they came from" {
@@ -56,8 +71,9 @@ test "woken branches divide the share of the alternative that they came from" {
   first = schedule.next_turn()
   schedule.split(first, "b")
   schedule.end_choice(first)
+  worker = begin_call_from(edit schedule, first, "a", 0)
   for _ in 0..50 { schedule.set_aside(first, "c", 0) }
-  schedule.close(first)
+  for ticket in [first, worker] { schedule.close(ticket) }
   schedule.wake(0)
 
   // Half of the turns are the shares', and half of those are b's.

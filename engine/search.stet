@@ -203,7 +203,8 @@ inline fn Search.advance(edit self) -> Move {
   step = branch.step(@relations.value, edit @memory)
   works_for = branch.works_for
   @steps_taken += 1
-  end_turn(edit @schedule, ticket, take step.fate, take step.waiter, works_for != worked_for)
+  begun_call = if works_for == worked_for { none } else { works_for }
+  end_turn(edit @schedule, ticket, take step.fate, take step.waiter, begun_call)
   Move { taken_by: ticket, works_for, solution: step.solution }
 }
 
@@ -213,7 +214,7 @@ inline fn end_turn(
   ticket: Ticket,
   take fate: Fate,
   take waiter: Waiter?,
-  has_begun_call: Bool,
+  begun_call: MemoId?,
 ) {
   proved require schedule.is_on_turn(ticket) and (waiter is none or fate is not :splits(_))
   spec added = (old schedule).unused_ticket()
@@ -244,7 +245,7 @@ inline fn end_turn(
     schedule.set_aside(ticket, left.branch.into_owned(), left.memo)
   }
 
-  if has_begun_call { schedule.begin_call(ticket) }
+  if begun_call is some(memo) { schedule.begin_call(ticket, memo) }
 
   match take fate {
     :goes_on => schedule.end_choice(ticket)

@@ -1,6 +1,6 @@
 import random
 
-type Change = split(u8) | end_choice(u8) | hasten(u8) | remove(u8) | turn
+type Change = split(u8) | hand_over(u8) | end_choice(u8) | hasten(u8) | remove(u8) | turn
 type Changes = List<Change> where it.size <= 12
 
 // The model lists the choices that each member is under, and which side of each it's on. A member
@@ -19,11 +19,13 @@ fn divisor(member: Modeled, members: [Modeled]) -> Int {
   product
 }
 
+fn Shares.next_member(edit self) -> Member? { @member(@next_turn(try @root(0))) }
+
 data Trial { shares: Shares<Int>, members: List<Modeled> }
 
 fn Trial.new() -> Trial {
   var shares = Shares<Int>.new()
-  place = shares.add_first(-1)
+  place = shares.add_tree(0, -1)
   Trial { shares, members: [Modeled { name: -1, place, sides: [] }] }
 }
 
@@ -48,14 +50,22 @@ fn Trial.apply(edit self, name: Int, change: Change) {
       added = Modeled { name, place: @shares.split(chosen.place, name), sides: chosen.beside(name) }
       @members.push(added)
     }
+    :hand_over(pick) => {
+      edit chosen = @members[Int(pick) % @members.size]
+      chosen.choose(name)
+      chosen.is_choosing = false
+      place = @shares.hand_over(chosen.place, name)
+      added = Modeled { name, place, sides: chosen.beside(name), is_choosing: true }
+      @members.push(added)
+    }
     :end_choice(pick) => {
       edit chosen = @members[Int(pick) % @members.size]
       @shares.end_choice(chosen.place)
       chosen.is_choosing = false
     }
     :hasten(pick) => @shares.hasten(@members[Int(pick) % @members.size].place)
-    :remove(pick) => @shares.remove(@members.remove(Int(pick) % @members.size).place)
-    :turn => _ = @shares.next_turn()
+    :remove(pick) => _ = @shares.remove(@members.remove(Int(pick) % @members.size).place)
+    :turn => _ = @shares.next_member()
   }
 }
 
@@ -63,12 +73,12 @@ fn Trial.expect_exact_shares(edit self) {
   divisors = @members.map(member => divisor(member, @members))
   var round = 1
   for each in divisors { round *= each / round.gcd(each) }
-  turns = List.filled_by(round, _ => @shares.next_turn())
+  turns = List.filled_by(round, _ => @shares.next_member())
   for at, member in @members {
     expect turns.count(turn => turn == member.name) == round / divisors[at]
   }
 
-  expect (@shares.next_turn() is none) == @members.is_empty()
+  expect (@shares.next_member() is none) == @members.is_empty()
 }
 
 test "each member gets exactly its share of the turns" (changes: Changes) {
@@ -82,25 +92,17 @@ test "each member gets exactly its share of the turns" (changes: Changes) {
   expect trial.shares.nodes.size - trial.shares.vacant.size == trial.members.size + forks
 }
 
-test "a member that rejoins a choice gets exactly an alternative's share of it" (seed: u32) {
-  var rng = random.new(seed), trial = Trial.new(), reserved = List<(Place, Modeled)>()
+test "each member keeps exactly its share through a long run of changes" (seed: u32) {
+  var rng = random.new(seed), trial = Trial.new()
   for name in 0..20 {
     pick = u8(rng.below(256))
-    match rng.below(8) {
-      0 | 1 => trial.apply(name, :split(pick))
-      2 | 3 => trial.apply(name, :remove(pick))
-      4 => trial.apply(name, :end_choice(pick))
-      5 => trial.apply(name, :hasten(pick))
-      6 => if not trial.members.is_empty() {
-        edit chosen = trial.members[Int(pick) % trial.members.size]
-        chosen.choose(name)
-        reserved.push((trial.shares.reserve(chosen.place), chosen))
-      }
-      else => if rng.choice(reserved) is some((choice, chooser)) {
-        place = trial.shares.rejoin(choice, name)
-        trial.members.push(Modeled { name, place, sides: chooser.beside(name), is_choosing: true })
-      }
-    }
+    trial.apply(name, match rng.below(8) {
+      0 | 1 => :split(pick)
+      2 | 3 => :remove(pick)
+      4 => :end_choice(pick)
+      5 => :hasten(pick)
+      else => :hand_over(pick)
+    })
 
     trial.expect_exact_shares()
   }
@@ -108,41 +110,13 @@ test "a member that rejoins a choice gets exactly an alternative's share of it" 
 
 test "a chooser that's hastened gets every other turn, and the rest keep their order" {
   var shares = Shares<Char>.new(), turns = ""
-  chooser = shares.add_first('*')
+  chooser = shares.add_tree(0, '*')
   for name in "abc".chars { _ = shares.split(chooser, name) }
   for _ in 0..12 {
-    name = shares.next_turn() else panic("there are members")
+    name = shares.next_member() else panic("there are members")
     turns.push_char(name)
     if name == '*' { shares.hasten(chooser) }
   }
 
   expect turns == "a*b*c*a*b*c*"
-}
-
-test "a long chain of reserved choices is shortened, and each can still be rejoined" {
-  var shares = Shares<Int>.new(), choices = List<Place>()
-  chooser = shares.add_first(-1)
-  _ = shares.split(chooser, -2)
-  for _ in 0..100 {
-    shares.end_choice(chooser)
-    choices.push(shares.reserve(chooser))
-  }
-
-  var last = chooser
-  if each(true, false) {
-    for _ in 0..2 { _ = shares.next_turn() }
-  } else {
-    shares.remove(chooser)
-    last = shares.rejoin(choices[99], -1)
-  }
-
-  var depth = 0
-  while shares.nodes[last].parent is some(fork) { (last, depth) = (fork, depth + 1) }
-  expect depth <= 10
-
-  // The alternative beside the chain keeps its half, and the chain's first levels keep theirs.
-  for name in [0] + List.filled_by(90, at => at + 10) { _ = shares.rejoin(choices[name], name) }
-  turns = List.filled_by(4 * 90 * 2, _ => shares.next_turn() else panic("there are members"))
-  expect turns.count(turn => turn == -2) == 360 and turns.count(turn => turn == 0) == 180
-  expect Set.of(turns).size == 93
 }
