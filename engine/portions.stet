@@ -4,16 +4,39 @@
 // work. A caller that's waiting keeps its share, and passes its turns on to its call's tree. So a
 // call's work gets the turns of all who need it, whoever made the call first.
 
-import ./needs { CallId, Needs }
+import ./needs { CallId, Needs, Way }
 import ./shares { Place, Shares, TreeId }
 
 pub type Portions<Member: Plain + Key> {
   shares: Shares<Holder<Member>> = Shares.new(),
   needs: Needs<Member> = Needs.new(),
+  callers: Map<CallerId, Caller> = Map(),
+  caller_count: Size = 0,
+  folded: Map<CallId, List<CallerId>> = Map(),  // By the call whose work they all need next.
   turn_count: Size = 0,
 }
 
-type Holder<Member: Plain + Key> = open(Member) | waiting(CallId)
+type Holder<Member: Plain + Key> = open(Member) | waiting(CallerId)
+
+// Names one wait, and is never used for another.
+pub type CallerId = Size
+
+// A loop that makes an endless call each time round leaves a caller each time, inside the last
+// one's choice. If each took half of what was left, the loop would starve. But a caller needs no
+// share while an outer one passes its own, larger share to the same work. So it's folded away into
+// the caller just outside it, and is put back before anything can wake it.
+type Caller {
+  call: CallId,
+  works_for: CallId?,
+  spot: Spot,
+  inner: List<CallerId> = [],  // Those that are folded into this one, from the outermost.
+}
+
+// One that's folded away knows what into, and whether it was a chooser.
+type Spot = seated(Place) | folded(CallerId, Bool)
+
+// How far out a caller looks for one that needs the same work.
+const most_outer_callers = 8
 
 pub type Seat { place: Place, works_for: CallId? = none }
 
@@ -35,20 +58,23 @@ pub fn Portions.next_turn(edit self) -> Member? {
   var from = try @shares.root(query_tree), hops = 1
   loop {
     place = @shares.next_turn(from)
-    call = match @shares.member(place) {
+    caller = match @shares.member(place) {
       :open(member) => return member
-      :waiting(awaited) => awaited
+      :waiting(waiting) => waiting
     }
 
+    call = @callers[caller].call
+    way = if hops % hops_in_run == 0 { Way.any_way } else { Way.only_way }
     if hops == most_hops {
       if @needs.any_member(call, @turn_count) is some(member) { return member }
-    } else if @needs.follow(call, if hops % hops_in_run == 0 { :any_way } else { :only_way })
-        is some(next) {
+    } else if @needs.follow(call, way) is some(next) {
+      if way is :only_way { @fold_if_covered(caller, place, next) }
       from = @shares.root(tree_of(next)) else panic("a call that hasn't ended has a member")
       hops += 1
       continue
     }
 
+    _ = @unseat(caller)
     from = @shares.remove(place) else {
       from = try @shares.root(query_tree)
       hops = 1
@@ -72,19 +98,27 @@ pub fn Portions.split(edit self, chooser: Seat, member: Member) -> Seat {
   @opened(Seat { ..chooser, place: @shares.split(chooser.place, :open(member)) }, member)
 }
 
-// Returns the seat for a caller that waits for the call, and will then carry on with the choice
-// that `chooser` is making.
-pub fn Portions.add_caller(edit self, chooser: Seat, call: CallId) -> Seat {
+// Adds a caller that waits for the call, and will then carry on with the choice that `chooser` is
+// making.
+pub fn Portions.add_caller(edit self, chooser: Seat, call: CallId) -> CallerId {
   if chooser.works_for is some(own) { @needs.note_wait(own, call) }
-  Seat { ..chooser, place: @shares.hand_over(chooser.place, :waiting(call)) }
+
+  caller = @caller_count
+  @caller_count += 1
+  place = @shares.hand_over(chooser.place, :waiting(caller))
+  @callers[caller] = Caller { call, works_for: chooser.works_for, spot: :seated(place) }
+  caller
 }
 
 // Puts a member in a caller's seat. The call can't have ended, since it has just had an answer.
-pub fn Portions.wake(edit self, caller: Seat, member: Member) -> Seat {
-  :waiting(call) = @shares.member(caller.place) else panic("a caller is only woken once")
+pub fn Portions.wake(edit self, caller: CallerId, member: Member) -> Seat {
+  call = @callers[caller].call
   @needs.note_wake(call)
-  @shares.set_member(caller.place, :open(member))
-  @opened(caller, member)
+  for each in @folded.swap_remove(call) else [] { @put_back(each) }
+
+  seat = @unseat(caller)
+  @shares.set_member(seat.place, :open(member))
+  @opened(seat, member)
 }
 
 pub fn Portions.end_choice(edit self, chooser: Seat) { @shares.end_choice(chooser.place) }
@@ -98,5 +132,56 @@ pub fn Portions.remove(edit self, seat: Seat, member: Member) {
 
 fn Portions.opened(edit self, seat: Seat, member: Member) -> Seat {
   if seat.works_for is some(call) { @needs.note_open(call, member) }
+  seat
+}
+
+// Folds the caller away, if an outer one's turns go to the same call as its own.
+fn Portions.fold_if_covered(edit self, caller: CallerId, place: Place, needed: CallId) {
+  (nearest, nearest_place) = @outer_caller(place) else return
+  var outer = nearest, outer_place = nearest_place
+  for _ in 0..most_outer_callers {
+    if @needs.follow(@callers[outer].call, :only_way) == needed {
+      @callers[caller].spot = :folded(nearest, @shares.fold(place, nearest_place))
+      @callers[nearest].inner.push(caller)
+      @folded.get_or_insert(needed, []).push(caller)
+      return
+    }
+
+    (outer, outer_place) = @outer_caller(outer_place) else return
+  }
+}
+
+fn Portions.outer_caller(self, place: Place) -> (CallerId, Place)? {
+  outer_place = try @shares.outer_rival(place)
+  :waiting(outer) = @shares.member(outer_place) else return none
+  (outer, outer_place)
+}
+
+// Makes sure that the caller isn't folded away, if it's still waiting.
+fn Portions.put_back(edit self, caller: CallerId) {
+  var outer = List<CallerId>(), last = caller
+  while @callers.get(last)?.spot is some(:folded(into, _)) {
+    outer.push(into)
+    last = into
+  }
+
+  for each in reverse outer { _ = @unfold_inner(each) }
+}
+
+// Puts back the callers that are folded into this one, and returns its own place.
+fn Portions.unfold_inner(edit self, caller: CallerId) -> Place {
+  :seated(place) = @callers[caller].spot else panic("the caller has been put back")
+  while @callers[caller].inner.pop() is some(inner) {
+    :folded(_, was_chooser) = @callers[inner].spot else panic("an inner caller is folded")
+    @callers[inner].spot = :seated(@shares.unfold(place, :waiting(inner), was_chooser))
+  }
+
+  place
+}
+
+// Forgets a caller that has stopped waiting, and returns the seat that it had.
+fn Portions.unseat(edit self, caller: CallerId) -> Seat {
+  seat = Seat { place: @unfold_inner(caller), works_for: @callers[caller].works_for }
+  _ = @callers.swap_remove(caller)
   seat
 }

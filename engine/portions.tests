@@ -1,5 +1,5 @@
-// Has a member call, and begin the call's work. Returns the caller's seat and the member's new one.
-fn Portions.call_new(edit self, seat: Seat, call: CallId, member: Member) -> (Seat, Seat) {
+// Has a member call, and begin the call's work. Returns the caller, and the member's new seat.
+fn Portions.call_new(edit self, seat: Seat, call: CallId, member: Member) -> (CallerId, Seat) {
   caller = @add_caller(seat, call)
   (caller, @begin_call(seat, call, member))
 }
@@ -38,4 +38,22 @@ test "a caller whose call has ended takes no share, even if that call waits for 
   }
 
   expect portions.next_turns(20).count(turn => turn == 0) == 10
+}
+
+// Member 0 makes the same endless call four times, and goes on with an answer each time.
+test "inner callers of one call take no share while they wait, and have their own again once woken" {
+  var portions = Portions<Int>.new()
+  seat = portions.add_first(0)
+  callers = List.filled_by(4, _ => portions.add_caller(seat, 0))
+  _ = portions.begin_call(portions.split(seat, -1), 0, -1)
+  portions.end_choice(seat)
+  _ = portions.next_turns(100)
+  expect portions.next_turns(16).count(turn => turn == 0) == 8
+
+  has_ended = each(false, true)
+  if has_ended { portions.remove(seat, 0) }
+  for at in each([0, 1, 2, 3], [3, 2, 1, 0]) { _ = portions.wake(callers[at], at + 1) }
+  turns = portions.next_turns(16)
+  expect [0, 1, 2, 3, 4].map(member => turns.count(turn => turn == member))
+    == if has_ended { [0, 8, 4, 2, 2] } else { [1, 8, 4, 2, 1] }
 }

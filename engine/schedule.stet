@@ -6,7 +6,7 @@
 // - The shares divide a choice's turns equally among its alternatives. But a branch that's inside n
 //   choices, each with another endless alternative, is then left with one turn in 2^n.
 
-import ./portions { Portions, Seat }
+import ./portions { CallerId, Portions, Seat }
 
 // The line may still hold places for branches that have closed, and spare ones for choices that
 // have ended. They're dropped as they reach the front.
@@ -54,7 +54,7 @@ pub type Ticket = Size
 pub type Signal = Size
 
 // A waiting branch keeps its seat in the choice that it was making, until its call ends.
-type Waiting<T: Owned> { branch: T, seat: Seat }
+type Waiting<T: Owned> { branch: T, caller: CallerId }
 
 // A place in the line. Each open branch has its own, and may have spare ones for one of its
 // choices, which they name by number so that its next choice can't use them.
@@ -206,8 +206,8 @@ pub fn Schedule.set_aside(edit self, parent: Ticket, take branch: T, signal: Sig
     other == signal or identical(@waiting_for(other), (old self).waiting_for(other))
   }
 
-  seat = @shares.add_caller(@entries[parent].seat, signal)
-  @waiting.get_or_insert(signal, []).push(Waiting { branch, seat })
+  caller = @shares.add_caller(@entries[parent].seat, signal)
+  @waiting.get_or_insert(signal, []).push(Waiting { branch, caller })
   @waiting_count += 1
 }
 
@@ -247,7 +247,7 @@ pub fn Schedule.wake(edit self, signal: Signal) {
     }
 
     @waiting_count -= 1
-    @open(each.branch, @shares.wake(each.seat, @next_ticket))
+    @open(each.branch, @shares.wake(each.caller, @next_ticket))
   }
 }
 

@@ -21,6 +21,7 @@ type Node<Member: Plain> {
   before: Place,
   after: Place,
   is_chooser: Bool = false,  // It's still adding alternatives to its parent.
+  has_folded: Bool = false,  // Choices have been folded away from between it and its one rival.
 }
 
 // A fork holds the side that gets its next turn.
@@ -101,9 +102,46 @@ pub fn Shares.remove(edit self, place: Place) -> Place? {
   if @nodes[side].after != side { return fork }
 
   @nodes[side].is_chooser = false
+  @nodes[side].has_folded = false
   @substitute(fork, side)
   @vacant.push(fork)
   side
+}
+
+// If a member's choice has two sides for good, and is itself the only rival of another member,
+// returns that one's place.
+pub fn Shares.outer_rival(self, place: Place) -> Place? {
+  if @nodes[try @only_rival(place)].is_chooser { return none }
+
+  outer = try @only_rival(@parent(place))
+  if @nodes[outer].kind is :leaf(_) { outer } else { none }
+}
+
+// Removes a member that has an outer rival. Returns whether it was a chooser, for `unfold`.
+pub fn Shares.fold(edit self, place: Place, outer: Place) -> Bool {
+  was_chooser = @nodes[place].is_chooser
+  @nodes[outer].has_folded = true
+  _ = @remove(place)
+  was_chooser
+}
+
+// Puts back the last member that was folded into `outer`, which mustn't have split since.
+pub fn Shares.unfold(edit self, outer: Place, member: Member, was_chooser: Bool) -> Place {
+  has_rival = @nodes[outer].has_folded
+  side = if has_rival { @nodes[outer].after } else { outer }
+  added = @add_node(:leaf(member))
+  @begin_choice(side, added)
+  @link_before(side, added)
+  @end_choice(side)
+  @nodes[outer].has_folded = true
+  @nodes[added].is_chooser = has_rival and was_chooser
+  @nodes[added].has_folded = has_rival
+  added
+}
+
+fn Shares.only_rival(self, side: Place) -> Place? {
+  node = @nodes[side]
+  if node.after != side and node.after == node.before { node.after } else { none }
 }
 
 // Returns the place of the member whose turn it is, of those under `top`. A deep member's turn is

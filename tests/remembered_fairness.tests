@@ -156,3 +156,33 @@ test "an alternative that needs remembered calls keeps its share" (seed: u32) {
   alone = steps_to_finish(rules.ask([], queries[0]))
   _ = steps_to_answer(rules.ask([], queries[1]), 2 * alternatives.size * alone)
 }
+
+// Each item leaves a caller waiting for more answers, and the next item goes on inside its choice.
+test "a loop that keeps calling the same endless work keeps its share" {
+  var rules = endless_rules()
+  spin = Goal.call("spin", [])
+  for name in ["maybe", "perhaps"] {
+    rules.define_remembered(name, [], :any_of([:all_of([]), spin]))
+  }
+
+  rules.define_remembered("never", [], spin)
+  rules.define_remembered("indirect", ["x"], :call("maybe", []))
+  calls: List<Goal> = each(
+    [:call("maybe", [])],
+    [:call("indirect", [tail])],
+    [:call("maybe", []), :call("perhaps", [])],
+    [:any_of([:call("never", []), :all_of([])])],
+  )
+
+  rules.define("loop", ["x"], :any_of([
+    :equal(x, :empty),
+    :fresh(
+      ["head", "tail"],
+      :all_of([Goal.equal(x, pair(head, tail))] + calls + [Goal.call("loop", [tail])]),
+    ),
+  ]))
+
+  // An item takes 9 steps at most, and each of two endless calls may take half of what's left.
+  goal = Goal.any_of([spread, :call("loop", [items(100)])])
+  _ = steps_to_answer(rules.ask([], goal), 100 * 9 * 4 * 4)
+}
