@@ -34,6 +34,16 @@ fn stall_rules() -> Rules {
     :call("grow", [node("l", [x])]),
     :call("grow", [node("r", [x])]),
   ]))
+  (left, right) = (Term.unknown("left"), Term.unknown("right"))
+  rules.define_remembered("perfect", ["x", "y"], :any_of([
+    :fresh(["z"], :all_of([:equal(x, :atom("z")), :equal(y, node("leaf", [z]))])),
+    :fresh(["z", "left", "right"], :all_of([
+      :equal(x, node("s", [z])),
+      :equal(y, node("fork", [left, right])),
+      :call("perfect", [z, left]),
+      :call("perfect", [z, right]),
+    ])),
+  ]))
   rules.define_remembered("ok", ["x"], :all_of([]))
   rules.define_remembered("two", ["x"], :any_of([
     :equal(x, :number(1)),
@@ -96,8 +106,50 @@ fn check_ended_calls(rules: Rules, ended_count: Size, size: Size) {
   }
 }
 
+fn check_large_answers(rules: Rules, name: Str, endless: Goal, join_size: Size) {
+  rival = Goal.all_of([endless, never_holds])
+  var search = rules.ask([], rival)
+  outcome = next_in_time("list all {name}", edit search, 100_000)
+  if outcome is not :out_of_steps or search.steps_taken != 100_000 { panic("wrong end: {name}") }
+
+  wanted = join(join_size)
+  for choice in [Goal.any_of([rival, wanted]), Goal.any_of([wanted, rival])] {
+    check_yes("join {join_size} items beside all {name}", rules, choice, 200_000)
+  }
+}
+
+fn perfect_tree(height: Size) -> Term {
+  var level = List.filled_by(1 << height, at => node("leaf", [:leftover(at)]))
+  while level.size > 1 { level = level.chunks(2).map(both => node("fork", both)) }
+  level[0]
+}
+
+fn check_one_tree(rules: Rules, height: Size) {
+  var number = Term.atom("z")
+  for _ in 0..height { number = node("s", [number]) }
+
+  var whole = rules.ask(["y"], :call("perfect", [number, y])), paused = copy whole
+  outcome = next_in_time("find the tree that's {height} high", edit whole, 200_000)
+  if not (outcome is :answer(tree) and tree.bindings["y"] == perfect_tree(height)) {
+    panic("wrong tree")
+  }
+
+  for step in 1..=whole.steps_taken {
+    expected = if step == whole.steps_taken { outcome } else { Outcome.out_of_steps }
+    if paused.next(1) != expected or paused.steps_taken != step { panic("pausing changed it") }
+  }
+
+  if whole.next(200_000) is not :finished { panic("more than one tree") }
+}
+
 fn main() {
   rules = stall_rules()
+  check_large_answers(rules, "lists", :fresh(["x"], :call("is_list", [x])), 5000)
+  any_tree = Goal.fresh(["x", "y"], :call("perfect", [x, y]))
+  for size in [100, 1000] { check_large_answers(rules, "trees", any_tree, size) }
+  check_yes("join after the first tree", rules, :all_of([any_tree, join(100)]), 200_000)
+  for height in [1, 10] { check_one_tree(rules, height) }
+
   for ended_count in [0, 6, 7, 40] {
     for size in [10, 100, 1000] { check_ended_calls(rules, ended_count, size) }
   }
