@@ -2,7 +2,7 @@
 
 import ./bindings { Bindings }
 import ./goals { Block, Call, Caller, Constraint, Relation, Task }
-import ./memory { MemoId, Memory, Recalled }
+import ./memory { MemoId, Memory, Recalled, pays_for_call }
 import ./patterns { Frame, Pattern }
 import ./readings { Reading }
 import ./stack { Stack }
@@ -14,6 +14,7 @@ pub type Branch {
   store: Store,
   agenda: Stack<Job>,
   pub readonly works_for: MemoId? = none,  // Who gets its solutions, if the query doesn't.
+  steps_paid: Size = 0,                    // Toward its next task.
 }
 
 type Job { task: Task, frame: Frame }
@@ -29,6 +30,7 @@ pub type Fate =
   | goes_on           // It has entered a relation or a last alternative.
   | tries_more        // An alternative failed or was solved at once, and there are more.
   | splits(Offshoot)  // An alternative goes on by itself, and there are more.
+  | pays              // Its next task has more to read than its steps have paid for so far.
   | ends
 
 // A fact is an alternative with no call or choice of its own. It goes on to the goals after it.
@@ -53,8 +55,85 @@ pub fn Branch.new(query: Relation) -> Branch {
   Branch { store, agenda }
 }
 
-// Enters one relation, tries one alternative or takes one remembered answer.
+// Does the branch's next task, unless it has a large remembered call or answer to read. That's paid
+// for first, with steps that do nothing else, so no branch reads more than its own steps allow.
 pub fn Branch.step(edit self, relations: Map<Text, Relation>, edit memory: Memory) -> Step {
+  // Paying changes nothing else, and an ordinary call or a choice is never paid for.
+  claim if result.fate is :pays {
+    identical(self, Branch { ..old self, steps_paid: old @steps_paid + 1 })
+      and identical(memory, old memory)
+      and result.solution is none
+      and result.waiter is none
+      and (old @agenda).contents().first() is some(job)
+      and job.task is not :choice(_, _)
+      and if job.task is :call(called) {
+        relations.get(called.name)?.is_remembered == true
+      } else {
+        true
+      }
+  }
+
+  // Otherwise it does the task. A solution for a remembered call may be held, but isn't lost.
+  claim if result.fate is not :pays {
+    with_task_done(old self, relations, old memory) is (after, done, later)
+      and identical(memory, later)
+      and ((identical(self, after) and identical(result, done)) or @has_held(result, after, done))
+  }
+
+  claim if result.fate is :splits(_) { result.waiter is none }
+  claim every memo: MemoId {
+    identical(memory.answers_of(memo), (old memory).answers_of(memo))
+  }
+
+  claim if result.waiter is some(waiter) { waiter.branch.has_had_all(waiter.memo, memory) }
+
+  if not @pays_for_task(@steps_paid + 1, relations, memory) {
+    @steps_paid += 1
+    return Step { fate: :pays }
+  }
+
+  was_held = @agenda.first()?.task is some(:solved)
+  @steps_paid = 0
+  step = @do_task(relations, edit memory)
+  if not was_held
+      and @works_for is some(memo)
+      and step.solution is some(store)
+      and not memory.pays_for_solution(1, memo, store) {
+    return @hold(store, step)
+  }
+
+  step
+}
+
+fn Branch.pays_for_task(self, steps: Size, relations: Map<Text, Relation>, memory: Memory) -> Bool {
+  job = @agenda.first() else panic("an open branch has a task")
+  match job.task {
+    :choice(_, _) => true
+    :call(call) => relations.get(call.name)?.is_remembered != true
+      or pays_for_call(steps, @store.bindings, call.value, job.frame)
+    :answers(caller, taken) => memory.pays_for_answer(steps, caller.memo, taken)
+    :solved => {
+      memo = @works_for else panic("only a remembered call's solution is held")
+      memory.pays_for_solution(steps, memo, @store)
+    }
+  }
+}
+
+// Keeps the step's solution open as a branch, which has paid for it with that one step.
+fn Branch.hold(edit self, solution: Store, step: Step) -> Step {
+  var agenda = Stack<Job>.new()
+  agenda.push(Job { task: :solved, frame: 0 })
+  held = Branch { store: solution, agenda, works_for: @works_for, steps_paid: 1 }
+  if step.fate is :tries_more {
+    return Step { fate: :splits(Offshoot { branch: held, is_fact: true }) }
+  }
+
+  self = held
+  Step { fate: :goes_on, waiter: step.waiter }
+}
+
+// Enters one relation, tries one alternative, takes one remembered answer or gives up a solution.
+fn Branch.do_task(edit self, relations: Map<Text, Relation>, edit memory: Memory) -> Step {
   spec jobs = (old @agenda).contents()
 
   // An ordinary call is replaced by the body of its relation, and a remembered one by its answers.
@@ -101,8 +180,18 @@ pub fn Branch.step(edit self, relations: Map<Text, Relation>, edit memory: Memor
     @has_taken(result, old self, jobs[1..], caller.value, taken, memory)
   }
 
+  // A solution that was held is handed on as it is.
+  claim if jobs.first() is some(job) and job.task is :solved {
+    identical(result, Step { fate: :ends, solution: old @store }) and @works_for == old @works_for
+  }
+
   claim if result.fate is :splits(added) {
     added.branch.works_for == old @works_for and result.waiter is none
+  }
+
+  claim result.fate is not :pays
+  claim if result.solution is not none {
+    result.fate is :ends or (result.fate is :tries_more and result.waiter is none)
   }
 
   // It changes no memo's answers, and only leaves a caller waiting that has had them all.
@@ -132,6 +221,7 @@ pub fn Branch.step(edit self, relations: Map<Text, Relation>, edit memory: Memor
       split_off(offshoot, step, is_fact: alternative.tasks.is_empty())
     }
     :answers(own, count) => @take_answer(own, count, memory)
+    :solved => Step { fate: :ends, solution: @store }
   }
 }
 
@@ -283,7 +373,7 @@ fn constrain(edit store: Store, block: Block, frame: Frame) -> Bool {
   true
 }
 
-// The rest is for claims. Those can't edit a value, so the next four return a new one.
+// The rest is for claims. Those can't edit a value, so the next five return a new one.
 
 pub fn Branch.stepped(
   self,
@@ -292,6 +382,16 @@ pub fn Branch.stepped(
 ) -> (Branch, Step, Memory) {
   var after = copy self, later_memory = copy memory
   step = after.step(relations, edit later_memory)
+  (after, step, later_memory)
+}
+
+fn with_task_done(
+  branch: Branch,
+  relations: Map<Text, Relation>,
+  memory: Memory,
+) -> (Branch, Step, Memory) {
+  var after = Branch { ..branch, steps_paid: 0 }, later_memory = copy memory
+  step = after.do_task(relations, edit later_memory)
   (after, step, later_memory)
 }
 
@@ -343,6 +443,23 @@ spec fn Step.splits_off(self, store: Store?, jobs: [Job]) -> Bool {
   } else {
     @fate is :tries_more and identical(@solution, store)
   }
+}
+
+// Whether the step is as `done` was, except that its solution is now an open branch, which works
+// for the same call and has only to hand that on.
+spec fn Branch.has_held(self, step: Step, after: Branch, done: Step) -> Bool {
+  solution = done.solution else return false
+  held = if step.fate is :splits(offshoot) { offshoot.branch } else { self }
+  held.is_at(solution, [Job { task: :solved, frame: 0 }])
+    and held.works_for is not none
+    and held.works_for == after.works_for
+    and step.solution is none
+    and identical(step.waiter, done.waiter)
+    and if done.fate is :ends {
+      step.fate is :goes_on
+    } else {
+      step.fate is :splits(_) and identical(self, after)
+    }
 }
 
 // Whether the branch's next task is to take an answer that the memo doesn't have yet.

@@ -1,7 +1,7 @@
 // Turns a branch's values back into patterns, which any other branch of the search can use.
 
 import ./bindings { Bindings }
-import ./patterns { CompoundId, Frame, Pattern, Shape, Symbol, Unknown, Value }
+import ./patterns { Frame, Pattern, Shape, Symbol, TermId, Unknown, Value }
 
 // Has one shape for each different term, so its patterns are compared by their codes. Comparing
 // them part by part could take exponential time.
@@ -39,17 +39,17 @@ pub fn Catalog.read(
   values: [Value],
   slot_of: fn(Unknown) -> Size,
 ) -> List<Pattern> {
-  var pending = List<Work>(), finished = List<Pattern>(), built = Map<CompoundId, Pattern>()
+  var pending = List<Work>(), finished = List<Pattern>(), built = Map<TermId, Pattern>()
   for value in reverse values { pending.push(:visit(value)) }
 
   while pending.pop() is some(work) {
     match take work {
       :visit(value) => match bindings.resolve(value) {
         :unknown(unknown) => finished.push(:slot(slot_of(unknown)))
-        :compound(shape, frame) => if shape.origin is :cataloged and shape.slot_end == 0 {
+        :compound(shape, frame) => if shape.is_known() {
           // So a relation that walks down a known list doesn't read the rest of it at each call.
           finished.push(:compound(shape))
-        } else if built.get(shape.id_in(frame)) is some(pattern) {
+        } else if built.get(shape.term_id(frame)) is some(pattern) {
           finished.push(pattern)
         } else {
           pending.push(:build(shape, frame))
@@ -58,7 +58,7 @@ pub fn Catalog.read(
       }
       :build(shape, frame) => {
         pattern = @compound(shape.symbol, finished.split_off(finished.size - shape.parts.size))
-        built[shape.id_in(frame)] = pattern
+        built[shape.term_id(frame)] = pattern
         finished.push(pattern)
       }
     }

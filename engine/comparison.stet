@@ -92,6 +92,11 @@ pub fn Comparison.next(edit self, bindings: Bindings) -> Finding {
   :done
 }
 
+// How many pairs of parts it has gone down into.
+pub fn Comparison.parts_seen(self) -> Size {
+  @seen.values().sum(((one, _)) => if one is :compound(shape, _) { shape.parts.size } else { 0 })
+}
+
 // Returns the equations that have to hold for the values to be equal, or none if they clash. It
 // doesn't look for a clash between one equation and another, or do the occurs check.
 pub fn needed_equations(bindings: Bindings, left: Value, right: Value) -> List<Equation>? {

@@ -30,7 +30,8 @@ pub data Constraint { must_equal: Bool, left: Pattern, right: Pattern }
 pub type Task =
   | call(Frozen<Call>)
   | choice(Frozen<List<Block>>, Size)  // The alternatives, and how many have been tried.
-  | answers(Frozen<Caller>, Size)      // A remembered call becomes this. It has had this many.
+  | answers(Frozen<Caller>, Size)  // A remembered call becomes this. It has had this many.
+  | solved  // The branch is a large solution of a remembered call, and hasn't been paid for yet.
 
 pub data Call { name: Text, arguments: List<Pattern> }
 

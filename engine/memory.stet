@@ -3,8 +3,9 @@
 import ./bindings { Bindings }
 import ./catalog { Catalog, Code, code_of }
 import ./goals { Block, Call, Constraint, Relation }
+import ./meter { pays_for }
 import ./patterns { Frame, Pattern, Unknown, Value }
-import ./restrictions { Restriction, restrictions_on }
+import ./restrictions { Restriction, metered_restrictions_on, restrictions_on }
 import ./store { Store }
 
 pub type Memory { catalog: Catalog = Catalog.new(), memos: Map<(Text, List<Code>), Memo> = Map() }
@@ -80,6 +81,39 @@ pub fn Memory.add_answer(edit self, memo: MemoId, solution: Store) -> Bool {
 
   answers[key] = answer
   true
+}
+
+// The next three say whether this many steps pay for all that has to be read: to recall a call, to
+// hand over an answer and to add one. Each takes time in proportion to the steps, at most.
+
+pub fn pays_for_call(steps: Size, bindings: Bindings, call: Call, frame: Frame) -> Bool {
+  pays_for(steps, (edit meter) => {
+    meter.spend(call.arguments.size)
+    meter.read(bindings, call.arguments.map(argument => argument.in_frame(frame)), :skip, _ => {})
+  })
+}
+
+pub fn Memory.pays_for_answer(self, steps: Size, memo: MemoId, at: Size) -> Bool {
+  constraints = @answer(memo, at).body.constraints
+  pays_for(steps, (edit meter) => {
+    meter.spend(constraints.size)
+    sides = constraints.flat_map(each => [each.left.in_frame(0), each.right.in_frame(0)])
+    meter.read(Bindings.new(), sides, :skip, _ => {})
+  })
+}
+
+pub fn Memory.pays_for_solution(self, steps: Size, memo: MemoId, solution: Store) -> Bool {
+  arity = @memos.value_at(memo).unknown_count
+  pays_for(steps, (edit meter) => {
+    meter.spend(arity)
+    var numbers = Map<Unknown, Size>()
+    values = List.filled_by(arity, unknown => Value.unknown(unknown))
+    meter.read(solution.bindings, values, :skip, unknown => {
+      _ = numbers.get_or_insert(unknown, numbers.size)
+    })
+
+    _ = metered_restrictions_on(solution, numbers, edit meter)
+  })
 }
 
 // Returns the answer, and a key that's the same for two answers just when they are the same.

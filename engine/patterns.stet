@@ -58,6 +58,9 @@ pub fn Shape.term_id(self, frame: Frame) -> TermId {
   TermId { origin: @origin, id: @id_in(if @slot_end == 0 { 0 } else { frame }) }
 }
 
+// Whether it's a catalog's, and has no slots. Remembering never has to look inside such a shape.
+pub fn Shape.is_known(self) -> Bool { @origin is :cataloged and @slot_end == 0 }
+
 pub fn Pattern.in_frame(self, frame: Frame) -> Value {
   match self {
     :slot(slot) => :unknown(frame + slot)

@@ -1,7 +1,7 @@
 // Finds the inequalities that an answer has to show.
 
 import ./bindings { Bindings, Equation }
-import ./comparison { needed_equations }
+import ./meter { Meter, Unpaid }
 import ./patterns { CompoundId, Symbol, Unknown, Value }
 import ./sifting { sifted }
 import ./stack { Stack }
@@ -14,10 +14,33 @@ pub data Restriction { equations: List<Equation>, violating: Bindings }
 // Returns the inequalities that restrict the numbered unknowns and follow from no other. They
 // involve no other unknowns.
 pub fn restrictions_on(store: Store, numbers: Map<Unknown, Size>) -> List<Restriction> {
-  filed = numbers.keys().flat_map(unknown => store.filed_under(unknown))
-  without_redundant(
-    sifted(store.bindings, filed, numbers).filter_map(apart => restriction(store.bindings, apart))
-  )
+  var meter = Meter.unlimited()
+  metered_restrictions_on(store, numbers, edit meter) catch _ { panic("the meter has no limit") }
+}
+
+// The same, in time that's in proportion to what the meter allows.
+pub fn metered_restrictions_on(
+  store: Store,
+  numbers: Map<Unknown, Size>,
+  edit meter: Meter,
+) -> List<Restriction> fails Unpaid {
+  var filed = List<Apart>()
+  for unknown, _ in numbers {
+    if meter.parts_left is some(left) { meter.spend(store.count_filed_under(unknown, left + 1)) }
+    filed.append(store.filed_under(unknown))
+  }
+
+  if filed.is_empty() { return [] }
+
+  // Sifting reads their terms once for them all. Each that's left is then read by itself.
+  meter.read(store.bindings, filed.flat_map(apart => [apart.left, apart.right]), :count, _ => {})
+  var restrictions = List<Restriction>()
+  for apart in sifted(store.bindings, filed, numbers, edit meter) {
+    meter.read(store.bindings, [apart.left, apart.right], :count, _ => {})
+    if restriction(store.bindings, apart) is some(each) { restrictions.push(each) }
+  }
+
+  without_redundant(restrictions, edit meter)
 }
 
 // Returns none if the inequality's sides can no longer be equal.
@@ -29,7 +52,7 @@ fn restriction(bindings: Bindings, apart: Apart) -> Restriction? {
 }
 
 // Leaves out each inequality that follows from another. Of equivalent ones, it keeps the first.
-fn without_redundant(take restrictions: List<Restriction>) -> List<Restriction> {
+fn without_redundant(take restrictions: List<Restriction>, edit meter: Meter) -> List<Restriction> {
   // One with a single equation only follows from the same again, and those have been sifted out.
   if restrictions.size < 2 or restrictions.all(each => each.equations.size == 1) {
     return restrictions
@@ -43,7 +66,7 @@ fn without_redundant(take restrictions: List<Restriction>) -> List<Restriction> 
   var index = Index {}, kept = List<Size>()
   for at in order {
     each = restrictions[at]
-    if not index.any_candidate(each, other => each.follows_from(restrictions[other])) {
+    if not index.has_more_general(each, restrictions, edit meter) {
       index.add(each.marks(), at)
       kept.push(at)
     }
@@ -53,9 +76,9 @@ fn without_redundant(take restrictions: List<Restriction>) -> List<Restriction> 
 }
 
 // Whether every way of breaking this restriction breaks the other too.
-fn Restriction.follows_from(self, other: Restriction) -> Bool {
+fn Restriction.follows_from(self, other: Restriction, edit meter: Meter) -> Bool {
   other.equations.all(
-    equation => needed_equations(@violating, :unknown(equation.unknown), equation.value) is some([])
+    equation => meter.compare(@violating, :unknown(equation.unknown), equation.value) is some([])
   )
 }
 
@@ -109,24 +132,33 @@ fn Index.add(edit self, marks: [Mark], restriction: Size) {
   @nodes[at].ends.push(restriction)
 }
 
-// Whether the test passes for any candidate. Each restriction that this one follows from is a
-// candidate, since this one binds all of its unknowns, to terms that fit its marks.
-fn Index.any_candidate(self, restriction: Restriction, test: fn(Size) -> Bool) -> Bool {
+// Whether the restriction follows from one in the index. If it does, it binds all of that one's
+// unknowns, to terms that fit that one's marks, so only such paths are tried.
+fn Index.has_more_general(
+  self,
+  restriction: Restriction,
+  all: [Restriction],
+  edit meter: Meter,
+) -> Bool {
   bound = Set.of(restriction.equations.map(equation => equation.unknown))
 
   // Each is a node, and the values that the next marks have to fit.
   var pending: List<(Size, Stack<Value>)> = [(0, Stack.new())]
   while pending.pop() is some((at, values)) {
     node = @nodes[at]
+    meter.spend(1 + min(node.unknowns.size, bound.size))
+
     var rest = values, ways = List<(Mark, Stack<Value>)>()
     if rest.pop() is some(value) {
-      ways.push(first_mark(restriction.violating.resolve(value), rest))
+      resolved = restriction.violating.resolve(value)
+      if resolved is :compound(shape, _) { meter.spend(shape.parts.size) }
+      ways.push(first_mark(resolved, rest))
 
       // Either of these may stand for any value.
       ways.push((:repeat, rest))
       for unknown in node.unknowns_among(bound) { ways.push((:unknown(unknown), rest)) }
     } else {
-      if node.ends.any(test) { return true }
+      if node.ends.any(other => restriction.follows_from(all[other], edit meter)) { return true }
 
       for unknown in node.unknowns_among(bound) {
         var forbidden = Stack<Value>.new()

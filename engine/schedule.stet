@@ -148,7 +148,8 @@ pub spec fn Schedule.has_woken(self, signal: Signal, earlier: Schedule<T>) -> Bo
     }
 }
 
-// Returns the branch whose turn it is. The turn ends with `note_try`, `end_choice` or `close`.
+// Returns the branch whose turn it is. The turn ends with `note_try`, `end_choice`,
+// `pass` or `close`.
 pub fn Schedule.next_turn(edit self) -> Ticket {
   require @size() > 0
   proved require @on_turn is none
@@ -290,6 +291,13 @@ pub fn Schedule.end_choice(edit self, ticket: Ticket) {
   edit entry = @entries[ticket]
   entry.progress = Progress { choice: entry.progress.choice + 1 }
   @shares.end_choice(entry.seat)
+  @on_turn = proof_only(none)
+}
+
+// Records that a branch has got no further, whether or not it's in the middle of a choice.
+pub fn Schedule.pass(edit self, ticket: Ticket) {
+  proved require @on_turn == ticket
+
   @on_turn = proof_only(none)
 }
 

@@ -254,6 +254,7 @@ inline fn end_turn(
       schedule.split(ticket, offshoot.branch)
       schedule.note_try(ticket, opened_fact: offshoot.is_fact)
     }
+    :pays => schedule.pass(ticket)
     :ends => schedule.close(ticket)
   }
 }

@@ -3,9 +3,9 @@
 // Very many of them may share one long term. Working out what one restricts takes as long as its
 // terms, so this goes first, and reads each term once for them all.
 
-import ./bindings { Bindings }
+import ./bindings { Bindings, Equation }
 import ./catalog { Code }
-import ./comparison { needed_equations }
+import ./meter { Meter, Unpaid }
 import ./patterns { Frame, Shape, Symbol, TermId, Unknown, Value }
 import ./store { Apart }
 
@@ -16,10 +16,12 @@ pub fn sifted(
   bindings: Bindings,
   inequalities: [Apart],
   numbers: Map<Unknown, Size>,
-) -> List<Apart> {
+  edit meter: Meter,
+) -> List<Apart> fails Unpaid {
   var reader = Reader {}, first_with = Map<List<Need>, Size>()
   for at, apart in inequalities {
-    needs = reader.needs_of(bindings, apart, numbers) else continue
+    equations = meter.compare(bindings, apart.left, apart.right) else continue
+    needs = reader.needs_of(bindings, equations, numbers) else continue
     _ = first_with.get_or_insert(needs, at)
   }
 
@@ -44,15 +46,15 @@ type Reader {
 // The lowest and highest numbers of a term's unknowns, and whether it's known to have all between.
 type Span { low: Size, high: Size, is_full: Bool }
 
-// Returns what it takes to violate the inequality, or none if it's to be dropped.
+// Returns none if the inequality that these equations would violate is to be dropped.
 fn Reader.needs_of(
   edit self,
   bindings: Bindings,
-  apart: Apart,
+  equations: [Equation],
   numbers: Map<Unknown, Size>,
 ) -> List<Need>? {
   var needs = List<Need>()
-  for equation in try needed_equations(bindings, apart.left, apart.right) {
+  for equation in equations {
     number = try numbers.get(equation.unknown)
     term = try @code(bindings, equation.value, numbers)
     if @contains(term, number) { return none }

@@ -17,6 +17,23 @@ pub fn Stack.is_empty(self) -> Bool {
   @top is none
 }
 
+pub fn Stack.first(self) -> read T? {
+  claim identical(result, @contents().first())
+
+  if @top is some(link) { link.item } else { none }
+}
+
+// Returns how many items there are, or `most` if there are more.
+pub fn Stack.size_up_to(self, most: Size) -> Size {
+  var rest: read Stack<T> = self, size = 0
+  while size < most and rest.top is some(link) {
+    rest = link.below
+    size += 1
+  }
+
+  size
+}
+
 pub fn Stack.push(edit self, take item: T) {
   claim identical(@contents(), [item] + (old self).contents())
 

@@ -83,6 +83,11 @@ pub fn Store.filed_under(self, unknown: Unknown) -> List<Apart> {
   watchers_of(@watching, unknown).map(watch => watch.apart)
 }
 
+// Returns how many there are of those, or `most` if there are more.
+pub fn Store.count_filed_under(self, unknown: Unknown, most: Size) -> Size {
+  if @watching.get(unknown) is some(watchers) { watchers.size_up_to(most) } else { 0 }
+}
+
 // Files again whatever was filed under the unknowns that have just been bound. Returns false if one
 // of those is now violated.
 fn refile(

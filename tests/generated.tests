@@ -371,6 +371,31 @@ test "a remembered call gives each of the ordinary one's different answers once"
   }
 }
 
+// Random rules seldom make a call or an answer that's large enough to take more than one step.
+test "large calls and answers are remembered as small ones are, however they're paused" (
+  seed: u32,
+) {
+  var rng = random.new(seed), puzzle = random_puzzle(edit rng, each(Kind.all))
+  (x, y, z, small) =
+    (Term.unknown("x"), Term.unknown("y"), Term.unknown("z"), Term.unknown("small"))
+  large = node("f", List.filled(70, small))
+  puzzle.rules["small"] = Definition { parameters: asked, body: puzzle.query }
+  puzzle.rules["large"] = Definition {
+    parameters: asked,
+    body: :fresh(["small"], :all_of([:equal(z, large), :call("small", [x, y, small])])),
+  }
+
+  puzzle.query = if rng.below(2) == 0 {
+    :call("large", [x, y, z])
+  } else {
+    :fresh(["small"], :all_of([:equal(z, large), :call("large", [x, y, z])]))
+  }
+
+  compare_with_ordinary(edit rng, puzzle)
+  remembered = puzzle.remembered(edit rng)
+  expect remembered.answers(budget: 1) == remembered.answers()
+}
+
 // Random rules seldom write the same inequalities in two ways.
 test "answers are the same just when their inequalities allow the same values" (seed: u32) {
   var rng = random.new(seed)

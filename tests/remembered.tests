@@ -178,6 +178,23 @@ test "a call is one step and each answer is one more, and its work isn't done ag
   }
 }
 
+test "a large call or answer takes a step for each 32 parts, rounded up to a power of two" {
+  (parts, steps) = each((1, 1), (64, 1), (65, 4), (128, 4), (129, 8), (1000, 32))
+  large = node("f", List.filled(parts - 1, h))
+  var rules = Rules.new()
+  rules.define_remembered("any", ["x"], :all_of([]))
+  rules.define_remembered("large", ["x"], :fresh(["h"], :equal(x, large)))
+
+  // The query takes a step, and the answer `yes` takes another.
+  var call = rules.ask([], :call("any", [node("f", List.filled(parts - 1, one))]))
+  expect remaining(edit call) == ["yes"] and call.steps_taken == 2 + steps
+
+  // The step that makes the call finds the answer too. That's then remembered, and handed over.
+  var answer = rules.ask(["x"], :call("large", [x]))
+  expect remaining(edit answer) == ["x = {node("f", List.filled(parts - 1, Term.leftover(0)))}"]
+  expect answer.steps_taken == 1 + 2 * steps
+}
+
 test "a call with endlessly many answers gives each, between branches that split forever" {
   var rules = sample_rules()
   rules.define_remembered("nat", ["x"], :any_of([
