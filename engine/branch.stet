@@ -390,7 +390,8 @@ fn with_task_done(
   relations: Map<Text, Relation>,
   memory: Memory,
 ) -> (Branch, Step, Memory) {
-  var after = Branch { ..branch, steps_paid: 0 }, later_memory = copy memory
+  var after = copy branch, later_memory = copy memory
+  after.steps_paid = 0
   step = after.do_task(relations, edit later_memory)
   (after, step, later_memory)
 }

@@ -298,6 +298,9 @@ pub fn Schedule.end_choice(edit self, ticket: Ticket) {
 pub fn Schedule.pass(edit self, ticket: Ticket) {
   proved require @on_turn == ticket
 
+  // This turn may have earned its choice a spare place, so it counts as a try.
+  edit progress = @entries[ticket].progress
+  if progress.tried > 0 { progress.tried += 1 }
   @on_turn = proof_only(none)
 }
 

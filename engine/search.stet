@@ -107,6 +107,8 @@ fn Search.step(edit self) -> Turn {
       @schedule.branch_of(result.taken_by),
       if taken.fate is :ends { none } else { some(after) },
     )
+  claim (old @schedule).branch_of(result.taken_by) is some(before)
+    and before.stepped(@relations.value, old @memory) is (_, taken, _)
     and if taken.fate is :splits(added) {
       identical(@schedule.branch_of((old @schedule).unused_ticket()), some(added.branch))
     } else {
@@ -166,6 +168,7 @@ inline fn Search.advance(edit self) -> Move {
   }
 
   // It opens one branch at most.
+  claim result.taken_by < @schedule.unused_ticket()
   claim every other: Ticket {
     if @schedule.is_open(other) {
       (old @schedule).is_open(other) or other == (old @schedule).unused_ticket()
@@ -218,7 +221,7 @@ inline fn end_turn(
 ) {
   proved require schedule.is_on_turn(ticket) and (waiter is none or fate is not :splits(_))
   spec added = (old schedule).unused_ticket()
-  claim schedule.has_ended_turn(old schedule)
+  claim schedule.has_ended_turn(old schedule) and ticket < schedule.unused_ticket()
   claim every other: Ticket {
     if (old schedule).is_open(other) and other != ticket {
       schedule.keeps(other, old schedule) and schedule.wait(other) == (old schedule).wait(other)
@@ -246,6 +249,13 @@ inline fn end_turn(
   }
 
   if begun_call is some(memo) { schedule.begin_call(ticket, memo) }
+
+  // So far no branch has changed, and none has been added.
+  prove schedule.unused_ticket() == added and not schedule.is_open(added)
+  prove every each: Ticket {
+    identical(schedule.branch_of(each), (old schedule).branch_of(each))
+      and schedule.is_open(each) == (old schedule).is_open(each)
+  }
 
   match take fate {
     :goes_on => schedule.end_choice(ticket)
@@ -276,6 +286,12 @@ fn Search.remember(edit self, memo: MemoId, solution: Store) {
   claim every other: Ticket {
     if (old @schedule).is_open(other) {
       @schedule.keeps(other, old @schedule) and @schedule.wait(other) == (old @schedule).wait(other)
+    }
+  }
+
+  claim every earlier: Ticket {
+    if earlier < (old @schedule).unused_ticket() or (old @schedule).is_open(earlier) {
+      identical(@schedule.branch_of(earlier), (old @schedule).branch_of(earlier))
     }
   }
 
