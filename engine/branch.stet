@@ -87,7 +87,7 @@ pub fn Branch.step(edit self, relations: Map<Text, Relation>, edit memory: Memor
 
   claim if result.waiter is some(waiter) { waiter.branch.has_had_all(waiter.memo, memory) }
 
-  if not @pays_for_task(@steps_paid + 1, relations, memory) {
+  if memory.is_needed and not @pays_for_task(@steps_paid + 1, relations, memory) {
     @steps_paid += 1
     return Step { fate: :pays }
   }

@@ -8,7 +8,11 @@ import ./patterns { Frame, Pattern, Unknown, Value }
 import ./restrictions { Restriction, metered_restrictions_on, restrictions_on }
 import ./store { Store }
 
-pub type Memory { catalog: Catalog = Catalog.new(), memos: Map<(Text, List<Code>), Memo> = Map() }
+pub type Memory {
+  pub readonly is_needed: Bool,  // Whether the search could reach a remembered relation.
+  catalog: Catalog = Catalog.new(),
+  memos: Map<(Text, List<Code>), Memo> = Map(),
+}
 
 // An answer is a relation with only equalities and inequalities. Its parameters are the call's
 // unknowns, so handing it to a caller is like entering it, and makes its leftovers anew.
@@ -29,7 +33,7 @@ pub spec fn Memory.answers_of(self, memo: Int) -> [Relation] {
   if 0 <= memo < @memos.size { @memos.value_at(memo).answers.values() } else { [] }
 }
 
-pub fn Memory.new() -> Memory { Memory {} }
+pub fn Memory.new(is_needed: Bool = true) -> Memory { Memory { is_needed } }
 
 // Finds or adds the memo for a call that's written in `frame`. It only looks at the caller's
 // bindings, since other callers needn't have the same inequalities.

@@ -31,12 +31,17 @@ fn Rules.add(edit self, name: Str, parameters: [Text], body: Goal, is_remembered
 // Starts a search for values of the unknowns that make the goal hold. It takes no steps yet.
 pub fn Rules.ask(self, unknowns: [Text], goal: Goal) -> Search fails Mistake {
   query = compile(unknowns, goal, @relations.size)
-  @check_calls(query)
-  Search.new(@relations, unknowns, query)
+  reached = @check_calls(query)
+  Search.new(
+    @relations,
+    unknowns,
+    query,
+    remembers: reached.any(name => @relations[name].is_remembered),
+  )
 }
 
-// Fails unless every call that the query could lead to can be made.
-fn Rules.check_calls(self, query: Relation) {
+// Fails unless every call that the query could lead to can be made. Returns the names called.
+fn Rules.check_calls(self, query: Relation) -> Set<Text> {
   var pending: List<(Text?, read Relation)> = [(none, query)], reached = Set<Text>()
   while pending.pop() is some((caller, relation)) {
     for call in relation.calls {
@@ -49,4 +54,6 @@ fn Rules.check_calls(self, query: Relation) {
       if reached.add(call.name) { pending.push((call.name, callee)) }
     }
   }
+
+  reached
 }

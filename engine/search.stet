@@ -12,7 +12,7 @@ pub type Search {
   relations: Frozen<Map<Text, Relation>>,
   names: List<Text>,
   schedule: Schedule<Branch>,  // A caller waits there for the signal with its memo's number.
-  memory: Memory = Memory.new(),
+  memory: Memory,
   pub readonly steps_taken: Size = 0,
   found: ProofOnly<List<Answer>> = proof_only([]),  // The answer for each solution so far.
 }
@@ -37,11 +37,17 @@ internal fn Search.new(
   take relations: Frozen<Map<Text, Relation>>,
   take names: List<Text>,
   query: Relation,
+  remembers: Bool,
 ) -> Search {
   claim result.open_branches() == 1
   claim identical(result.schedule.branch_of(0), some(Branch.new(query)))
 
-  Search { relations, names, schedule: Schedule.new(Branch.new(query)) }
+  Search {
+    relations,
+    names,
+    schedule: Schedule.new(Branch.new(query)),
+    memory: Memory.new(remembers),
+  }
 }
 
 // The number of branches that have something to do. The search is finished when this is 0. A caller
