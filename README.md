@@ -134,13 +134,21 @@ It holds of just the same values as an ordinary one, and the two kinds may call 
 - Only the caller's inequalities or later goals would have stopped the work. The work doesn't see those, so remembering a relation can make such a search endless.
 
 **What it costs**
-- Making a call is a step, and so is handing one answer to one caller. A caller that's waiting takes no steps, and isn't an open branch. Several calls in a row still try every combination of their answers.
-- Remembering a call or an answer takes time in proportion to its size, counting a shared part once. But each of an answer's inequalities is read by itself, so a part that several of those share counts once for each: 2,000 inequalities on one list of 2,000 items take about 4 s. A part with no unknowns that came from another remembered call or answer isn't read again, except in an inequality. So walking down a known list of n items takes time in proportion to n, and a list of unknowns n².
+- Making a small call is a step, and so is handing one small answer to one caller. A caller that's waiting takes no steps, and isn't an open branch. Several calls in a row still try every combination of their answers.
+- **A call or an answer of more than 64 parts takes a step for each 32,** rounded up to a power of two. An answer takes those once to be remembered, and again for each caller. They come out of that branch's own share, before the work is done, so the budget limits the time and memory that remembering takes.
+- A call's parts are its arguments and everything inside them, and an answer's are the same for the call's unknowns. So a list of n numbers has 2 × n + 1. A shared part counts once, and nothing counts inside a *known* part, which has no unknowns and came from a remembered call or answer.
+- In remembering an answer, its inequalities' parts count a few times over, even if they're known. A part that several of them share counts for each one that the answer keeps, so 2,000 inequalities on one list of 2,000 items take about 260,000 steps.
 - Every call, answer and caller is kept until the search is dropped.
 - A call's work goes on even if no caller needs more answers.
 
+**Walking down a list of n items with no unknowns** takes steps and time in proportion to n if:
+- The list came from a remembered call or answer, as it has in a remembered relation that calls itself on the tail. It's then read once.
+- Or the walk only passes the items to remembered relations, and not the rest of the list.
+
+Otherwise each remembered call that's given the list, or the rest of it, costs that length again. So `join(a, s, long)` followed by a remembered `starts(s)` takes n², and so do n calls that are each given a long list that's written in a rule. To avoid that, get the list from a remembered relation first, even one that only says `x = y`. A remembered walk down a list of unknowns always takes n².
+
 ## Steps and fairness
-A step enters one relation, tries one alternative or hands one remembered answer to one caller. Every other step goes to the branch at the front of a line, which then goes to the back. The steps between are divided equally among the alternatives of each choice, so that one which keeps splitting can't crowd out the rest.
+A step enters one relation, tries one alternative or hands one remembered answer to one caller, or else pays toward a [large](#remembered-relations) call or answer. Every other step goes to the branch at the front of a line, which then goes to the back. The steps between are divided equally among the alternatives of each choice, so that one which keeps splitting can't crowd out the rest.
 
 **The alternatives of one choice are treated alike,** wherever they're written and wherever the choice is. They're tried in order, and then take turns. In a choice of n with nothing running beside it, each alternative gets about one step in 2 × n, whatever the others do. So a computation that takes m steps alone, such as joining two known lists, ends within about 2 × n × m. One that leaves branches of its own running can take far longer, as the next limit says.
 
@@ -151,16 +159,19 @@ A step enters one relation, tries one alternative or hands one remembered answer
 
 **A table with goals after it** opens its matching rows one in each round, and they take turns too. If those goals take m steps for each row, the first answer comes after about m² / 2 steps, and then one about every m. If they run forever, row n is reached after about n² steps. So bind what you can before the table, to make fewer rows match. A remembered call's answers are opened in the same way.
 
-**A remembered call's work** is done out of its first caller's share, and what a caller does with an answer is done out of its own. While any such work is left, one step in 16 is also divided among the calls themselves, favoring the earliest. So a call that was first made deep inside other choices doesn't starve a later caller, though it may run much more slowly than that caller's share would allow.
+**A remembered call's work** is done out of the shares of all the callers that are waiting for it, whoever made the call first. So an alternative that takes m steps alone, with the calls that it needs, still ends within about 2 × n × m. What a caller does with an answer is done out of its own share.
+- A call that has ended takes no share, and changes nobody else's.
+- A call that still has work is like an alternative that's running, so what its caller goes on to do is inside that choice. A loop that keeps calling the same few endless calls only loses that share once for each.
+- The choices inside a call divide its turns as any others do, under any number of calls that each wait for just one other. Under more than 15 that each wait for several, the turns still go to work that the caller needs, but are only divided evenly in the long run.
 
 In a conjunction, equalities and inequalities are applied first, and then calls and choices run from left to right. So an endless call does hold up the goals after it in the same branch. Put the call that narrows the search most first.
 
 ## Time and memory
-A step takes a microsecond or two on small terms. Memory can grow with each step, so the budget limits that too. Walking down a list or building one takes time in proportion to its length, whether the rule uses equalities or helper relations. So does keeping a list different from another, or showing an answer's inequalities. Those that an answer leaves out cost little, however many of them share one long term.
+A step takes a microsecond or two on small terms, and one that pays for something large takes 10 to 50. Memory can grow with each step, so the budget limits that too. With ordinary relations, walking down a list or building one takes time in proportion to its length, whether the rule uses equalities or helper relations. So does keeping a list different from another, or showing an answer's inequalities. Those that an answer leaves out cost little, however many of them share one long term.
 
 The budget counts steps, and doesn't limit these:
 - A step may have to look through a long term that the search built, to see that an unknown isn't bound to a term that contains it. That's usually done once for each term, but unusual rules can repeat it at every step. One example is a rule that adds eight or more items to its result at a time, with a long list of unknowns among them.
-- Binding an unknown rechecks the inequalities on it, so trying each row of a large table against very many of those is slow.
+- Binding an unknown rechecks the inequalities on it, so trying each row of a large table against very many of those is slow. So is running a lookup backward, if it says that the key differs from each one that it passes: listing n entries takes n², which is about 18 s for 16,000.
 - An inequality may take as long as its terms before it's left out of an answer, if it compares two long terms that have become equal, or follows from another in a less plain way than `(x != 1 or y != 2)` does from `x != 1`.
 - Terms share their parts, so a search can quickly return one that's far too large to print, fill in, compare or put in another goal.
 
@@ -190,6 +201,7 @@ These take the original answer as given. That a filled-in answer is true of your
 **Steps**
 - `next` and `collect` never take more steps than their budget. They say `:out_of_steps` only when it's all spent, and `:finished` only when no branch is open.
 - A search starts with one branch, which has the whole query to do. At an ordinary call, a step puts the relation's body in its place, and at a choice it tries the next alternative. Either way it keeps the goals after that. Each call gets new unknowns.
+- A step that pays changes nothing else, and an ordinary call or a choice is never paid for. A large solution of a remembered call stays open as a branch, which hands it on unchanged.
 - A choice loses no alternative. The one that's tried fails, is a solution or goes on as an open branch, and all of the later ones are kept, with the bindings as they were.
 - `next` and `collect` hand over an answer for each solution of the query that their steps come to, in order, and no others.
 
@@ -206,12 +218,12 @@ These are about who gets which answers, and not about what the answers say. It's
 **Fairness**
 - A branch that's open after n steps gets its turn within 3 × (n + 1) more, whatever the others do. Until then, their steps leave it as it was.
 - More exactly, it waits at most two steps for each place in [the line](#steps-and-fairness), which has at most 1.5 × (n + 1) places after n steps.
-- Each open branch has a place in the line. One that's partway through a choice may have spare places too, but fewer than the most branches that have been open at once. It also has at most one for each alternative that it has tried after its first, though counting the tries is only tested.
+- Each open branch has a place in the line. One that's partway through a choice may have spare places too, but fewer than the most branches that have been open at once. It also has at most one for each step that it has spent on that choice after its first, though counting those is only tested.
 
-That bounds the wait for one turn, and not for an answer, since each wait can be a few times as long as the last. That a long computation or a remembered call's work keeps its share of the steps is only tested, and REVIEWS.md has a case where a remembered call's doesn't.
+That bounds the wait for one turn, and not for an answer, since each wait can be a few times as long as the last. That a long computation or a remembered call's work keeps its share of the steps is only tested.
 
 ## What's checked at run time
-A search panics if the engine breaks one of these, and the proofs rely on that: a binding mentions only unknowns that have been made, an inequality waits only for such an unknown, a call's arguments are older than the relation's own unknowns, a term has as many children as its kind needs, a query's unknowns have different names, each call is to a defined relation, a caller only takes an answer that's there, no more callers wake than were waiting, and each turn goes to an open branch that has something to do.
+A search panics if the engine breaks one of these, and the proofs rely on that: a binding mentions only unknowns that have been made, an inequality waits only for such an unknown, a call's arguments are older than the relation's own unknowns, a term has as many children as its kind needs, a query's unknowns have different names, each call is to a defined relation, a caller only takes an answer that's there, no more callers wake than were waiting, a caller that wakes still has its share, and each turn goes to an open branch that has something to do.
 
 Filling in panics in the same way if it runs out of numbers to try or loses a part of a term. It also panics on an inequality that nothing can meet, such as `_0 != _0`, which only an answer that you built yourself can have.
 
@@ -219,9 +231,11 @@ Filling in panics in the same way if it runs out of numbers to try or loses a pa
 - That goals are compiled correctly, and so that answers are true of your rules as you wrote them and none is missed. Random rules are compared with a plain solver: without recursion, with up to four levels of it, and with no limit on it, where the answers that take up to three levels are compared.
 - That an answer lists just the inequalities that restrict its leftovers, and that those mention no other leftovers.
 - That remembering changes no values, gives no answer twice and lets a cycle finish. Random rules are compared with the same rules left ordinary, and random cycles over a few atoms with a plain solver that adds facts until no more follow.
-- That a long computation keeps its share beside endless remembered calls and callers, and that remembering takes time in proportion to size.
+- That a long computation keeps its share beside endless remembered calls and callers. Random chains and cycles of remembered calls are tried with a deep first caller, and after calls that have ended.
+- That paying for a large call or answer ends, after as many steps as is said above, and that the time for remembering is in proportion to the budget. About 25 kinds of large call, answer and inequality are timed at two budgets. Memory is only measured by hand.
+- That a program which imports the package can be released, and can prove the package's claims. slow/release_caller.sh tries that, and takes too long to run with the other tests.
 - That a filled-in answer is true of your rules, and that filling in a search's answer doesn't panic. The answers to random rules are filled in, put to the plain solver and compared with a plain way of filling in. Answers with 100,000 leftovers, levels or inequalities are timed.
 - That each step ends, and doesn't panic.
 - That the alternatives of a choice get equal shares, and that an alternative's place does little to its wait. Random choices are tried in a query, in a relation, after other goals and deep inside other choices.
 - That pausing a search changes nothing, and that lists, tables and nesting of size 100,000 work.
-- That time grows in proportion to size. About 100 ways of writing list rules, equalities and inequalities are timed at two sizes.
+- That time grows in proportion to size. About 140 ways of writing list rules, equalities and inequalities are timed at two sizes.

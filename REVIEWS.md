@@ -1,4 +1,5 @@
 # Reviews
+Nothing below is still open. Bugs 1, 2, 4, 5 and 6 have been fixed. The owner settled bug 3 and the two questions as the program had them, and NOTES.md and README.md say how.
 
 ## 2027-01-07, at 7ffc8e7
 Three bugs, all in how long an answer takes. I saw no wrong, missing or repeated answer, and no panic.
