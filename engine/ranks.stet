@@ -132,6 +132,8 @@ pub proof fn binding_keeps_limits(ranks: Ranks, reading: Reading, unknown: Unkno
     }
   } by {
     replacing_in_value(reading, unknown, tree, limit.value)
+
+    // The prover can find this, but a longer search may fail in a caller's project.
     stays_within(ranks, reading.tree(limit.value), limit.rank, unknown, tree)
   }
 }
