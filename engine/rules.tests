@@ -42,3 +42,18 @@ test "a remembered relation is refused for the same mistakes" {
   expect complaint(rules, :call("kept", []))
     == "the query calls kept with 0 arguments, but it takes 1"
 }
+
+test "a copy of the rules doesn't see what's defined later, even for a call that could never run" {
+  var rules = Rules.new()
+  rules.define("early", ["x"], :any_of([
+    :equal(x, :number(1)),
+    :all_of([:any_of([]), :call("late", [x])]),
+  ]))
+
+  earlier = copy rules
+  rules.define("late", ["x"], :equal(x, :number(2)))
+  var search = rules.ask(["x"], :call("early", [x]))
+  batch = search.collect(count: 2, budget: 100)
+  expect batch.answers.map(answer => "{answer}") == ["x = 1"] and batch.stop is :finished
+  expect complaint(earlier, :call("early", [x])) == "early calls late, which isn't defined"
+}

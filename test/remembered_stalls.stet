@@ -142,7 +142,29 @@ fn check_one_tree(rules: Rules, height: Size) {
   if whole.next(200_000) is not :finished { panic("more than one tree") }
 }
 
+// The list comes from a remembered answer, so it isn't read again at each item.
+fn check_known_list() {
+  var rules = stall_rules()
+  rules.define_remembered("remembered_same", ["x", "y"], :equal(x, y))
+  start = list([:number(1), :number(2)], y)
+  rules.define_remembered("starts", ["x"], :fresh(["y"], :equal(x, start)))
+
+  var search = rules.ask([], :fresh(["x", "y", "z"], :all_of([
+    :call("remembered_same", [z, up_to(32_000)]),
+    :call("join", [x, y, z]),
+    :call("starts", [y]),
+  ])))
+
+  first = next_in_time("find the one suffix that starts with 1, 2", edit search, 200_000)
+  last = next_in_time("try the other suffixes", edit search, 200_000)
+  if not (first is :answer(_) and last is :finished and search.steps_taken == 130_055) {
+    panic("wrong end: suffixes")
+  }
+}
+
 fn main() {
+  check_known_list()
+
   rules = stall_rules()
   check_large_answers(rules, "lists", :fresh(["x"], :call("is_list", [x])), 5000)
   any_tree = Goal.fresh(["x", "y"], :call("perfect", [x, y]))
