@@ -4,11 +4,11 @@
 // work. A caller that's waiting keeps its share, and passes its turns on to its call's tree. So a
 // call's work gets the turns of all who need it, whoever made the call first.
 
+import ./choice_trees { ChoiceTrees, NodeId, TreeId }
 import ./needs { CallId, Needs, Way }
-import ./shares { Place, Shares, TreeId }
 
 pub type Portions<Member: Plain + Key> {
-  shares: Shares<Holder<Member>> = Shares.new(),
+  trees: ChoiceTrees<Holder<Member>> = ChoiceTrees.new(),
   needs: Needs<Member> = Needs.new(),
   callers: Map<CallerId, Caller> = Map(),
   caller_count: Size = 0,
@@ -28,17 +28,17 @@ pub type CallerId = Size
 type Caller {
   call: CallId,
   works_for: CallId?,
-  spot: Spot,
+  seating: Seating,
   inner: List<CallerId> = [],  // Those that are folded into this one, from the outermost.
 }
 
 // One that's folded away knows what into, and whether it was a chooser.
-type Spot = seated(Place) | folded(CallerId, Bool)
+type Seating = seated(NodeId) | folded(CallerId, Bool)
 
 // How far out a caller looks for one that needs the same work.
 const most_outer_callers = 8
 
-pub type Seat { place: Place, works_for: CallId? = none }
+pub type Seat { leaf: NodeId, works_for: CallId? = none }
 
 const query_tree = 0
 
@@ -55,10 +55,10 @@ pub fn Portions.new() -> Portions<Member> { Portions {} }
 // that turn.
 pub fn Portions.next_turn(edit self) -> Member? {
   @turn_count += 1
-  var from = try @shares.root(query_tree), hops = 1
+  var from = try @trees.root(query_tree), hops = 1
   loop {
-    place = @shares.next_turn(from)
-    caller = match @shares.member(place) {
+    leaf = @trees.next_turn(from)
+    caller = match @trees.member(leaf) {
       :open(member) => return member
       :waiting(waiting) => waiting
     }
@@ -68,15 +68,15 @@ pub fn Portions.next_turn(edit self) -> Member? {
     if hops == most_hops {
       if @needs.any_member(call, @turn_count) is some(member) { return member }
     } else if @needs.follow(call, way) is some(next) {
-      if way is :only_way { @fold_if_covered(caller, place, next) }
-      from = @shares.root(tree_of(next)) else panic("a call that hasn't ended has a member")
+      if way is :only_way { @fold_if_covered(caller, leaf, next) }
+      from = @trees.root(tree_of(next)) else panic("a call that hasn't ended has a member")
       hops += 1
       continue
     }
 
     _ = @unseat(caller)
-    from = @shares.remove(place) else {
-      from = try @shares.root(query_tree)
+    from = @trees.remove(leaf) else {
+      from = try @trees.root(query_tree)
       hops = 1
       continue
     }
@@ -84,18 +84,18 @@ pub fn Portions.next_turn(edit self) -> Member? {
 }
 
 pub fn Portions.add_first(edit self, member: Member) -> Seat {
-  Seat { place: @shares.add_tree(query_tree, :open(member)) }
+  Seat { leaf: @trees.add_tree(query_tree, :open(member)) }
 }
 
 // Returns the seat for a member that has left its work to begin a remembered call's.
 pub fn Portions.begin_call(edit self, seat: Seat, call: CallId, member: Member) -> Seat {
   @remove(seat, member)
   @needs.begin(call)
-  @opened(Seat { place: @shares.add_tree(tree_of(call), :open(member)), works_for: call }, member)
+  @opened(Seat { leaf: @trees.add_tree(tree_of(call), :open(member)), works_for: call }, member)
 }
 
 pub fn Portions.split(edit self, chooser: Seat, member: Member) -> Seat {
-  @opened(Seat { ..chooser, place: @shares.split(chooser.place, :open(member)) }, member)
+  @opened(Seat { ..chooser, leaf: @trees.split(chooser.leaf, :open(member)) }, member)
 }
 
 // Adds a caller that waits for the call, and will then carry on with the choice that `chooser` is
@@ -105,8 +105,8 @@ pub fn Portions.add_caller(edit self, chooser: Seat, call: CallId) -> CallerId {
 
   caller = @caller_count
   @caller_count += 1
-  place = @shares.hand_over(chooser.place, :waiting(caller))
-  @callers[caller] = Caller { call, works_for: chooser.works_for, spot: :seated(place) }
+  leaf = @trees.hand_over(chooser.leaf, :waiting(caller))
+  @callers[caller] = Caller { call, works_for: chooser.works_for, seating: :seated(leaf) }
   caller
 }
 
@@ -117,16 +117,16 @@ pub fn Portions.wake(edit self, caller: CallerId, member: Member) -> Seat {
   for each in @folded.swap_remove(call) else [] { @put_back(each) }
 
   seat = @unseat(caller)
-  @shares.set_member(seat.place, :open(member))
+  @trees.set_member(seat.leaf, :open(member))
   @opened(seat, member)
 }
 
-pub fn Portions.end_choice(edit self, chooser: Seat) { @shares.end_choice(chooser.place) }
+pub fn Portions.end_choice(edit self, chooser: Seat) { @trees.end_choice(chooser.leaf) }
 
-pub fn Portions.hasten(edit self, chooser: Seat) { @shares.hasten(chooser.place) }
+pub fn Portions.hasten(edit self, chooser: Seat) { @trees.hasten(chooser.leaf) }
 
 pub fn Portions.remove(edit self, seat: Seat, member: Member) {
-  _ = @shares.remove(seat.place)
+  _ = @trees.remove(seat.leaf)
   if seat.works_for is some(call) { @needs.note_closed(call, member) }
 }
 
@@ -136,31 +136,31 @@ fn Portions.opened(edit self, seat: Seat, member: Member) -> Seat {
 }
 
 // Folds the caller away, if an outer one's turns go to the same call as its own.
-fn Portions.fold_if_covered(edit self, caller: CallerId, place: Place, needed: CallId) {
-  (nearest, nearest_place) = @outer_caller(place) else return
-  var outer = nearest, outer_place = nearest_place
+fn Portions.fold_if_covered(edit self, caller: CallerId, leaf: NodeId, needed: CallId) {
+  (nearest, nearest_leaf) = @outer_caller(leaf) else return
+  var outer = nearest, outer_leaf = nearest_leaf
   for _ in 0..most_outer_callers {
     if @needs.follow(@callers[outer].call, :only_way) == needed {
-      @callers[caller].spot = :folded(nearest, @shares.fold(place, nearest_place))
+      @callers[caller].seating = :folded(nearest, @trees.fold(leaf, nearest_leaf))
       @callers[nearest].inner.push(caller)
       @folded.get_or_insert(needed, []).push(caller)
       return
     }
 
-    (outer, outer_place) = @outer_caller(outer_place) else return
+    (outer, outer_leaf) = @outer_caller(outer_leaf) else return
   }
 }
 
-fn Portions.outer_caller(self, place: Place) -> (CallerId, Place)? {
-  outer_place = try @shares.outer_rival(place)
-  :waiting(outer) = @shares.member(outer_place) else return none
-  (outer, outer_place)
+fn Portions.outer_caller(self, leaf: NodeId) -> (CallerId, NodeId)? {
+  outer_leaf = try @trees.outer_rival(leaf)
+  :waiting(outer) = @trees.member(outer_leaf) else return none
+  (outer, outer_leaf)
 }
 
 // Makes sure that the caller isn't folded away, if it's still waiting.
 fn Portions.put_back(edit self, caller: CallerId) {
   var outer = List<CallerId>(), last = caller
-  while @callers.get(last)?.spot is some(:folded(into, _)) {
+  while @callers.get(last)?.seating is some(:folded(into, _)) {
     outer.push(into)
     last = into
   }
@@ -168,20 +168,20 @@ fn Portions.put_back(edit self, caller: CallerId) {
   for each in reverse outer { _ = @unfold_inner(each) }
 }
 
-// Puts back the callers that are folded into this one, and returns its own place.
-fn Portions.unfold_inner(edit self, caller: CallerId) -> Place {
-  :seated(place) = @callers[caller].spot else panic("the caller has been put back")
+// Puts back the callers that are folded into this one, and returns its own leaf.
+fn Portions.unfold_inner(edit self, caller: CallerId) -> NodeId {
+  :seated(leaf) = @callers[caller].seating else panic("the caller has been put back")
   while @callers[caller].inner.pop() is some(inner) {
-    :folded(_, was_chooser) = @callers[inner].spot else panic("an inner caller is folded")
-    @callers[inner].spot = :seated(@shares.unfold(place, :waiting(inner), was_chooser))
+    :folded(_, was_chooser) = @callers[inner].seating else panic("an inner caller is folded")
+    @callers[inner].seating = :seated(@trees.unfold(leaf, :waiting(inner), was_chooser))
   }
 
-  place
+  leaf
 }
 
 // Forgets a caller that has stopped waiting, and returns the seat that it had.
 fn Portions.unseat(edit self, caller: CallerId) -> Seat {
-  seat = Seat { place: @unfold_inner(caller), works_for: @callers[caller].works_for }
+  seat = Seat { leaf: @unfold_inner(caller), works_for: @callers[caller].works_for }
   _ = @callers.swap_remove(caller)
   seat
 }

@@ -14,7 +14,7 @@ pub type Schedule<T: Owned> {
   // Not an IdMap, since an unoptimized build checks all of one each time that it grows.
   entries: Map<Ticket, Entry<T>>,
   next_ticket: Ticket,
-  line: Deque<Spot>,
+  line: Deque<Place>,
   shares: Portions<Ticket>,
   waiting: Map<Signal, List<Waiting<T>>> = Map(),  // These aren't open, and take no steps.
   waiting_count: Size = 0,
@@ -58,9 +58,9 @@ type Waiting<T: Owned> { branch: T, caller: CallerId }
 
 // A place in the line. Each open branch has its own, and may have spare ones for one of its
 // choices, which they name by number so that its next choice can't use them.
-type Spot = own(Ticket) | spare(Ticket, Size)
+type Place = own(Ticket) | spare(Ticket, Size)
 
-spec fn spares(line: [Spot], ticket: Ticket, choice: Size) -> Int {
+spec fn spares(line: [Place], ticket: Ticket, choice: Size) -> Int {
   line.count_of(:spare(ticket, choice))
 }
 
@@ -82,7 +82,7 @@ fn Progress.is_behind(self, branch_count: Size) -> Bool {
 pub fn Schedule.new(take first: T) -> Schedule<T> {
   var entries = Map<Ticket, Entry<T>>(), shares = Portions<Ticket>.new()
   entries[0] = Entry { branch: first, seat: shares.add_first(0) }
-  Schedule { entries, next_ticket: 1, line: Deque<Spot>.of([:own(0)]), shares }
+  Schedule { entries, next_ticket: 1, line: Deque<Place>.of([:own(0)]), shares }
 }
 
 pub fn Schedule.size(self) -> Size { @entries.size }

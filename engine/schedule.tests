@@ -30,12 +30,12 @@ test "a choice's spare places in the line end with it" {
   for name in ["b", "c"] { schedule.split(chooser, name) }
   schedule.note_try(chooser, opened_fact: false)
   _ = next_names(edit schedule, 6)
-  expect schedule.line.map(spot => spot) == [:own(0), :spare(0, 0), :own(1), :own(2)]
+  expect schedule.line.map(place => place) == [:own(0), :spare(0, 0), :own(1), :own(2)]
 
   schedule.end_choice(chooser)
   schedule.note_try(chooser, opened_fact: false)
   _ = next_names(edit schedule, 6)
-  expect schedule.line.map(spot => spot) == [:own(0), :spare(0, 1), :own(1), :own(2)]
+  expect schedule.line.map(place => place) == [:own(0), :spare(0, 1), :own(1), :own(2)]
 }
 
 // Has the branch split off one with this name, which begins the next remembered call.

@@ -6,7 +6,7 @@ type Changes = List<Change> where it.size <= 12
 // The model lists the choices that each member is under, and which side of each it's on. A member
 // that's choosing is on the last choice in its list.
 data Side { choice: Int, name: Int }
-data Modeled { name: Int, place: Place, sides: List<Side>, is_choosing: Bool = false }
+data Modeled { name: Int, leaf: NodeId, sides: List<Side>, is_choosing: Bool = false }
 
 // A member's share is divided, at each choice, by the number of sides that still have a member.
 fn divisor(member: Modeled, members: [Modeled]) -> Int {
@@ -19,14 +19,14 @@ fn divisor(member: Modeled, members: [Modeled]) -> Int {
   product
 }
 
-fn Shares.next_member(edit self) -> Member? { @member(@next_turn(try @root(0))) }
+fn ChoiceTrees.next_member(edit self) -> Member? { @member(@next_turn(try @root(0))) }
 
-data Trial { shares: Shares<Int>, members: List<Modeled> }
+data Trial { trees: ChoiceTrees<Int>, members: List<Modeled> }
 
 fn Trial.new() -> Trial {
-  var shares = Shares<Int>.new()
-  place = shares.add_tree(0, -1)
-  Trial { shares, members: [Modeled { name: -1, place, sides: [] }] }
+  var trees = ChoiceTrees<Int>.new()
+  leaf = trees.add_tree(0, -1)
+  Trial { trees, members: [Modeled { name: -1, leaf, sides: [] }] }
 }
 
 fn Modeled.choose(edit self, choice: Int) {
@@ -47,25 +47,25 @@ fn Trial.apply(edit self, name: Int, change: Change) {
     :split(pick) => {
       edit chosen = @members[Int(pick) % @members.size]
       chosen.choose(name)
-      added = Modeled { name, place: @shares.split(chosen.place, name), sides: chosen.beside(name) }
+      added = Modeled { name, leaf: @trees.split(chosen.leaf, name), sides: chosen.beside(name) }
       @members.push(added)
     }
     :hand_over(pick) => {
       edit chosen = @members[Int(pick) % @members.size]
       chosen.choose(name)
       chosen.is_choosing = false
-      place = @shares.hand_over(chosen.place, name)
-      added = Modeled { name, place, sides: chosen.beside(name), is_choosing: true }
+      leaf = @trees.hand_over(chosen.leaf, name)
+      added = Modeled { name, leaf, sides: chosen.beside(name), is_choosing: true }
       @members.push(added)
     }
     :end_choice(pick) => {
       edit chosen = @members[Int(pick) % @members.size]
-      @shares.end_choice(chosen.place)
+      @trees.end_choice(chosen.leaf)
       chosen.is_choosing = false
     }
-    :hasten(pick) => @shares.hasten(@members[Int(pick) % @members.size].place)
-    :remove(pick) => _ = @shares.remove(@members.remove(Int(pick) % @members.size).place)
-    :turn => _ = @shares.next_member()
+    :hasten(pick) => @trees.hasten(@members[Int(pick) % @members.size].leaf)
+    :remove(pick) => _ = @trees.remove(@members.remove(Int(pick) % @members.size).leaf)
+    :turn => _ = @trees.next_member()
   }
 }
 
@@ -73,12 +73,12 @@ fn Trial.expect_exact_shares(edit self) {
   divisors = @members.map(member => divisor(member, @members))
   var round = 1
   for each in divisors { round *= each / round.gcd(each) }
-  turns = List.filled_by(round, _ => @shares.next_member())
+  turns = List.filled_by(round, _ => @trees.next_member())
   for at, member in @members {
     expect turns.count(turn => turn == member.name) == round / divisors[at]
   }
 
-  expect (@shares.next_member() is none) == @members.is_empty()
+  expect (@trees.next_member() is none) == @members.is_empty()
 }
 
 test "each member gets exactly its share of the turns" (changes: Changes) {
@@ -89,7 +89,7 @@ test "each member gets exactly its share of the turns" (changes: Changes) {
   // A choice has a node only while it has two sides or more.
   sides = Set.of(trial.members.flat_map(member => member.sides)).keys()
   forks = sides.group_by(side => side.choice).count((_, group) => group.size > 1)
-  expect trial.shares.nodes.size - trial.shares.vacant.size == trial.members.size + forks
+  expect trial.trees.nodes.size - trial.trees.vacant.size == trial.members.size + forks
 }
 
 test "each member keeps exactly its share through a long run of changes" (seed: u32) {
@@ -109,13 +109,13 @@ test "each member keeps exactly its share through a long run of changes" (seed: 
 }
 
 test "a chooser that's hastened gets every other turn, and the rest keep their order" {
-  var shares = Shares<Char>.new(), turns = ""
-  chooser = shares.add_tree(0, '*')
-  for name in "abc".chars { _ = shares.split(chooser, name) }
+  var trees = ChoiceTrees<Char>.new(), turns = ""
+  chooser = trees.add_tree(0, '*')
+  for name in "abc".chars { _ = trees.split(chooser, name) }
   for _ in 0..12 {
-    name = shares.next_member() else panic("there are members")
+    name = trees.next_member() else panic("there are members")
     turns.push_char(name)
-    if name == '*' { shares.hasten(chooser) }
+    if name == '*' { trees.hasten(chooser) }
   }
 
   expect turns == "a*b*c*a*b*c*"
