@@ -18,7 +18,8 @@ pub type Memory {
 // unknowns, so handing it to a caller is like entering it, and makes its leftovers anew.
 type Memo { unknown_count: Size, answers: Map<List<Code>, Relation> = Map() }
 
-// A memo's position. None is ever removed.
+// A memo is one remembered call, whose work and answers are shared by all who make that call. Memos
+// are numbered as they're begun, and none is ever removed.
 pub type MemoId = Size
 
 pub data Recalled {

@@ -1,13 +1,13 @@
 import random
 
-// A member works for a call, and is open unless it's waiting for one.
-data Modeled { call: CallId, awaited: CallId? = none }
+// A branch works for a memo, and is open unless it's waiting for one.
+data Modeled { memo: MemoId, awaited: MemoId? = none }
 
-fn needed_by(start: CallId, members: Map<Int, Modeled>) -> Set<CallId> {
+fn needed_by(start: MemoId, branches: Map<Ticket, Modeled>) -> Set<MemoId> {
   var needed = Set.of([start]), at = 0
   while at < needed.size {
-    for _, member in members {
-      if member.call == needed.key_at(at) and member.awaited is some(next) { needed.add(next) }
+    for _, branch in branches {
+      if branch.memo == needed.key_at(at) and branch.awaited is some(next) { needed.add(next) }
     }
 
     at += 1
@@ -17,74 +17,74 @@ fn needed_by(start: CallId, members: Map<Int, Modeled>) -> Set<CallId> {
 }
 
 fn expect_work_is_found(
-  edit needs: Needs<Int>,
-  start: CallId,
-  members: Map<Int, Modeled>,
+  edit needs: Needs,
+  start: MemoId,
+  branches: Map<Ticket, Modeled>,
   way: Way,
 ) {
-  needed = needed_by(start, members)
-  open = members.filter_map((name, member) => {
-    if member.awaited is none and needed.has(member.call) { name } else { none }
+  needed = needed_by(start, branches)
+  open = branches.filter_map((ticket, branch) => {
+    if branch.awaited is none and needed.has(branch.memo) { ticket } else { none }
   })
 
   // It passes no work that can't be reached from where it stops, unless it has a choice of ways.
   if needs.follow(start, way) is some(found) {
-    later = needed_by(found, members)
+    later = needed_by(found, branches)
     expect needed.has(found)
-    expect way is :any_way or open.all(name => later.has(members[name].call))
+    expect way is :any_way or open.all(ticket => later.has(branches[ticket].memo))
   } else {
     expect open.is_empty()
   }
 
   if way is :any_way {
-    member = needs.any_member(start, turn: members.size)
-    expect if member is some(name) { open.has(name) } else { open.is_empty() }
+    branch = needs.any_branch(start, turn: branches.size)
+    expect if branch is some(ticket) { open.has(ticket) } else { open.is_empty() }
   }
 }
 
-test "a turn goes to work that its call needs, and a call has ended just when there's none" (
+test "a turn goes to work that its memo needs, and a memo has ended just when there's none" (
   seed: u32,
 ) {
-  var rng = random.new(seed), needs = Needs<Int>.new(), members = Map<Int, Modeled>()
-  for name in 0..150 {
-    open = members.filter_map((each, member) => if member.awaited is none { each } else { none })
-    call_count = needs.calls.size
+  var rng = random.new(seed), needs = Needs.new(), branches = Map<Ticket, Modeled>()
+  for ticket in 0..150 {
+    open = branches.filter_map((each, branch) => if branch.awaited is none { each } else { none })
+    memo_count = needs.memos.size
     actor = rng.choice(open) else {
-      needs.begin(call_count)
-      needs.note_open(call_count, name)
-      members[name] = Modeled { call: call_count }
+      needs.begin(memo_count)
+      needs.note_open(memo_count, ticket)
+      branches[ticket] = Modeled { memo: memo_count }
       continue
     }
 
-    call = members[actor].call
+    memo = branches[actor].memo
     match rng.below(8) {
       0 | 1 => {
-        needs.note_open(call, name)
-        members[name] = Modeled { call }
+        needs.note_open(memo, ticket)
+        branches[ticket] = Modeled { memo }
       }
       2 => {
-        needs.note_closed(call, actor)
-        _ = members.swap_remove(actor)
+        needs.note_closed(memo, actor)
+        _ = branches.swap_remove(actor)
       }
-      // An answer wakes each caller, which opens a member for it and then goes back to waiting.
-      3 => for at, caller in members.values().filter(member => member.awaited == call) {
-        needs.note_wake(call)
-        needs.note_open(caller.call, 1000 * name + at)
-        members[1000 * name + at] = Modeled { call: caller.call }
+      // An answer wakes each caller, which opens a branch for it and then goes back to waiting.
+      3 => for at, caller in branches.values().filter(branch => branch.awaited == memo) {
+        needs.note_wake(memo)
+        needs.note_open(caller.memo, 1000 * ticket + at)
+        branches[1000 * ticket + at] = Modeled { memo: caller.memo }
       }
       kind => {
-        awaited = if kind < 6 { call_count } else { rng.below(call_count) }
-        needs.note_wait(call, awaited)
-        needs.note_closed(call, actor)
-        members[actor].awaited = awaited
-        if awaited == call_count {
+        awaited = if kind < 6 { memo_count } else { rng.below(memo_count) }
+        needs.note_wait(memo, awaited)
+        needs.note_closed(memo, actor)
+        branches[actor].awaited = awaited
+        if awaited == memo_count {
           needs.begin(awaited)
-          needs.note_open(awaited, name)
-          members[name] = Modeled { call: awaited }
+          needs.note_open(awaited, ticket)
+          branches[ticket] = Modeled { memo: awaited }
         }
       }
     }
 
-    expect_work_is_found(edit needs, rng.below(needs.calls.size), members, Way.all[rng.below(2)])
+    expect_work_is_found(edit needs, rng.below(needs.memos.size), branches, Way.all[rng.below(2)])
   }
 }

@@ -6,7 +6,8 @@
 // - The shares divide a choice's turns equally among its alternatives. But a branch that's inside n
 //   choices, each with another endless alternative, is then left with one turn in 2^n.
 
-import ./portions { CallerId, Portions, Seat }
+import ./memory { MemoId }
+import ./shares { CallerId, Seat, Shares }
 
 // The line may still hold places for branches that have closed, and spare ones for choices that
 // have ended. They're dropped as they reach the front.
@@ -15,8 +16,8 @@ pub type Schedule<T: Owned> {
   entries: Map<Ticket, Entry<T>>,
   next_ticket: Ticket,
   line: Deque<Place>,
-  shares: Portions<Ticket>,
-  waiting: Map<Signal, List<Waiting<T>>> = Map(),  // These aren't open, and take no steps.
+  shares: Shares,
+  waiting: Map<MemoId, List<Waiting<T>>> = Map(),  // These aren't open, and take no steps.
   waiting_count: Size = 0,
   is_line_next: Bool = true,
   most_open: ProofOnly<Size> = proof_only(1),      // The most branches that have been open at once.
@@ -50,9 +51,6 @@ pub type Schedule<T: Owned> {
 // Names one branch, and is never used for another.
 pub type Ticket = Size
 
-// Names a remembered call, whose answers branches can wait for. They're numbered as they're begun.
-pub type Signal = Size
-
 // A waiting branch keeps its seat in the choice that it was making, until its call ends.
 type Waiting<T: Owned> { branch: T, caller: CallerId }
 
@@ -80,7 +78,7 @@ fn Progress.is_behind(self, branch_count: Size) -> Bool {
 }
 
 pub fn Schedule.new(take first: T) -> Schedule<T> {
-  var entries = Map<Ticket, Entry<T>>(), shares = Portions<Ticket>.new()
+  var entries = Map<Ticket, Entry<T>>(), shares = Shares.new()
   entries[0] = Entry { branch: first, seat: shares.add_first(0) }
   Schedule { entries, next_ticket: 1, line: Deque<Place>.of([:own(0)]), shares }
 }
@@ -116,8 +114,8 @@ pub spec fn Schedule.has_ended_turn(self, earlier: Schedule<T>) -> Bool {
     and @line.size + @waiting_count <= earlier.line.size + earlier.waiting_count + 1
 }
 
-pub spec fn Schedule.waiting_for(self, signal: Signal) -> [T] {
-  if @waiting.get(signal) is some(all) { all.map(each => each.branch) } else { [] }
+pub spec fn Schedule.waiting_for(self, memo: MemoId) -> [T] {
+  if @waiting.get(memo) is some(all) { all.map(each => each.branch) } else { [] }
 }
 
 pub spec fn Schedule.branch_of(self, ticket: Ticket) -> T? {
@@ -132,12 +130,12 @@ pub spec fn Schedule.keeps(self, ticket: Ticket, earlier: Schedule<T>) -> Bool {
   @is_open(ticket) and identical(@entries.get(ticket), earlier.entries.get(ticket))
 }
 
-// Whether the branches that were waiting for the signal have been opened, and no others.
-pub spec fn Schedule.has_woken(self, signal: Signal, earlier: Schedule<T>) -> Bool {
-  woken = earlier.waiting_for(signal)
-  @waiting_for(signal).size == 0
-    and (every other: Signal {
-      other == signal or identical(@waiting_for(other), earlier.waiting_for(other))
+// Whether the branches that were waiting for the memo have been opened, and no others.
+pub spec fn Schedule.has_woken(self, memo: MemoId, earlier: Schedule<T>) -> Bool {
+  woken = earlier.waiting_for(memo)
+  @waiting_for(memo).size == 0
+    and (every other: MemoId {
+      other == memo or identical(@waiting_for(other), earlier.waiting_for(other))
     })
     and every ticket: Ticket {
       if ticket < earlier.next_ticket {
@@ -193,8 +191,9 @@ pub fn Schedule.split(edit self, parent: Ticket, take branch: T) {
   @open(branch, @shares.split(@entries[parent].seat, @next_ticket))
 }
 
-// Sets a branch aside until the signal, as the rest of the choice that `parent` is making.
-pub fn Schedule.set_aside(edit self, parent: Ticket, take branch: T, signal: Signal) {
+// Sets a branch aside until the memo has an answer, as the rest of the choice that `parent` is
+// making.
+pub fn Schedule.set_aside(edit self, parent: Ticket, take branch: T, memo: MemoId) {
   claim identical(self, Schedule {
     ..old self,
     shares: @shares,
@@ -202,18 +201,18 @@ pub fn Schedule.set_aside(edit self, parent: Ticket, take branch: T, signal: Sig
     waiting_count: old @waiting_count + 1,
   })
 
-  claim identical(@waiting_for(signal), (old self).waiting_for(signal) + [branch])
-  claim every other: Signal {
-    other == signal or identical(@waiting_for(other), (old self).waiting_for(other))
+  claim identical(@waiting_for(memo), (old self).waiting_for(memo) + [branch])
+  claim every other: MemoId {
+    other == memo or identical(@waiting_for(other), (old self).waiting_for(other))
   }
 
-  caller = @shares.add_caller(@entries[parent].seat, signal)
-  @waiting.get_or_insert(signal, []).push(Waiting { branch, caller })
+  caller = @shares.add_caller(@entries[parent].seat, memo)
+  @waiting.get_or_insert(memo, []).push(Waiting { branch, caller })
   @waiting_count += 1
 }
 
-// Records that a branch has begun to work out a remembered call.
-pub fn Schedule.begin_call(edit self, ticket: Ticket, signal: Signal) {
+// Records that a branch has begun a memo's work.
+pub fn Schedule.begin_memo(edit self, ticket: Ticket, memo: MemoId) {
   claim identical(self, Schedule { ..old self, shares: @shares, entries: @entries })
   claim every each: Ticket { identical(@branch_of(each), (old self).branch_of(each)) }
   claim every other: Ticket {
@@ -221,12 +220,12 @@ pub fn Schedule.begin_call(edit self, ticket: Ticket, signal: Signal) {
   }
 
   edit entry = @entries[ticket]
-  entry.seat = @shares.begin_call(entry.seat, signal, ticket)
+  entry.seat = @shares.begin_memo(entry.seat, memo, ticket)
 }
 
-// Opens the branches that are waiting for the signal.
-pub fn Schedule.wake(edit self, signal: Signal) {
-  claim @has_woken(signal, old self)
+// Opens the branches that are waiting for the memo.
+pub fn Schedule.wake(edit self, memo: MemoId) {
+  claim @has_woken(memo, old self)
   claim @line.size + @waiting_count == (old @line).size + old @waiting_count
   claim @on_turn == old @on_turn and @is_line_next == old @is_line_next
   claim every ticket: Ticket {
@@ -235,7 +234,7 @@ pub fn Schedule.wake(edit self, signal: Signal) {
     }
   }
 
-  woken = @waiting.swap_remove(signal) else return
+  woken = @waiting.swap_remove(memo) else return
   spec all = woken
   for at, each in take woken {
     invariant @next_ticket == old @next_ticket + at

@@ -38,24 +38,24 @@ test "a choice's spare places in the line end with it" {
   expect schedule.line.map(place => place) == [:own(0), :spare(0, 1), :own(1), :own(2)]
 }
 
-// Has the branch split off one with this name, which begins the next remembered call.
-fn begin_call_from(
+// Has the branch split off one with this name, which begins the next memo's work.
+fn begin_memo_from(
   edit schedule: Schedule<Text>,
   parent: Ticket,
   name: Str,
-  signal: Signal,
+  memo: MemoId,
 ) -> Ticket {
   worker = schedule.next_ticket
   schedule.split(parent, name)
-  schedule.begin_call(worker, signal)
+  schedule.begin_memo(worker, memo)
   worker
 }
 
-test "a waiting branch gets no turns until its own signal, and is woken once" {
+test "a waiting branch gets no turns until its own memo has an answer, and is woken once" {
   var schedule = Schedule<Text>.new("a")
   first = schedule.next_turn()
-  workers = [0, 1].map(signal => begin_call_from(edit schedule, first, "a", signal))
-  for (name, signal) in [("b", 0), ("c", 1), ("d", 0)] { schedule.set_aside(first, name, signal) }
+  workers = [0, 1].map(memo => begin_memo_from(edit schedule, first, "a", memo))
+  for (name, memo) in [("b", 0), ("c", 1), ("d", 0)] { schedule.set_aside(first, name, memo) }
   expect next_names(edit schedule, 8) == "aaaaaaaa"
 
   for ticket in workers + [first] { schedule.close(ticket) }
@@ -71,7 +71,7 @@ test "woken branches divide the share of the alternative that they came from" {
   first = schedule.next_turn()
   schedule.split(first, "b")
   schedule.end_choice(first)
-  worker = begin_call_from(edit schedule, first, "a", 0)
+  worker = begin_memo_from(edit schedule, first, "a", 0)
   for _ in 0..50 { schedule.set_aside(first, "c", 0) }
   for ticket in [first, worker] { schedule.close(ticket) }
   schedule.wake(0)

@@ -11,7 +11,7 @@ import ./store { Store }
 pub type Search {
   relations: Frozen<Map<Text, Relation>>,
   names: List<Text>,
-  schedule: Schedule<Branch>,  // A caller waits there for the signal with its memo's number.
+  schedule: Schedule<Branch>,
   memory: Memory,
   pub readonly steps_taken: Size = 0,
   found: ProofOnly<List<Answer>> = proof_only([]),  // The answer for each solution so far.
@@ -212,8 +212,8 @@ inline fn Search.advance(edit self) -> Move {
   step = branch.step(@relations.value, edit @memory)
   works_for = branch.works_for
   @steps_taken += 1
-  begun_call = if works_for == worked_for { none } else { works_for }
-  end_turn(edit @schedule, ticket, take step.fate, take step.waiter, begun_call)
+  begun_memo = if works_for == worked_for { none } else { works_for }
+  end_turn(edit @schedule, ticket, take step.fate, take step.waiter, begun_memo)
   Move { taken_by: ticket, works_for, solution: step.solution }
 }
 
@@ -223,7 +223,7 @@ inline fn end_turn(
   ticket: Ticket,
   take fate: Fate,
   take waiter: Waiter?,
-  begun_call: MemoId?,
+  begun_memo: MemoId?,
 ) {
   proved require schedule.is_on_turn(ticket) and (waiter is none or fate is not :splits(_))
   spec added = (old schedule).unused_ticket()
@@ -254,7 +254,7 @@ inline fn end_turn(
     schedule.set_aside(ticket, left.branch.into_owned(), left.memo)
   }
 
-  if begun_call is some(memo) { schedule.begin_call(ticket, memo) }
+  if begun_memo is some(memo) { schedule.begin_memo(ticket, memo) }
 
   // So far no branch has changed, and none has been added.
   prove schedule.unused_ticket() == added and not schedule.is_open(added)

@@ -1,0 +1,189 @@
+// Gives out the turns that don't go to the line.
+//
+// They're divided by choice. The query has one tree of shares, and so does each memo's
+// work. A caller that's waiting keeps its share, and passes its turns on to its memo's tree. So a
+// memo's work gets the turns of all who need it, whoever made the call first.
+
+import ./choice_trees { ChoiceTrees, NodeId, TreeId }
+import ./memory { MemoId }
+import ./needs { Needs, Way }
+import ./schedule { Ticket }
+
+pub type Shares {
+  trees: ChoiceTrees<Holder> = ChoiceTrees.new(),
+  needs: Needs = Needs.new(),
+  callers: Map<CallerId, Caller> = Map(),
+  caller_count: Size = 0,
+  folded: Map<MemoId, List<CallerId>> = Map(),  // By the memo whose work they all need next.
+  turn_count: Size = 0,
+}
+
+type Holder = open(Ticket) | waiting(CallerId)
+
+// Names one wait, and is never used for another.
+pub type CallerId = Size
+
+// A loop that makes an endless call each time round leaves a caller each time, inside the last
+// one's choice. If each took half of what was left, the loop would starve. But a caller needs no
+// share while an outer one passes its own, larger share to the same work. So it's folded away into
+// the caller just outside it, and is put back before anything can wake it.
+type Caller {
+  memo: MemoId,
+  works_for: MemoId?,
+  seating: Seating,
+  inner: List<CallerId> = [],  // Those that are folded into this one, from the outermost.
+}
+
+// One that's folded away knows what into, and whether it was a chooser.
+type Seating = seated(NodeId) | folded(CallerId, Bool)
+
+// How far out a caller looks for one that needs the same work.
+const most_outer_callers = 8
+
+pub type Seat { leaf: NodeId, works_for: MemoId? = none }
+
+const query_tree = 0
+
+fn tree_of(memo: MemoId) -> TreeId { memo + 1 }
+
+// Memos that each wait for several others can go round in circles, or go on very deep without
+// dividing a share. So after each run of this many hops, a turn skips to a memo that has open work.
+const hops_in_run = 16
+const most_hops = 3 * hops_in_run
+
+pub fn Shares.new() -> Shares { Shares {} }
+
+// A caller whose memo has ended is removed when its turn comes, and the rest of its choice gets
+// that turn.
+pub fn Shares.next_turn(edit self) -> Ticket? {
+  @turn_count += 1
+  var from = try @trees.root(query_tree), hops = 1
+  loop {
+    leaf = @trees.next_turn(from)
+    caller = match @trees.member(leaf) {
+      :open(ticket) => return ticket
+      :waiting(waiting) => waiting
+    }
+
+    memo = @callers[caller].memo
+    way = if hops % hops_in_run == 0 { Way.any_way } else { Way.only_way }
+    if hops == most_hops {
+      if @needs.any_branch(memo, @turn_count) is some(ticket) { return ticket }
+    } else if @needs.follow(memo, way) is some(next) {
+      if way is :only_way { @fold_if_covered(caller, leaf, next) }
+      from = @trees.root(tree_of(next)) else panic("a memo that hasn't ended has a tree")
+      hops += 1
+      continue
+    }
+
+    _ = @unseat(caller)
+    from = @trees.remove(leaf) else {
+      from = try @trees.root(query_tree)
+      hops = 1
+      continue
+    }
+  }
+}
+
+pub fn Shares.add_first(edit self, ticket: Ticket) -> Seat {
+  Seat { leaf: @trees.add_tree(query_tree, :open(ticket)) }
+}
+
+// Returns the seat for a branch that has left its work to begin a memo's.
+pub fn Shares.begin_memo(edit self, seat: Seat, memo: MemoId, ticket: Ticket) -> Seat {
+  @remove(seat, ticket)
+  @needs.begin(memo)
+  @opened(Seat { leaf: @trees.add_tree(tree_of(memo), :open(ticket)), works_for: memo }, ticket)
+}
+
+pub fn Shares.split(edit self, chooser: Seat, ticket: Ticket) -> Seat {
+  @opened(Seat { ..chooser, leaf: @trees.split(chooser.leaf, :open(ticket)) }, ticket)
+}
+
+// Adds a caller that waits for the memo, and will then carry on with the choice that `chooser` is
+// making.
+pub fn Shares.add_caller(edit self, chooser: Seat, memo: MemoId) -> CallerId {
+  if chooser.works_for is some(own) { @needs.note_wait(own, memo) }
+
+  caller = @caller_count
+  @caller_count += 1
+  leaf = @trees.hand_over(chooser.leaf, :waiting(caller))
+  @callers[caller] = Caller { memo, works_for: chooser.works_for, seating: :seated(leaf) }
+  caller
+}
+
+// Puts a branch in a caller's seat. The memo can't have ended, since it has just had an answer.
+pub fn Shares.wake(edit self, caller: CallerId, ticket: Ticket) -> Seat {
+  memo = @callers[caller].memo
+  @needs.note_wake(memo)
+  for each in @folded.swap_remove(memo) else [] { @put_back(each) }
+
+  seat = @unseat(caller)
+  @trees.set_member(seat.leaf, :open(ticket))
+  @opened(seat, ticket)
+}
+
+pub fn Shares.end_choice(edit self, chooser: Seat) { @trees.end_choice(chooser.leaf) }
+
+pub fn Shares.hasten(edit self, chooser: Seat) { @trees.hasten(chooser.leaf) }
+
+pub fn Shares.remove(edit self, seat: Seat, ticket: Ticket) {
+  _ = @trees.remove(seat.leaf)
+  if seat.works_for is some(memo) { @needs.note_closed(memo, ticket) }
+}
+
+fn Shares.opened(edit self, seat: Seat, ticket: Ticket) -> Seat {
+  if seat.works_for is some(memo) { @needs.note_open(memo, ticket) }
+  seat
+}
+
+// Folds the caller away, if an outer one's turns go to the same memo as its own.
+fn Shares.fold_if_covered(edit self, caller: CallerId, leaf: NodeId, needed: MemoId) {
+  (nearest, nearest_leaf) = @outer_caller(leaf) else return
+  var outer = nearest, outer_leaf = nearest_leaf
+  for _ in 0..most_outer_callers {
+    if @needs.follow(@callers[outer].memo, :only_way) == needed {
+      @callers[caller].seating = :folded(nearest, @trees.fold(leaf, nearest_leaf))
+      @callers[nearest].inner.push(caller)
+      @folded.get_or_insert(needed, []).push(caller)
+      return
+    }
+
+    (outer, outer_leaf) = @outer_caller(outer_leaf) else return
+  }
+}
+
+fn Shares.outer_caller(self, leaf: NodeId) -> (CallerId, NodeId)? {
+  outer_leaf = try @trees.outer_rival(leaf)
+  :waiting(outer) = @trees.member(outer_leaf) else return none
+  (outer, outer_leaf)
+}
+
+// Makes sure that the caller isn't folded away, if it's still waiting.
+fn Shares.put_back(edit self, caller: CallerId) {
+  var outer = List<CallerId>(), last = caller
+  while @callers.get(last)?.seating is some(:folded(into, _)) {
+    outer.push(into)
+    last = into
+  }
+
+  for each in reverse outer { _ = @unfold_inner(each) }
+}
+
+// Puts back the callers that are folded into this one, and returns its own leaf.
+fn Shares.unfold_inner(edit self, caller: CallerId) -> NodeId {
+  :seated(leaf) = @callers[caller].seating else panic("the caller has been put back")
+  while @callers[caller].inner.pop() is some(inner) {
+    :folded(_, was_chooser) = @callers[inner].seating else panic("an inner caller is folded")
+    @callers[inner].seating = :seated(@trees.unfold(leaf, :waiting(inner), was_chooser))
+  }
+
+  leaf
+}
+
+// Forgets a caller that has stopped waiting, and returns the seat that it had.
+fn Shares.unseat(edit self, caller: CallerId) -> Seat {
+  seat = Seat { leaf: @unfold_inner(caller), works_for: @callers[caller].works_for }
+  _ = @callers.swap_remove(caller)
+  seat
+}
