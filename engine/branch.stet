@@ -242,7 +242,7 @@ fn Branch.call_remembered(
     identical(memory.answers_of(each), (old memory).answers_of(each))
   }
 
-  claim if result.waiter is some(waiting) { waiting.branch.has_had_all(waiting.memo, memory) }
+  claim if result.waiter is some(left) { left.branch.has_had_all(left.memo, memory) }
 
   recalled = memory.recall(@store.bindings, call, frame)
   memo = recalled.memo

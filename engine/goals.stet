@@ -35,7 +35,8 @@ pub type Task =
 
 pub data Call { name: Text, arguments: List<Pattern> }
 
-// `call` passes the caller's unknowns to each of the memo's answers.
+// A caller takes a memo's answers one by one, and `call` passes its unknowns to each. Its branch is
+// open while there are answers that it hasn't had, and is a waiter otherwise.
 pub data Caller { memo: MemoId, call: Call }
 
 type Work =

@@ -1,6 +1,6 @@
-// Which memos wait for which, and so where to find the work that a caller needs.
+// Which memos wait for which, and so where to find the work that a waiter needs.
 //
-// A caller stays until its memo has ended, so one memo never stops needing another before that. A
+// A waiter stays until its memo has ended, so one memo never stops needing another before that. A
 // memo has ended once neither it nor any that it needs has an open branch. Nothing can then give it
 // another answer.
 
@@ -24,7 +24,7 @@ type Node {
   shortcuts: [Shortcut?; 2] = [none, none],  // One for each Way.
 }
 
-// The memos that it skips are only waiting, and go on doing so until `to` wakes a caller.
+// The memos that it skips are only waiting, and go on doing so until `to` wakes a waiter.
 type Shortcut { to: MemoId, wake_count: Size, round: Size }
 
 // How far to follow memos that have no open branch.
@@ -157,7 +157,7 @@ fn Needs.has_ended(self, group: MemoId) -> Bool {
 }
 
 // Gives each memo a shortcut to the next that has a higher rank, as in a skip list. Shortcuts to
-// the end of the path would all be lost each time that a memo there woke its caller.
+// the end of the path would all be lost each time that a memo there woke its waiter.
 fn Needs.note_shortcuts(edit self, path: [MemoId], way: Way) {
   var lower = List<MemoId>()
   for to in path {

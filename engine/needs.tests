@@ -66,11 +66,11 @@ test "a turn goes to work that its memo needs, and a memo has ended just when th
         needs.note_closed(memo, actor)
         _ = branches.swap_remove(actor)
       }
-      // An answer wakes each caller, which opens a branch for it and then goes back to waiting.
-      3 => for at, caller in branches.values().filter(branch => branch.awaited == memo) {
+      // An answer wakes each waiter, which opens a branch for it and then goes back to waiting.
+      3 => for at, waiter in branches.values().filter(branch => branch.awaited == memo) {
         needs.note_wake(memo)
-        needs.note_open(caller.memo, 1000 * ticket + at)
-        branches[1000 * ticket + at] = Modeled { memo: caller.memo }
+        needs.note_open(waiter.memo, 1000 * ticket + at)
+        branches[1000 * ticket + at] = Modeled { memo: waiter.memo }
       }
       kind => {
         awaited = if kind < 6 { memo_count } else { rng.below(memo_count) }

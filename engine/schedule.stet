@@ -7,7 +7,7 @@
 //   choices, each with another endless alternative, is then left with one turn in 2^n.
 
 import ./memory { MemoId }
-import ./shares { CallerId, Seat, Shares }
+import ./shares { WaiterId, Seat, Shares }
 
 // The line may still hold places for branches that have closed, and spare ones for choices that
 // have ended. They're dropped as they reach the front.
@@ -17,8 +17,8 @@ pub type Schedule<T: Owned> {
   next_ticket: Ticket,
   line: Deque<Place>,
   shares: Shares,
-  waiting: Map<MemoId, List<Waiting<T>>> = Map(),  // These aren't open, and take no steps.
-  waiting_count: Size = 0,
+  waiters: Map<MemoId, List<(WaiterId, T)>> = Map(),  // These aren't open, and take no steps.
+  waiter_count: Size = 0,
   is_line_next: Bool = true,
   most_open: ProofOnly<Size> = proof_only(1),      // The most branches that have been open at once.
   on_turn: ProofOnly<Ticket?> = proof_only(none),  // Its turn's outcome isn't recorded yet.
@@ -50,9 +50,6 @@ pub type Schedule<T: Owned> {
 
 // Names one branch, and is never used for another.
 pub type Ticket = Size
-
-// A waiting branch keeps its seat in the choice that it was making, until its call ends.
-type Waiting<T: Owned> { branch: T, caller: CallerId }
 
 // A place in the line. Each open branch has its own, and may have spare ones for one of its
 // choices, which they name by number so that its next choice can't use them.
@@ -96,11 +93,11 @@ pub spec fn Schedule.wait(self, ticket: Ticket) -> Int {
 
 pub spec fn Schedule.line_size(self) -> Int { @line.size }
 
-// Whether the line is no longer than this many finished turns can make it, even if every waiting
-// branch woke. Each turn may add a branch, and every other one a spare place.
+// Whether the line is no longer than this many finished turns can make it, even if every waiter
+// woke. Each turn may add a branch, and every other one a spare place.
 pub spec fn Schedule.is_within(self, turns: Int) -> Bool {
   @on_turn is none
-    and 2 * (@line.size + @waiting_count) <= 3 * turns + if @is_line_next { 2 } else { 3 }
+    and 2 * (@line.size + @waiter_count) <= 3 * turns + if @is_line_next { 2 } else { 3 }
 }
 
 pub spec fn Schedule.is_on_turn(self, ticket: Ticket) -> Bool {
@@ -111,11 +108,11 @@ pub spec fn Schedule.is_on_turn(self, ticket: Ticket) -> Bool {
 pub spec fn Schedule.has_ended_turn(self, earlier: Schedule<T>) -> Bool {
   @on_turn is none
     and @is_line_next == earlier.is_line_next
-    and @line.size + @waiting_count <= earlier.line.size + earlier.waiting_count + 1
+    and @line.size + @waiter_count <= earlier.line.size + earlier.waiter_count + 1
 }
 
-pub spec fn Schedule.waiting_for(self, memo: MemoId) -> [T] {
-  if @waiting.get(memo) is some(all) { all.map(each => each.branch) } else { [] }
+pub spec fn Schedule.waiters_of(self, memo: MemoId) -> [T] {
+  if @waiters.get(memo) is some(all) { all.map(each => each.1) } else { [] }
 }
 
 pub spec fn Schedule.branch_of(self, ticket: Ticket) -> T? {
@@ -130,12 +127,12 @@ pub spec fn Schedule.keeps(self, ticket: Ticket, earlier: Schedule<T>) -> Bool {
   @is_open(ticket) and identical(@entries.get(ticket), earlier.entries.get(ticket))
 }
 
-// Whether the branches that were waiting for the memo have been opened, and no others.
+// Whether the memo's waiters have been opened, and no others.
 pub spec fn Schedule.has_woken(self, memo: MemoId, earlier: Schedule<T>) -> Bool {
-  woken = earlier.waiting_for(memo)
-  @waiting_for(memo).size == 0
+  woken = earlier.waiters_of(memo)
+  @waiters_of(memo).size == 0
     and (every other: MemoId {
-      other == memo or identical(@waiting_for(other), earlier.waiting_for(other))
+      other == memo or identical(@waiters_of(other), earlier.waiters_of(other))
     })
     and every ticket: Ticket {
       if ticket < earlier.next_ticket {
@@ -191,24 +188,24 @@ pub fn Schedule.split(edit self, parent: Ticket, take branch: T) {
   @open(branch, @shares.split(@entries[parent].seat, @next_ticket))
 }
 
-// Sets a branch aside until the memo has an answer, as the rest of the choice that `parent` is
+// Adds a branch that waits for the memo's next answer, as the rest of the choice that `parent` is
 // making.
-pub fn Schedule.set_aside(edit self, parent: Ticket, take branch: T, memo: MemoId) {
+pub fn Schedule.add_waiter(edit self, parent: Ticket, take branch: T, memo: MemoId) {
   claim identical(self, Schedule {
     ..old self,
     shares: @shares,
-    waiting: @waiting,
-    waiting_count: old @waiting_count + 1,
+    waiters: @waiters,
+    waiter_count: old @waiter_count + 1,
   })
 
-  claim identical(@waiting_for(memo), (old self).waiting_for(memo) + [branch])
+  claim identical(@waiters_of(memo), (old self).waiters_of(memo) + [branch])
   claim every other: MemoId {
-    other == memo or identical(@waiting_for(other), (old self).waiting_for(other))
+    other == memo or identical(@waiters_of(other), (old self).waiters_of(other))
   }
 
-  caller = @shares.add_caller(@entries[parent].seat, memo)
-  @waiting.get_or_insert(memo, []).push(Waiting { branch, caller })
-  @waiting_count += 1
+  waiter = @shares.add_waiter(@entries[parent].seat, memo)
+  @waiters.get_or_insert(memo, []).push((waiter, branch))
+  @waiter_count += 1
 }
 
 // Records that a branch has begun a memo's work.
@@ -223,10 +220,10 @@ pub fn Schedule.begin_memo(edit self, ticket: Ticket, memo: MemoId) {
   entry.seat = @shares.begin_memo(entry.seat, memo, ticket)
 }
 
-// Opens the branches that are waiting for the memo.
+// Opens the memo's waiters.
 pub fn Schedule.wake(edit self, memo: MemoId) {
   claim @has_woken(memo, old self)
-  claim @line.size + @waiting_count == (old @line).size + old @waiting_count
+  claim @line.size + @waiter_count == (old @line).size + old @waiter_count
   claim @on_turn == old @on_turn and @is_line_next == old @is_line_next
   claim every ticket: Ticket {
     if (old self).is_open(ticket) {
@@ -234,20 +231,20 @@ pub fn Schedule.wake(edit self, memo: MemoId) {
     }
   }
 
-  woken = @waiting.swap_remove(memo) else return
+  woken = @waiters.swap_remove(memo) else return
   spec all = woken
-  for at, each in take woken {
+  for at, (waiter, branch) in take woken {
     invariant @next_ticket == old @next_ticket + at
     invariant every ticket: Ticket {
       if ticket < old @next_ticket {
         identical(@entries.get(ticket), (old @entries).get(ticket))
       } else if ticket < @next_ticket {
-        identical(@branch_of(ticket), some(all[ticket - old @next_ticket].branch))
+        identical(@branch_of(ticket), some(all[ticket - old @next_ticket].1))
       }
     }
 
-    @waiting_count -= 1
-    @open(each.branch, @shares.wake(each.caller, @next_ticket))
+    @waiter_count -= 1
+    @open(branch, @shares.wake(waiter, @next_ticket))
   }
 }
 

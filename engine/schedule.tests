@@ -51,11 +51,11 @@ fn begin_memo_from(
   worker
 }
 
-test "a waiting branch gets no turns until its own memo has an answer, and is woken once" {
+test "a waiter gets no turns until its own memo has an answer, and is woken once" {
   var schedule = Schedule<Text>.new("a")
   first = schedule.next_turn()
   workers = [0, 1].map(memo => begin_memo_from(edit schedule, first, "a", memo))
-  for (name, memo) in [("b", 0), ("c", 1), ("d", 0)] { schedule.set_aside(first, name, memo) }
+  for (name, memo) in [("b", 0), ("c", 1), ("d", 0)] { schedule.add_waiter(first, name, memo) }
   expect next_names(edit schedule, 8) == "aaaaaaaa"
 
   for ticket in workers + [first] { schedule.close(ticket) }
@@ -72,7 +72,7 @@ test "woken branches divide the share of the alternative that they came from" {
   schedule.split(first, "b")
   schedule.end_choice(first)
   worker = begin_memo_from(edit schedule, first, "a", 0)
-  for _ in 0..50 { schedule.set_aside(first, "c", 0) }
+  for _ in 0..50 { schedule.add_waiter(first, "c", 0) }
   for ticket in [first, worker] { schedule.close(ticket) }
   schedule.wake(0)
 

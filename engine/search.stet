@@ -19,7 +19,7 @@ pub type Search {
   claim @schedule.is_within(@steps_taken)
   // A caller only waits if it has had every answer so far, so none is owed one when a search ends.
   claim every memo: MemoId {
-    every caller in @schedule.waiting_for(memo) { caller.has_had_all(memo, @memory) }
+    every waiter in @schedule.waiters_of(memo) { waiter.has_had_all(memo, @memory) }
   }
 
 pub type Outcome =
@@ -201,8 +201,8 @@ inline fn Search.advance(edit self) -> Move {
     (old @schedule).branch_of(result.taken_by) is some(before)
       and before.stepped(@relations.value, old @memory) is (_, taken, _)
       and identical(
-        @schedule.waiting_for(memo),
-        (old @schedule).waiting_for(memo) + left_for(memo, taken.waiter),
+        @schedule.waiters_of(memo),
+        (old @schedule).waiters_of(memo) + left_for(memo, taken.waiter),
       )
   }
 
@@ -247,11 +247,11 @@ inline fn end_turn(
     if fate is :splits(split) { some(split.branch) } else { none },
   )
   claim every memo: MemoId {
-    identical(schedule.waiting_for(memo), (old schedule).waiting_for(memo) + left_for(memo, waiter))
+    identical(schedule.waiters_of(memo), (old schedule).waiters_of(memo) + left_for(memo, waiter))
   }
 
   if take waiter is some(left) {
-    schedule.set_aside(ticket, left.branch.into_owned(), left.memo)
+    schedule.add_waiter(ticket, left.branch.into_owned(), left.memo)
   }
 
   if begun_memo is some(memo) { schedule.begin_memo(ticket, memo) }
@@ -282,7 +282,7 @@ spec fn left_for(memo: MemoId, waiter: Waiter?) -> [Branch] {
 fn Search.remember(edit self, memo: MemoId, solution: Store) {
   claim identical(@memory, with_answer(old @memory, memo, solution))
 
-  // A new answer opens just the callers that were waiting for it.
+  // A new answer opens just its memo's waiters.
   claim if @memory.answers_of(memo).size > (old @memory).answers_of(memo).size {
     @schedule.has_woken(memo, old @schedule)
   } else {

@@ -1,8 +1,8 @@
 // Gives out the turns that don't go to the line.
 //
-// They're divided by choice. The query has one tree of shares, and so does each memo's
-// work. A caller that's waiting keeps its share, and passes its turns on to its memo's tree. So a
-// memo's work gets the turns of all who need it, whoever made the call first.
+// They're divided by choice. The query has one tree of choices, and so does each memo's work. A
+// waiter keeps its share, and passes its turns on to its memo's tree. So a memo's work gets the
+// turns of all who need it, whoever made the call first.
 
 import ./choice_trees { ChoiceTrees, NodeId, TreeId }
 import ./memory { MemoId }
@@ -10,37 +10,40 @@ import ./needs { Needs, Way }
 import ./schedule { Ticket }
 
 pub type Shares {
-  trees: ChoiceTrees<Holder> = ChoiceTrees.new(),
+  trees: ChoiceTrees<Member> = ChoiceTrees.new(),
   needs: Needs = Needs.new(),
-  callers: Map<CallerId, Caller> = Map(),
-  caller_count: Size = 0,
-  folded: Map<MemoId, List<CallerId>> = Map(),  // By the memo whose work they all need next.
+  waiters: Map<WaiterId, WaiterSeat> = Map(),
+  next_waiter: Size = 0,
+  folded: Map<MemoId, List<WaiterId>> = Map(),  // By the memo whose work they all need next.
   turn_count: Size = 0,
 }
 
-type Holder = open(Ticket) | waiting(CallerId)
+type Member = open(Ticket) | waiter(WaiterId)
 
-// Names one wait, and is never used for another.
-pub type CallerId = Size
+// Where an open branch has its share.
+pub type Seat { leaf: NodeId, works_for: MemoId? = none }
 
-// A loop that makes an endless call each time round leaves a caller each time, inside the last
-// one's choice. If each took half of what was left, the loop would starve. But a caller needs no
+// Names a waiter until it wakes, and is never used again.
+pub type WaiterId = Size
+
+// Where a waiter has its share.
+//
+// A loop that makes an endless call each time round leaves a waiter each time, inside the last
+// one's choice. If each took half of what was left, the loop would starve. But a waiter needs no
 // share while an outer one passes its own, larger share to the same work. So it's folded away into
-// the caller just outside it, and is put back before anything can wake it.
-type Caller {
+// the waiter just outside it, and is put back before anything can wake it.
+type WaiterSeat {
   memo: MemoId,
   works_for: MemoId?,
   seating: Seating,
-  inner: List<CallerId> = [],  // Those that are folded into this one, from the outermost.
+  inner: List<WaiterId> = [],  // Those that are folded into this one, from the outermost.
 }
 
 // One that's folded away knows what into, and whether it was a chooser.
-type Seating = seated(NodeId) | folded(CallerId, Bool)
+type Seating = seated(NodeId) | folded(WaiterId, Bool)
 
-// How far out a caller looks for one that needs the same work.
-const most_outer_callers = 8
-
-pub type Seat { leaf: NodeId, works_for: MemoId? = none }
+// How far out a waiter looks for one that needs the same work.
+const most_outer_waiters = 8
 
 const query_tree = 0
 
@@ -53,30 +56,30 @@ const most_hops = 3 * hops_in_run
 
 pub fn Shares.new() -> Shares { Shares {} }
 
-// A caller whose memo has ended is removed when its turn comes, and the rest of its choice gets
+// A waiter whose memo has ended is removed when its turn comes, and the rest of its choice gets
 // that turn.
 pub fn Shares.next_turn(edit self) -> Ticket? {
   @turn_count += 1
   var from = try @trees.root(query_tree), hops = 1
   loop {
     leaf = @trees.next_turn(from)
-    caller = match @trees.member(leaf) {
+    waiter = match @trees.member(leaf) {
       :open(ticket) => return ticket
-      :waiting(waiting) => waiting
+      :waiter(id) => id
     }
 
-    memo = @callers[caller].memo
+    memo = @waiters[waiter].memo
     way = if hops % hops_in_run == 0 { Way.any_way } else { Way.only_way }
     if hops == most_hops {
       if @needs.any_branch(memo, @turn_count) is some(ticket) { return ticket }
     } else if @needs.follow(memo, way) is some(next) {
-      if way is :only_way { @fold_if_covered(caller, leaf, next) }
+      if way is :only_way { @fold_if_covered(waiter, leaf, next) }
       from = @trees.root(tree_of(next)) else panic("a memo that hasn't ended has a tree")
       hops += 1
       continue
     }
 
-    _ = @unseat(caller)
+    _ = @unseat(waiter)
     from = @trees.remove(leaf) else {
       from = try @trees.root(query_tree)
       hops = 1
@@ -100,25 +103,24 @@ pub fn Shares.split(edit self, chooser: Seat, ticket: Ticket) -> Seat {
   @opened(Seat { ..chooser, leaf: @trees.split(chooser.leaf, :open(ticket)) }, ticket)
 }
 
-// Adds a caller that waits for the memo, and will then carry on with the choice that `chooser` is
-// making.
-pub fn Shares.add_caller(edit self, chooser: Seat, memo: MemoId) -> CallerId {
+// Adds a waiter for the memo. Once woken, it carries on with the choice that `chooser` is making.
+pub fn Shares.add_waiter(edit self, chooser: Seat, memo: MemoId) -> WaiterId {
   if chooser.works_for is some(own) { @needs.note_wait(own, memo) }
 
-  caller = @caller_count
-  @caller_count += 1
-  leaf = @trees.hand_over(chooser.leaf, :waiting(caller))
-  @callers[caller] = Caller { memo, works_for: chooser.works_for, seating: :seated(leaf) }
-  caller
+  waiter = @next_waiter
+  @next_waiter += 1
+  leaf = @trees.hand_over(chooser.leaf, :waiter(waiter))
+  @waiters[waiter] = WaiterSeat { memo, works_for: chooser.works_for, seating: :seated(leaf) }
+  waiter
 }
 
-// Puts a branch in a caller's seat. The memo can't have ended, since it has just had an answer.
-pub fn Shares.wake(edit self, caller: CallerId, ticket: Ticket) -> Seat {
-  memo = @callers[caller].memo
+// Puts a branch in a waiter's seat. The memo can't have ended, since it has just had an answer.
+pub fn Shares.wake(edit self, waiter: WaiterId, ticket: Ticket) -> Seat {
+  memo = @waiters[waiter].memo
   @needs.note_wake(memo)
   for each in @folded.swap_remove(memo) else [] { @put_back(each) }
 
-  seat = @unseat(caller)
+  seat = @unseat(waiter)
   @trees.set_member(seat.leaf, :open(ticket))
   @opened(seat, ticket)
 }
@@ -137,32 +139,32 @@ fn Shares.opened(edit self, seat: Seat, ticket: Ticket) -> Seat {
   seat
 }
 
-// Folds the caller away, if an outer one's turns go to the same memo as its own.
-fn Shares.fold_if_covered(edit self, caller: CallerId, leaf: NodeId, needed: MemoId) {
-  (nearest, nearest_leaf) = @outer_caller(leaf) else return
+// Folds the waiter away, if an outer one's turns go to the same memo as its own.
+fn Shares.fold_if_covered(edit self, waiter: WaiterId, leaf: NodeId, needed: MemoId) {
+  (nearest, nearest_leaf) = @outer_waiter(leaf) else return
   var outer = nearest, outer_leaf = nearest_leaf
-  for _ in 0..most_outer_callers {
-    if @needs.follow(@callers[outer].memo, :only_way) == needed {
-      @callers[caller].seating = :folded(nearest, @trees.fold(leaf, nearest_leaf))
-      @callers[nearest].inner.push(caller)
-      @folded.get_or_insert(needed, []).push(caller)
+  for _ in 0..most_outer_waiters {
+    if @needs.follow(@waiters[outer].memo, :only_way) == needed {
+      @waiters[waiter].seating = :folded(nearest, @trees.fold(leaf, nearest_leaf))
+      @waiters[nearest].inner.push(waiter)
+      @folded.get_or_insert(needed, []).push(waiter)
       return
     }
 
-    (outer, outer_leaf) = @outer_caller(outer_leaf) else return
+    (outer, outer_leaf) = @outer_waiter(outer_leaf) else return
   }
 }
 
-fn Shares.outer_caller(self, leaf: NodeId) -> (CallerId, NodeId)? {
+fn Shares.outer_waiter(self, leaf: NodeId) -> (WaiterId, NodeId)? {
   outer_leaf = try @trees.outer_rival(leaf)
-  :waiting(outer) = @trees.member(outer_leaf) else return none
+  :waiter(outer) = @trees.member(outer_leaf) else return none
   (outer, outer_leaf)
 }
 
-// Makes sure that the caller isn't folded away, if it's still waiting.
-fn Shares.put_back(edit self, caller: CallerId) {
-  var outer = List<CallerId>(), last = caller
-  while @callers.get(last)?.seating is some(:folded(into, _)) {
+// Makes sure that the waiter isn't folded away, if it's still waiting.
+fn Shares.put_back(edit self, waiter: WaiterId) {
+  var outer = List<WaiterId>(), last = waiter
+  while @waiters.get(last)?.seating is some(:folded(into, _)) {
     outer.push(into)
     last = into
   }
@@ -170,20 +172,20 @@ fn Shares.put_back(edit self, caller: CallerId) {
   for each in reverse outer { _ = @unfold_inner(each) }
 }
 
-// Puts back the callers that are folded into this one, and returns its own leaf.
-fn Shares.unfold_inner(edit self, caller: CallerId) -> NodeId {
-  :seated(leaf) = @callers[caller].seating else panic("the caller has been put back")
-  while @callers[caller].inner.pop() is some(inner) {
-    :folded(_, was_chooser) = @callers[inner].seating else panic("an inner caller is folded")
-    @callers[inner].seating = :seated(@trees.unfold(leaf, :waiting(inner), was_chooser))
+// Puts back the waiters that are folded into this one, and returns its own leaf.
+fn Shares.unfold_inner(edit self, waiter: WaiterId) -> NodeId {
+  :seated(leaf) = @waiters[waiter].seating else panic("the waiter has been put back")
+  while @waiters[waiter].inner.pop() is some(inner) {
+    :folded(_, was_chooser) = @waiters[inner].seating else panic("an inner waiter is folded")
+    @waiters[inner].seating = :seated(@trees.unfold(leaf, :waiter(inner), was_chooser))
   }
 
   leaf
 }
 
-// Forgets a caller that has stopped waiting, and returns the seat that it had.
-fn Shares.unseat(edit self, caller: CallerId) -> Seat {
-  seat = Seat { leaf: @unfold_inner(caller), works_for: @callers[caller].works_for }
-  _ = @callers.swap_remove(caller)
+// Forgets a waiter that has woken or whose memo has ended, and returns the seat that it had.
+fn Shares.unseat(edit self, waiter: WaiterId) -> Seat {
+  seat = Seat { leaf: @unfold_inner(waiter), works_for: @waiters[waiter].works_for }
+  _ = @waiters.swap_remove(waiter)
   seat
 }
