@@ -96,10 +96,15 @@ pub fn Needs.any_branch(edit self, memo: MemoId, turn: Size) -> Ticket? {
   open.key_at(dice / 2 % open.size)
 }
 
-// A new round drops the shortcuts for `:any_way`, so it lasts long enough to pay for making them.
+// A new round drops the shortcuts for `:any_way`, and making them again may visit every memo. So a
+// round lasts for one follow for each this many memos, which is then what a follow visits on
+// average. Shorter rounds are slower, and longer ones leave the work that wasn't picked waiting
+// longer. So it doesn't only affect speed: it can change the order of answers, and their steps.
+const memos_per_follow = 8
+
 fn Needs.count_toward_round(edit self) {
   @follows_in_round += 1
-  if @follows_in_round > @memos.size / 8 {
+  if @follows_in_round > @memos.size / memos_per_follow {
     @round += 1
     @follows_in_round = 0
   }

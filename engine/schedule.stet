@@ -5,6 +5,23 @@
 //   and its neighbors then wait exponentially long.
 // - The shares divide a choice's turns equally among its alternatives. But a branch that's inside n
 //   choices, each with another endless alternative, is then left with one turn in 2^n.
+//
+// Four files do this, and each only calls those below it.
+// - schedule.stet holds the branches and the line, and asks the shares for every other turn.
+// - shares.stet takes such a turn down the query's tree of choices. If it comes to a waiter, it
+//   goes on down the tree of a memo whose work the waiter needs, until it comes to an open branch.
+// - choice_trees.stet has those trees, and says which side of each choice is next.
+// - needs.stet knows which memos wait for which, so it says which tree a waiter's turn goes on to,
+//   or that the waiter's memo has ended.
+//
+// They share these words.
+// - An open branch has something to do, and is named by a Ticket.
+// - A memo is one remembered call, and is named by a MemoId. Its work is the branches that find its
+//   answers.
+// - A waiter is a branch that has had all of a memo's answers so far, and is named by a WaiterId.
+//   It isn't open until the next answer wakes it, and then it gets a new ticket.
+// - A chooser is a branch that's partway through trying the alternatives of a choice.
+// - An open branch has a place in the line, and a seat in a tree. A waiter only has a seat.
 
 import ./memory { MemoId }
 import ./shares { WaiterId, Seat, Shares }

@@ -1,4 +1,4 @@
-// Gives out the turns that don't go to the line.
+// Gives out the turns that don't go to the line. schedule.stet says how the files fit together.
 //
 // They're divided by choice. The query has one tree of choices, and so does each memo's work. A
 // waiter keeps its share, and passes its turns on to its memo's tree. So a memo's work gets the
@@ -42,50 +42,73 @@ type WaiterSeat {
 // One that's folded away knows what into, and whether it was a chooser.
 type Seating = seated(NodeId) | folded(WaiterId, Bool)
 
-// How far out a waiter looks for one that needs the same work.
-const most_outer_waiters = 8
-
 const query_tree = 0
 
 fn tree_of(memo: MemoId) -> TreeId { memo + 1 }
 
-// Memos that each wait for several others can go round in circles, or go on very deep without
-// dividing a share. So after each run of this many hops, a turn skips to a memo that has open work.
+// The next three trade fairness against the time that one turn takes, and no value is special. They
+// don't only affect speed: changing one keeps the same answers, but can change their order and
+// their steps.
+
+// A hop takes a turn from a waiter to a memo's tree. Memos that each wait for several others can go
+// round in circles, or go on very deep. So the last hop of each run skips to a memo that has an
+// open branch, without dividing the share on the way. By then, 15 choices between two memos have
+// cut it to one part in 32,768. So shares are only even under 15 such calls.
 const hops_in_run = 16
+
+// That memo's tree can lead to another waiter, so the third run ends right at a branch.
 const most_hops = 3 * hops_in_run
+
+// How far out a waiter looks for one that needs the same work, and so how many different endless
+// calls a loop can go round and still keep a share. Each of them halves that share, so with 8 of
+// them it's already down to one part in 256.
+const most_outer_waiters = 8
 
 pub fn Shares.new() -> Shares { Shares {} }
 
-// A waiter whose memo has ended is removed when its turn comes, and the rest of its choice gets
-// that turn.
+// A turn that's on its way to an open branch. It's to be divided among the members under `from`.
+type Route { from: NodeId, hops: Size = 1 }
+
+// Returns the branch whose turn it is, or none if the query's tree is empty.
 pub fn Shares.next_turn(edit self) -> Ticket? {
   @turn_count += 1
-  var from = try @trees.root(query_tree), hops = 1
+  var route = try @new_route()
   loop {
-    leaf = @trees.next_turn(from)
-    waiter = match @trees.member(leaf) {
+    leaf = @trees.next_turn(route.from)
+    match @trees.member(leaf) {
       :open(ticket) => return ticket
-      :waiter(id) => id
-    }
-
-    memo = @waiters[waiter].memo
-    way = if hops % hops_in_run == 0 { Way.any_way } else { Way.only_way }
-    if hops == most_hops {
-      if @needs.any_branch(memo, @turn_count) is some(ticket) { return ticket }
-    } else if @needs.follow(memo, way) is some(next) {
-      if way is :only_way { @fold_if_covered(waiter, leaf, next) }
-      from = @trees.root(tree_of(next)) else panic("a memo that hasn't ended has a tree")
-      hops += 1
-      continue
-    }
-
-    _ = @unseat(waiter)
-    from = @trees.remove(leaf) else {
-      from = try @trees.root(query_tree)
-      hops = 1
-      continue
+      :waiter(waiter) => match @pass_on(waiter, leaf, route.hops) {
+        :to_branch(ticket) => return ticket
+        :to_tree(root) => route = Route { from: root, hops: route.hops + 1 }
+        :has_ended => route = try @drop_ended(waiter, leaf, route)
+      }
     }
   }
+}
+
+fn Shares.new_route(self) -> Route? { Route { from: try @trees.root(query_tree) } }
+
+// Where a waiter's turn goes, unless its memo has ended.
+type Hop = to_tree(NodeId) | to_branch(Ticket) | has_ended
+
+inline fn Shares.pass_on(edit self, waiter: WaiterId, leaf: NodeId, hops: Size) -> Hop {
+  memo = @waiters[waiter].memo
+  if hops == most_hops {
+    ticket = @needs.any_branch(memo, @turn_count) else return :has_ended
+    return :to_branch(ticket)
+  }
+
+  way = if hops % hops_in_run == 0 { Way.any_way } else { Way.only_way }
+  needed = @needs.follow(memo, way) else return :has_ended
+  if way is :only_way { @fold_if_covered(waiter, leaf, needed) }
+  :to_tree(@trees.root(tree_of(needed)) else panic("a memo that hasn't ended has a tree"))
+}
+
+// Removes a waiter whose memo has ended. The rest of its choice gets the turn, or if it was the
+// last of its tree, the turn starts again.
+fn Shares.drop_ended(edit self, waiter: WaiterId, leaf: NodeId, route: Route) -> Route? {
+  _ = @unseat(waiter)
+  if @trees.remove(leaf) is some(rest) { Route { ..route, from: rest } } else { @new_route() }
 }
 
 pub fn Shares.add_first(edit self, ticket: Ticket) -> Seat {
