@@ -12,7 +12,7 @@ const two = Term.number(2)
 
 // Returns the answer for x and y. The unknowns a and b aren't asked for.
 fn shown(equal: [(Term, Term)], apart: [(Term, Term)] = []) -> Text {
-  var scope = Scope.new(["x", "y", "a", "b"]), store = Store.new()
+  var scope = Scope.new(["x", "y", "a", "b"], relation_number: 0), store = Store.new()
   frame = store.add_frame(4)
   for (left, right) in apart {
     values = [left, right].map(term => scope.compile(term).in_frame(frame))

@@ -9,7 +9,7 @@ const z = Term.unknown("z")
 const one = Term.number(1)
 
 fn can_unify(equations: [(Term, Term)], names: [Text] = ["x", "y", "z"]) -> Bool {
-  var scope = Scope.new(names), bindings = Bindings.new()
+  var scope = Scope.new(names, relation_number: 0), bindings = Bindings.new()
   frame = bindings.add_frame(names.size)
   for (left, right) in equations {
     values = (scope.compile(left).in_frame(frame), scope.compile(right).in_frame(frame))

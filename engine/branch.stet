@@ -87,6 +87,7 @@ pub fn Branch.step(edit self, relations: Map<Text, Relation>, edit memory: Memor
 
   claim if result.waiter is some(waiter) { waiter.branch.has_had_all(waiter.memo, memory) }
 
+  // Testing `is_needed` only saves time. Without remembered relations, no task has a price.
   if memory.is_needed and not @pays_for_task(@steps_paid + 1, relations, memory) {
     @steps_paid += 1
     return Step { fate: :pays }
@@ -95,6 +96,9 @@ pub fn Branch.step(edit self, relations: Map<Text, Relation>, edit memory: Memor
   was_held = @agenda.first()?.task is some(:solved)
   @steps_paid = 0
   step = @do_task(relations, edit memory)
+
+  // A solution's price isn't known until it's found, so a large one is held until it's paid for.
+  // One that was held has just been paid for, and would otherwise be held again, forever.
   if not was_held
       and @works_for is some(memo)
       and step.solution is some(store)

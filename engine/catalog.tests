@@ -9,7 +9,9 @@ const one = Term.number(1)
 
 // Returns the term's code once the pairs are equal, with its unknowns numbered as they appear.
 fn Catalog.code(edit self, term: Term, equal: [(Term, Term)] = []) -> Code {
-  var scope = Scope.new(["x", "y", "z"]), bindings = Bindings.new(), slots = Map<Unknown, Size>()
+  var scope = Scope.new(["x", "y", "z"], relation_number: 0)
+  var bindings = Bindings.new()
+  var slots = Map<Unknown, Size>()
   frame = bindings.add_frame(3)
   for (left, right) in equal {
     values = [left, right].map(side => scope.compile(side).in_frame(frame))

@@ -45,8 +45,9 @@ type Work =
   | begin_alternative
   | end_choice(Size)  // The number of alternatives.
 
-// This doesn't recurse, so a goal that was built by folding a long list is fine.
-pub fn compile(parameters: [Text], body: Goal, relation_number: Size = 0) -> Relation {
+// No two relations of one search may have the same number, and nor may its query, or their terms
+// would be confused. This doesn't recurse, so a goal that was built by folding a long list is fine.
+pub fn compile(parameters: [Text], body: Goal, relation_number: Size) -> Relation {
   var scope = Scope.new(parameters, relation_number), calls = List<Frozen<Call>>()
   var pending: List<Work> = [:visit(body)], blocks: List<Block> = [Block {}]
   while pending.pop() is some(work) {

@@ -1,8 +1,12 @@
 const x = Term.unknown("x")
 const y = Term.unknown("y")
 
+fn compiled(parameters: [Text], body: Goal) -> Relation {
+  compile(parameters, body, relation_number: 0)
+}
+
 test "nested conjunctions become one block" {
-  relation = compile(["x"], :all_of([
+  relation = compiled(["x"], :all_of([
     :call("first", [x]),
     :fresh(["y"], :all_of([:differ(x, y), :call("second", [y])])),
     :equal(x, x),
@@ -14,7 +18,7 @@ test "nested conjunctions become one block" {
 }
 
 test "each alternative gets its own block, in order" {
-  relation = compile(["x"], :any_of([:equal(x, x), :any_of([]), :call("last", [])]))
+  relation = compiled(["x"], :any_of([:equal(x, x), :any_of([]), :call("last", [])]))
   [:choice([first, second, third], 0)] = relation.body.tasks else panic("expected one choice")
   expect first.constraints.size == 1 and first.tasks.is_empty()
   expect second.tasks is [:choice([], 0)]
@@ -22,6 +26,6 @@ test "each alternative gets its own block, in order" {
 }
 
 test "a fresh unknown is only known inside its goal" {
-  expect compile([], :all_of([:fresh(["y"], :equal(y, y)), :equal(y, y)])) fails :undeclared("y")
-  expect compile(["x"], :fresh(["x"], :all_of([]))) fails :declared_twice("x")
+  expect compiled([], :all_of([:fresh(["y"], :equal(y, y)), :equal(y, y)])) fails :undeclared("y")
+  expect compiled(["x"], :fresh(["x"], :all_of([]))) fails :declared_twice("x")
 }

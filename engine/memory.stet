@@ -9,7 +9,9 @@ import ./restrictions { Restriction, metered_restrictions_on, restrictions_on }
 import ./store { Store }
 
 pub type Memory {
-  pub readonly is_needed: Bool,  // Whether the search could reach a remembered relation.
+  // Whether the search could reach a remembered relation. This is only here for speed: if it can't,
+  // nothing has a price, so its steps needn't look for one.
+  pub readonly is_needed: Bool,
   catalog: Catalog = Catalog.new(),
   memos: Map<(Text, List<Code>), Memo> = Map(),
 }
@@ -34,7 +36,7 @@ pub spec fn Memory.answers_of(self, memo: Int) -> [Relation] {
   if 0 <= memo < @memos.size { @memos.value_at(memo).answers.values() } else { [] }
 }
 
-pub fn Memory.new(is_needed: Bool = true) -> Memory { Memory { is_needed } }
+pub fn Memory.new(is_needed: Bool) -> Memory { Memory { is_needed } }
 
 // Finds or adds the memo for a call that's written in `frame`. It only looks at the caller's
 // bindings, since other callers needn't have the same inequalities.

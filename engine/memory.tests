@@ -13,7 +13,7 @@ const two = Term.number(2)
 
 // Applies the goals' equalities and inequalities, and returns the store and the goals' calls.
 fn applied(goals: [Goal]) -> (Store, List<Frozen<Call>>) {
-  query = compile(["x", "y", "a", "b", "c"], :all_of(goals))
+  query = compile(["x", "y", "a", "b", "c"], :all_of(goals), relation_number: 0)
   var store = Store.new()
   frame = store.add_frame(query.slot_count)
   for each in query.body.constraints {
@@ -34,7 +34,7 @@ fn Memory.recall_after(edit self, goals: [Goal], name: Str, arguments: [Term]) -
 }
 
 test "calls share a memo if they differ only in their unknowns' names and inequalities" {
-  var memory = Memory.new()
+  var memory = Memory.new(is_needed: true)
   first = memory.recall_after([], "r", [pair(x, one), y])
   second = memory.recall_after([:equal(a, pair(b, one)), :differ(b, x)], "r", [a, x])
   expect first.is_new and not second.is_new and second.memo == first.memo
@@ -47,7 +47,7 @@ test "calls share a memo if they differ only in their unknowns' names and inequa
 
 // Whether the second goals give a new answer for x and y, after the first have given theirs.
 fn is_new(first: [Goal], second: [Goal]) -> Bool {
-  var memory = Memory.new()
+  var memory = Memory.new(is_needed: true)
   memo = memory.recall_after([], "r", [x, y]).memo
   expect memory.add_answer(memo, applied(first).0)
   was_added = memory.add_answer(memo, applied(second).0)

@@ -114,7 +114,7 @@ pub type Scope {
 
 // The parameters get the first slots, in order. No two relations of one search have the same
 // number.
-pub fn Scope.new(parameters: [Text], relation_number: Size = 0) -> Scope {
+pub fn Scope.new(parameters: [Text], relation_number: Size) -> Scope {
   var scope = Scope { origin: :compiled(relation_number) }
   scope.declare(parameters)
   for name in parameters { _ = scope.slot_of(name) }

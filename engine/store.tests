@@ -11,7 +11,7 @@ const two = Term.number(2)
 type Fact = equal(Term, Term) | differ(Term, Term)
 
 fn is_consistent(facts: [Fact]) -> Bool {
-  var scope = Scope.new(["x", "y", "z"]), store = Store.new()
+  var scope = Scope.new(["x", "y", "z"], relation_number: 0), store = Store.new()
   frame = store.add_frame(3)
   for fact in facts {
     :equal(a, b) | :differ(a, b) = fact
