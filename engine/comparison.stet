@@ -112,16 +112,34 @@ pub fn needed_equations(bindings: Bindings, left: Value, right: Value) -> List<E
     }
   }
 
-  var needed = List<Equation>(), comparison = Comparison.new(left, right)
+  var comparison = Comparison.new(left, right)
+  comparison.finish(bindings)
+}
+
+// The same, for a caller that keeps the comparison to ask what it cost.
+pub fn Comparison.finish(edit self, bindings: Bindings) -> List<Equation>? {
+  claim every reading: Reading {
+    if bindings.allows(reading) and (old self).is_sound(reading) {
+      (old self).agrees(reading) == (result is some(all) and all_hold(reading, all))
+    }
+  }
+
+  claim if result is some(all) {
+    every each in all {
+      not bindings.is_bound(each.unknown) and may_bind(each.unknown, each.value)
+    }
+  }
+
+  var needed = List<Equation>()
   loop {
     invariant every reading: Reading {
-      if bindings.allows(reading) {
-        reading.equates(left, right) == (all_hold(reading, needed) and comparison.agrees(reading))
-          and (comparison.is_sound(reading) or not all_hold(reading, needed))
+      if bindings.allows(reading) and (old self).is_sound(reading) {
+        (old self).agrees(reading) == (all_hold(reading, needed) and @agrees(reading))
+          and (@is_sound(reading) or not all_hold(reading, needed))
       }
     }
 
-    match take comparison.next(bindings) {
+    match take @next(bindings) {
       :done => return needed
       :clash => return none
       :needs(equation) => needed.push(equation)

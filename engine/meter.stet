@@ -59,14 +59,8 @@ pub fn Meter.read(edit self, bindings: Bindings, values: [Value], known: Known, 
 // spends once it has compared them, so they should have been read first.
 pub fn Meter.compare(edit self, bindings: Bindings, left: Value, right: Value) -> List<Equation>?
     fails Unpaid {
-  var needed = List<Equation>(), comparison = Comparison.new(left, right)
-  loop {
-    finding = comparison.next(bindings)
-    if finding is :needs(equation) {
-      needed.push(equation)
-    } else {
-      @spend(1 + comparison.parts_seen())
-      return if finding is :done { needed } else { none }
-    }
-  }
+  var comparison = Comparison.new(left, right)
+  needed = comparison.finish(bindings)
+  @spend(1 + comparison.parts_seen())
+  needed
 }
