@@ -133,8 +133,8 @@ pub fn read_answer(store: Store, names: [Text]) -> Answer {
   prove bindings.values() == terms
   prove shows(terms, numbers.keys(), store.bindings.reading)
 
-  var inequalities =
-    restrictions_on(store, numbers).map(restriction => read_inequality(restriction, edit numbers))
+  var inequalities = restrictions_on(store, numbers, charge: _ => {})
+    .map(restriction => read_inequality(restriction, edit numbers))
   inequalities.sort_by(inequality => inequality.differences.map(each => each.leftover))
   Answer { bindings, inequalities }
 }

@@ -5,7 +5,7 @@ import ./catalog { Catalog, Code, code_of }
 import ./goals { Block, Call, Constraint, Relation }
 import ./meter { pays_for }
 import ./patterns { Frame, Pattern, Unknown, Value }
-import ./restrictions { Restriction, metered_restrictions_on, restrictions_on }
+import ./restrictions { Restriction, restrictions_on }
 import ./store { Store }
 
 pub type Memory {
@@ -119,7 +119,7 @@ pub fn Memory.pays_for_solution(self, steps: Size, memo: MemoId, solution: Store
       _ = numbers.get_or_insert(unknown, numbers.size)
     })
 
-    _ = metered_restrictions_on(solution, numbers, edit meter)
+    _ = restrictions_on(solution, numbers, cost => meter.charge(cost))
   })
 }
 
@@ -135,8 +135,8 @@ fn read_solution(edit catalog: Catalog, solution: Store, arity: Size) -> (List<C
     unknown => slots.get_or_insert(unknown, arity + slots.size),
   )
 
-  var inequalities =
-    restrictions_on(solution, slots).map(each => inequality(edit catalog, each, slots))
+  var inequalities = restrictions_on(solution, slots, charge: _ => {})
+    .map(each => inequality(edit catalog, each, slots))
   inequalities.sort_by(each => (code_of(each.left), code_of(each.right)))
 
   var key = terms.map(code_of)

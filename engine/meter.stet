@@ -1,19 +1,29 @@
 // Counts the parts of terms that some work has to read, and stops it once they aren't paid for.
+//
+// Work that may have to be paid for takes a `charge` function, and tells that of each Cost as it
+// goes. To find its price, pass `Meter.charge`, which fails when the steps run out. To just do the
+// work, pass a function that does nothing, and then it can't fail.
 
 import ./bindings { Bindings, Equation }
 import ./comparison { Comparison }
 import ./patterns { TermId, Unknown, Value }
+import ./store { Apart, Store }
 
 // Work that reads up to `small` parts takes one step, and a larger one takes a step for each
 // `parts_per_step`. Remembering that many takes about as long as 20 ordinary steps.
 const small = 64
 const parts_per_step = 32
 
-pub type Meter { pub readonly parts_left: Size? }
+pub type Meter { parts_left: Size }
 
 pub data Unpaid {}
 
-pub fn Meter.unlimited() -> Meter { Meter { parts_left: none } }
+// Each says what's read and not how large it is, so work that's free never has to measure it.
+pub type Cost =
+  | parts(Size)
+  | filed_under(read Store, Unknown)  // Listing the inequalities that are filed there.
+  | sides(read Bindings, [Apart])     // Reading these inequalities' terms, even known ones.
+  | compared(read Comparison)         // It's already done, so charge for its sides first.
 
 // Whether this many steps pay for the work. It's only tried when they're a power of two, so that
 // all of the tries together read no more than twice as much as the last.
@@ -25,21 +35,30 @@ pub fn pays_for(steps: Size, work: fn(edit Meter) fails Unpaid) -> Bool {
   true
 }
 
+// It stops measuring a cost as soon as that's more than it has left.
+pub fn Meter.charge(edit self, cost: Cost) fails Unpaid {
+  match cost {
+    :parts(count) => @spend(count)
+    :filed_under(store, unknown) => @spend(store.count_filed_under(unknown, @parts_left + 1))
+    :sides(bindings, inequalities) => {
+      @read(bindings, inequalities.flat_map(apart => [apart.left, apart.right]), :count, _ => {})
+    }
+    :compared(comparison) => @spend(1 + comparison.parts_seen())
+  }
+}
+
 pub fn Meter.spend(edit self, parts: Size) fails Unpaid {
-  left = @parts_left else return
-  if parts > left { fail Unpaid {} }
-  @parts_left = left - parts
+  if parts > @parts_left { fail Unpaid {} }
+  @parts_left -= parts
 }
 
 // Whether to count inside a part with no unknowns that came from a remembered call or answer.
 pub type Known = skip | count
 
 // Spends one for each child of each different term in the values. It tells `note` of their unbound
-// unknowns, from left to right. If there's no limit, it reads nothing.
+// unknowns, from left to right.
 pub fn Meter.read(edit self, bindings: Bindings, values: [Value], known: Known, note: fn(Unknown))
     fails Unpaid {
-  if @parts_left is none { return }
-
   var pending = values.reversed(), seen = Set<TermId>()
   while pending.pop() is some(value) {
     match bindings.resolve(value) {
@@ -55,12 +74,15 @@ pub fn Meter.read(edit self, bindings: Bindings, values: [Value], known: Known, 
   }
 }
 
-// Returns the equations that have to hold for the values to be equal, or none if they clash. It
-// spends once it has compared them, so they should have been read first.
-pub fn Meter.compare(edit self, bindings: Bindings, left: Value, right: Value) -> List<Equation>?
-    fails Unpaid {
+// Returns what `needed_equations` does, and charges for the comparison.
+pub fn charged_equations<E>(
+  bindings: Bindings,
+  left: Value,
+  right: Value,
+  charge: fn(Cost) fails E,
+) -> List<Equation>? fails E {
   var comparison = Comparison.new(left, right)
   needed = comparison.finish(bindings)
-  @spend(1 + comparison.parts_seen())
+  charge(:compared(comparison))
   needed
 }

@@ -1,7 +1,7 @@
 // Finds the inequalities that an answer has to show.
 
 import ./bindings { Bindings, Equation }
-import ./meter { Meter, Unpaid }
+import ./meter { Cost, charged_equations }
 import ./patterns { CompoundId, Symbol, Unknown, Value }
 import ./sifting { sifted }
 import ./stack { Stack }
@@ -12,35 +12,29 @@ import ./store { Apart, Store }
 pub data Restriction { equations: List<Equation>, violating: Bindings }
 
 // Returns the inequalities that restrict the numbered unknowns and follow from no other. They
-// involve no other unknowns.
-pub fn restrictions_on(store: Store, numbers: Map<Unknown, Size>) -> List<Restriction> {
-  var meter = Meter.unlimited()
-  metered_restrictions_on(store, numbers, edit meter) catch _ { panic("the meter has no limit") }
-}
-
-// The same, in time that's in proportion to what the meter allows.
-pub fn metered_restrictions_on(
+// involve no other unknowns. Its time is in proportion to what it charges.
+pub fn restrictions_on<E>(
   store: Store,
   numbers: Map<Unknown, Size>,
-  edit meter: Meter,
-) -> List<Restriction> fails Unpaid {
+  charge: fn(Cost) fails E,
+) -> List<Restriction> fails E {
   var filed = List<Apart>()
   for unknown, _ in numbers {
-    if meter.parts_left is some(left) { meter.spend(store.count_filed_under(unknown, left + 1)) }
+    charge(:filed_under(store, unknown))
     filed.append(store.filed_under(unknown))
   }
 
   if filed.is_empty() { return [] }
 
   // Sifting reads their terms once for them all. Each that's left is then read by itself.
-  meter.read(store.bindings, filed.flat_map(apart => [apart.left, apart.right]), :count, _ => {})
+  charge(:sides(store.bindings, filed))
   var restrictions = List<Restriction>()
-  for apart in sifted(store.bindings, filed, numbers, edit meter) {
-    meter.read(store.bindings, [apart.left, apart.right], :count, _ => {})
+  for apart in sifted(store.bindings, filed, numbers, charge) {
+    charge(:sides(store.bindings, [apart]))
     if restriction(store.bindings, apart) is some(each) { restrictions.push(each) }
   }
 
-  without_redundant(restrictions, edit meter)
+  without_redundant(restrictions, charge)
 }
 
 // Returns none if the inequality's sides can no longer be equal.
@@ -52,7 +46,10 @@ fn restriction(bindings: Bindings, apart: Apart) -> Restriction? {
 }
 
 // Leaves out each inequality that follows from another. Of equivalent ones, it keeps the first.
-fn without_redundant(take restrictions: List<Restriction>, edit meter: Meter) -> List<Restriction> {
+fn without_redundant<E>(
+  take restrictions: List<Restriction>,
+  charge: fn(Cost) fails E,
+) -> List<Restriction> fails E {
   // One with a single equation only follows from the same again, and those have been sifted out.
   if restrictions.size < 2 or restrictions.all(each => each.equations.size == 1) {
     return restrictions
@@ -66,7 +63,7 @@ fn without_redundant(take restrictions: List<Restriction>, edit meter: Meter) ->
   var index = Index {}, kept = List<Size>()
   for at in order {
     each = restrictions[at]
-    if not index.has_more_general(each, restrictions, edit meter) {
+    if not index.has_more_general(each, restrictions, charge) {
       index.add(each.marks(), at)
       kept.push(at)
     }
@@ -76,9 +73,10 @@ fn without_redundant(take restrictions: List<Restriction>, edit meter: Meter) ->
 }
 
 // Whether every way of breaking this restriction breaks the other too.
-fn Restriction.follows_from(self, other: Restriction, edit meter: Meter) -> Bool {
+fn Restriction.follows_from<E>(self, other: Restriction, charge: fn(Cost) fails E) -> Bool fails E {
   other.equations.all(
-    equation => meter.compare(@violating, :unknown(equation.unknown), equation.value) is some([])
+    equation => charged_equations(@violating, :unknown(equation.unknown), equation.value, charge)
+      is some([])
   )
 }
 
@@ -134,31 +132,31 @@ fn Index.add(edit self, marks: [Mark], restriction: Size) {
 
 // Whether the restriction follows from one in the index. If it does, it binds all of that one's
 // unknowns, to terms that fit that one's marks, so only such paths are tried.
-fn Index.has_more_general(
+fn Index.has_more_general<E>(
   self,
   restriction: Restriction,
   all: [Restriction],
-  edit meter: Meter,
-) -> Bool {
+  charge: fn(Cost) fails E,
+) -> Bool fails E {
   bound = Set.of(restriction.equations.map(equation => equation.unknown))
 
   // Each is a node, and the values that the next marks have to fit.
   var pending: List<(Size, Stack<Value>)> = [(0, Stack.new())]
   while pending.pop() is some((at, values)) {
     node = @nodes[at]
-    meter.spend(1 + min(node.unknowns.size, bound.size))
+    charge(:parts(1 + min(node.unknowns.size, bound.size)))
 
     var rest = values, ways = List<(Mark, Stack<Value>)>()
     if rest.pop() is some(value) {
       resolved = restriction.violating.resolve(value)
-      if resolved is :compound(shape, _) { meter.spend(shape.parts.size) }
+      if resolved is :compound(shape, _) { charge(:parts(shape.parts.size)) }
       ways.push(first_mark(resolved, rest))
 
       // Either of these may stand for any value.
       ways.push((:repeat, rest))
       for unknown in node.unknowns_among(bound) { ways.push((:unknown(unknown), rest)) }
     } else {
-      if node.ends.any(other => restriction.follows_from(all[other], edit meter)) { return true }
+      if node.ends.any(other => restriction.follows_from(all[other], charge)) { return true }
 
       for unknown in node.unknowns_among(bound) {
         var forbidden = Stack<Value>.new()

@@ -5,22 +5,22 @@
 
 import ./bindings { Bindings, Equation }
 import ./catalog { Code }
-import ./meter { Meter, Unpaid }
+import ./meter { Cost, charged_equations }
 import ./patterns { Frame, Shape, Symbol, TermId, Unknown, Value }
 import ./store { Apart }
 
 // Keeps the order of the rest. It drops every inequality that involves an unknown with no number,
 // since an unknown that the answer doesn't show can always be made to differ. It also drops those
 // that plainly can't be violated, or plainly follow from another.
-pub fn sifted(
+pub fn sifted<E>(
   bindings: Bindings,
   inequalities: [Apart],
   numbers: Map<Unknown, Size>,
-  edit meter: Meter,
-) -> List<Apart> fails Unpaid {
+  charge: fn(Cost) fails E,
+) -> List<Apart> fails E {
   var reader = Reader {}, first_with = Map<List<Need>, Size>()
   for at, apart in inequalities {
-    equations = meter.compare(bindings, apart.left, apart.right) else continue
+    equations = charged_equations(bindings, apart.left, apart.right, charge) else continue
     needs = reader.needs_of(bindings, equations, numbers) else continue
     _ = first_with.get_or_insert(needs, at)
   }
