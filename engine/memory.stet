@@ -3,7 +3,7 @@
 import ./bindings { Bindings }
 import ./catalog { Catalog, Code, code_of }
 import ./goals { Block, Call, Constraint, Relation }
-import ./meter { pays_for }
+import ./meter { Cost, Meter, Unpaid, pays_for }
 import ./patterns { Frame, Pattern, Unknown, Value }
 import ./restrictions { Restriction, restrictions_on }
 import ./store { Store }
@@ -45,8 +45,13 @@ pub fn Memory.recall(edit self, bindings: Bindings, call: Call, frame: Frame) ->
   claim if result.is_new { @answers_of(result.memo).size == 0 }
 
   var slots = Map<Unknown, Size>()
-  values = call.arguments.map(argument => argument.in_frame(frame))
-  arguments = @catalog.read(bindings, values, unknown => slots.get_or_insert(unknown, slots.size))
+  arguments = read_call(
+    edit @catalog,
+    bindings,
+    call,
+    frame,
+    unknown => slots.get_or_insert(unknown, slots.size),
+  )
 
   memo_count = @memos.size
   key = (call.name, arguments.map(code_of))
@@ -82,7 +87,7 @@ pub fn Memory.add_answer(edit self, memo: MemoId, solution: Store) -> Bool {
     other == memo or identical(@answers_of(other), (old self).answers_of(other))
   }
 
-  (key, answer) = read_solution(edit @catalog, solution, @memos.value_at(memo).unknown_count)
+  (key, answer) = keyed_answer(edit @catalog, solution, @memos.value_at(memo).unknown_count)
   edit answers = @memos.value_at(memo).answers
   if answers.has(key) { return false }
 
@@ -94,10 +99,7 @@ pub fn Memory.add_answer(edit self, memo: MemoId, solution: Store) -> Bool {
 // hand over an answer and to add one. Each takes time in proportion to the steps, at most.
 
 pub fn pays_for_call(steps: Size, bindings: Bindings, call: Call, frame: Frame) -> Bool {
-  pays_for(steps, (edit meter) => {
-    meter.spend(call.arguments.size)
-    meter.read(bindings, call.arguments.map(argument => argument.in_frame(frame)), :skip, _ => {})
-  })
+  pays_for(steps, (edit meter) => _ = read_call(edit meter, bindings, call, frame, _ => 0))
 }
 
 pub fn Memory.pays_for_answer(self, steps: Size, memo: MemoId, at: Size) -> Bool {
@@ -111,32 +113,89 @@ pub fn Memory.pays_for_answer(self, steps: Size, memo: MemoId, at: Size) -> Bool
 
 pub fn Memory.pays_for_solution(self, steps: Size, memo: MemoId, solution: Store) -> Bool {
   arity = @memos.value_at(memo).unknown_count
-  pays_for(steps, (edit meter) => {
-    meter.spend(arity)
-    var numbers = Map<Unknown, Size>()
-    values = List.filled_by(arity, unknown => Value.unknown(unknown))
-    meter.read(solution.bindings, values, :skip, unknown => {
-      _ = numbers.get_or_insert(unknown, numbers.size)
-    })
+  pays_for(steps, (edit meter) => _ = read_solution(edit meter, solution, arity))
+}
 
-    _ = restrictions_on(solution, numbers, cost => meter.charge(cost))
-  })
+// Remembering something and finding its price both go through `read_call` or `read_solution`, so
+// the price can't drift from the work. They only differ in who the reader is.
+trait Reader {
+  type Failure
+
+  // It asks `slot_of` about the values' unbound unknowns, from left to right.
+  read_terms(
+    edit self,
+    bindings: Bindings,
+    values: [Value],
+    slot_of: fn(Unknown) -> Size,
+  ) -> List<Pattern> fails Self.Failure
+
+  note_cost(edit self, cost: Cost) fails Self.Failure
+}
+
+// A catalog keeps the terms, which have been paid for by then.
+Catalog is Reader {
+  fn read_terms(
+    edit self,
+    bindings: Bindings,
+    values: [Value],
+    slot_of: fn(Unknown) -> Size,
+  ) -> List<Pattern> {
+    @read(bindings, values, slot_of)
+  }
+
+  fn note_cost(edit self, _cost: Cost) {}
+}
+
+// A meter only counts their parts, and returns no patterns.
+Meter is Reader {
+  fn read_terms(
+    edit self,
+    bindings: Bindings,
+    values: [Value],
+    slot_of: fn(Unknown) -> Size,
+  ) -> List<Pattern> fails Unpaid {
+    @read(bindings, values, :skip, unknown => _ = slot_of(unknown))
+    []
+  }
+
+  fn note_cost(edit self, cost: Cost) fails Unpaid { @charge(cost) }
+}
+
+fn read_call<R: Reader>(
+  edit reader: R,
+  bindings: Bindings,
+  call: Call,
+  frame: Frame,
+  slot_of: fn(Unknown) -> Size,
+) -> List<Pattern> fails R.Failure {
+  reader.note_cost(:parts(call.arguments.size))
+  reader.read_terms(bindings, call.arguments.map(argument => argument.in_frame(frame)), slot_of)
+}
+
+// What a solution says about its call's unknowns. Its leftovers get the slots after theirs.
+type Findings { terms: List<Pattern>, slots: Map<Unknown, Size>, restrictions: List<Restriction> }
+
+fn read_solution<R: Reader>(edit reader: R, solution: Store, arity: Size) -> Findings
+    fails R.Failure {
+  reader.note_cost(:parts(arity))
+  var slots = Map<Unknown, Size>()
+  terms = reader.read_terms(
+    solution.bindings,
+    List.filled_by(arity, unknown => Value.unknown(unknown)),
+    unknown => slots.get_or_insert(unknown, arity + slots.size),
+  )
+
+  restrictions = restrictions_on(solution, slots, cost => reader.note_cost(cost))
+  Findings { terms, slots, restrictions }
 }
 
 // Returns the answer, and a key that's the same for two answers just when they are the same.
 //
 // There are endlessly many terms, so an inequality only follows from several if it follows from one
 // of them. So once those are left out, two sets that allow the same values match one to one.
-fn read_solution(edit catalog: Catalog, solution: Store, arity: Size) -> (List<Code>, Relation) {
-  var slots = Map<Unknown, Size>()
-  terms = catalog.read(
-    solution.bindings,
-    List.filled_by(arity, unknown => Value.unknown(unknown)),
-    unknown => slots.get_or_insert(unknown, arity + slots.size),
-  )
-
-  var inequalities = restrictions_on(solution, slots, charge: _ => {})
-    .map(each => inequality(edit catalog, each, slots))
+fn keyed_answer(edit catalog: Catalog, solution: Store, arity: Size) -> (List<Code>, Relation) {
+  Findings { terms, slots, restrictions } = read_solution(edit catalog, solution, arity)
+  var inequalities = restrictions.map(each => inequality(edit catalog, each, slots))
   inequalities.sort_by(each => (code_of(each.left), code_of(each.right)))
 
   var key = terms.map(code_of)

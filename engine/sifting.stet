@@ -18,10 +18,10 @@ pub fn sifted<E>(
   numbers: Map<Unknown, Size>,
   charge: fn(Cost) fails E,
 ) -> List<Apart> fails E {
-  var reader = Reader {}, first_with = Map<List<Need>, Size>()
+  var sieve = Sieve {}, first_with = Map<List<Need>, Size>()
   for at, apart in inequalities {
     equations = charged_equations(bindings, apart.left, apart.right, charge) else continue
-    needs = reader.needs_of(bindings, equations, numbers) else continue
+    needs = sieve.needs_of(bindings, equations, numbers) else continue
     _ = first_with.get_or_insert(needs, at)
   }
 
@@ -38,7 +38,7 @@ Need is Ordered
 
 // Gives each different term a code. That of an unknown is negative, and that of any other term is
 // its position in `terms`.
-type Reader {
+type Sieve {
   terms: Map<(Symbol, List<Code>), Span?> = Map(),
   codes: Map<TermId, Code?> = Map(),  // It's none if an unknown in the term has no number.
 }
@@ -47,7 +47,7 @@ type Reader {
 type Span { low: Size, high: Size, is_full: Bool }
 
 // Returns none if the inequality that these equations would violate is to be dropped.
-fn Reader.needs_of(
+fn Sieve.needs_of(
   edit self,
   bindings: Bindings,
   equations: [Equation],
@@ -70,7 +70,7 @@ fn Reader.needs_of(
 type Work = visit(Value) | build(Frozen<Shape>, Frame)
 
 // Returns none as soon as it meets an unknown with no number.
-fn Reader.code(edit self, bindings: Bindings, whole: Value, numbers: Map<Unknown, Size>) -> Code? {
+fn Sieve.code(edit self, bindings: Bindings, whole: Value, numbers: Map<Unknown, Size>) -> Code? {
   var pending: List<Work> = [:visit(whole)], finished = List<Code>()
   while pending.pop() is some(work) {
     match take work {
@@ -99,7 +99,7 @@ fn Reader.code(edit self, bindings: Bindings, whole: Value, numbers: Map<Unknown
 }
 
 // Returns none if the term has no unknowns.
-fn Reader.span(self, term: Code) -> Span? {
+fn Sieve.span(self, term: Code) -> Span? {
   if term >= 0 { return @terms.value_at(term) }
   Span { low: -1 - term, high: -1 - term, is_full: true }
 }
@@ -117,7 +117,7 @@ fn joined(take spans: List<Span>) -> Span? {
 
 // Whether the term has the unknown with this number. An answer numbers its unknowns as they appear,
 // so a long term's span is usually full, and this needn't look inside it.
-fn Reader.contains(self, whole: Code, number: Size) -> Bool {
+fn Sieve.contains(self, whole: Code, number: Size) -> Bool {
   var pending: List<Code> = [whole], seen = Set<Code>()
   while pending.pop() is some(term) {
     span = @span(term) else continue
