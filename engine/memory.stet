@@ -1,7 +1,8 @@
 // The remembered calls that one search has made, and the answers that it has found for each.
 
 import ./bindings { Bindings }
-import ./catalog { Catalog, Code, code_of }
+import ./catalog { Catalog, code_of }
+import ./codes { Code }
 import ./goals { Block, Call, Constraint, Relation }
 import ./meter { Cost, Meter, Unpaid, pays_for }
 import ./patterns { Frame, Pattern, Unknown, Value }

@@ -4,9 +4,9 @@
 // terms, so this goes first, and reads each term once for them all.
 
 import ./bindings { Bindings, Equation }
-import ./catalog { Code }
+import ./codes { Code, build_up, code_of_unknown, unknown_number }
 import ./meter { Cost, charged_equations }
-import ./patterns { Frame, Shape, Symbol, TermId, Unknown, Value }
+import ./patterns { Symbol, TermId, Unknown, Value }
 import ./store { Apart }
 
 // Keeps the order of the rest. It drops every inequality that involves an unknown with no number,
@@ -36,12 +36,14 @@ type Need { number: Size, term: Code }
 
 Need is Ordered
 
-// Gives each different term a code. That of an unknown is negative, and that of any other term is
-// its position in `terms`.
+// This has a table of its own, and not the search's catalog, since that keeps each term for good
+// and can't be changed while a price is being found.
 type Sieve {
-  terms: Map<(Symbol, List<Code>), Span?> = Map(),
+  terms: Terms = Map(),
   codes: Map<TermId, Code?> = Map(),  // It's none if an unknown in the term has no number.
 }
+
+type Terms = Map<(Symbol, List<Code>), Span?>
 
 // The lowest and highest numbers of a term's unknowns, and whether it's known to have all between.
 type Span { low: Size, high: Size, is_full: Bool }
@@ -66,42 +68,27 @@ fn Sieve.needs_of(
   needs
 }
 
-// `build` makes a code of the last few that were finished.
-type Work = visit(Value) | build(Frozen<Shape>, Frame)
-
 // Returns none as soon as it meets an unknown with no number.
-fn Sieve.code(edit self, bindings: Bindings, whole: Value, numbers: Map<Unknown, Size>) -> Code? {
-  var pending: List<Work> = [:visit(whole)], finished = List<Code>()
-  while pending.pop() is some(work) {
-    match take work {
-      :visit(value) => match bindings.resolve(value) {
-        :unknown(unknown) => finished.push(-1 - (try numbers.get(unknown)))
-        :compound(shape, frame) => if @codes.get(shape.term_id(frame)) is some(known) {
-          finished.push(try known)
-        } else {
-          // This is how it stays if one of its parts gives up.
-          @codes[shape.term_id(frame)] = none
-          pending.push(:build(shape, frame))
-          for part in reverse shape.parts { pending.push(:visit(part.in_frame(frame))) }
-        }
-      }
-      :build(shape, frame) => {
-        parts = finished.split_off(finished.size - shape.parts.size)
-        span = joined(parts.filter_map(part => @span(part)))
-        code = @terms.position_or_insert((shape.symbol, parts), span)
-        @codes[shape.term_id(frame)] = code
-        finished.push(code)
-      }
-    }
-  }
+fn Sieve.code(edit self, bindings: Bindings, value: Value, numbers: Map<Unknown, Size>) -> Code? {
+  codes = try build_up(
+    bindings,
+    [value],
+    edit @codes,
+    of_unknown: unknown => code_of_unknown(try numbers.get(unknown)),
+    of_shape: _ => none,
+    of_parts: (symbol, take parts) => {
+      span = joined(parts.filter_map(part => span_of(@terms, part)))
+      @terms.position_or_insert((symbol, parts), span)
+    },
+  )
 
-  finished[0]
+  codes[0]
 }
 
 // Returns none if the term has no unknowns.
-fn Sieve.span(self, term: Code) -> Span? {
-  if term >= 0 { return @terms.value_at(term) }
-  Span { low: -1 - term, high: -1 - term, is_full: true }
+fn span_of(terms: Terms, term: Code) -> Span? {
+  number = unknown_number(term) else return terms.value_at(term)
+  Span { low: number, high: number, is_full: true }
 }
 
 fn joined(take spans: List<Span>) -> Span? {
@@ -120,7 +107,7 @@ fn joined(take spans: List<Span>) -> Span? {
 fn Sieve.contains(self, whole: Code, number: Size) -> Bool {
   var pending: List<Code> = [whole], seen = Set<Code>()
   while pending.pop() is some(term) {
-    span = @span(term) else continue
+    span = span_of(@terms, term) else continue
     if number < span.low or number > span.high { continue }
     if span.is_full { return true }
     if seen.add(term) { pending.extend(@terms.key_at(term).1) }
