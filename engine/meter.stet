@@ -56,7 +56,8 @@ pub fn Meter.spend(edit self, parts: Size) fails Unpaid {
 pub type Known = skip | count
 
 // Spends one for each child of each different term in the values. It tells `note` of their unbound
-// unknowns, from left to right.
+// unknowns, from left to right. It doesn't use `build_up`, since it builds nothing, and has to
+// spend on a term before it goes through its parts.
 pub fn Meter.read(edit self, bindings: Bindings, values: [Value], known: Known, note: fn(Unknown))
     fails Unpaid {
   var pending = values.reversed(), seen = Set<TermId>()

@@ -45,18 +45,25 @@ pub type Frame = Size
 
 pub type Value = unknown(Unknown) | compound(Frozen<Shape>, Frame)
 
-// Bindings can lead to one compound value by exponentially many paths. Code that follows them keeps
-// the ids that it has seen, so that it visits each value once.
-pub data CompoundId { shape: Size, frame: Frame }
-
-pub fn Shape.id_in(self, frame: Frame) -> CompoundId { CompoundId { shape: @id, frame } }
-
-// The same, but a shape with no slots has one id, whichever frames it's used in.
+// Bindings can lead to one compound value by exponentially many paths, so a walk keeps the ids that
+// it has seen, and visits each value once. A new walk should use TermId, as `build_up` does. It
+// gives a shape with no slots one id in all frames, so a long constant that's written in a relation
+// is read once, however often that relation was entered.
 pub data TermId { origin: Origin, id: CompoundId }
 
 pub fn Shape.term_id(self, frame: Frame) -> TermId {
   TermId { origin: @origin, id: @id_in(if @slot_end == 0 { 0 } else { frame }) }
 }
+
+// This is just a shape and its frame, and is kept for two reasons.
+// - Unification, ranks and reading an answer are proved. No proof shows that ids are unique, so
+//   they test that a value is the very one that they saw, frame and all. A TermId would merge
+//   nothing more for them, and would be a larger key on the hottest path.
+// - What `Comparison` and `Restriction.marks` see again decides the price of an answer's
+//   inequalities, so giving them TermIds would change how many steps a search takes.
+pub data CompoundId { shape: Size, frame: Frame }
+
+pub fn Shape.id_in(self, frame: Frame) -> CompoundId { CompoundId { shape: @id, frame } }
 
 // Whether it's a catalog's, and has no slots. Remembering never has to look inside such a shape.
 pub fn Shape.is_known(self) -> Bool { @origin is :cataloged and @slot_end == 0 }

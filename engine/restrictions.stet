@@ -1,4 +1,8 @@
 // Finds the inequalities that an answer has to show.
+//
+// Those that follow from another are left out in two passes, for speed. `without_redundant` is
+// right by itself, but needs a Restriction for each, and making one takes as long as its terms. So
+// `sifted` first drops the plain cases, and reads a term that many of them share only once.
 
 import ./bindings { Bindings, Equation }
 import ./meter { Cost, charged_equations }
@@ -34,6 +38,11 @@ pub fn restrictions_on<E>(
     if restriction(store.bindings, apart) is some(each) { restrictions.push(each) }
   }
 
+  // One with a single equation only follows from the same again, and sifting has dropped those.
+  if restrictions.size < 2 or restrictions.all(each => each.equations.size == 1) {
+    return restrictions
+  }
+
   without_redundant(restrictions, charge)
 }
 
@@ -46,15 +55,8 @@ fn restriction(bindings: Bindings, apart: Apart) -> Restriction? {
 }
 
 // Leaves out each inequality that follows from another. Of equivalent ones, it keeps the first.
-fn without_redundant<E>(
-  take restrictions: List<Restriction>,
-  charge: fn(Cost) fails E,
-) -> List<Restriction> fails E {
-  // One with a single equation only follows from the same again, and those have been sifted out.
-  if restrictions.size < 2 or restrictions.all(each => each.equations.size == 1) {
-    return restrictions
-  }
-
+fn without_redundant<E>(restrictions: [Restriction], charge: fn(Cost) fails E) -> List<Restriction>
+    fails E {
   // One only follows from those with fewer equations, or from equivalent ones, which have as many.
   // So in this order, one that's left out is never spelled out in the index.
   var order = List.filled_by(restrictions.size, at => at)

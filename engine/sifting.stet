@@ -1,7 +1,7 @@
 // A first look at a store's inequalities, which drops most of those that an answer leaves out.
 //
 // Very many of them may share one long term. Working out what one restricts takes as long as its
-// terms, so this goes first, and reads each term once for them all.
+// terms, so `restrictions_on` has this go first, and it reads each term once for them all.
 
 import ./bindings { Bindings, Equation }
 import ./codes { Code, build_up, code_of_unknown, unknown_number }
@@ -11,7 +11,8 @@ import ./store { Apart }
 
 // Keeps the order of the rest. It drops every inequality that involves an unknown with no number,
 // since an unknown that the answer doesn't show can always be made to differ. It also drops those
-// that plainly can't be violated, or plainly follow from another.
+// that plainly can't be violated, or plainly follow from another. Those always include the repeats
+// of one that forbids a single term for a single unknown, which `restrictions_on` relies on.
 pub fn sifted<E>(
   bindings: Bindings,
   inequalities: [Apart],
