@@ -3,7 +3,7 @@
 part proofs/search
 
 import ./answers { Answer, read_answer }
-import ./branch { Branch, Fate, Waiter }
+import ./branch { Branch, Fate, Step, Waiter }
 import ./goals { Relation }
 import ./memory { MemoId, Memory }
 import ./schedule { Schedule, Ticket }
@@ -97,59 +97,14 @@ pub fn Search.collect(edit self, count: Size, budget: Size) -> Batch {
 
 internal type Turn { taken_by: Ticket, answer: Answer? }
 
-// Gives one step to the branch whose turn it is.
+// Gives one step to the branch whose turn it is. proofs/search.stet spells out the claims below.
 fn Search.step(edit self) -> Turn {
   claim @steps_taken == old @steps_taken + 1
-
-  // Whatever the step does, it leaves every other branch as it was, and nearer to its own turn.
-  claim every other: Ticket {
-    if (old @schedule).is_open(other) and other != result.taken_by {
-      @schedule.keeps(other, old @schedule) and @schedule.wait(other) < (old @schedule).wait(other)
-    }
-  }
-
-  // The branch whose turn it was has taken its step, and what that leaves open stays open.
-  claim (old @schedule).branch_of(result.taken_by) is some(before)
-    and before.stepped(@relations.value, old @memory) is (after, taken, _)
-    and identical(
-      @schedule.branch_of(result.taken_by),
-      if taken.fate is :ends { none } else { some(after) },
-    )
-  claim (old @schedule).branch_of(result.taken_by) is some(before)
-    and before.stepped(@relations.value, old @memory) is (_, taken, _)
-    and if taken.fate is :splits(added) {
-      identical(@schedule.branch_of((old @schedule).unused_ticket()), some(added.branch))
-    } else {
-      true
-    }
-
-  // Unless it solves a remembered call, it opens no branch but one that it splits off.
-  claim every other: Ticket {
-    if @schedule.is_open(other) and not (old @schedule).is_open(other) {
-      (old @schedule).branch_of(result.taken_by) is some(before)
-        and before.stepped(@relations.value, old @memory) is (after, taken, _)
-        and ((other == (old @schedule).unused_ticket() and taken.fate is :splits(_))
-          or (taken.solution is not none and after.works_for is not none))
-    }
-  }
-
-  // A solution goes to whoever its branch works for, and nothing else goes to either.
-  claim (old @schedule).branch_of(result.taken_by) is some(before)
-    and before.stepped(@relations.value, old @memory) is (after, taken, memory)
-    and if taken.solution is some(store) {
-      if after.works_for is some(owner) {
-        result.answer is none and identical(@memory, with_answer(memory, owner, store))
-      } else {
-        identical(result.answer, some(read_answer(store, @names))) and identical(@memory, memory)
-      }
-    } else {
-      result.answer is none and identical(@memory, memory)
-    }
-
-  claim identical(
-    @found,
-    if result.answer is some(given) { old @found + [given] } else { old @found },
-  )
+  claim @brings_others_nearer(result.taken_by, old self)
+  claim @keeps_what_goes_on(result.taken_by, old self)
+  claim @opens_no_other_branch(result.taken_by, old self)
+  claim @hands_on_its_solution(result, old self)
+  claim identical(@found, old @found + listed(result.answer))
 
   Move { taken_by, works_for, solution } = @advance()
   solved = solution else return Turn { taken_by, answer: none }
@@ -168,45 +123,9 @@ data Move { taken_by: Ticket, works_for: MemoId?, solution: Store? }
 // All of a step, except for handing on the solution that it may come to.
 inline fn Search.advance(edit self) -> Move {
   claim @steps_taken == old @steps_taken + 1
-
-  claim every other: Ticket {
-    if (old @schedule).is_open(other) and other != result.taken_by {
-      @schedule.keeps(other, old @schedule) and @schedule.wait(other) < (old @schedule).wait(other)
-    }
-  }
-
-  // It opens one branch at most.
-  claim result.taken_by < @schedule.unused_ticket()
-  claim every other: Ticket {
-    if @schedule.is_open(other) {
-      (old @schedule).is_open(other) or other == (old @schedule).unused_ticket()
-    }
-  }
-
-  // The branch whose turn it was has taken its step, and nothing that came of that is dropped.
-  claim (old @schedule).branch_of(result.taken_by) is some(before)
-    and before.stepped(@relations.value, old @memory) is (after, taken, _)
-    and identical(
-      @schedule.branch_of(result.taken_by),
-      if taken.fate is :ends { none } else { some(after) },
-    )
-    and identical(
-      @schedule.branch_of((old @schedule).unused_ticket()),
-      if taken.fate is :splits(added) { some(added.branch) } else { none },
-    )
-  claim (old @schedule).branch_of(result.taken_by) is some(before)
-    and before.stepped(@relations.value, old @memory) is (after, taken, memory)
-    and identical(@memory, memory)
-    and identical(result.solution, taken.solution)
-    and result.works_for == after.works_for
-  claim every memo: MemoId {
-    (old @schedule).branch_of(result.taken_by) is some(before)
-      and before.stepped(@relations.value, old @memory) is (_, taken, _)
-      and identical(
-        @schedule.waiters_of(memo),
-        (old @schedule).waiters_of(memo) + left_for(memo, taken.waiter),
-      )
-  }
+  claim @brings_others_nearer(result.taken_by, old self)
+  claim @schedule.opens_one_at_most(result.taken_by, old @schedule)
+  claim @has_advanced(result, old self)
 
   ticket = @schedule.next_turn()
   edit branch = @schedule.branch(ticket)
@@ -228,29 +147,11 @@ inline fn end_turn(
   begun_memo: MemoId?,
 ) {
   proved require schedule.is_on_turn(ticket) and (waiter is none or fate is not :splits(_))
-  spec added = (old schedule).unused_ticket()
-  claim schedule.has_ended_turn(old schedule) and ticket < schedule.unused_ticket()
-  claim every other: Ticket {
-    if (old schedule).is_open(other) and other != ticket {
-      schedule.keeps(other, old schedule) and schedule.wait(other) == (old schedule).wait(other)
-    }
-  }
-
-  claim every other: Ticket {
-    if schedule.is_open(other) { (old schedule).is_open(other) or other == added }
-  }
-
-  claim identical(
-    schedule.branch_of(ticket),
-    if fate is :ends { none } else { (old schedule).branch_of(ticket) },
-  )
-  claim identical(
-    schedule.branch_of(added),
-    if fate is :splits(split) { some(split.branch) } else { none },
-  )
-  claim every memo: MemoId {
-    identical(schedule.waiters_of(memo), (old schedule).waiters_of(memo) + left_for(memo, waiter))
-  }
+  claim schedule.has_ended_turn(old schedule)
+  claim schedule.leaves_others_alone(ticket, old schedule)
+  claim schedule.opens_one_at_most(ticket, old schedule)
+  claim records_fate(schedule, ticket, (old schedule).branch_of(ticket), fate, old schedule)
+  claim records_waiter(schedule, waiter, old schedule)
 
   if take waiter is some(left) {
     schedule.add_waiter(ticket, left.branch.into_owned(), left.memo)
@@ -259,11 +160,7 @@ inline fn end_turn(
   if begun_memo is some(memo) { schedule.begin_memo(ticket, memo) }
 
   // So far no branch has changed, and none has been added.
-  prove schedule.unused_ticket() == added and not schedule.is_open(added)
-  prove every each: Ticket {
-    identical(schedule.branch_of(each), (old schedule).branch_of(each))
-      and schedule.is_open(each) == (old schedule).is_open(each)
-  }
+  prove schedule.has_same_branches(old schedule)
 
   match take fate {
     :goes_on => schedule.end_choice(ticket)
@@ -277,27 +174,11 @@ inline fn end_turn(
   }
 }
 
+// Hands a solution to the memo that its branch works for.
 fn Search.remember(edit self, memo: MemoId, solution: Store) {
   claim identical(@memory, with_answer(old @memory, memo, solution))
-
-  // A new answer opens just its memo's waiters.
-  claim if @memory.answers_of(memo).size > (old @memory).answers_of(memo).size {
-    @schedule.has_woken(memo, old @schedule)
-  } else {
-    identical(@schedule, old @schedule)
-  }
-
-  claim every other: Ticket {
-    if (old @schedule).is_open(other) {
-      @schedule.keeps(other, old @schedule) and @schedule.wait(other) == (old @schedule).wait(other)
-    }
-  }
-
-  claim every earlier: Ticket {
-    if earlier < (old @schedule).unused_ticket() or (old @schedule).is_open(earlier) {
-      identical(@schedule.branch_of(earlier), (old @schedule).branch_of(earlier))
-    }
-  }
+  claim @wakes_for_a_new_answer(memo, old self)
+  claim @schedule.only_adds_branches(old @schedule)
 
   if @memory.add_answer(memo, solution) { @schedule.wake(memo) }
 }

@@ -47,6 +47,46 @@ pub spec fn Schedule.keeps(self, ticket: Ticket, earlier: Schedule<T>) -> Bool {
   @is_open(ticket) and identical(@entries.get(ticket), earlier.entries.get(ticket))
 }
 
+// Whether every other branch that was open earlier is as it was, and as far from its turn.
+pub spec fn Schedule.leaves_others_alone(self, ticket: Ticket, earlier: Schedule<T>) -> Bool {
+  every other: Ticket {
+    if earlier.is_open(other) and other != ticket {
+      @keeps(other, earlier) and @wait(other) == earlier.wait(other)
+    }
+  }
+}
+
+// Whether this ticket's turn has opened no branch but the one with the next ticket.
+pub spec fn Schedule.opens_one_at_most(self, ticket: Ticket, earlier: Schedule<T>) -> Bool {
+  ticket < @unused_ticket() and every other: Ticket {
+    if @is_open(other) { earlier.is_open(other) or other == earlier.unused_ticket() }
+  }
+}
+
+pub spec fn Schedule.has_same_branches(self, earlier: Schedule<T>) -> Bool {
+  @unused_ticket() == earlier.unused_ticket()
+    and not @is_open(@unused_ticket())
+    and every each: Ticket {
+      identical(@branch_of(each), earlier.branch_of(each))
+        and @is_open(each) == earlier.is_open(each)
+    }
+}
+
+// Whether each branch that was open earlier is as it was, and as far from its turn, and any new
+// ones have new tickets.
+pub spec fn Schedule.only_adds_branches(self, earlier: Schedule<T>) -> Bool {
+  (every ticket: Ticket {
+    if earlier.is_open(ticket) {
+      @keeps(ticket, earlier) and @wait(ticket) == earlier.wait(ticket)
+    }
+  })
+    and every ticket: Ticket {
+      if ticket < earlier.unused_ticket() or earlier.is_open(ticket) {
+        identical(@branch_of(ticket), earlier.branch_of(ticket))
+      }
+    }
+}
+
 // Whether the memo's waiters have been opened, and no others.
 pub spec fn Schedule.has_woken(self, memo: MemoId, earlier: Schedule<T>) -> Bool {
   woken = earlier.waiters_of(memo)
