@@ -1,4 +1,4 @@
-// One line of the search, and what a step does to it.
+// One line of the search, and what a step does to it. proofs/branch.stet spells out the claims.
 
 part proofs/branch
 
@@ -60,34 +60,15 @@ pub fn Branch.new(query: Relation) -> Branch {
 // Does the branch's next task, unless it has a large remembered call or answer to read. That's paid
 // for first, with steps that do nothing else, so no branch reads more than its own steps allow.
 pub fn Branch.step(edit self, relations: Map<Text, Relation>, edit memory: Memory) -> Step {
-  // Paying changes nothing else, and an ordinary call or a choice is never paid for.
   claim if result.fate is :pays {
-    identical(self, Branch { ..old self, steps_paid: old @steps_paid + 1 })
-      and identical(memory, old memory)
-      and result.solution is none
-      and result.waiter is none
-      and (old @agenda).contents().first() is some(job)
-      and job.task is not :choice(_, _)
-      and if job.task is :call(called) {
-        relations.get(called.name)?.is_remembered == true
-      } else {
-        true
-      }
-  }
-
-  // Otherwise it does the task. A solution for a remembered call may be held, but isn't lost.
-  claim if result.fate is not :pays {
-    with_task_done(old self, relations, old memory) is (after, done, later)
-      and identical(memory, later)
-      and ((identical(self, after) and identical(result, done)) or @has_held(result, after, done))
+    @has_only_paid(result, old self, relations) and identical(memory, old memory)
+  } else {
+    @has_done_its_task(result, memory, old self, relations, old memory)
   }
 
   claim if result.fate is :splits(_) { result.waiter is none }
-  claim every memo: MemoId {
-    identical(memory.answers_of(memo), (old memory).answers_of(memo))
-  }
-
-  claim if result.waiter is some(waiter) { waiter.branch.has_had_all(waiter.memo, memory) }
+  claim memory.has_same_answers(old memory)
+  claim result.owes_its_waiter_nothing(memory)
 
   // Testing `is_needed` only saves time. Without remembered relations, no task has a price.
   if memory.is_needed and not @pays_for_task(@steps_paid + 1, relations, memory) {
@@ -140,72 +121,13 @@ fn Branch.hold(edit self, solution: Store, step: Step) -> Step {
 
 // Enters one relation, tries one alternative, takes one remembered answer or gives up a solution.
 fn Branch.do_task(edit self, relations: Map<Text, Relation>, edit memory: Memory) -> Step {
-  spec jobs = (old @agenda).contents()
-
-  // An ordinary call is replaced by the body of its relation, and a remembered one by its answers.
-  claim if jobs.first() is some(job) and job.task is :call(called) {
-    relations.get(called.name) is some(relation)
-      and if relation.is_remembered {
-        recalled_by(old memory, (old @store).bindings, called.value, job.frame) is (recalled, later)
-          and identical(memory, later)
-          and @has_called(result, old self, jobs[1..], relation, recalled, memory)
-      } else {
-        with_frame(old @store, relation, called.value, job.frame) is (framed, inner)
-          and @carries_on(
-            result,
-            constrained(framed, relation.body, inner),
-            jobs_of(relation.body, inner) + jobs[1..],
-          )
-          and result.waiter is none
-          and @works_for == old @works_for
-      }
-  }
-
-  // A choice tries its next alternative, and keeps all of the later ones, with the store as it was.
-  claim if jobs.first() is some(job) and job.task is :choice(blocks, at) {
-    if at >= blocks.size {
-      result.fate is :ends and result.solution is none
-    } else {
-      store = constrained(old @store, blocks[at], job.frame)
-      left = jobs_of(blocks[at], job.frame) + jobs[1..]
-      if at == blocks.size - 1 {
-        @carries_on(result, store, left)
-      } else {
-        later = Job { task: :choice(blocks, at + 1), frame: job.frame }
-        result.splits_off(store, left) and @is_at(old @store, [later] + jobs[1..])
-      }
-    }
-  }
-
-  claim if jobs.first() is some(job) and job.task is :choice(_, _) {
-    result.waiter is none and @works_for == old @works_for
-  }
-
-  // A caller tries its next answer, and is kept for the later ones.
-  claim if jobs.first() is some(job) and job.task is :answers(caller, taken) {
-    @has_taken(result, old self, jobs[1..], caller.value, taken, memory)
-  }
-
-  // A solution that was held is handed on as it is.
-  claim if jobs.first() is some(job) and job.task is :solved {
-    identical(result, Step { fate: :ends, solution: old @store }) and @works_for == old @works_for
-  }
-
-  claim if result.fate is :splits(added) {
-    added.branch.works_for == old @works_for and result.waiter is none
-  }
-
-  claim result.fate is not :pays
-  claim if result.solution is not none {
-    result.fate is :ends or (result.fate is :tries_more and result.waiter is none)
-  }
-
-  // It changes no memo's answers, and only leaves a caller waiting that has had them all.
-  claim every memo: MemoId {
-    identical(memory.answers_of(memo), (old memory).answers_of(memo))
-  }
-
-  claim if result.waiter is some(waiter) { waiter.branch.has_had_all(waiter.memo, memory) }
+  claim @makes_its_call(result, memory, old self, relations, old memory)
+  claim @tries_its_choice(result, old self)
+  claim @takes_its_answer(result, memory, old self)
+  claim @gives_up_its_solution(result, old self)
+  claim result.splits_plainly(old self) and result.is_for_a_done_task()
+  claim memory.has_same_answers(old memory)
+  claim result.owes_its_waiter_nothing(memory)
 
   Job { task, frame } = @agenda.pop() else panic("an open branch has a task")
   match task {
@@ -244,11 +166,8 @@ fn Branch.call_remembered(
     and identical(memory, later)
     and @has_called(result, old self, (old @agenda).contents(), callee, expected, memory)
   claim result.fate is not :splits(_)
-  claim every each: MemoId {
-    identical(memory.answers_of(each), (old memory).answers_of(each))
-  }
-
-  claim if result.waiter is some(left) { left.branch.has_had_all(left.memo, memory) }
+  claim memory.has_same_answers(old memory)
+  claim result.owes_its_waiter_nothing(memory)
 
   recalled = memory.recall(@store.bindings, call, frame)
   memo = recalled.memo
@@ -283,11 +202,8 @@ fn blank_store(unknown_count: Size) -> Store {
 // A memo's answers are like a choice's alternatives, except that more may follow the last.
 fn Branch.take_answer(edit self, caller: Frozen<Caller>, taken: Size, memory: Memory) -> Step {
   claim @has_taken(result, old self, (old @agenda).contents(), caller.value, taken, memory)
-  claim if result.fate is :splits(added) {
-    added.branch.works_for == old @works_for and result.waiter is none
-  }
-
-  claim if result.waiter is some(waiter) { waiter.branch.has_had_all(waiter.memo, memory) }
+  claim result.splits_plainly(old self)
+  claim result.owes_its_waiter_nothing(memory)
 
   answer = memory.answer(caller.memo, taken)
   var later = copy self

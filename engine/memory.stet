@@ -37,12 +37,16 @@ pub spec fn Memory.answers_of(self, memo: Int) -> [Relation] {
   if 0 <= memo < @memos.size { @memos.value_at(memo).answers.values() } else { [] }
 }
 
+pub spec fn Memory.has_same_answers(self, earlier: Memory) -> Bool {
+  every memo: MemoId { identical(@answers_of(memo), earlier.answers_of(memo)) }
+}
+
 pub fn Memory.new(is_needed: Bool) -> Memory { Memory { is_needed } }
 
 // Finds or adds the memo for a call that's written in `frame`. It only looks at the caller's
 // bindings, since other callers needn't have the same inequalities.
 pub fn Memory.recall(edit self, bindings: Bindings, call: Call, frame: Frame) -> Recalled {
-  claim every memo: MemoId { identical(@answers_of(memo), (old self).answers_of(memo)) }
+  claim @has_same_answers(old self)
   claim if result.is_new { @answers_of(result.memo).size == 0 }
 
   var slots = Map<Unknown, Size>()

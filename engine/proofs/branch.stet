@@ -42,6 +42,115 @@ fn constrained(store: Store, block: Block, frame: Frame) -> Store? {
   if constrain(edit after, block, frame) { after } else { none }
 }
 
+// In each of the next few, `before` has taken the step and is now `self`, and the memory was
+// `earlier`.
+
+// Paying changes nothing else, and an ordinary call or a choice is never paid for.
+spec fn Branch.has_only_paid(
+  self,
+  step: Step,
+  before: Branch,
+  relations: Map<Text, Relation>,
+) -> Bool {
+  identical(self, Branch { ..before, steps_paid: before.steps_paid + 1 })
+    and step.solution is none
+    and step.waiter is none
+    and before.agenda.contents().first() is some(job)
+    and job.task is not :choice(_, _)
+    and if job.task is :call(called) {
+      relations.get(called.name)?.is_remembered == true
+    } else {
+      true
+    }
+}
+
+// It's as `do_task` left it. A solution for a remembered call may be held, but isn't lost.
+spec fn Branch.has_done_its_task(
+  self,
+  step: Step,
+  memory: Memory,
+  before: Branch,
+  relations: Map<Text, Relation>,
+  earlier: Memory,
+) -> Bool {
+  (after, done, later) = with_task_done(before, relations, earlier)
+  identical(memory, later)
+    and ((identical(self, after) and identical(step, done)) or @has_held(step, after, done))
+}
+
+// An ordinary call is replaced by the body of its relation, and a remembered one by its answers.
+spec fn Branch.makes_its_call(
+  self,
+  step: Step,
+  memory: Memory,
+  before: Branch,
+  relations: Map<Text, Relation>,
+  earlier: Memory,
+) -> Bool {
+  jobs = before.agenda.contents()
+  job = jobs.first() else return true
+  :call(called) = job.task else return true
+  relation = relations.get(called.name) else return false
+  if relation.is_remembered {
+    (recalled, later) = recalled_by(earlier, before.store.bindings, called.value, job.frame)
+    return identical(memory, later)
+      and @has_called(step, before, jobs[1..], relation, recalled, memory)
+  }
+
+  (framed, inner) = with_frame(before.store, relation, called.value, job.frame)
+  left = jobs_of(relation.body, inner) + jobs[1..]
+  @carries_on(step, constrained(framed, relation.body, inner), left)
+    and step.waiter is none
+    and @works_for == before.works_for
+}
+
+// A choice tries its next alternative, and keeps all of the later ones, with the store as it was.
+spec fn Branch.tries_its_choice(self, step: Step, before: Branch) -> Bool {
+  jobs = before.agenda.contents()
+  job = jobs.first() else return true
+  :choice(blocks, at) = job.task else return true
+  if step.waiter is not none or @works_for != before.works_for { return false }
+  if at >= blocks.size { return step.fate is :ends and step.solution is none }
+
+  store = constrained(before.store, blocks[at], job.frame)
+  left = jobs_of(blocks[at], job.frame) + jobs[1..]
+  if at == blocks.size - 1 { return @carries_on(step, store, left) }
+
+  later = Job { task: :choice(blocks, at + 1), frame: job.frame }
+  step.splits_off(store, left) and @is_at(before.store, [later] + jobs[1..])
+}
+
+// A caller tries its next answer, and is kept for the later ones.
+spec fn Branch.takes_its_answer(self, step: Step, memory: Memory, before: Branch) -> Bool {
+  jobs = before.agenda.contents()
+  job = jobs.first() else return true
+  :answers(caller, taken) = job.task else return true
+  @has_taken(step, before, jobs[1..], caller.value, taken, memory)
+}
+
+// A solution that was held is handed on as it is.
+spec fn Branch.gives_up_its_solution(self, step: Step, before: Branch) -> Bool {
+  if before.agenda.contents().first()?.task is not some(:solved) { return true }
+  identical(step, Step { fate: :ends, solution: before.store }) and @works_for == before.works_for
+}
+
+// An offshoot works for whoever its chooser did, and the step that makes one leaves no waiter.
+spec fn Step.splits_plainly(self, before: Branch) -> Bool {
+  :splits(added) = @fate else return true
+  added.branch.works_for == before.works_for and @waiter is none
+}
+
+// It doesn't pay, and only has a solution if its branch has ended or has more to try.
+spec fn Step.is_for_a_done_task(self) -> Bool {
+  @fate is not :pays
+    and (@solution is none or @fate is :ends or (@fate is :tries_more and @waiter is none))
+}
+
+// A caller is only left waiting once it has had all of its memo's answers.
+spec fn Step.owes_its_waiter_nothing(self, memory: Memory) -> Bool {
+  if @waiter is some(waiter) { waiter.branch.has_had_all(waiter.memo, memory) } else { true }
+}
+
 spec fn meets(reading: Reading, constraints: [Constraint], frame: Frame) -> Bool {
   every each in constraints {
     (reading.of_pattern(each.left, frame) == reading.of_pattern(each.right, frame))
