@@ -3,9 +3,8 @@
 import random { Rng }
 import relations { Goal, Rules, Term, list, node, pair }
 
-import ./growth/common {
-  both_lists, check, head, list_rules, numbers, only_answer, rest, tail, x, y, z,
-}
+import ./growth/common { both_lists, head, list_rules, numbers, only_answer, rest, tail, x, y, z }
+import ./timing { check_growth }
 
 fn check_all_alike() {
   // Every item of x is y. It compares the last items first.
@@ -19,7 +18,7 @@ fn check_all_alike() {
     ])),
   ]))
 
-  check("make a list's unknown items equal, from the last to the first", size => {
+  check_growth("make a list's unknown items equal, from the last to the first", size => {
     goal = Goal.all_of([:call("same_length", [numbers(size), x]), :call("all_alike", [x, y])])
     only_answer(rules, ["x", "y"], goal).bindings["x"] == list(List.filled(size, Term.leftover(0)))
   })
@@ -29,7 +28,7 @@ type Order = oldest_first | newest_first | shuffled
 
 // Each unknown is made equal to the next: first within runs of this length, and then between them.
 fn check_any_joining(order: Order, run: Size) {
-  check("make unknowns equal in runs of {run}, {order}", size => {
+  check_growth("make unknowns equal in runs of {run}, {order}", size => {
     var rng = random.new(1), places = List.filled_by(size - 1, at => at + 1)
     match order {
       :oldest_first => {}
@@ -47,7 +46,7 @@ fn check_any_joining(order: Order, run: Size) {
 }
 
 fn check_forbidden_list() {
-  check("build a list that mustn't be one that starts the same", size => {
+  check_growth("build a list that mustn't be one that starts the same", size => {
     goal = Goal.all_of([:differ(x, numbers(size + 1)), :call("copy", [numbers(size), x])])
     only_answer(list_rules(), ["x"], goal).bindings["x"] == numbers(size)
   })
@@ -67,17 +66,20 @@ fn check_any_filling(edit rng: Rng, first_way: Str, later_ways: [Text]) {
   (first, later) = if rng.below(2) == 0 { (x, y) } else { (y, x) }
   place = rng.below(later_ways.size + 1)
 
-  check("keep {first} by {first_way} apart from {later} by {later_ways.join(", ")}", size => {
-    var goals: List<Goal> = [:call(first_way, [numbers(size), first])]
-    for way in later_ways { goals.push(:call(way, [numbers(size), later])) }
-    goals.insert(place, :call("unlike", [x, y]))
-    var search = rules.ask(["x", "y"], :all_of(goals))
-    search.next(2_000_000) is :finished
-  })
+  check_growth(
+    "keep {first} by {first_way} apart from {later} by {later_ways.join(", ")}",
+    size => {
+      var goals: List<Goal> = [:call(first_way, [numbers(size), first])]
+      for way in later_ways { goals.push(:call(way, [numbers(size), later])) }
+      goals.insert(place, :call("unlike", [x, y]))
+      var search = rules.ask(["x", "y"], :all_of(goals))
+      search.next(2_000_000) is :finished
+    },
+  )
 }
 
 fn check_forbidden_pairs() {
-  check("show that a pair isn't in a table whose first column has two values", size => {
+  check_growth("show that a pair isn't in a table whose first column has two values", size => {
     rows = List.filled_by(size, at => list([:number(at % 2), :number(at)]))
     goal = Goal.all_of(rows.map(row => Goal.differ(list([x, y]), row)))
     only_answer(Rules.new(), ["x", "y"], goal).inequalities.size == size
@@ -91,7 +93,7 @@ type Start = an_unknown | an_unknown_each | a_long_constant | binary_digits
 type Target = one_unknown | several_unknowns
 
 fn check_any_inequalities(start: Start, target: Target) {
-  check("show inequalities on {target} that start with {start}", size => {
+  check_growth("show inequalities on {target} that start with {start}", size => {
     names = List.filled_by(size + 10, at => "v{at}")
     newest = names.last_items(10).map(name => Term.unknown(name))
     goals = List.filled_by(size, at => {
@@ -134,7 +136,7 @@ fn check_left_out() {
     ])),
   ]))
 
-  check("leave out inequalities on a long list that isn't shown", size => {
+  check_growth("leave out inequalities on a long list that isn't shown", size => {
     answer = only_answer(rules, ["y"], :fresh(["x"], :all_of([
       :call("same_length", [numbers(size), x]),
       :call("same_length", [numbers(size), y]),
@@ -145,12 +147,12 @@ fn check_left_out() {
       and answer.inequalities.is_empty()
   })
 
-  check("leave out that a long list isn't one of its own items", size => {
+  check_growth("leave out that a long list isn't one of its own items", size => {
     goal = Goal.all_of([:call("same_length", [numbers(size), y]), :call("absent", [y, y])])
     only_answer(rules, ["y"], goal).inequalities.is_empty()
   })
 
-  check("show an inequality once, though it was stated for each item", size => {
+  check_growth("show an inequality once, though it was stated for each item", size => {
     answer = only_answer(rules, ["x"], :call("again", [numbers(size), x, numbers(size)]))
     "{answer}" == "x = _0 where _0 != {numbers(size)}"
   })
@@ -164,46 +166,49 @@ type Shared = of_numbers | of_leftovers | written_in_a_relation
 
 // Many inequalities share one long list z, and the answer shows one of them at most.
 fn check_any_left_out(reason: Reason, shared: Shared, is_remembered: Bool) {
-  check("leave out what's {reason}, on a list {shared}, remembered: {is_remembered}", size => {
-    names = List.filled_by(size, at => "v{at}")
-    items = List.filled_by(size, at => {
-      if shared is :of_leftovers { Term.unknown(names[at]) } else { Term.number(at) }
-    })
+  check_growth(
+    "leave out what's {reason}, on a list {shared}, remembered: {is_remembered}",
+    size => {
+      names = List.filled_by(size, at => "v{at}")
+      items = List.filled_by(size, at => {
+        if shared is :of_leftovers { Term.unknown(names[at]) } else { Term.number(at) }
+      })
 
-    // The relation is given a different number y each time, and makes its own terms around z.
-    long = if shared is :written_in_a_relation { list(items) } else { z }
-    (left, right, shown_count) = match reason {
-      :not_shown => (x, list([y, rest], long), 0)
-      :not_shown_at_the_end => (x, list([y, long, rest]), 0)
-      :repeated => (pair(y, x), pair(y, node("f", [long])), 1)
-      :special_case => (pair(x, head), pair(long, y), 1)
-      :circular => (x, list([y, x, long]), 0)
-      :settled_later => (pair(x, tail), pair(pair(y, long), :empty), 0)
-    }
+      // The relation is given a different number y each time, and makes its own terms around z.
+      long = if shared is :written_in_a_relation { list(items) } else { z }
+      (left, right, shown_count) = match reason {
+        :not_shown => (x, list([y, rest], long), 0)
+        :not_shown_at_the_end => (x, list([y, long, rest]), 0)
+        :repeated => (pair(y, x), pair(y, node("f", [long])), 1)
+        :special_case => (pair(x, head), pair(long, y), 1)
+        :circular => (x, list([y, x, long]), 0)
+        :settled_later => (pair(x, tail), pair(pair(y, long), :empty), 0)
+      }
 
-    var rules = Rules.new()
-    parameters: List<Text> = ["x", "head", "tail", "z"]
-    given = parameters.map(name => Term.unknown(name))
-    rules.define("apart", parameters + ["y"], :fresh(["rest"], :differ(left, right)))
+      var rules = Rules.new()
+      parameters: List<Text> = ["x", "head", "tail", "z"]
+      given = parameters.map(name => Term.unknown(name))
+      rules.define("apart", parameters + ["y"], :fresh(["rest"], :differ(left, right)))
 
-    var goals = List.filled_by(size, at => Goal.call("apart", given + [Term.number(at)]))
-    goals.push(:equal(z, list(items)))
-    goals.push(:any_of([:equal(tail, :number(0))]))
-    if reason is :special_case { goals.push(:any_of([:differ(x, z)])) }
+      var goals = List.filled_by(size, at => Goal.call("apart", given + [Term.number(at)]))
+      goals.push(:equal(z, list(items)))
+      goals.push(:any_of([:equal(tail, :number(0))]))
+      if reason is :special_case { goals.push(:any_of([:differ(x, z)])) }
 
-    body = Goal.fresh(names, :all_of(goals))
-    if is_remembered {
-      rules.define_remembered("all", parameters, body)
-    } else {
-      rules.define("all", parameters, body)
-    }
+      body = Goal.fresh(names, :all_of(goals))
+      if is_remembered {
+        rules.define_remembered("all", parameters, body)
+      } else {
+        rules.define("all", parameters, body)
+      }
 
-    only_answer(rules, parameters, :call("all", given)).inequalities.size == shown_count
-  })
+      only_answer(rules, parameters, :call("all", given)).inequalities.size == shown_count
+    },
+  )
 }
 
 fn check_special_cases_of_a_pair() {
-  check("leave out special cases of an inequality on two unknowns", size => {
+  check_growth("leave out special cases of an inequality on two unknowns", size => {
     goals = List.filled_by(size, at => {
       Goal.differ(list([x, y, head]), list([:empty, :empty, pair(:number(at), z)]))
     })

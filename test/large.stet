@@ -2,12 +2,8 @@
 
 import relations { Answer, Goal, Rules, Term, list, node, pair }
 
-const x = Term.unknown("x")
-const y = Term.unknown("y")
-const z = Term.unknown("z")
-const head = Term.unknown("head")
-const tail = Term.unknown("tail")
-const rest = Term.unknown("rest")
+import ./growth/common { head, numbers, rest, tail, x, y, z }
+import ./timing { check }
 
 const size = 100_000
 
@@ -40,14 +36,6 @@ fn large_rules() -> Rules {
   rules
 }
 
-fn numbers(count: Size) -> Term { list(List.filled_by(count, at => Term.number(at))) }
-
-fn check(title: Str, holds: fn() -> Bool fails relations.Mistake) {
-  start = Clock.monotonic()
-  if not holds() { panic("wrong result: {title}") }
-  Console.print("{(Clock.monotonic() - start).ms()} ms: {title}")
-}
-
 fn first_answers(rules: Rules, unknowns: [Text], goal: Goal, count: Size = 2) -> List<Answer> {
   var search = rules.ask(unknowns, goal)
   search.collect(count, budget: 2_000_000).answers
@@ -57,10 +45,7 @@ fn first_answers(rules: Rules, unknowns: [Text], goal: Goal, count: Size = 2) ->
 fn check_filling(title: Str, rules: Rules, goal: Goal, expected: Term) {
   [answer] = first_answers(rules, ["x"], goal) else panic("expected one answer")
   check("print {title}", () => "{answer}".size > size)
-
-  start = Clock.monotonic()
-  check("fill in {title}", () => answer.filled_in().bindings["x"] == expected)
-  if Clock.monotonic() - start >= 10s { panic("too slow: {title}") }
+  check("fill in {title}", limit: 10s, holds: () => answer.filled_in().bindings["x"] == expected)
 }
 
 fn nested(bottom: Term) -> Term {

@@ -3,9 +3,8 @@
 import random { Rng }
 import relations { Goal, Term, pair }
 
-import ./growth/common {
-  both_lists, check, head, list_rules, numbers, only_answer, rest, tail, x, y, z,
-}
+import ./growth/common { both_lists, head, list_rules, numbers, only_answer, rest, tail, x, y, z }
+import ./timing { check_growth }
 
 fn check_taking_apart() {
   var rules = list_rules()
@@ -15,7 +14,7 @@ fn check_taking_apart() {
     :call("copy_by_cons", [tail, rest]),
   ]))
 
-  check("take apart a list that the search built, through a helper relation", size => {
+  check_growth("take apart a list that the search built, through a helper relation", size => {
     goal = Goal.all_of([:call("copy", [numbers(size), x]), :call("copy_by_cons", [x, y])])
     only_answer(rules, ["x", "y"], goal).bindings["y"] == numbers(size)
   })
@@ -50,14 +49,14 @@ fn check_any_spelling(edit rng: Rng, job: Job, taking: Spelling, building: Spell
   rng.shuffle(edit unknowns)
   source = if job is :copy_unknowns { "same_length" } else { "copy" }
 
-  check("{job}, taking apart {taking} and building {building}", size => {
+  check_growth("{job}, taking apart {taking} and building {building}", size => {
     goal = Goal.all_of([:call(source, [numbers(size), x]), :call("walk", [x, y])])
     only_answer(rules, unknowns, goal).bindings["y"].items()?.size == size
   })
 }
 
 fn check_trying_suffixes() {
-  check("try each suffix of a list that the search built", size => {
+  check_growth("try each suffix of a list that the search built", size => {
     goal = Goal.all_of([:call("copy", [numbers(size), x]), Use.try_each_suffix.goal(size)])
     only_answer(list_rules(), ["y", "x"], goal).bindings["y"] == :empty
   })
@@ -101,16 +100,19 @@ fn check_any_use(use: Use, direction: Direction, has_unknowns: Bool) {
     ])),
   ]))
 
-  check("{use} of {if has_unknowns { "unknowns" } else { "numbers" }} built {direction}", size => {
-    build = if direction is :onto_another_list {
-      Goal.call("pile", [numbers(size), x, :empty])
-    } else {
-      Goal.call("build", [numbers(size), x])
-    }
+  check_growth(
+    "{use} of {if has_unknowns { "unknowns" } else { "numbers" }} built {direction}",
+    size => {
+      build = if direction is :onto_another_list {
+        Goal.call("pile", [numbers(size), x, :empty])
+      } else {
+        Goal.call("build", [numbers(size), x])
+      }
 
-    answer = only_answer(rules, ["y", "x"], :all_of([build, use.goal(size)]))
-    answer.bindings["x"].items()?.size == size
-  })
+      answer = only_answer(rules, ["y", "x"], :all_of([build, use.goal(size)]))
+      answer.bindings["x"].items()?.size == size
+    },
+  )
 }
 
 fn main() {

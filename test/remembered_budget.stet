@@ -3,7 +3,8 @@
 
 import relations { Goal, Rules, Term, list, node, pair }
 
-import ./growth/common { check, head, list_rules, numbers, rest, tail, x, y, z }
+import ./growth/common { head, list_rules, numbers, rest, tail, x, y, z }
+import ./timing { check_growth }
 
 const never_holds = Goal.any_of([])
 
@@ -46,7 +47,7 @@ fn check_any_growth(growth: Growth, use: Use) {
     :fresh(["x"], :all_of([:call("itself", [x]), grows])),
   ]))
 
-  check("spend a budget on {growth} {use}", size => {
+  check_growth("spend a budget on {growth} {use}", size => {
     goal: Goal = match use {
       :in_a_call => :call("calls", [:empty])
       :in_an_answer => :call("answers", [x])
@@ -61,7 +62,7 @@ fn check_any_growth(growth: Growth, use: Use) {
 type Sharing = call | wide_call | taken_answer | own_answer | inequalities | equal_sides
 
 fn check_any_sharing(sharing: Sharing) {
-  check("spend a budget on many alternatives that share a large {sharing}", size => {
+  check_growth("spend a budget on many alternatives that share a large {sharing}", size => {
     var rules = list_rules()
     long = numbers(size)
     many = Goal.any_of(List.filled(size, Goal.all_of([])))
@@ -106,7 +107,7 @@ fn check_deep_calls() {
       Goal.call("deeper", [each])
     })))
 
-    check("spend a budget on an endless {shape} of calls", size => {
+    check_growth("spend a budget on an endless {shape} of calls", size => {
       spends_all(rules, :call("deeper", [:empty]), 8 * size)
     })
   }

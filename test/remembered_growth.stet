@@ -1,19 +1,9 @@
 // Checks that remembered calls take time in proportion to their number and size.
 
-import relations { Goal, Mistake, Rules, Term, list, node, pair }
+import relations { Goal, Rules, Term, list, node, pair }
 
-import ./growth/common {
-  both_lists, check, head, list_rules, numbers, only_answer, rest, tail, x, y, z,
-}
-
-fn check_within(title: Str, limit: Duration, holds: fn() -> Bool fails Mistake) {
-  start = Clock.monotonic()
-  if not holds() { panic("wrong result: {title}") }
-
-  taken = Clock.monotonic() - start
-  Console.print("{taken.ms()} ms: {title}")
-  if taken > limit { panic("too slow: {title}") }
-}
+import ./growth/common { both_lists, head, list_rules, numbers, only_answer, rest, tail, x, y, z }
+import ./timing { check, check_growth }
 
 fn check_ring() {
   var rules = Rules.new()
@@ -26,7 +16,7 @@ fn check_ring() {
     :fresh(["z"], :all_of([:call("path", [x, z]), :call("edge", [z, y])])),
   ]))
 
-  check_within("go round a ring of 1,000 numbers", 10s, () => {
+  check("go round a ring of 1,000 numbers", limit: 10s, holds: () => {
     var search = rules.ask(["y"], :call("path", [:number(0), y]))
     batch = search.collect(count: 2000, budget: 3_000_000)
     batch.stop is :finished
@@ -48,11 +38,11 @@ fn check_shared_parts() {
   rules.define_remembered("unlike", ["x", "y"], :differ(x, y))
 
   twice = Goal.call("twice", [numbers(200), x, z])
-  check_within("remember an answer with 2^200 leaves", 10s, () => {
+  check("remember an answer with 2^200 leaves", limit: 10s, holds: () => {
     "{only_answer(rules, ["x"], :fresh(["z"], twice))}" == "x = _0"
   })
 
-  check_within("remember a call and an inequality with 2^200 leaves", 10s, () => {
+  check("remember a call and an inequality with 2^200 leaves", limit: 10s, holds: () => {
     goal = Goal.all_of([twice, :call("unlike", [y, z]), :call("twice", [numbers(200), x, y])])
     var search = rules.ask(["x"], :fresh(["y", "z"], goal))
     search.next(100_000) is :finished
@@ -62,13 +52,13 @@ fn check_shared_parts() {
 fn check_large_answers() {
   var rules = list_rules()
   rules.define_remembered("kept", ["x", "y"], :call("same_length", [x, y]))
-  check("remember a long list of unknowns, and pass it to another call", size => {
+  check_growth("remember a long list of unknowns, and pass it to another call", size => {
     goal = Goal.all_of([:call("kept", [numbers(size), x]), :call("kept", [x, numbers(size)])])
     only_answer(rules, ["x"], goal).bindings["x"]
       == list(List.filled_by(size, at => Term.leftover(at)))
   })
 
-  check("remember many inequalities, written in two orders", size => {
+  check_growth("remember many inequalities, written in two orders", size => {
     goals = List.filled_by(size, at => Goal.differ(x, :number(at)))
     var own = Rules.new()
     own.define_remembered("other", ["x"], :any_of([:all_of(goals), :all_of(goals.reversed())]))
@@ -77,7 +67,7 @@ fn check_large_answers() {
 }
 
 fn check_many_callers() {
-  check("hand one answer to many callers, and many answers to one", size => {
+  check_growth("hand one answer to many callers, and many answers to one", size => {
     var rules = Rules.new()
     rows = List.filled_by(2 * size, at => Goal.equal(x, :number(at % size)))
     rules.define_remembered("row", ["x"], :any_of(rows))
@@ -105,13 +95,13 @@ fn check_long_chains() {
   ]))
 
   for way in ["copy_each", "copy_rest"] {
-    check("copy a list by {way}", size => {
+    check_growth("copy a list by {way}", size => {
       only_answer(rules, ["x"], :call(way, [numbers(size), x])).bindings["x"] == numbers(size)
     })
   }
 
   // The first alternative works the rows out, and is slow enough to find them after the chain ends.
-  check("wake the last caller of a long chain again and again", size => {
+  check_growth("wake the last caller of a long chain again and again", size => {
     var own = copy rules
     rows = Goal.any_of(List.filled_by(8 * size, at => {
       if at % 8 == 0 { Goal.equal(x, :number(at)) } else { Goal.any_of([]) }

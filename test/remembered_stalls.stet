@@ -1,8 +1,9 @@
 // Searches with remembered calls that must answer within a given number of steps, and 10 seconds.
 
-import relations { Goal, Outcome, Rules, Search, Term, list, node, pair }
+import relations { Goal, Outcome, Rules, Term, list, node, pair }
 
 import ./growth/common { head, rest, tail, x, y, z }
+import ./timing { check }
 
 const never_holds = Goal.any_of([])
 const spin = Goal.call("spin", [])
@@ -62,18 +63,9 @@ fn stall_rules() -> Rules {
   rules
 }
 
-fn next_in_time(title: Str, edit search: Search, budget: Size) -> Outcome {
-  start = Clock.monotonic()
-  outcome = search.next(budget)
-  taken = Clock.monotonic() - start
-  Console.print("{search.steps_taken} steps, {taken.ms()} ms: {title}")
-  if taken > 10s { panic("too slow: {title}") }
-  outcome
-}
-
 fn check_yes(title: Str, rules: Rules, goal: Goal, budget: Size) {
   var search = rules.ask([], goal)
-  if next_in_time(title, edit search, budget) is not :answer(_) { panic("no answer: {title}") }
+  check(title, limit: 10s, holds: () => search.next(budget) is :answer(_))
 }
 
 const orders_of_three = [[0, 1, 2], [0, 2, 1], [1, 0, 2], [1, 2, 0], [2, 0, 1], [2, 1, 0]]
@@ -109,8 +101,9 @@ fn check_ended_calls(rules: Rules, ended_count: Size, size: Size) {
 fn check_large_answers(rules: Rules, name: Str, endless: Goal, join_size: Size) {
   rival = Goal.all_of([endless, never_holds])
   var search = rules.ask([], rival)
-  outcome = next_in_time("list all {name}", edit search, 100_000)
-  if outcome is not :out_of_steps or search.steps_taken != 100_000 { panic("wrong end: {name}") }
+  check("list all {name}", limit: 10s, holds: () => {
+    search.next(100_000) is :out_of_steps and search.steps_taken == 100_000
+  })
 
   wanted = join(join_size)
   for choice in [Goal.any_of([rival, wanted]), Goal.any_of([wanted, rival])] {
@@ -129,10 +122,11 @@ fn check_one_tree(rules: Rules, height: Size) {
   for _ in 0..height { number = node("s", [number]) }
 
   var whole = rules.ask(["y"], :call("perfect", [number, y])), paused = copy whole
-  outcome = next_in_time("find the tree that's {height} high", edit whole, 200_000)
-  if not (outcome is :answer(tree) and tree.bindings["y"] == perfect_tree(height)) {
-    panic("wrong tree")
-  }
+  var outcome = Outcome.out_of_steps
+  check("find the tree that's {height} high", limit: 10s, holds: () => {
+    outcome = whole.next(200_000)
+    outcome is :answer(tree) and tree.bindings["y"] == perfect_tree(height)
+  })
 
   for step in 1..=whole.steps_taken {
     expected = if step == whole.steps_taken { outcome } else { Outcome.out_of_steps }
@@ -155,11 +149,10 @@ fn check_known_list() {
     :call("starts", [y]),
   ])))
 
-  first = next_in_time("find the one suffix that starts with 1, 2", edit search, 200_000)
-  last = next_in_time("try the other suffixes", edit search, 200_000)
-  if not (first is :answer(_) and last is :finished and search.steps_taken == 130_055) {
-    panic("wrong end: suffixes")
-  }
+  check("call a remembered relation on each suffix of 32,000 items", limit: 10s, holds: () => {
+    batch = search.collect(count: 2, budget: 200_000)
+    batch.answers.size == 1 and batch.stop is :finished and search.steps_taken == 130_055
+  })
 }
 
 fn main() {

@@ -1,7 +1,6 @@
-// Checks that a search's time grows with the size of its data, and not with the square of that.
-// A budget can't show this, since it counts a slow step the same as a quick one.
+// Relations and helpers that several scripts share.
 
-import relations { Answer, Goal, Mistake, Rules, Term, list, pair }
+import relations { Answer, Goal, Rules, Term, list, pair }
 
 pub const x = Term.unknown("x")
 pub const y = Term.unknown("y")
@@ -9,19 +8,6 @@ pub const z = Term.unknown("z")
 pub const head = Term.unknown("head")
 pub const tail = Term.unknown("tail")
 pub const rest = Term.unknown("rest")
-
-// Sixteen times the size may take 64 times as long, where its square would take 256. The extra
-// seconds are for a busy machine.
-pub fn check(title: Str, holds: fn(Size) -> Bool fails Mistake) {
-  [small, large] = [2000, 32_000].map(size => {
-    start = Clock.monotonic()
-    if not holds(size) { panic("wrong result: {title}") }
-    Clock.monotonic() - start
-  }) else panic("there are two sizes")
-
-  Console.print("{small.ms()} ms, then {large.ms()} ms: {title}")
-  if large > small * 64 + 2s { panic("grows too fast: {title}") }
-}
 
 pub fn only_answer(rules: Rules, unknowns: [Text], goal: Goal) -> Answer {
   var search = rules.ask(unknowns, goal)
