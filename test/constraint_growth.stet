@@ -3,7 +3,9 @@
 import random { Rng }
 import relations { Goal, Rules, Term, list, node, pair }
 
-import ./growth/common { both_lists, head, list_rules, numbers, only_answer, rest, tail, x, y, z }
+import /tests/samples {
+  both_lists, head, list_rules, numbers_below, only_answer, rest, tail, x, y, z,
+}
 import ./timing { check_growth }
 
 fn check_all_alike() {
@@ -19,7 +21,7 @@ fn check_all_alike() {
   ]))
 
   check_growth("make a list's unknown items equal, from the last to the first", size => {
-    goal = Goal.all_of([:call("same_length", [numbers(size), x]), :call("all_alike", [x, y])])
+    goal = Goal.all_of([:call("same_length", [numbers_below(size), x]), :call("all_alike", [x, y])])
     only_answer(rules, ["x", "y"], goal).bindings["x"] == list(List.filled(size, Term.leftover(0)))
   })
 }
@@ -47,8 +49,9 @@ fn check_any_joining(order: Order, run: Size) {
 
 fn check_forbidden_list() {
   check_growth("build a list that mustn't be one that starts the same", size => {
-    goal = Goal.all_of([:differ(x, numbers(size + 1)), :call("copy", [numbers(size), x])])
-    only_answer(list_rules(), ["x"], goal).bindings["x"] == numbers(size)
+    goal =
+      Goal.all_of([:differ(x, numbers_below(size + 1)), :call("copy", [numbers_below(size), x])])
+    only_answer(list_rules(), ["x"], goal).bindings["x"] == numbers_below(size)
   })
 }
 
@@ -69,8 +72,8 @@ fn check_any_filling(edit rng: Rng, first_way: Str, later_ways: [Text]) {
   check_growth(
     "keep {first} by {first_way} apart from {later} by {later_ways.join(", ")}",
     size => {
-      var goals: List<Goal> = [:call(first_way, [numbers(size), first])]
-      for way in later_ways { goals.push(:call(way, [numbers(size), later])) }
+      var goals: List<Goal> = [:call(first_way, [numbers_below(size), first])]
+      for way in later_ways { goals.push(:call(way, [numbers_below(size), later])) }
       goals.insert(place, :call("unlike", [x, y]))
       var search = rules.ask(["x", "y"], :all_of(goals))
       search.next(2_000_000) is :finished
@@ -101,7 +104,7 @@ fn check_any_inequalities(start: Start, target: Target) {
       var parts = match start {
         :an_unknown => [Term.unknown(names[0])]
         :an_unknown_each => [Term.unknown(names[row])]
-        :a_long_constant => [numbers(10)]
+        :a_long_constant => [numbers_below(10)]
         :binary_digits => List.filled_by(8, bit => Term.number((row >> bit) & 1))
       }
 
@@ -119,27 +122,19 @@ fn check_any_inequalities(start: Start, target: Target) {
 
 fn check_left_out() {
   var rules = list_rules()
-  rules.define("absent", ["x", "y"], :any_of([
-    :equal(y, :empty),
-    :fresh(["head", "tail"], :all_of([
-      :equal(y, pair(head, tail)),
-      :differ(x, head),
-      :call("absent", [x, tail]),
-    ])),
-  ]))
-  rules.define("again", ["z", "x", "y"], :any_of([
+  rules.define("differ_for_each", ["z", "x", "y"], :any_of([
     :equal(z, :empty),
     :fresh(["head", "tail"], :all_of([
       :equal(z, pair(head, tail)),
       :differ(x, y),
-      :call("again", [tail, x, y]),
+      :call("differ_for_each", [tail, x, y]),
     ])),
   ]))
 
   check_growth("leave out inequalities on a long list that isn't shown", size => {
     answer = only_answer(rules, ["y"], :fresh(["x"], :all_of([
-      :call("same_length", [numbers(size), x]),
-      :call("same_length", [numbers(size), y]),
+      :call("same_length", [numbers_below(size), x]),
+      :call("same_length", [numbers_below(size), y]),
       :call("absent", [x, y]),
     ])))
 
@@ -148,13 +143,17 @@ fn check_left_out() {
   })
 
   check_growth("leave out that a long list isn't one of its own items", size => {
-    goal = Goal.all_of([:call("same_length", [numbers(size), y]), :call("absent", [y, y])])
+    goal = Goal.all_of([:call("same_length", [numbers_below(size), y]), :call("absent", [y, y])])
     only_answer(rules, ["y"], goal).inequalities.is_empty()
   })
 
   check_growth("show an inequality once, though it was stated for each item", size => {
-    answer = only_answer(rules, ["x"], :call("again", [numbers(size), x, numbers(size)]))
-    "{answer}" == "x = _0 where _0 != {numbers(size)}"
+    answer = only_answer(rules, ["x"], :call("differ_for_each", [
+      numbers_below(size),
+      x,
+      numbers_below(size),
+    ]))
+    "{answer}" == "x = _0 where _0 != {numbers_below(size)}"
   })
 }
 
@@ -214,7 +213,7 @@ fn check_special_cases_of_a_pair() {
     })
 
     general = Goal.differ(pair(x, y), pair(:empty, :empty))
-    goal = Goal.fresh(["z"], :all_of([Goal.equal(z, numbers(size))] + goals + [general]))
+    goal = Goal.fresh(["z"], :all_of([Goal.equal(z, numbers_below(size))] + goals + [general]))
     "{only_answer(Rules.new(), ["x", "y", "head"], goal).inequalities}"
       == "[(_0 != [] or _1 != [])]"
   })

@@ -2,21 +2,13 @@
 
 import relations { Answer, Goal, Rules, Term, list, node, pair }
 
-import ./growth/common { head, numbers, rest, tail, x, y, z }
+import /tests/samples { head, numbers_below, sample_rules, tail, x, y, z }
 import ./timing { check }
 
 const size = 100_000
 
 fn large_rules() -> Rules {
-  var rules = Rules.new()
-  rules.define("append", ["x", "y", "z"], :any_of([
-    :all_of([:equal(x, :empty), :equal(y, z)]),
-    :fresh(["head", "tail", "rest"], :all_of([
-      :equal(x, pair(head, tail)),
-      :equal(z, pair(head, rest)),
-      :call("append", [tail, y, rest]),
-    ])),
-  ]))
+  var rules = sample_rules()
 
   // z is y after being paired with itself once for each item of x.
   rules.define("doubled", ["x", "y", "z"], :any_of([
@@ -28,10 +20,9 @@ fn large_rules() -> Rules {
   ]))
 
   rules.define("row", ["x"], :any_of(List.filled_by(size, at => Goal.equal(x, :number(at)))))
-  rules.define("spread", [], :any_of([:call("spread", []), :call("spread", [])]))
-  rules.define("grow", ["x"], :fresh(["y"], :all_of([
+  rules.define("deepen", ["x"], :fresh(["y"], :all_of([
     :equal(y, node("s", [x])),
-    :call("grow", [y]),
+    :call("deepen", [y]),
   ])))
   rules
 }
@@ -58,7 +49,7 @@ fn check_fillings(rules: Rules) {
   names = List.filled_by(size, at => "v{at}")
   unknowns = names.map(name => Term.unknown(name))
   all = Goal.equal(x, list(unknowns))
-  check_filling("100,000 different leftovers", rules, :fresh(names, all), numbers(size))
+  check_filling("100,000 different leftovers", rules, :fresh(names, all), numbers_below(size))
   check_filling(
     "a leftover that's 100,000 deep",
     rules,
@@ -87,30 +78,30 @@ fn check_fillings(rules: Rules) {
     "100,000 leftovers whose first has as many inequalities",
     rules,
     :fresh(names, :all_of([all] + known.map(number => Goal.differ(unknowns[0], number)))),
-    pair(:number(size), numbers(size - 1)),
+    pair(:number(size), numbers_below(size - 1)),
   )
 
   check_filling(
     "100,000 leftovers that share one inequality",
     rules,
-    :fresh(names, :all_of([all, :differ(x, numbers(size))])),
+    :fresh(names, :all_of([all, :differ(x, numbers_below(size))])),
     list(known[..size - 1] + [Term.number(size)]),
   )
 }
 
 fn main() {
   rules = large_rules()
-  long = numbers(size)
+  long = numbers_below(size)
 
   check("join a long list, and walk down the result", () => {
-    goal = Goal.all_of([:call("append", [long, y, x]), :call("append", [long, z, x])])
+    goal = Goal.all_of([:call("join", [long, y, x]), :call("join", [long, z, x])])
     first_answers(rules, ["x", "y", "z"], goal) is [only]
       and only.bindings["x"] == list(long.items() else [], :leftover(0))
       and only.bindings["z"] == :leftover(0)
   })
 
   check("recover the front of a long list", () => {
-    first_answers(rules, ["x"], :call("append", [x, list([:number(size)]), numbers(size + 1)]))
+    first_answers(rules, ["x"], :call("join", [x, list([:number(size)]), numbers_below(size + 1)]))
         is [only]
       and only.bindings["x"] == long
   })
@@ -181,7 +172,7 @@ fn main() {
   check("spend two million steps on endless branches", () => {
     first_answers(rules, ["x"], :any_of([
       :call("spread", []),
-      :call("grow", [x]),
+      :call("deepen", [x]),
       :equal(x, :empty),
     ])).size == 1
   })

@@ -3,7 +3,9 @@
 import random { Rng }
 import relations { Goal, Term, pair }
 
-import ./growth/common { both_lists, head, list_rules, numbers, only_answer, rest, tail, x, y, z }
+import /tests/samples {
+  both_lists, head, list_rules, numbers_below, only_answer, rest, tail, x, y, z,
+}
 import ./timing { check_growth }
 
 fn check_taking_apart() {
@@ -15,8 +17,8 @@ fn check_taking_apart() {
   ]))
 
   check_growth("take apart a list that the search built, through a helper relation", size => {
-    goal = Goal.all_of([:call("copy", [numbers(size), x]), :call("copy_by_cons", [x, y])])
-    only_answer(rules, ["x", "y"], goal).bindings["y"] == numbers(size)
+    goal = Goal.all_of([:call("copy", [numbers_below(size), x]), :call("copy_by_cons", [x, y])])
+    only_answer(rules, ["x", "y"], goal).bindings["y"] == numbers_below(size)
   })
 }
 
@@ -50,14 +52,14 @@ fn check_any_spelling(edit rng: Rng, job: Job, taking: Spelling, building: Spell
   source = if job is :copy_unknowns { "same_length" } else { "copy" }
 
   check_growth("{job}, taking apart {taking} and building {building}", size => {
-    goal = Goal.all_of([:call(source, [numbers(size), x]), :call("walk", [x, y])])
+    goal = Goal.all_of([:call(source, [numbers_below(size), x]), :call("walk", [x, y])])
     only_answer(rules, unknowns, goal).bindings["y"].items()?.size == size
   })
 }
 
 fn check_trying_suffixes() {
   check_growth("try each suffix of a list that the search built", size => {
-    goal = Goal.all_of([:call("copy", [numbers(size), x]), Use.try_each_suffix.goal(size)])
+    goal = Goal.all_of([:call("copy", [numbers_below(size), x]), Use.try_each_suffix.goal(size)])
     only_answer(list_rules(), ["y", "x"], goal).bindings["y"] == :empty
   })
 }
@@ -104,9 +106,9 @@ fn check_any_use(use: Use, direction: Direction, has_unknowns: Bool) {
     "{use} of {if has_unknowns { "unknowns" } else { "numbers" }} built {direction}",
     size => {
       build = if direction is :onto_another_list {
-        Goal.call("pile", [numbers(size), x, :empty])
+        Goal.call("pile", [numbers_below(size), x, :empty])
       } else {
-        Goal.call("build", [numbers(size), x])
+        Goal.call("build", [numbers_below(size), x])
       }
 
       answer = only_answer(rules, ["y", "x"], :all_of([build, use.goal(size)]))

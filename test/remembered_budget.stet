@@ -3,7 +3,7 @@
 
 import relations { Goal, Rules, Term, list, node, pair }
 
-import ./growth/common { head, list_rules, numbers, rest, tail, x, y, z }
+import /tests/samples { head, list_rules, numbers_below, rest, tail, x, y, z }
 import ./timing { check_growth }
 
 const never_holds = Goal.any_of([])
@@ -64,7 +64,7 @@ type Sharing = call | wide_call | taken_answer | own_answer | inequalities | equ
 fn check_any_sharing(sharing: Sharing) {
   check_growth("spend a budget on many alternatives that share a large {sharing}", size => {
     var rules = list_rules()
-    long = numbers(size)
+    long = numbers_below(size)
     many = Goal.any_of(List.filled(size, Goal.all_of([])))
     rules.define_remembered("any", ["x"], :all_of([]))
     rules.define_remembered("unknowns", ["x"], :call("same_length", [long, x]))

@@ -2,7 +2,9 @@
 
 import relations { Goal, Rules, Term, list, node, pair }
 
-import ./growth/common { both_lists, head, list_rules, numbers, only_answer, rest, tail, x, y, z }
+import /tests/samples {
+  both_lists, head, list_rules, numbers_below, only_answer, rest, tail, x, y, z,
+}
 import ./timing { check, check_growth }
 
 fn check_ring() {
@@ -37,13 +39,13 @@ fn check_shared_parts() {
   ]))
   rules.define_remembered("unlike", ["x", "y"], :differ(x, y))
 
-  twice = Goal.call("twice", [numbers(200), x, z])
+  twice = Goal.call("twice", [numbers_below(200), x, z])
   check("remember an answer with 2^200 leaves", limit: 10s, holds: () => {
     "{only_answer(rules, ["x"], :fresh(["z"], twice))}" == "x = _0"
   })
 
   check("remember a call and an inequality with 2^200 leaves", limit: 10s, holds: () => {
-    goal = Goal.all_of([twice, :call("unlike", [y, z]), :call("twice", [numbers(200), x, y])])
+    goal = Goal.all_of([twice, :call("unlike", [y, z]), :call("twice", [numbers_below(200), x, y])])
     var search = rules.ask(["x"], :fresh(["y", "z"], goal))
     search.next(100_000) is :finished
   })
@@ -53,7 +55,10 @@ fn check_large_answers() {
   var rules = list_rules()
   rules.define_remembered("kept", ["x", "y"], :call("same_length", [x, y]))
   check_growth("remember a long list of unknowns, and pass it to another call", size => {
-    goal = Goal.all_of([:call("kept", [numbers(size), x]), :call("kept", [x, numbers(size)])])
+    goal = Goal.all_of([
+      :call("kept", [numbers_below(size), x]),
+      :call("kept", [x, numbers_below(size)]),
+    ])
     only_answer(rules, ["x"], goal).bindings["x"]
       == list(List.filled_by(size, at => Term.leftover(at)))
   })
@@ -96,7 +101,8 @@ fn check_long_chains() {
 
   for way in ["copy_each", "copy_rest"] {
     check_growth("copy a list by {way}", size => {
-      only_answer(rules, ["x"], :call(way, [numbers(size), x])).bindings["x"] == numbers(size)
+      only_answer(rules, ["x"], :call(way, [numbers_below(size), x])).bindings["x"]
+        == numbers_below(size)
     })
   }
 
@@ -111,7 +117,7 @@ fn check_long_chains() {
     own.define_remembered("row", ["x"], :all_of([delay, rows]))
 
     row = Goal.call("row", [x])
-    late = Goal.fresh(["y"], :all_of([:call("copy_each", [numbers(size), y]), row]))
+    late = Goal.fresh(["y"], :all_of([:call("copy_each", [numbers_below(size), y]), row]))
     var search = own.ask(["x"], :any_of([row, late]))
     search.collect(count: 3 * size, budget: 100 * size).answers.size == 2 * size
   })

@@ -2,34 +2,22 @@
 
 import relations { Goal, Outcome, Rules, Term, list, node, pair }
 
-import ./growth/common { head, rest, tail, x, y, z }
+import /tests/samples { head, sample_rules, tail, up_to, x, y, z }
 import ./timing { check }
 
 const never_holds = Goal.any_of([])
 const spin = Goal.call("spin", [])
 
-fn up_to(count: Size) -> Term { list(List.filled_by(count, at => Term.number(at + 1))) }
-
 fn join(count: Size) -> Goal { :fresh(["z"], :call("join", [up_to(count), :empty, z])) }
 
 // x is empty, or the goals hold of its head and tail.
-fn each_cell(goals: [Goal], others: [Goal] = []) -> Goal {
+fn each_cell(goals: [Goal]) -> Goal {
   cell = Goal.fresh(["head", "tail"], :all_of([Goal.equal(x, pair(head, tail))] + goals))
-  :any_of([Goal.equal(x, :empty)] + others + [cell])
+  :any_of([:equal(x, :empty), cell])
 }
 
 fn stall_rules() -> Rules {
-  var rules = Rules.new()
-  rules.define("join", ["x", "y", "z"], :any_of([
-    :all_of([:equal(x, :empty), :equal(y, z)]),
-    :fresh(["head", "tail", "rest"], :all_of([
-      :equal(x, pair(head, tail)),
-      :equal(z, pair(head, rest)),
-      :call("join", [tail, y, rest]),
-    ])),
-  ]))
-  rules.define("spin", [], spin)
-  rules.define("litter", ["x"], each_cell([:call("litter", [tail])], others: [spin]))
+  var rules = sample_rules()
   rules.define_remembered("is_list", ["x"], each_cell([:call("is_list", [tail])]))
   rules.define_remembered("grow", ["x"], :any_of([
     :call("grow", [node("l", [x])]),
@@ -129,7 +117,7 @@ fn check_one_tree(rules: Rules, height: Size) {
   })
 
   for step in 1..=whole.steps_taken {
-    expected = if step == whole.steps_taken { outcome } else { Outcome.out_of_steps }
+    expected = if step == whole.steps_taken { copy outcome } else { Outcome.out_of_steps }
     if paused.next(1) != expected or paused.steps_taken != step { panic("pausing changed it") }
   }
 

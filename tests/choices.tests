@@ -58,7 +58,7 @@ test "a fact is found after 50 alternatives that split forever" {
 test "a long join ends after alternatives that split forever" {
   (spread_count, budget) = each((1, 2500), (50, 200_000))
   items = numbers(List.filled(200, 7))
-  goal = Goal.any_of(List.filled(spread_count, spread) + [Goal.call("append", [items, :empty, x])])
+  goal = Goal.any_of(List.filled(spread_count, spread) + [Goal.call("join", [items, :empty, x])])
   expect answers(["x"], goal, count: 1, budget) == ["x = {items}"]
 }
 
@@ -69,7 +69,7 @@ fn random_rivals(edit rng: Rng, count: Size) -> List<Goal> {
     :call("spin", []),
     :any_of(List.filled(9, spread)),
     :all_of([:call("natural", [y]), :any_of([])]),
-    :call("append", [numbers([1, 2, 3]), :empty, :empty]),
+    :call("join", [numbers([1, 2, 3]), :empty, :empty]),
     :differ(x, x),
   ]
   List.filled_by(count, _ => kinds[rng.below(kinds.size)])
@@ -84,14 +84,14 @@ fn search_in(setting: Setting, alternatives: [Goal]) -> Search {
   rules.ask(["x"], :fresh(["y", "z"], match setting {
     :in_query => choice
     :in_relation => :call("choice", [x, y])
-    :after_a_call => :all_of([:call("append", [numbers([1, 2]), :empty, z]), choice])
+    :after_a_call => :all_of([:call("join", [numbers([1, 2]), :empty, z]), choice])
     :after_a_choice => :all_of([:any_of([:equal(z, :empty), :differ(z, z)]), choice])
   }))
 }
 
 test "an alternative's wait is in proportion to its choice's width" (setting: Setting, seed: u32) {
   var rng = random.new(seed)
-  wanted = Goal.call("append", [numbers(List.filled(rng.below(20), 7)), :empty, x])
+  wanted = Goal.call("join", [numbers(List.filled(rng.below(20), 7)), :empty, x])
   var alone = search_in(setting, [wanted])
   expected = alone.next(1000)
   expect expected is :answer(_)
@@ -106,7 +106,7 @@ test "endless streams in one choice are heard about equally" (setting: Setting, 
   var rng = random.new(seed), alternatives = random_rivals(edit rng, rng.below(20))
   stream_count = 2 + rng.below(10)
   for stream in 0..stream_count {
-    goal = Goal.all_of([:equal(x, :number(stream)), :call("again", [])])
+    goal = Goal.all_of([:equal(x, :number(stream)), :call("repeat", [])])
     alternatives.insert(rng.below(alternatives.size + 1), goal)
   }
 
@@ -122,7 +122,7 @@ test "endless streams in one choice are heard about equally" (setting: Setting, 
 
 test "a table's first rows go on to the goals after it before the rest are opened" {
   rows = Goal.any_of(List.filled_by(5000, at => Goal.equal(x, :number(at))))
-  join = Goal.call("append", [numbers([1, 2, 3]), :empty, y])
+  join = Goal.call("join", [numbers([1, 2, 3]), :empty, y])
   var search = sample_rules().ask(["x", "y"], :all_of([rows, join]))
 
   // Each row takes 13 steps.

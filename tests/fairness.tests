@@ -20,7 +20,7 @@ test "an endless branch doesn't hide an answer on either side of it" {
 // With only a line, a neighbor that kept splitting would make this take over 2^200 steps.
 test "a long computation gets a steady share of the steps beside an endless branch" {
   items = numbers(List.filled(200, 7))
-  goal = Goal.any_of([endless_goal(), :call("append", [items, :empty, x])])
+  goal = Goal.any_of([endless_goal(), :call("join", [items, :empty, x])])
 
   // Alone, it takes 3 steps for each item.
   expect answers(["x"], :fresh(["y"], goal), count: 1, budget: 4 * 3 * 202) == ["x = {items}"]

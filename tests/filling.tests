@@ -23,7 +23,7 @@ fn answer_to(unknowns: [Text], goals: [Goal]) -> Answer {
 fn filled(unknowns: [Text], goals: [Goal]) -> Text { "{answer_to(unknowns, goals).filled_in()}" }
 
 test "filling in changes neither the answer nor its search" {
-  var search = sample_rules().ask(["x", "y", "z"], :call("append", [x, y, z]))
+  var search = sample_rules().ask(["x", "y", "z"], :call("join", [x, y, z]))
   var untouched = copy search, originals = List<Answer>(), examples = List<Text>()
   for _ in 0..3 {
     :answer(answer) = search.next(100) else panic("there are endlessly many")
@@ -43,9 +43,9 @@ test "filling in changes neither the answer nor its search" {
 }
 
 test "a filled-in answer's terms can go straight into a goal" {
-  var search = sample_rules().ask(["x", "y", "z"], :call("append", [x, y, z]))
+  var search = sample_rules().ask(["x", "y", "z"], :call("join", [x, y, z]))
   second = search.collect(count: 2, budget: 100).answers[1].filled_in()
-  expect answers([], :call("append", second.bindings.values())) == ["yes", "finished"]
+  expect answers([], :call("join", second.bindings.values())) == ["yes", "finished"]
 }
 
 test "a number that's in the bindings is passed over" {
@@ -129,7 +129,7 @@ test "an inequality that nothing can meet is a panic" {
 }
 
 test "the examples in README.md" {
-  goal = Goal.all_of([:call("append", [x, y, z]), :differ(y, zero)])
+  goal = Goal.all_of([:call("join", [x, y, z]), :differ(y, zero)])
   var search = sample_rules().ask(["x", "y", "z"], goal)
   expect search.collect(count: 3, budget: 1000).answers.map(answer => "{answer.filled_in()}")
     == ["x = [], y = 1, z = 1", "x = [0], y = 1, z = [0 | 1]", "x = [0, 1], y = 2, z = [0, 1 | 2]"]

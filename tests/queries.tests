@@ -4,20 +4,20 @@ import ./samples { answers, numbers, sample_rules, x, y, z }
 
 test "two lists can be joined, and either can be recovered" {
   (front, back, whole) = (numbers([1, 2]), numbers([3]), numbers([1, 2, 3]))
-  expect answers(["z"], :call("append", [front, back, z])) == ["z = [1, 2, 3]", "finished"]
-  expect answers(["y"], :call("append", [front, y, whole])) == ["y = [3]", "finished"]
-  expect answers(["x"], :call("append", [x, back, whole])) == ["x = [1, 2]", "finished"]
-  expect answers([], :call("append", [front, back, whole])) == ["yes", "finished"]
-  expect answers([], :call("append", [back, front, whole])) == ["finished"]
+  expect answers(["z"], :call("join", [front, back, z])) == ["z = [1, 2, 3]", "finished"]
+  expect answers(["y"], :call("join", [front, y, whole])) == ["y = [3]", "finished"]
+  expect answers(["x"], :call("join", [x, back, whole])) == ["x = [1, 2]", "finished"]
+  expect answers([], :call("join", [front, back, whole])) == ["yes", "finished"]
+  expect answers([], :call("join", [back, front, whole])) == ["finished"]
 }
 
 test "a list can be split in every way" {
-  expect answers(["x", "y"], :call("append", [x, y, numbers([1, 2])]))
+  expect answers(["x", "y"], :call("join", [x, y, numbers([1, 2])]))
     == ["x = [], y = [1, 2]", "x = [1], y = [2]", "x = [1, 2], y = []", "finished"]
 }
 
 test "all three lists can be unknown" {
-  expect answers(["x", "y", "z"], :call("append", [x, y, z]), count: 3) == [
+  expect answers(["x", "y", "z"], :call("join", [x, y, z]), count: 3) == [
     "x = [], y = _0, z = _0",
     "x = [_0], y = _1, z = [_0 | _1]",
     "x = [_0, _1], y = _2, z = [_0, _1 | _2]",
@@ -45,7 +45,7 @@ test "an inequality on a list of unknowns is shown only if that list is" {
 }
 
 test "no list is itself with an item in front" {
-  expect answers(["x"], :call("append", [numbers([1]), x, x])) == ["finished"]
+  expect answers(["x"], :call("join", [numbers([1]), x, x])) == ["finished"]
   expect answers(["x"], :equal(x, list([x]))) == ["finished"]
 }
 
@@ -66,7 +66,7 @@ test "a search works only when asked, and only within its budget" {
 }
 
 test "a batch says why it stopped, and the next one carries on" {
-  var search = sample_rules().ask(["x", "y"], :call("append", [x, y, numbers([1, 2, 3])]))
+  var search = sample_rules().ask(["x", "y"], :call("join", [x, y, numbers([1, 2, 3])]))
   first = search.collect(count: 1, budget: 100)
   second = search.collect(count: 9, budget: 4)
   third = search.collect(count: 9, budget: 100)

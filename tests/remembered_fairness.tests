@@ -3,16 +3,14 @@
 import random { Rng }
 import relations { Goal, Rules, Search, Term, node, pair }
 
-import ./samples { numbers, sample_rules, successor, x, y, z }
+import ./samples { head, numbers, sample_rules, successor, tail, x, y, z }
 
 const spread = Goal.call("spread", [])
-const head = Term.unknown("head")
-const tail = Term.unknown("tail")
 
 fn items(count: Size) -> Term { numbers(List.filled(count, 7)) }
 
 // Takes 3 steps for each item.
-fn delay(count: Size) -> Goal { :fresh(["z"], :call("append", [items(count), :empty, z])) }
+fn delay(count: Size) -> Goal { :fresh(["z"], :call("join", [items(count), :empty, z])) }
 
 fn endless_rules() -> Rules {
   var rules = sample_rules()

@@ -2,9 +2,7 @@
 
 import relations { Goal, Rules, Search, Term, list }
 
-import ./samples { numbers, sample_rules, successor, x, y }
-
-fn up_to(count: Size) -> Term { numbers(List.filled_by(count, at => at + 1)) }
+import ./samples { numbers, sample_rules, successor, up_to, x, y }
 
 // Returns each of the next few answers with the steps taken so far, and then the search's end.
 fn timeline(take search: Search, count: Size = 10) -> List<Text> {
@@ -47,7 +45,7 @@ test "a list that came from a remembered answer isn't paid for again at each ite
 
   var search = rules.ask([], :fresh(["x", "y", "z"], :all_of([
     :call("same", [:unknown("z"), up_to(1000)]),
-    :call("append", [x, y, :unknown("z")]),
+    :call("join", [x, y, :unknown("z")]),
     :call("starts", [y]),
   ])))
 
@@ -97,7 +95,7 @@ test "a remembered stream, an endless branch and a join take their turns in one 
     :fresh(["y"], :all_of([:equal(x, successor(y)), :call("nat", [y])])),
   ]))
 
-  goal = Goal.any_of([:call("nat", [x]), :call("spin", []), :call("append", [x, y, up_to(2)])])
+  goal = Goal.any_of([:call("nat", [x]), :call("spin", []), :call("join", [x, y, up_to(2)])])
   expect timeline(rules.ask(["x", "y"], goal), count: 6) == [
     "10: x = z, y = _0",
     "12: x = [], y = [1, 2]",

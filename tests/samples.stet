@@ -1,26 +1,32 @@
-// Relations and helpers that several tests share.
+// Relations and helpers that several tests share, here and in the scripts in test/.
 
-import relations { Goal, Rules, Term, list, node, pair }
+import relations { Answer, Goal, Rules, Term, list, node, pair }
 
 pub const x = Term.unknown("x")
 pub const y = Term.unknown("y")
 pub const z = Term.unknown("z")
-const head = Term.unknown("head")
-const tail = Term.unknown("tail")
-const rest = Term.unknown("rest")
+pub const head = Term.unknown("head")
+pub const tail = Term.unknown("tail")
+pub const rest = Term.unknown("rest")
 
 pub fn numbers(values: [Int]) -> Term { list(values.map(value => Term.number(value))) }
+
+// The numbers from 0 up, and not `count` itself.
+pub fn numbers_below(count: Size) -> Term { list(List.filled_by(count, at => Term.number(at))) }
+
+// The numbers from 1 up.
+pub fn up_to(count: Size) -> Term { list(List.filled_by(count, at => Term.number(at + 1))) }
 
 pub fn successor(term: Term) -> Term { node("s", [term]) }
 
 pub fn sample_rules() -> Rules {
   var rules = Rules.new()
-  rules.define("append", ["x", "y", "z"], :any_of([
+  rules.define("join", ["x", "y", "z"], :any_of([
     :all_of([:equal(x, :empty), :equal(y, z)]),
     :fresh(["head", "tail", "rest"], :all_of([
       :equal(x, pair(head, tail)),
       :equal(z, pair(head, rest)),
-      :call("append", [tail, y, rest]),
+      :call("join", [tail, y, rest]),
     ])),
   ]))
 
@@ -40,7 +46,7 @@ pub fn sample_rules() -> Rules {
   ]))
 
   // This holds in endlessly many ways.
-  rules.define("again", [], :any_of([:all_of([]), :call("again", [])]))
+  rules.define("repeat", [], :any_of([:all_of([]), :call("repeat", [])]))
 
   // These never end, and have no answers.
   rules.define("spin", [], :call("spin", []))
@@ -64,6 +70,49 @@ pub fn sample_rules() -> Rules {
   ]))
 
   rules
+}
+
+// Relates two lists x and y of one length. `cell` has to take both apart and go on to their tails.
+pub fn both_lists(cell: [Goal]) -> Goal {
+  :any_of([
+    :all_of([:equal(x, :empty), :equal(y, :empty)]),
+    :fresh(["head", "tail", "rest", "z"], :all_of(cell)),
+  ])
+}
+
+// The sample rules, with more ways to go through lists.
+pub fn list_rules() -> Rules {
+  var rules = sample_rules()
+  rules.define("cons", ["x", "y", "z"], :equal(pair(x, y), z))
+  rules.define("same", ["x", "y"], :equal(x, y))
+  rules.define("same_length", ["x", "y"], both_lists([
+    :equal(x, pair(head, tail)),
+    :equal(y, pair(z, rest)),
+    :call("same_length", [tail, rest]),
+  ]))
+  rules.define("copy", ["x", "y"], both_lists([
+    :equal(x, pair(head, tail)),
+    :equal(y, pair(head, rest)),
+    :call("copy", [tail, rest]),
+  ]))
+
+  // y is what's left of x after any number of items.
+  rules.define("suffix", ["x", "y"], :any_of([
+    :equal(x, y),
+    :fresh(["head", "tail"], :all_of([:equal(x, pair(head, tail)), :call("suffix", [tail, y])])),
+  ]))
+  rules.define("suffixes", ["x", "y"], both_lists([
+    :equal(x, pair(head, tail)),
+    :equal(y, pair(tail, rest)),
+    :call("suffixes", [tail, rest]),
+  ]))
+  rules
+}
+
+pub fn only_answer(rules: Rules, unknowns: [Text], goal: Goal) -> Answer {
+  var search = rules.ask(unknowns, goal)
+  [only] = search.collect(count: 2, budget: 2_000_000).answers else panic("expected one answer")
+  only
 }
 
 // Returns the first few answers as text, and then "finished" or "out of steps" if that came first.
