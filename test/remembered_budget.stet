@@ -1,12 +1,10 @@
 // Checks that the time spent on remembering grows with the budget, and not with the square of it.
 // Each search here has something large to read at nearly every step, and must run out of steps.
 
-import relations { Goal, Rules, Term, list, node, pair }
+import relations { Goal, Rules, Term, node, pair }
 
-import /tests/samples { head, list_rules, numbers_below, rest, tail, x, y, z }
+import /tests/samples { head, list_rules, never_holds, numbers_below, sample_rules, tail, x, y, z }
 import ./timing { check_growth }
-
-const never_holds = Goal.any_of([])
 
 fn spends_all(rules: Rules, goal: Goal, budget: Size) -> Bool {
   var search = rules.ask([], :fresh(["x", "y", "z"], :all_of([goal, never_holds])))
@@ -29,12 +27,11 @@ fn check_any_growth(growth: Growth, use: Use) {
     :long_inequality => :all_of([:equal(y, pair(head, x)), :differ(head, x)])
   })
 
-  var rules = Rules.new()
-  rules.define_remembered("same", ["x", "y"], :equal(x, y))
-  rules.define("renamed", ["x", "y"], :call("same", [x, y]))
+  var rules = sample_rules()
+  rules.define("renamed", ["x", "y"], :call("remembered_same", [x, y]))
   rules.define("calls", ["x"], :fresh(["y", "z"], :all_of([
     grows,
-    :call("same", [y, z]),
+    :call("remembered_same", [y, z]),
     :call("calls", [y]),
   ])))
   rules.define("from", ["x", "z"], :any_of([
@@ -66,7 +63,6 @@ fn check_any_sharing(sharing: Sharing) {
     var rules = list_rules()
     long = numbers_below(size)
     many = Goal.any_of(List.filled(size, Goal.all_of([])))
-    rules.define_remembered("any", ["x"], :all_of([]))
     rules.define_remembered("unknowns", ["x"], :call("same_length", [long, x]))
     rules.define_remembered("large", ["x", "y"], :all_of([
       match sharing {
@@ -82,8 +78,8 @@ fn check_any_sharing(sharing: Sharing) {
     ]))
 
     goals: List<Goal> = match sharing {
-      :call => [many, :call("any", [long])]
-      :wide_call => [many, :call("any", [node("f", List.filled(size, x))])]
+      :call => [many, :call("ok", [long])]
+      :wide_call => [many, :call("ok", [node("f", List.filled(size, x))])]
       :taken_answer => [:call("unknowns", [y]), many, :call("unknowns", [x])]
       else => [:call("large", [x, y])]
     }

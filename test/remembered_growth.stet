@@ -1,9 +1,9 @@
 // Checks that remembered calls take time in proportion to their number and size.
 
-import relations { Goal, Rules, Term, list, node, pair }
+import relations { Goal, Rules, Term, list, pair }
 
 import /tests/samples {
-  both_lists, head, list_rules, numbers_below, only_answer, rest, tail, x, y, z,
+  both_lists, head, list_rules, numbers_below, only_answer, rest, sample_rules, tail, x, y, z,
 }
 import ./timing { check, check_growth }
 
@@ -28,16 +28,8 @@ fn check_ring() {
 }
 
 fn check_shared_parts() {
-  var rules = Rules.new()
-  rules.define_remembered("twice", ["y", "x", "z"], :any_of([
-    :all_of([:equal(y, :empty), :equal(z, x)]),
-    :fresh(["head", "tail", "rest"], :all_of([
-      :equal(y, pair(head, tail)),
-      :equal(z, node("f", [rest, rest])),
-      :call("twice", [tail, x, rest]),
-    ])),
-  ]))
-  rules.define_remembered("unlike", ["x", "y"], :differ(x, y))
+  var rules = sample_rules()
+  rules.define_remembered("remembered_unlike", ["x", "y"], :differ(x, y))
 
   twice = Goal.call("twice", [numbers_below(200), x, z])
   check("remember an answer with 2^200 leaves", limit: 10s, holds: () => {
@@ -45,7 +37,11 @@ fn check_shared_parts() {
   })
 
   check("remember a call and an inequality with 2^200 leaves", limit: 10s, holds: () => {
-    goal = Goal.all_of([twice, :call("unlike", [y, z]), :call("twice", [numbers_below(200), x, y])])
+    goal = Goal.all_of([
+      twice,
+      :call("remembered_unlike", [y, z]),
+      :call("twice", [numbers_below(200), x, y]),
+    ])
     var search = rules.ask(["x"], :fresh(["y", "z"], goal))
     search.next(100_000) is :finished
   })
@@ -85,12 +81,11 @@ fn check_many_callers() {
 
 // Each item leaves a caller waiting, and the next item's work goes on inside that caller's choice.
 fn check_long_chains() {
-  var rules = Rules.new()
-  rules.define_remembered("same", ["x", "y"], :equal(x, y))
+  var rules = sample_rules()
   rules.define("copy_each", ["x", "y"], both_lists([
     :equal(x, pair(head, tail)),
     :equal(y, pair(z, rest)),
-    :call("same", [head, z]),
+    :call("remembered_same", [head, z]),
     :call("copy_each", [tail, rest]),
   ]))
   rules.define_remembered("copy_rest", ["x", "y"], both_lists([

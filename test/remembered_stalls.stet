@@ -1,28 +1,15 @@
 // Searches with remembered calls that must answer within a given number of steps, and 10 seconds.
 
-import relations { Goal, Outcome, Rules, Term, list, node, pair }
+import relations { Goal, Outcome, Rules, Term, node }
 
-import /tests/samples { head, sample_rules, tail, up_to, x, y, z }
-import ./timing { check }
-
-const never_holds = Goal.any_of([])
-const spin = Goal.call("spin", [])
-
-fn join(count: Size) -> Goal { :fresh(["z"], :call("join", [up_to(count), :empty, z])) }
-
-// x is empty, or the goals hold of its head and tail.
-fn each_cell(goals: [Goal]) -> Goal {
-  cell = Goal.fresh(["head", "tail"], :all_of([Goal.equal(x, pair(head, tail))] + goals))
-  :any_of([:equal(x, :empty), cell])
+import /tests/samples {
+  delay, each_cell, head, never_holds, peano, sample_rules, spin, tail, try_each_known_suffix,
+  up_to, x, y, z,
 }
+import ./timing { check }
 
 fn stall_rules() -> Rules {
   var rules = sample_rules()
-  rules.define_remembered("is_list", ["x"], each_cell([:call("is_list", [tail])]))
-  rules.define_remembered("grow", ["x"], :any_of([
-    :call("grow", [node("l", [x])]),
-    :call("grow", [node("r", [x])]),
-  ]))
   (left, right) = (Term.unknown("left"), Term.unknown("right"))
   rules.define_remembered("perfect", ["x", "y"], :any_of([
     :fresh(["z"], :all_of([:equal(x, :atom("z")), :equal(y, node("leaf", [z]))])),
@@ -33,10 +20,9 @@ fn stall_rules() -> Rules {
       :call("perfect", [z, right]),
     ])),
   ]))
-  rules.define_remembered("ok", ["x"], :all_of([]))
   rules.define_remembered("two", ["x"], :any_of([
     :equal(x, :number(1)),
-    :all_of([:equal(x, :number(2)), join(5000)]),
+    :all_of([:equal(x, :number(2)), delay(5000)]),
   ]))
   rules.define("all_ok", ["x"], each_cell([:call("ok", [head]), :call("all_ok", [tail])]))
   rules.define("each", ["x"], each_cell([
@@ -58,16 +44,16 @@ fn check_yes(title: Str, rules: Rules, goal: Goal, budget: Size) {
 
 const orders_of_three = [[0, 1, 2], [0, 2, 1], [1, 0, 2], [1, 2, 0], [2, 0, 1], [2, 1, 0]]
 
-fn check_shared_call(rules: Rules, size: Size, depth: Size, delay: Size) {
+fn check_shared_call(rules: Rules, size: Size, depth: Size, lag: Size) {
   is_list = Goal.call("is_list", [up_to(size)])
   alternatives: List<Goal> = [
     :all_of([:call("litter", [up_to(depth)]), is_list, never_holds]),
-    :all_of([join(delay), is_list]),
-    :all_of([join(delay), :call("grow", [:empty])]),
+    :all_of([delay(lag), is_list]),
+    :all_of([delay(lag), :call("grow", [:empty])]),
   ]
 
   for order in orders_of_three {
-    title = "check {size} items, {delay} after a first caller that's {depth} deep, in order {order}"
+    title = "check {size} items, {lag} after a first caller that's {depth} deep, in order {order}"
     check_yes(title, rules, :any_of(order.map(at => alternatives[at])), 100_000)
   }
 }
@@ -79,7 +65,7 @@ fn two_giving(number: Int) -> Goal {
 
 fn check_ended_calls(rules: Rules, ended_count: Size, size: Size) {
   rival = Goal.all_of([:call("each", [up_to(size)]), never_holds])
-  wanted = Goal.all_of([two_giving(2), join(10_000)])
+  wanted = Goal.all_of([two_giving(2), delay(10_000)])
   for choice in [Goal.any_of([rival, wanted]), Goal.any_of([wanted, rival])] {
     goal = Goal.all_of([two_giving(1), :call("all_ok", [up_to(ended_count)]), choice])
     check_yes("join beside {size} callers, after {ended_count} ended calls", rules, goal, 250_000)
@@ -93,7 +79,7 @@ fn check_large_answers(rules: Rules, name: Str, endless: Goal, join_size: Size) 
     search.next(100_000) is :out_of_steps and search.steps_taken == 100_000
   })
 
-  wanted = join(join_size)
+  wanted = delay(join_size)
   for choice in [Goal.any_of([rival, wanted]), Goal.any_of([wanted, rival])] {
     check_yes("join {join_size} items beside all {name}", rules, choice, 200_000)
   }
@@ -106,10 +92,7 @@ fn perfect_tree(height: Size) -> Term {
 }
 
 fn check_one_tree(rules: Rules, height: Size) {
-  var number = Term.atom("z")
-  for _ in 0..height { number = node("s", [number]) }
-
-  var whole = rules.ask(["y"], :call("perfect", [number, y])), paused = copy whole
+  var whole = rules.ask(["y"], :call("perfect", [peano(height), y])), paused = copy whole
   var outcome = Outcome.out_of_steps
   check("find the tree that's {height} high", limit: 10s, holds: () => {
     outcome = whole.next(200_000)
@@ -126,17 +109,7 @@ fn check_one_tree(rules: Rules, height: Size) {
 
 // The list comes from a remembered answer, so it isn't read again at each item.
 fn check_known_list() {
-  var rules = stall_rules()
-  rules.define_remembered("remembered_same", ["x", "y"], :equal(x, y))
-  start = list([:number(1), :number(2)], y)
-  rules.define_remembered("starts", ["x"], :fresh(["y"], :equal(x, start)))
-
-  var search = rules.ask([], :fresh(["x", "y", "z"], :all_of([
-    :call("remembered_same", [z, up_to(32_000)]),
-    :call("join", [x, y, z]),
-    :call("starts", [y]),
-  ])))
-
+  var search = sample_rules().ask([], try_each_known_suffix(32_000))
   check("call a remembered relation on each suffix of 32,000 items", limit: 10s, holds: () => {
     batch = search.collect(count: 2, budget: 200_000)
     batch.answers.size == 1 and batch.stop is :finished and search.steps_taken == 130_055
@@ -150,7 +123,7 @@ fn main() {
   check_large_answers(rules, "lists", :fresh(["x"], :call("is_list", [x])), 5000)
   any_tree = Goal.fresh(["x", "y"], :call("perfect", [x, y]))
   for size in [100, 1000] { check_large_answers(rules, "trees", any_tree, size) }
-  check_yes("join after the first tree", rules, :all_of([any_tree, join(100)]), 200_000)
+  check_yes("join after the first tree", rules, :all_of([any_tree, delay(100)]), 200_000)
   for height in [1, 10] { check_one_tree(rules, height) }
 
   for ended_count in [0, 6, 7, 40] {
@@ -159,7 +132,7 @@ fn main() {
 
   for size in [10, 15, 20, 50, 200] {
     for depth in [20, size] {
-      for delay in [150, 200] { check_shared_call(rules, size, depth, delay) }
+      for lag in [150, 200] { check_shared_call(rules, size, depth, lag) }
     }
   }
 }

@@ -3,9 +3,7 @@
 import random { Rng }
 import relations { Batch, Goal, Rules, Search, Term, node }
 
-import ./samples { answers, numbers, sample_rules, x, y, z }
-
-const spread = Goal.call("spread", [])
+import ./samples { answers, numbers, sample_rules, spread, x, y, z }
 
 // An expression is one of the operators on two expressions, or the atom `one`.
 fn expressions(operator_count: Size, place_of_one: Size) -> Rules {

@@ -1,15 +1,9 @@
-import relations { Goal, Term }
+import relations { Goal }
 
-import ./samples { answers, numbers, successor, x, y }
+import ./samples { answers, numbers, peano, x, y }
 
 fn endless_goal() -> Goal {
   each(:call("spin", []), :call("spread", []), :call("double", [y]))
-}
-
-fn peano(number: Size) -> Term {
-  var term = Term.atom("zero")
-  for _ in 0..number { term = successor(term) }
-  term
 }
 
 test "an endless branch doesn't hide an answer on either side of it" {

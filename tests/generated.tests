@@ -7,6 +7,7 @@ import ./model {
   Definition, State, assignments, filled_terms, leaves, solve, substituted, true_calls, unify,
   with_leaves,
 }
+import ./samples { spread }
 
 const asked: List<Text> = ["x", "y", "z"]
 const constants: List<Term> = [:atom("a"), :number(1), :empty]
@@ -307,7 +308,6 @@ test "pausing changes neither the answers nor their order" (seed: u32) {
 test "endless neighbors hide none of a query's answers" (seed: u32) {
   var rng = random.new(seed), puzzle = random_puzzle(edit rng, each(Kind.all))
   expected = puzzle.answers().map(answer => "{answer}")
-  spread = Goal.call("spread", [])
   puzzle.rules["spread"] = Definition { parameters: [], body: :any_of([spread, spread]) }
   puzzle.query = :any_of([spread, puzzle.query, spread])
 
@@ -501,11 +501,11 @@ test "endless neighbors hide none of the answers from a cycle" (seed: u32) {
   expected = puzzle.answers()
 
   // This makes endlessly many different calls, and leaves a caller waiting on the cycle in each.
-  deeper = ["l", "r"].map(side => Goal.call("grow", [node(side, [:unknown("z")])]))
+  deeper = ["l", "r"].map(side => Goal.call("grow_and_wait", [node(side, [:unknown("z")])]))
   waits = Goal.fresh(["x", "y"], :all_of([puzzle.query, :any_of([])]))
   body = Goal.any_of(deeper + [waits])
-  puzzle.rules["grow"] = Definition { parameters: ["z"], body, is_remembered: true }
-  grow = Goal.call("grow", [:empty])
+  puzzle.rules["grow_and_wait"] = Definition { parameters: ["z"], body, is_remembered: true }
+  grow = Goal.call("grow_and_wait", [:empty])
   puzzle.rules["ping"].body = :any_of([grow, puzzle.rules["ping"].body])
   puzzle.query = :any_of([grow, puzzle.query, grow])
 

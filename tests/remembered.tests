@@ -2,7 +2,7 @@
 
 import relations { Goal, Rules, Search, Term, list, node, pair }
 
-import ./samples { numbers, sample_rules, successor, x, y, z }
+import ./samples { numbers_below, sample_rules, successor, x, y, z }
 
 const a = Term.atom("a")
 const d = Term.atom("d")
@@ -181,12 +181,11 @@ test "a call is one step and each answer is one more, and its work isn't done ag
 test "a large call or answer takes a step for each 32 parts, rounded up to a power of two" {
   (parts, steps) = each((1, 1), (64, 1), (65, 4), (128, 4), (129, 8), (1000, 32))
   large = node("f", List.filled(parts - 1, h))
-  var rules = Rules.new()
-  rules.define_remembered("any", ["x"], :all_of([]))
+  var rules = sample_rules()
   rules.define_remembered("large", ["x"], :fresh(["h"], :equal(x, large)))
 
   // The query takes a step, and the answer `yes` takes another.
-  var call = rules.ask([], :call("any", [node("f", List.filled(parts - 1, one))]))
+  var call = rules.ask([], :call("ok", [node("f", List.filled(parts - 1, one))]))
   expect remaining(edit call) == ["yes"] and call.steps_taken == 2 + steps
 
   // The step that makes the call finds the answer too. That's then remembered, and handed over.
@@ -197,13 +196,13 @@ test "a large call or answer takes a step for each 32 parts, rounded up to a pow
 
 test "a call with endlessly many answers gives each, between branches that split forever" {
   var rules = sample_rules()
-  rules.define_remembered("nat", ["x"], :any_of([
+  rules.define_remembered("crowded_nat", ["x"], :any_of([
     :call("spread", []),
     :equal(x, :atom("z")),
-    :fresh(["m"], :all_of([:equal(x, successor(m)), :call("nat", [m])])),
+    :fresh(["m"], :all_of([:equal(x, successor(m)), :call("crowded_nat", [m])])),
   ]))
 
-  var search = rules.ask(["x"], :any_of([:call("spread", []), :call("nat", [x])]))
+  var search = rules.ask(["x"], :any_of([:call("spread", []), :call("crowded_nat", [x])]))
   batch = search.collect(count: 50, budget: 100_000)
   expect batch.answers.map(answer => "{answer}")
     == List.filled_by(50, at => "x = {"s(".repeat(at)}z{")".repeat(at)}")
@@ -211,16 +210,6 @@ test "a call with endlessly many answers gives each, between branches that split
 }
 
 test "an answer with 2^200 leaves is remembered" {
-  var rules = Rules.new()
-  rules.define_remembered("twice", ["y", "x", "z"], :any_of([
-    :all_of([:equal(y, :empty), :equal(z, x)]),
-    :fresh(["h", "m", "half"], :all_of([
-      :equal(y, pair(h, m)),
-      :equal(z, node("f", List.filled(2, Term.unknown("half")))),
-      :call("twice", [m, x, :unknown("half")]),
-    ])),
-  ]))
-
-  items = numbers(List.filled_by(200, at => at))
-  expect all_answers(rules, ["x"], :fresh(["z"], :call("twice", [items, x, z]))) == ["x = _0"]
+  goal = Goal.fresh(["z"], :call("twice", [numbers_below(200), x, z]))
+  expect all_answers(sample_rules(), ["x"], goal) == ["x = _0"]
 }

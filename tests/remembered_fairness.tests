@@ -1,36 +1,18 @@
 // What endless branches may cost a caller of a remembered relation, and its neighbors.
 
 import random { Rng }
-import relations { Goal, Rules, Search, Term, node, pair }
+import relations { Goal, Rules, Search, Term }
 
-import ./samples { head, numbers, sample_rules, successor, tail, x, y, z }
-
-const spread = Goal.call("spread", [])
+import ./samples { delay, each_cell, numbers, peano, sample_rules, spin, spread, tail, x, z }
 
 fn items(count: Size) -> Term { numbers(List.filled(count, 7)) }
 
-// Takes 3 steps for each item.
-fn delay(count: Size) -> Goal { :fresh(["z"], :call("join", [items(count), :empty, z])) }
-
 fn endless_rules() -> Rules {
   var rules = sample_rules()
-  rules.define_remembered("nat", ["x"], :any_of([
-    :equal(x, :atom("zero")),
-    :fresh(["y"], :all_of([:equal(x, successor(y)), :call("nat", [y])])),
-  ]))
 
-  // This makes a different call for each item.
-  rules.define_remembered("is_list", ["x"], :any_of([
-    :equal(x, :empty),
-    :fresh(["head", "tail"], :all_of([:equal(x, pair(head, tail)), :call("is_list", [tail])])),
-  ]))
-
-  // These have no answers. They split into endlessly many branches, calls and callers.
+  // These have no answers. They split into endlessly many branches and callers, as `grow` does into
+  // calls.
   rules.define_remembered("hidden_spread", [], spread)
-  rules.define_remembered("grow", ["x"], :any_of([
-    :call("grow", [node("l", [x])]),
-    :call("grow", [node("r", [x])]),
-  ]))
   rules.define("crowd", [], :fresh(["x"], :all_of([:call("nat", [x]), :call("crowd", [])])))
   rules
 }
@@ -63,10 +45,7 @@ test "a long computation keeps its share beside an endless one, whichever is rem
 }
 
 test "a caller keeps its share of a call that an endless neighbor uses too" {
-  var wanted = Term.atom("zero")
-  for _ in 0..30 { wanted = successor(wanted) }
-
-  patient = Goal.all_of([:call("nat", [x]), :any_of([:equal(x, wanted)]), delay(100)])
+  patient = Goal.all_of([:call("nat", [x]), :any_of([:equal(x, peano(30))]), delay(100)])
   choice = Goal.any_of(
     if each(true, false) { [patient, endless_goal()] } else { [endless_goal(), patient] }
   )
@@ -97,7 +76,7 @@ test "one more alternative that's remembered and endless doesn't double another'
 }
 
 // How each of a run of remembered calls waits for the later ones.
-type Nest = chain | twice | ladder | left_recursive | ring | both_ways
+type Nest = chain | doubled | ladder | left_recursive | ring | both_ways
 
 // Defines `name` as a run of `depth` remembered calls, with the goal at the bottom. Returns the
 // call at the top, which has the same answer.
@@ -106,7 +85,7 @@ fn nested(edit rules: Rules, name: Str, nest: Nest, depth: Size, bottom: Goal) -
   for at in 0..depth {
     rules.define_remembered("{name}{at}", [], match nest {
       :chain | :ring => level[at + 1]
-      :twice => :any_of([level[at + 1], level[at + 1]])
+      :doubled => :any_of([level[at + 1], level[at + 1]])
       :ladder => :any_of([level[at + 1], level[at + 2]])
       :left_recursive => :any_of([level[at], level[at + 1]])
       :both_ways => :any_of([level[max(at - 1, 0)], level[at + 1]])
@@ -158,7 +137,6 @@ test "an alternative that needs remembered calls keeps its share" (seed: u32) {
 // Each item leaves a caller waiting for more answers, and the next item goes on inside its choice.
 test "a loop that keeps calling the same endless work keeps its share" {
   var rules = endless_rules()
-  spin = Goal.call("spin", [])
   for name in ["maybe", "perhaps"] {
     rules.define_remembered(name, [], :any_of([:all_of([]), spin]))
   }
@@ -172,13 +150,7 @@ test "a loop that keeps calling the same endless work keeps its share" {
     [:any_of([:call("never", []), :all_of([])])],
   )
 
-  rules.define("loop", ["x"], :any_of([
-    :equal(x, :empty),
-    :fresh(
-      ["head", "tail"],
-      :all_of([Goal.equal(x, pair(head, tail))] + calls + [Goal.call("loop", [tail])]),
-    ),
-  ]))
+  rules.define("loop", ["x"], each_cell(calls + [Goal.call("loop", [tail])]))
 
   // An item takes 9 steps at most, and each of two endless calls may take half of what's left.
   goal = Goal.any_of([spread, :call("loop", [items(100)])])

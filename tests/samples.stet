@@ -9,6 +9,10 @@ pub const head = Term.unknown("head")
 pub const tail = Term.unknown("tail")
 pub const rest = Term.unknown("rest")
 
+pub const never_holds = Goal.any_of([])
+pub const spin = Goal.call("spin", [])
+pub const spread = Goal.call("spread", [])
+
 pub fn numbers(values: [Int]) -> Term { list(values.map(value => Term.number(value))) }
 
 // The numbers from 0 up, and not `count` itself.
@@ -19,8 +23,29 @@ pub fn up_to(count: Size) -> Term { list(List.filled_by(count, at => Term.number
 
 pub fn successor(term: Term) -> Term { node("s", [term]) }
 
+pub fn peano(number: Size) -> Term {
+  var term = Term.atom("z")
+  for _ in 0..number { term = successor(term) }
+  term
+}
+
+// A join that takes 3 steps for each item.
+pub fn delay(count: Size) -> Goal { :fresh(["z"], :call("join", [up_to(count), :empty, z])) }
+
+// x is empty, or the goals hold of its head and tail.
+pub fn each_cell(goals: [Goal]) -> Goal {
+  cell = Goal.fresh(["head", "tail"], :all_of([Goal.equal(x, pair(head, tail))] + goals))
+  :any_of([:equal(x, :empty), cell])
+}
+
 pub fn sample_rules() -> Rules {
   var rules = Rules.new()
+  define_ordinary_samples(edit rules)
+  define_remembered_samples(edit rules)
+  rules
+}
+
+fn define_ordinary_samples(edit rules: Rules) {
   rules.define("join", ["x", "y", "z"], :any_of([
     :all_of([:equal(x, :empty), :equal(y, z)]),
     :fresh(["head", "tail", "rest"], :all_of([
@@ -41,7 +66,7 @@ pub fn sample_rules() -> Rules {
   ]))
 
   rules.define("natural", ["x"], :any_of([
-    :equal(x, :atom("zero")),
+    :equal(x, :atom("z")),
     :fresh(["y"], :all_of([:equal(x, successor(y)), :call("natural", [y])])),
   ]))
 
@@ -49,8 +74,8 @@ pub fn sample_rules() -> Rules {
   rules.define("repeat", [], :any_of([:all_of([]), :call("repeat", [])]))
 
   // These never end, and have no answers.
-  rules.define("spin", [], :call("spin", []))
-  rules.define("spread", [], :any_of([:call("spread", []), :call("spread", [])]))
+  rules.define("spin", [], spin)
+  rules.define("spread", [], :any_of([spread, spread]))
   rules.define("double", ["x"], :fresh(["y"], :all_of([
     :equal(y, pair(x, x)),
     :call("double", [y]),
@@ -59,17 +84,59 @@ pub fn sample_rules() -> Rules {
   // Splits off an endless branch for each item of x, and then holds.
   rules.define("litter", ["x"], :any_of([
     :equal(x, :empty),
-    :call("spin", []),
+    spin,
     :fresh(["head", "tail"], :all_of([:equal(x, pair(head, tail)), :call("litter", [tail])])),
   ]))
 
   // The same numbers as `natural`, with the recursion before the case that ends it.
   rules.define("natural_backward", ["x"], :any_of([
     :fresh(["y"], :all_of([:call("natural_backward", [y]), :equal(x, successor(y))])),
-    :equal(x, :atom("zero")),
+    :equal(x, :atom("z")),
+  ]))
+}
+
+fn define_remembered_samples(edit rules: Rules) {
+  rules.define_remembered("ok", ["x"], :all_of([]))
+  rules.define_remembered("remembered_same", ["x", "y"], :equal(x, y))
+  rules.define_remembered(
+    "starts",
+    ["x"],
+    :fresh(["y"], :equal(x, list([:number(1), :number(2)], y))),
+  )
+
+  // The same numbers as `natural`.
+  rules.define_remembered("nat", ["x"], :any_of([
+    :equal(x, :atom("z")),
+    :fresh(["y"], :all_of([:equal(x, successor(y)), :call("nat", [y])])),
   ]))
 
-  rules
+  // This makes a different call for each item.
+  rules.define_remembered("is_list", ["x"], each_cell([:call("is_list", [tail])]))
+
+  // This has no answers, and splits into endlessly many calls.
+  rules.define_remembered("grow", ["x"], :any_of([
+    :call("grow", [node("l", [x])]),
+    :call("grow", [node("r", [x])]),
+  ]))
+
+  // z is a tree with x at each leaf, and one level for each item of y.
+  rules.define_remembered("twice", ["y", "x", "z"], :any_of([
+    :all_of([:equal(y, :empty), :equal(z, x)]),
+    :fresh(["head", "tail", "rest"], :all_of([
+      :equal(y, pair(head, tail)),
+      :equal(z, node("f", [rest, rest])),
+      :call("twice", [tail, x, rest]),
+    ])),
+  ]))
+}
+
+// Gets a list from a remembered answer, and then makes a remembered call on each of its suffixes.
+pub fn try_each_known_suffix(size: Size) -> Goal {
+  :fresh(["x", "y", "z"], :all_of([
+    :call("remembered_same", [z, up_to(size)]),
+    :call("join", [x, y, z]),
+    :call("starts", [y]),
+  ]))
 }
 
 // Relates two lists x and y of one length. `cell` has to take both apart and go on to their tails.

@@ -2,7 +2,7 @@
 
 import relations { Goal, Rules, Search, Term, list }
 
-import ./samples { numbers, sample_rules, successor, up_to, x, y }
+import ./samples { numbers, sample_rules, spin, try_each_known_suffix, up_to, x, y }
 
 // Returns each of the next few answers with the steps taken so far, and then the search's end.
 fn timeline(take search: Search, count: Size = 10) -> List<Text> {
@@ -35,30 +35,15 @@ test "inequalities from different relations are told apart, and a repeat is show
 }
 
 test "a list that came from a remembered answer isn't paid for again at each item" {
-  var rules = sample_rules()
-  rules.define_remembered("same", ["x", "y"], :equal(x, y))
-  rules.define_remembered(
-    "starts",
-    ["x"],
-    :fresh(["y"], :equal(x, list([:number(1), :number(2)], y))),
-  )
-
-  var search = rules.ask([], :fresh(["x", "y", "z"], :all_of([
-    :call("same", [:unknown("z"), up_to(1000)]),
-    :call("join", [x, y, :unknown("z")]),
-    :call("starts", [y]),
-  ])))
-
+  var search = sample_rules().ask([], try_each_known_suffix(1000))
   batch = search.collect(count: 2, budget: 10_000)
   expect batch.answers.size == 1 and batch.stop is :finished and search.steps_taken == 4071
 }
 
 test "a large call is paid for even if it has been made before" {
   (count, steps) = each((1, 10), (2, 19))
-  var rules = Rules.new()
-  rules.define_remembered("ok", ["x"], :all_of([]))
-  expect timeline(rules.ask([], :all_of(List.filled(count, Goal.call("ok", [up_to(100)])))))
-    == ["{steps}: yes", "{steps}: finished"]
+  goal = Goal.all_of(List.filled(count, Goal.call("ok", [up_to(100)])))
+  expect timeline(sample_rules().ask([], goal)) == ["{steps}: yes", "{steps}: finished"]
 }
 
 fn search_for_a_repeated_list() -> Search {
@@ -89,14 +74,8 @@ test "a copy that's made partway through paying takes the same steps" {
 }
 
 test "a remembered stream, an endless branch and a join take their turns in one order" {
-  var rules = sample_rules()
-  rules.define_remembered("nat", ["x"], :any_of([
-    :equal(x, :atom("z")),
-    :fresh(["y"], :all_of([:equal(x, successor(y)), :call("nat", [y])])),
-  ]))
-
-  goal = Goal.any_of([:call("nat", [x]), :call("spin", []), :call("join", [x, y, up_to(2)])])
-  expect timeline(rules.ask(["x", "y"], goal), count: 6) == [
+  goal = Goal.any_of([:call("nat", [x]), spin, :call("join", [x, y, up_to(2)])])
+  expect timeline(sample_rules().ask(["x", "y"], goal), count: 6) == [
     "10: x = z, y = _0",
     "12: x = [], y = [1, 2]",
     "19: x = [1], y = [2]",
