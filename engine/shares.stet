@@ -53,7 +53,7 @@ fn tree_of(memo: MemoId) -> TreeId { memo + 1 }
 // A hop takes a turn from a waiter to a memo's tree. Memos that each wait for several others can go
 // round in circles, or go on very deep. So the last hop of each run skips to a memo that has an
 // open branch, without dividing the share on the way. By then, 15 choices between two memos have
-// cut it to one part in 32,768. So shares are only even under 15 such calls.
+// cut it to one part in 32,768. LIMITS.md gives this limit to callers.
 const hops_in_run = 16
 
 // That memo's tree can lead to another waiter, so the third run ends right at a branch.
