@@ -57,8 +57,8 @@ pub fn Shape.term_id(self, frame: Frame) -> TermId {
 
 // This is just a shape and its frame, and is kept for two reasons.
 // - Unification, ranks and reading an answer are proved. No proof shows that ids are unique, so
-//   they test that a value is the very one that they saw, frame and all. A TermId would merge
-//   nothing more for them, and would be a larger key on the hottest path.
+//   they test that a value is the very one that they saw, frame and all. A TermId would save
+//   them little, and would be a larger key on the hottest path.
 // - What `Comparison` and `Restriction.marks` see again decides the price of an answer's
 //   inequalities, so giving them TermIds would change how many steps a search takes.
 pub data CompoundId { shape: Size, frame: Frame }

@@ -26,7 +26,7 @@
 part proofs/schedule
 
 import ./memory { MemoId }
-import ./shares { WaiterId, Seat, Shares }
+import ./shares { Seat, Shares, WaiterId }
 
 // The line may still hold places for branches that have closed, and spare ones for choices that
 // have ended. They're dropped as they reach the front.
