@@ -137,6 +137,7 @@ pub fn Schedule.next_turn(edit self) -> Ticket {
 
 // Adds a branch for an alternative of the choice that `parent` is making.
 pub fn Schedule.split(edit self, parent: Ticket, take branch: T) {
+  claim @opens_one_at_most(old self)
   claim every ticket: Ticket {
     if (old self).is_open(ticket) {
       @keeps(ticket, old self) and @wait(ticket) == (old self).wait(ticket)
@@ -260,6 +261,10 @@ pub fn Schedule.pass(edit self, ticket: Ticket) {
 
 pub fn Schedule.close(edit self, closed: Ticket) {
   proved require @on_turn == closed
+  claim every ticket: Ticket {
+    @is_open(ticket) == ((old self).is_open(ticket) and ticket != closed)
+  }
+
   claim every ticket: Ticket {
     if (old self).is_open(ticket) and ticket != closed {
       @keeps(ticket, old self) and @wait(ticket) == (old self).wait(ticket)

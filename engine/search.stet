@@ -124,7 +124,8 @@ data Move { taken_by: Ticket, works_for: MemoId?, solution: Store? }
 inline fn Search.advance(edit self) -> Move {
   claim @steps_taken == old @steps_taken + 1
   claim @brings_others_nearer(result.taken_by, old self)
-  claim @schedule.opens_one_at_most(result.taken_by, old @schedule)
+  claim result.taken_by < @schedule.unused_ticket()
+  claim @schedule.opens_one_at_most(old @schedule)
   claim @has_advanced(result, old self)
 
   ticket = @schedule.next_turn()
@@ -147,9 +148,9 @@ inline fn end_turn(
   begun_memo: MemoId?,
 ) {
   proved require schedule.is_on_turn(ticket) and (waiter is none or fate is not :splits(_))
-  claim schedule.has_ended_turn(old schedule)
+  claim schedule.has_ended_turn(old schedule) and ticket < schedule.unused_ticket()
   claim schedule.leaves_others_alone(ticket, old schedule)
-  claim schedule.opens_one_at_most(ticket, old schedule)
+  claim schedule.opens_one_at_most(old schedule)
   claim records_fate(schedule, ticket, (old schedule).branch_of(ticket), fate, old schedule)
   claim records_waiter(schedule, waiter, old schedule)
 

@@ -56,9 +56,9 @@ pub spec fn Schedule.leaves_others_alone(self, ticket: Ticket, earlier: Schedule
   }
 }
 
-// Whether this ticket's turn has opened no branch but the one with the next ticket.
-pub spec fn Schedule.opens_one_at_most(self, ticket: Ticket, earlier: Schedule<T>) -> Bool {
-  ticket < @unused_ticket() and every other: Ticket {
+// Whether no branch has been opened but the one with the next ticket.
+pub spec fn Schedule.opens_one_at_most(self, earlier: Schedule<T>) -> Bool {
+  every other: Ticket {
     if @is_open(other) { earlier.is_open(other) or other == earlier.unused_ticket() }
   }
 }
